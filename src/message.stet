@@ -1,0 +1,117 @@
+// What's known about one message from its header.
+import codec
+import sha256
+import extra/mime
+
+// Names one delivery. A Message-ID can't, since a sender may leave it out or use it twice.
+pub type Key = Text
+
+pub type Kind =
+  | customer
+  | automatic      // a vacation notice, an acknowledgment or a bounce
+  | own            // from the support address, but not queued by this program
+  | reply(Answer)  // queued by this program
+
+// Who wrote a reply, and the customer's messages that it answered.
+pub data Answer { author: Text, answered: List<Key> }
+
+pub data Message {
+  key: Key,
+  kind: Kind,
+  arrived: Moment,
+  id: Text?,
+  references: List<Text>,  // the IDs of the messages that it follows, oldest first
+  address: Text,           // the other party's, or empty if the message gives none
+  subject: Text,
+}
+
+// A file's key stays the same when a mail program moves it to cur/ or changes its flags. The size
+// is part of it, so that a file that was read while it was half written is new once it's whole.
+pub fn key_of_file(name: Str, size: Int) -> Key {
+  (unique_name, _) = name.cut(':')
+  codec.hex(sha256.sha256("{unique_name}:{size}")[..16])
+}
+
+pub fn is_same_address(a: Str, b: Str) -> Bool { a.equals_no_case_ascii(b) }
+
+pub fn parse(key: Key, arrived: Moment, header: [u8], support_address: Str) -> Message {
+  // Whatever a delivered message says about itself, it isn't taken for a founder's reply.
+  claim result.kind is not :reply(_)
+  claim result.key == key
+
+  headers = mime.Headers.parse(without_envelope(header))
+  address = first_address(headers, "reply-to") else first_address(headers, "from") else ""
+  var references = ids_in(headers, "references")
+  for parent in ids_in(headers, "in-reply-to") { references.push_unique(parent) }
+  kind: Kind = if is_automatic_reply(headers) {
+    :automatic
+  } else if is_same_address(address, support_address) {
+    :own
+  } else {
+    :customer
+  }
+
+  Message {
+    key,
+    kind,
+    arrived,
+    id: ids_in(headers, "message-id").first(),
+    references,
+    address,
+    subject: headers.get_text("subject") else "",
+  }
+}
+
+// Removes the mbox "From " line that some delivery programs put before the header.
+pub fn without_envelope(contents: [u8]) -> [u8] {
+  if contents.starts_with("From ") and contents.cut('\n') is (_, some(rest)) {
+    rest
+  } else {
+    contents
+  }
+}
+
+// The names that tie this message to others. IDs are in brackets, so that none can pass for a key.
+pub fn Message.links(self) -> List<Text> {
+  var links: List<Text> = [@key]
+  if @id is some(id) { links.push("<{id}>") }
+  for id in @references { links.push("<{id}>") }
+  if @kind is :reply(answer) { links.extend(answer.answered) }
+  links
+}
+
+fn first_address(headers: mime.Headers, field: Str) -> Text? {
+  mailboxes = mime.parse_mailboxes_lossy(try headers.get(field))
+  mailboxes.first_where(mailbox => mailbox.address.contains("@"))?.address
+}
+
+fn ids_in(headers: mime.Headers, field: Str) -> List<Text> {
+  headers.get_all(field).flat_map(value => parse_ids(value))
+}
+
+// Some mail programs leave out the angle brackets.
+fn parse_ids(value: [u8]) -> List<Text> {
+  if value.has('<') {
+    return mime.parse_message_ids(value).filter(id => not id.is_empty())
+  }
+
+  value.words().filter(word => word.has('@')).map(word => word.utf8_lossy())
+}
+
+// Only marks that mean an automatic *reply* count. Contact forms, help desks and mailing lists put
+// "auto-generated", "bulk" or "list" on mail that people wrote, and those people are waiting.
+fn is_automatic_reply(headers: mime.Headers) -> Bool {
+  keyword(headers, "auto-submitted") == "auto-replied"
+    or keyword(headers, "precedence") == "auto_reply"
+    or keyword(headers, "x-autoreply") is not "" | "no"
+    or keyword(headers, "x-autorespond") is not "" | "no"
+    or headers.content_type() == "multipart/report"
+}
+
+// Returns a field's first word in lower case, without any parameter or comment.
+fn keyword(headers: mime.Headers, field: Str) -> Text {
+  value = (headers.get_text(field) else "").lower_ascii()
+  value[..value.find_in(keyword_end) else value.size]
+}
+
+const keyword_end = ascii_set(" \t;(")

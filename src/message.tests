@@ -1,0 +1,66 @@
+fn parsed(header: Str) -> Message { parse("key", Moment.epoch(), header, "help@shop.test") }
+
+test "reads the IDs, the address and the subject" {
+  header = """
+    From: Cy <cy@a.test>
+    Subject: =?utf-8?Q?caf=C3=A9?=
+    Message-ID: <3@a>
+    In-Reply-To: <2@a> (Cy's message)
+    References: <0@a>
+     <1@a> <2@a>
+    """
+  message = parsed(header.replace("\n", each("\n", "\r\n")))
+  expect message.kind == :customer and message.address == "cy@a.test"
+  expect message.subject == "café"
+  expect message.links() == ["key", "<3@a>", "<0@a>", "<1@a>", "<2@a>"]
+}
+
+test "IDs with no brackets count, and empty ones don't" {
+  expect parsed("Message-ID: 2@a\nIn-Reply-To: 1@a\n").links() == ["key", "<2@a>", "<1@a>"]
+  expect parsed("Message-ID: <>\nReferences: <>\nIn-Reply-To:\n").links() == ["key"]
+}
+
+test "an mbox envelope line doesn't hide the header" {
+  expect parsed("From cy@a.test Thu Jan  7 09:00:00 2027\nMessage-ID: <1@a>\n").id == "1@a"
+}
+
+test "automatic replies are recognized, whoever sent them" {
+  sender = each("cy@a.test", "help@shop.test")
+  mark = each(
+    "Auto-Submitted: auto-replied",
+    "auto-submitted: Auto-Replied (vacation)",
+    "Auto-Submitted: auto-replied; owner-email=x",
+    "Precedence: auto_reply",
+    "X-Autoreply: yes",
+    "X-Autorespond: Thanks",
+    "Content-Type: multipart/report; report-type=delivery-status",
+  )
+  expect parsed("From: {sender}\n{mark}\n").kind == :automatic
+}
+
+test "mail that a person may have written is a customer's" {
+  mark = each(
+    "Auto-Submitted: no",
+    "Auto-Submitted: auto-generated",
+    "Precedence: bulk",
+    "X-Autoreply: no",
+  )
+  expect parsed("From: cy@a.test\n{mark}\n").kind == :customer
+}
+
+test "mail from the support address is our own, unless it's a contact form's" {
+  expect parsed("From: Shop <HELP@shop.test>\n").kind == :own
+  form = parsed("From: help@shop.test\nReply-To: cy@a.test\n")
+  expect form.kind == :customer and form.address == "cy@a.test"
+}
+
+test "a key ignores flags, but not the size" {
+  expect key_of_file("1.host", 10) == key_of_file("1.host:2,RS", 10)
+  expect key_of_file("1.host", 10) != key_of_file("1.host", 11)
+  expect key_of_file("1.host", 10) != key_of_file("2.host", 10)
+}
+
+test "any bytes make a message" (junk: List<u8>) {
+  field = each("", "From: ", "References: ", "Auto-Submitted: ", "From ")
+  expect parse("key", Moment.epoch(), concat([field, junk]), "help@shop.test").links()[0] == "key"
+}
