@@ -1,0 +1,125 @@
+// The rules: who is waiting, who holds a conversation, and whether a reply may be queued.
+import ./ledger { Draft }
+import ./message { Key, Message, is_same_address }
+
+pub data Conversation {
+  messages: List<Message>,  // oldest first, with the replies that were queued here
+  drafts: List<Draft>,
+  open_drafts: Set<Int>,  // the numbers of the drafts that a running program has locked
+}
+
+pub type Verdict = clear | lost(to: Text) | unseen(List<Message>)
+
+// A founder's reply names this message as one that it answered.
+spec fn is_answered(messages: [Message], key: Key) -> Bool {
+  any message in messages { message.kind is :reply(answer) and answer.answered.has(key) }
+}
+
+// Returns the customers' messages that no founder has answered, oldest first.
+pub fn Conversation.waiting(self) -> List<Message> {
+  claim every message in result { @messages.has(message) }
+  claim every message in @messages {
+    result.has(message) == (message.kind is :customer and not is_answered(@messages, message.key))
+  }
+
+  var answered = Set<Key>()
+  for at, message in @messages {
+    invariant every key: Key { answered.has(key) == is_answered(@messages[..at], key) }
+
+    if message.kind is :reply(answer) { answered.extend(answer.answered) }
+  }
+
+  @messages.filter(message => message.kind is :customer and not answered.has(message.key))
+}
+
+// Returns the messages that a reply to this address would answer. Anyone else goes on waiting.
+pub fn Conversation.answered_by_reply_to(self, address: Str) -> List<Key> {
+  claim every key in result {
+    any message in @messages {
+      message.key == key and is_same_address(message.address, address)
+    }
+  }
+
+  @waiting()
+    .filter(message => is_same_address(message.address, address))
+    .map(message => message.key)
+}
+
+// A claim lasts until its program ends, or an earlier claim has been used to answer.
+pub fn Conversation.is_claimed_by(self, draft: Draft) -> Bool {
+  @open_drafts.has(draft.number) and draft.lost_to is none
+}
+
+// Returns the draft with the earliest claim, or none if the conversation is free.
+pub fn Conversation.holder(self) -> Draft? {
+  claim (result is none) == @drafts.all(draft => not @is_claimed_by(draft))
+  claim if result is some(first) {
+    @drafts.has(first) and @is_claimed_by(first) and every draft in @drafts {
+      if @is_claimed_by(draft) { first.turn <= draft.turn }
+    }
+  }
+
+  @drafts.filter(draft => @is_claimed_by(draft)).min_by(draft => draft.turn)
+}
+
+// Decides whether a draft may be queued, given the messages that its author has been shown.
+pub fn Conversation.verdict(self, draft: Draft, shown: Set<Key>) -> Verdict {
+  claim (result is :clear)
+    == (draft.lost_to is none
+      and @messages.all(message => shown.has(message.key))
+      and @drafts.all(other => not @beats(other, draft)))
+
+  // What the author is then shown is just what they've missed.
+  claim if result is :unseen(missed) {
+    missed == @messages.filter(message => not shown.has(message.key))
+  }
+
+  if draft.lost_to is some(winner) { return :lost(to: winner) }
+  if @drafts.filter(other => @beats(other, draft)).min_by(other => other.turn) is some(winner) {
+    return :lost(to: winner.author)
+  }
+
+  missed = @messages.filter(message => not shown.has(message.key))
+  if missed.is_empty() { :clear } else { :unseen(missed) }
+}
+
+// Turns are never equal, unless the ledger has been edited. Then neither draft may send.
+fn Conversation.beats(self, rival: Draft, draft: Draft) -> Bool {
+  rival.number != draft.number and @is_claimed_by(rival) and rival.turn <= draft.turn
+}
+
+// Of two founders who have drafts open in one conversation, the later can't send, whatever they've
+// seen, and the earlier isn't held up by the later.
+pub proof fn the_earlier_claim_wins(
+  conversation: Conversation,
+  earlier: Draft,
+  later: Draft,
+  shown: Set<Key>,
+) {
+  require conversation.drafts == [earlier, later] or conversation.drafts == [later, earlier]
+  require earlier.number != later.number and earlier.turn < later.turn
+  require conversation.open_drafts.has(earlier.number) and earlier.lost_to is none
+  claim conversation.verdict(later, shown) is :lost(_)
+  claim conversation.verdict(earlier, shown) is not :lost(_)
+}
+
+// However many drafts are open in a conversation, no two of them may both send.
+pub proof fn only_one_may_send(
+  conversation: Conversation,
+  a: Draft,
+  b: Draft,
+  shown_a: Set<Key>,
+  shown_b: Set<Key>,
+) {
+  require conversation.drafts.has(a) and conversation.open_drafts.has(a.number)
+  require conversation.drafts.has(b) and conversation.open_drafts.has(b.number)
+  claim a.number == b.number
+    or conversation.verdict(a, shown_a) is not :clear
+    or conversation.verdict(b, shown_b) is not :clear
+}
+
+// No mail that's delivered, automatic or not, ends a customer's wait.
+pub proof fn no_delivery_answers(before: Conversation, after: Conversation, delivered: Message) {
+  require after.messages == before.messages + [delivered] and delivered.kind is not :reply(_)
+  claim every message in before.waiting() { after.waiting().has(message) }
+}

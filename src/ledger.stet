@@ -1,0 +1,92 @@
+// All that the program saves, apart from the text of drafts and replies.
+import json { Json }
+import ./message { Answer, Key, Message }
+
+pub data Draft {
+  number: Int,
+  author: Text,  // who claimed it last
+  to: Text,      // the customer whom it's written to, which a join doesn't change
+  subject: Text,
+  links: List<Text>,  // its conversation's, which hold it together even if mail is moved away
+  turn: Int,          // the place of its latest claim among all claims, which no clock can upset
+  lost_to: Text?,     // who has answered under an earlier claim since this one was made
+}
+
+pub data Reply {
+  key: Key,
+  author: Text,
+  queued: Moment,
+  id: Text,
+  references: List<Text>,
+  to: Text,
+  subject: Text,
+  answered: List<Key>,
+}
+
+// A reply on its way to the outbox, with the draft that it replaces and the drafts that it beats.
+pub data Queuing { reply: Reply, draft: Int, rivals: List<Int> }
+
+pub data Ledger {
+  name: Text,  // the name and the address that replies come from
+  address: Text,
+  last_turn: Int = 0,
+  drafts: List<Draft> = [],
+  replies: List<Reply> = [],
+  queuing: Queuing? = none,
+}
+
+pub Ledger is Json { is_saved = true }
+
+pub fn Reply.as_message(self) -> Message {
+  Message {
+    key: @key,
+    kind: :reply(Answer { author: @author, answered: @answered }),
+    arrived: @queued,
+    id: @id,
+    references: @references,
+    address: @to,
+    subject: @subject,
+  }
+}
+
+// Records a claim that comes after all the others. A draft that's resumed keeps its number.
+pub fn Ledger.add_claim(edit self, take draft: Draft) {
+  proved require draft.turn > @last_turn
+  claim @last_turn == old draft.turn and @drafts.has(old draft)
+  claim every other in old @drafts { other.number == old draft.number or @drafts.has(other) }
+  claim @replies == old @replies
+
+  @last_turn = draft.turn
+  @remove_draft(draft.number)
+  @drafts.push(draft)
+}
+
+pub fn Ledger.remove_draft(edit self, number: Int) {
+  claim self == Ledger { ..old self, drafts: (old @drafts).filter(draft => draft.number != number) }
+
+  @drafts.retain(draft => draft.number != number)
+}
+
+// Records that a reply has reached the outbox.
+pub fn Ledger.record_queued(edit self, take queuing: Queuing) {
+  claim @replies == old @replies + [old queuing.reply] and @queuing is none
+
+  // The draft that was sent is gone, and every other one survives.
+  claim every draft in @drafts { draft.number != old queuing.draft }
+  claim every draft in old @drafts {
+    draft.number == old queuing.draft or @drafts.any(kept => kept.number == draft.number)
+  }
+
+  // The claims that it beat can't send once its own has ended.
+  claim every draft in @drafts {
+    if (old queuing.rivals).has(draft.number) { draft.lost_to is not none }
+  }
+
+  @remove_draft(queuing.draft)
+  for edit draft in @drafts {
+    if queuing.rivals.has(draft.number) { draft.lost_to = queuing.reply.author }
+  }
+
+  @replies.push(queuing.reply)
+  @queuing = none
+}
