@@ -1,0 +1,76 @@
+// The shared folder: a Maildir, with an outbox and this program's own files beside its mail.
+import file_details
+import io
+import json
+import smtp
+import uuid
+import extra/mime
+import ./ledger { Ledger }
+import ./refusal { refuse }
+
+pub type Folder { pub readonly top: Path }
+
+fn Folder.ledger_file(self) -> Path { "{@top}/one-reply/ledger.json" }
+
+pub fn Folder.open(top: Path) -> Folder {
+  folder = Folder { top }
+  if not io.exists(folder.ledger_file()) {
+    fail refuse("{top.display()} isn't set up yet, so run init first")
+  }
+
+  folder.share_new_files()
+  folder
+}
+
+// Sets a folder up, or changes the sender of one that's in use.
+pub fn Folder.create(top: Path, sender: Str) {
+  [mailbox] = mime.parse_mailboxes_lossy(sender) else fail refuse("give one address to send from")
+  if smtp.Address.parse(mailbox.address) is none
+      or mailbox.name.chars.any(c => c.is_unsafe_to_print()) {
+    fail refuse("mail can't be sent from {sender}")
+  }
+
+  io.make_folders(top)
+  folder = Folder { top }
+  folder.share_new_files()
+  _lock = folder.lock()
+  for name in ["tmp", "new", "cur", "outbox", "one-reply"] { io.make_folders("{top}/{name}") }
+  for name in ["drafts", "sent"] { io.make_folders("{top}/one-reply/{name}") }
+
+  var ledger = folder.load() catch io.Error { reason: :missing, .. } {
+    Ledger { name: "", address: "" }
+  }
+
+  (ledger.name, ledger.address) = (mailbox.name, mailbox.address)
+  folder.save(ledger)
+}
+
+// Gives new files the folder's own permissions, or one founder's umask could shut the other out.
+fn Folder.share_new_files(self) {
+  details = file_details.metadata(@top, follow: true) else fail io.error(@top, :missing)
+  _ = ProcessControl.umask(~details.mode & 0o077)
+}
+
+// This is an flock on the folder itself, so a script can take it too, with flock(1). Nothing that
+// waits for a person may happen while it's held.
+fn Folder.lock(self) -> io.Lock { io.lock("{@top}/") }
+
+fn Folder.load(self) -> Ledger {
+  json.decode_saved<Ledger>(io.read(@ledger_file())) catch json.Error(problem) {
+    fail refuse("{@ledger_file().display()} is damaged: {problem}")
+  }
+}
+
+fn Folder.save(self, ledger: Ledger) { io.save(@ledger_file(), json.encode(ledger)) }
+
+// Adds a message. It takes the lock, so it can't come between a reply's last check and its queuing.
+pub fn Folder.deliver(self, contents: [u8]) {
+  if contents.is_empty() { fail refuse("there's no message on standard input") }
+  name = unique_name()
+  io.save("{@top}/tmp/{name}", contents)
+  _lock = @lock()
+  io.rename("{@top}/tmp/{name}", "{@top}/new/{name}")
+}
+
+// Returns a file name that no other run will choose. These sort by the second that they were made.
+pub fn unique_name() -> Text { "{Clock.now().seconds()}-{uuid.v4(Random.bytes(16))}" }
