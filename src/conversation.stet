@@ -32,6 +32,10 @@ pub fn Conversation.waiting(self) -> List<Message> {
   @messages.filter(message => message.kind is :customer and not answered.has(message.key))
 }
 
+pub fn Conversation.needs_attention(self) -> Bool {
+  not @waiting().is_empty() or not @drafts.is_empty()
+}
+
 // Returns the messages that a reply to this address would answer. Anyone else goes on waiting.
 pub fn Conversation.answered_by_reply_to(self, address: Str) -> List<Key> {
   claim every key in result {

@@ -5,21 +5,22 @@ import json
 import smtp
 import uuid
 import extra/mime
+import ./inbox { Inbox }
 import ./ledger { Ledger }
 import ./refusal { refuse }
+import ./snapshot { Snapshot }
 
-pub type Folder { pub readonly top: Path }
+pub type Folder { top: Path, inbox: Inbox }
 
-fn Folder.ledger_file(self) -> Path { "{@top}/one-reply/ledger.json" }
+fn ledger_file(top: Path) -> Path { "{top}/one-reply/ledger.json" }
 
 pub fn Folder.open(top: Path) -> Folder {
-  folder = Folder { top }
-  if not io.exists(folder.ledger_file()) {
+  ledger = load(top) catch io.Error { reason: :missing, .. } {
     fail refuse("{top.display()} isn't set up yet, so run init first")
   }
 
-  folder.share_new_files()
-  folder
+  share_new_files(top)
+  Folder { top, inbox: Inbox.new(top, ledger.address) }
 }
 
 // Sets a folder up, or changes the sender of one that's in use.
@@ -31,44 +32,54 @@ pub fn Folder.create(top: Path, sender: Str) {
   }
 
   io.make_folders(top)
-  folder = Folder { top }
-  folder.share_new_files()
-  _lock = folder.lock()
+  share_new_files(top)
+  _lock = lock(top)
   for name in ["tmp", "new", "cur", "outbox", "one-reply"] { io.make_folders("{top}/{name}") }
   for name in ["drafts", "sent"] { io.make_folders("{top}/one-reply/{name}") }
 
-  var ledger = folder.load() catch io.Error { reason: :missing, .. } {
+  var ledger = load(top) catch io.Error { reason: :missing, .. } {
     Ledger { name: "", address: "" }
   }
 
   (ledger.name, ledger.address) = (mailbox.name, mailbox.address)
-  folder.save(ledger)
+  save(top, ledger)
 }
 
 // Gives new files the folder's own permissions, or one founder's umask could shut the other out.
-fn Folder.share_new_files(self) {
-  details = file_details.metadata(@top, follow: true) else fail io.error(@top, :missing)
+fn share_new_files(top: Path) {
+  details = file_details.metadata(top, follow: true) else fail io.error(top, :missing)
   _ = ProcessControl.umask(~details.mode & 0o077)
 }
 
 // This is an flock on the folder itself, so a script can take it too, with flock(1). Nothing that
 // waits for a person may happen while it's held.
-fn Folder.lock(self) -> io.Lock { io.lock("{@top}/") }
+fn lock(top: Path) -> io.Lock { io.lock("{top}/") }
 
-fn Folder.load(self) -> Ledger {
-  json.decode_saved<Ledger>(io.read(@ledger_file())) catch json.Error(problem) {
-    fail refuse("{@ledger_file().display()} is damaged: {problem}")
+fn load(top: Path) -> Ledger {
+  json.decode_saved<Ledger>(io.read(ledger_file(top))) catch json.Error(problem) {
+    fail refuse("{ledger_file(top).display()} is damaged: {problem}")
   }
 }
 
-fn Folder.save(self, ledger: Ledger) { io.save(@ledger_file(), json.encode(ledger)) }
+fn save(top: Path, ledger: Ledger) { io.save(ledger_file(top), json.encode(ledger)) }
+
+pub fn Folder.look(edit self) -> Snapshot {
+  @inbox.refresh()
+  @snapshot(load(@top))
+}
+
+fn Folder.snapshot(self, ledger: Ledger) -> Snapshot {
+  var messages = @inbox.messages() + ledger.replies.map(reply => reply.as_message())
+  messages.sort_by(message => (message.arrived, message.references.size, message.key[..]))
+  Snapshot { messages, drafts: ledger.drafts, open_drafts: Set() }
+}
 
 // Adds a message. It takes the lock, so it can't come between a reply's last check and its queuing.
 pub fn Folder.deliver(self, contents: [u8]) {
   if contents.is_empty() { fail refuse("there's no message on standard input") }
   name = unique_name()
   io.save("{@top}/tmp/{name}", contents)
-  _lock = @lock()
+  _lock = lock(@top)
   io.rename("{@top}/tmp/{name}", "{@top}/new/{name}")
 }
 

@@ -4,6 +4,7 @@
 import cli
 import io
 import system
+import ./display
 import ./folder { Folder }
 import ./refusal { Refusal }
 
@@ -15,12 +16,25 @@ Options is cli.Cli { folder as "FOLDER", command as "COMMAND" }
 type Command =
   // set the folder up, to send from an address such as 'Shop <help@shop.example>'
   | init(sender: Text)
-  | deliver  // add the message that's on standard input
+  | deliver        // add the message that's on standard input
+  | list(Listing)  // list the conversations that need attention
+
+data Listing {
+  all: Bool,  // include those in which nobody is waiting
+}
+
+fn list(top: Path, listing: Listing) {
+  var folder = Folder.open(top)
+  var conversations = folder.look().conversations()
+  conversations.retain(conversation => listing.all or conversation.needs_attention())
+  io.write_stdout(display.list(conversations))
+}
 
 fn run(top: Path, command: Command) {
   match command {
     :init(sender) => Folder.create(top, sender)
     :deliver => Folder.open(top).deliver(io.read_stdin())
+    :list(listing) => list(top, listing)
   }
 }
 

@@ -1,5 +1,6 @@
 // These tests run the real main on a simulated machine.
-import server/scenarios { CommandResult, main_host, read_file, run_command, write_file }
+import server/scenarios { CommandResult, main_host, read_file, run_command, wait, write_file }
+import ./message
 
 // Runs a test on a machine where the folder "mail" has been set up.
 fn with_folder(scene: fn()) {
@@ -19,6 +20,35 @@ fn files_in(folder: Str) -> List<Text> {
     disk.files.filter_map((path, contents) => {
       if path.starts_with("mail/{folder}/") { contents.utf8_lossy() } else { none }
     })
+  })
+}
+
+// Delivers a message as a script would, with no lock, and returns its handle. Its name is also its
+// ID, its subject and part of its text. `parents` are the names of the messages that it follows.
+fn deliver(name: Str, parents: [Str] = [], sender: Str = "cy@a.test", fields: Str = "") -> Text {
+  references = parents.map(parent => "<{parent}@test>").join(" ")
+  contents = """
+    From: {sender}
+    Subject: {name}
+    Message-ID: <{name}@test>
+    References: {references}
+    {fields}
+    The text of {name}.
+    """
+  wait(1s)
+  write_file("mail/new/{name}", contents)
+  message.key_of_file(name, contents.size).first_bytes(8)
+}
+
+const automatic = "Auto-Submitted: auto-replied\n"
+
+// Returns each listed conversation's state and subject.
+fn states(options: Str = "--all") -> List<Text> {
+  listed = run_command("mail list {options}")
+  expect listed.exit_code == 0
+  listed.stdout.lines()[1..].map(line => {
+    cells = line.split_text("  ").map(cell => cell.trim()).filter(cell => not cell.is_empty())
+    "{cells[1]}: {cells[4]}"
   })
 }
 
@@ -43,5 +73,38 @@ test "a damaged ledger is reported, and isn't replaced" with scenarios {
     write_file("mail/one-reply/ledger.json", "[")
     expect run_command("mail init help@shop.test").stderr.contains("ledger.json is damaged")
     expect read_file("mail/one-reply/ledger.json") == "["
+  })
+}
+
+test "list has a line for each conversation" with scenarios {
+  with_folder(() => {
+    expect run_command("mail list") == CommandResult { stdout: "Nobody is waiting.\n" }
+    first = deliver("refund")
+    _ = deliver("more", ["refund"])
+    second = deliver("login", sender: "di@b.test")
+    expect run_command("mail list").stdout.lines() == [
+      "ID        STATE    SINCE (UTC)       CUSTOMER   SUBJECT",
+      "{first}  waiting  2027-03-01 09:00  cy@a.test  refund",
+      "{second}  waiting  2027-03-01 09:00  di@b.test  login",
+    ]
+  })
+}
+
+test "conversations join through a later message, or a parent that never arrived" with scenarios {
+  with_folder(() => {
+    _ = (deliver("a"), deliver("b"), deliver("c", ["lost"]), deliver("d", ["lost"]))
+    expect states() == ["waiting: a", "waiting: b", "waiting: c"]
+    _ = deliver("both", ["b", "a"])
+    expect states() == ["waiting: a", "waiting: c"]
+  })
+}
+
+test "an acknowledgment doesn't answer a customer, even if it isn't marked" with scenarios {
+  with_folder(() => {
+    _ = deliver("refund")
+    _ = deliver("ack", ["refund"], "help@shop.test", each(automatic, ""))
+    _ = deliver("away", fields: automatic)
+    expect states("") == ["waiting: refund"]
+    expect states() == ["waiting: refund", "no customer: away"]
   })
 }

@@ -1,0 +1,42 @@
+// Words and lays out what a founder reads. Mail is untrusted, so none of it gets to a terminal with
+// its control characters.
+import time
+import unicode
+import ./conversation { Conversation }
+import ./message { Message }
+
+// What a founder types to name a message's conversation. It still works after a join.
+pub fn handle(message: Message) -> Text { message.key.first_bytes(8) }
+
+fn minute(moment: Moment) -> Text { time.format(moment).first_bytes(16).replace("T", " ") }
+
+fn state(conversation: Conversation) -> Text {
+  if conversation.holder() is some(draft) { return "claimed by {draft.author}" }
+  if not conversation.waiting().is_empty() { return "waiting" }
+  for _, message in reverse conversation.messages {
+    if message.kind is :reply(answer) { return "answered by {answer.author}" }
+  }
+
+  "no customer"
+}
+
+// One line for each conversation, about its longest-waiting message, or else its first.
+pub fn list(conversations: [Conversation]) -> Text {
+  var rows = List<List<Text>>()
+  for conversation in conversations {
+    first = conversation.messages.first() else continue
+    waiting = conversation.waiting()
+    about = waiting.first() else first
+    rows.push([
+      handle(first),
+      state(conversation),
+      minute(about.arrived),
+      about.address,
+      about.subject,
+    ])
+  }
+
+  if rows.is_empty() { return "Nobody is waiting.\n" }
+  rows.insert(0, ["ID", "STATE", "SINCE (UTC)", "CUSTOMER", "SUBJECT"])
+  unicode.format_table(rows, [])
+}

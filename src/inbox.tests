@@ -1,0 +1,37 @@
+import system { FakeDisk }
+
+fn disk() -> FakeDisk {
+  var disk = FakeDisk.new()
+  disk.files["mail/new/1"] = copy "Subject: one\n\nHello".bytes
+  disk.files["mail/new/.partial"] = copy "Subject: hidden\n".bytes
+  disk.files["mail/cur/2:2,S"] = copy "Subject: two\n".bytes
+  disk
+}
+
+with Fs, Disk, FileInfo, FileControl = disk()
+
+fn subjects(edit inbox: Inbox) -> List<Text> {
+  inbox.refresh()
+  inbox.messages().map(message => message.subject).sorted()
+}
+
+test "it follows the folder as mail is added, moved and removed" {
+  var inbox = Inbox.new("mail", "help@shop.test")
+  expect subjects(edit inbox) == ["one", "two"]
+  io.rename("mail/new/1", "mail/cur/1:2,S")
+  io.remove("mail/cur/2:2,S")
+  io.save("mail/new/3", "Subject: three\n")
+  expect subjects(edit inbox) == ["one", "three"]
+}
+
+test "a field at the end of a long header is found" {
+  io.save("mail/new/1", "{"Received: by a relay\n".repeat(2000)}Subject: late\n\nHello")
+  var inbox = Inbox.new("mail", "help@shop.test")
+  expect subjects(edit inbox) == ["late", "two"]
+}
+
+test "a message that can't be read isn't skipped" {
+  Fs.denied = ["mail/new/1"]
+  var inbox = Inbox.new("mail", "help@shop.test")
+  expect subjects(edit inbox) fails io.Error { reason: :denied, .. }
+}
