@@ -5,8 +5,9 @@ import json
 import smtp
 import uuid
 import extra/mime
-import ./inbox { Inbox }
+import ./inbox { Contents, Inbox }
 import ./ledger { Ledger }
+import ./message { Message }
 import ./refusal { refuse }
 import ./snapshot { Snapshot }
 
@@ -73,6 +74,9 @@ fn Folder.snapshot(self, ledger: Ledger) -> Snapshot {
   messages.sort_by(message => (message.arrived, message.references.size, message.key[..]))
   Snapshot { messages, drafts: ledger.drafts, open_drafts: Set() }
 }
+
+// Returns none if the message is no longer in the folder.
+pub fn Folder.read(edit self, message: Message) -> Contents? { @inbox.read(message.key) }
 
 // Adds a message. It takes the lock, so it can't come between a reply's last check and its queuing.
 pub fn Folder.deliver(self, contents: [u8]) {

@@ -12,6 +12,21 @@ pub fn Inbox.new(top: Path, support_address: Str) -> Inbox { Inbox { top, suppor
 
 pub fn Inbox.messages(self) -> List<Message> { @files.map((_, file) => file.message) }
 
+pub data Contents { path: Path, bytes: List<u8> }
+
+// Returns none if the message is no longer in the folder.
+pub fn Inbox.read(edit self, key: Key) -> Contents? {
+  loop {
+    path = (try @files.get(key)).path
+    bytes = io.read(path) catch io.Error { reason: :missing, .. } {
+      @refresh()
+      continue
+    }
+
+    return Contents { path, bytes }
+  }
+}
+
 // Catches up with the folder. It fails if a message can't be read, since that one might belong to
 // any conversation.
 pub fn Inbox.refresh(edit self) {

@@ -35,3 +35,13 @@ test "a message that can't be read isn't skipped" {
   var inbox = Inbox.new("mail", "help@shop.test")
   expect subjects(edit inbox) fails io.Error { reason: :denied, .. }
 }
+
+test "a message is still read after a mail program has moved it" {
+  var inbox = Inbox.new("mail", "help@shop.test")
+  inbox.refresh()
+  key = inbox.messages()[0].key
+  io.rename("mail/new/1", "mail/cur/1:2,S")
+  expect inbox.read(key)?.bytes == "Subject: one\n\nHello".bytes
+  io.remove("mail/cur/1:2,S")
+  expect inbox.read(key) is none
+}

@@ -16,8 +16,9 @@ Options is cli.Cli { folder as "FOLDER", command as "COMMAND" }
 type Command =
   // set the folder up, to send from an address such as 'Shop <help@shop.example>'
   | init(sender: Text)
-  | deliver        // add the message that's on standard input
-  | list(Listing)  // list the conversations that need attention
+  | deliver         // add the message that's on standard input
+  | list(Listing)   // list the conversations that need attention
+  | show(id: Text)  // print a conversation
 
 data Listing {
   all: Bool,  // include those in which nobody is waiting
@@ -30,11 +31,20 @@ fn list(top: Path, listing: Listing) {
   io.write_stdout(display.list(conversations))
 }
 
+fn show(top: Path, id: Str) {
+  var folder = Folder.open(top)
+  conversation = folder.look().find(id)
+  for message in conversation.messages {
+    io.write_stdout(display.message(message, folder.read(message) else continue))
+  }
+}
+
 fn run(top: Path, command: Command) {
   match command {
     :init(sender) => Folder.create(top, sender)
     :deliver => Folder.open(top).deliver(io.read_stdin())
     :list(listing) => list(top, listing)
+    :show(id) => show(top, id)
   }
 }
 

@@ -108,3 +108,50 @@ test "an acknowledgment doesn't answer a customer, even if it isn't marked" with
     expect states() == ["waiting: refund", "no customer: away"]
   })
 }
+
+test "show prints a conversation, by the ID of any of its messages" with scenarios {
+  with_folder(() => {
+    (first, _, ack) =
+      (deliver("refund"), deliver("other"), deliver("ack", ["refund"], fields: automatic))
+    expect run_command("mail show {each(first, ack, first.first_bytes(5))}").stdout == """
+      --- Customer's message, 2027-03-01 09:00 UTC, {first}
+          From: cy@a.test
+          Subject: refund
+
+          The text of refund.
+
+      --- Automatic reply, 2027-03-01 09:00 UTC, {ack}
+          From: cy@a.test
+          Subject: ack
+
+          The text of ack.
+
+
+      """
+    expect run_command("mail show xyz") == refused("there's no conversation xyz")
+  })
+}
+
+test "an ID that fits two conversations is refused" with scenarios {
+  with_folder(() => {
+    var starts = Set<Text>(), start = ""
+    for n in 0..17 {
+      start = deliver("m{n}").first_bytes(1)
+      if not starts.add(start) { break }
+    }
+
+    expect run_command("mail show {start}").stderr.contains("could be any of these")
+  })
+}
+
+test "mail can't control the terminal, or forge a heading" with scenarios {
+  with_folder(() => {
+    id = deliver(
+      "a",
+      fields: "To: =?utf-8?Q?=1B[2J=0A---_Reply?=\n\n\u{1b}[2J\r--- Reply\n--- Reply\n",
+    )
+    shown = run_command("mail show {id}").stdout
+    expect not shown.has(0x1b) and not shown.has('\r') and not shown.contains("\n--- Reply")
+    expect shown.count("--- Reply") == 3
+  })
+}

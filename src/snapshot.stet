@@ -2,6 +2,7 @@
 import ./conversation { Conversation }
 import ./ledger { Draft }
 import ./message { Message }
+import ./refusal { refuse }
 import ./threads
 
 pub data Snapshot { messages: List<Message>, drafts: List<Draft>, open_drafts: Set<Int> }
@@ -25,4 +26,19 @@ pub fn Snapshot.conversations(self) -> List<Conversation> {
   }
 
   by_label.values()
+}
+
+// Returns the conversation that has a message whose key begins with `handle`.
+pub fn Snapshot.find(self, handle: Str) -> Conversation {
+  if handle.is_empty() { fail refuse("give a conversation's ID, as list prints it") }
+  var found = @conversations()
+  found.retain(
+    conversation => conversation.messages.any(message => message.key.starts_with(handle))
+  )
+  if found.size > 1 {
+    keys = @messages.map(message => message.key).filter(key => key.starts_with(handle))
+    fail refuse("{handle} could be any of these: {keys.join(" ")}")
+  }
+
+  found.pop() else fail refuse("there's no conversation {handle}")
 }
