@@ -1,6 +1,8 @@
 // The rules: who is waiting, who holds a conversation, and whether a reply may be queued.
+import smtp
 import ./ledger { Draft }
 import ./message { Key, Message, is_same_address }
+import ./refusal { refuse }
 
 pub data Conversation {
   messages: List<Message>,  // oldest first, with the replies that were queued here
@@ -64,6 +66,45 @@ pub fn Conversation.holder(self) -> Draft? {
   }
 
   @drafts.filter(draft => @is_claimed_by(draft)).min_by(draft => draft.turn)
+}
+
+// Returns the message that a new draft should answer: that of the customer who has waited longest,
+// or else of the one who wrote last. `to` picks the customer instead.
+pub fn Conversation.message_to_answer(self, to: Str?) -> Message {
+  claim if succeeds { result.kind is :customer and @messages.has(result) }
+
+  @waiting().first_where(message => can_answer(message, to))
+    else @messages.last_where(message => can_answer(message, to))
+    else fail refuse("this conversation has no such customer, or none with a usable address")
+}
+
+fn can_answer(message: Message, to: Str?) -> Bool {
+  message.kind is :customer
+    and smtp.Address.parse_international(message.address) is not none
+    and (if to is some(address) { is_same_address(message.address, address) } else { true })
+}
+
+// Fails unless a founder may now start or resume a draft to this customer.
+pub fn Conversation.check_claim(self, to: Str, again: Bool) {
+  claim succeeds
+    == (@drafts.all(draft => not @is_claimed_by(draft))
+      and (again or @waiting().any(message => is_same_address(message.address, to))))
+
+  if @holder() is some(draft) {
+    fail refuse("{draft.author} is answering this conversation, in draft {draft.number}")
+  }
+
+  if not again and not @waiting().any(message => is_same_address(message.address, to)) {
+    fail refuse("{to} isn't waiting for an answer. To write anyway, add --again")
+  }
+}
+
+// Returns all the names that tie this conversation together.
+pub fn Conversation.links(self) -> List<Text> {
+  var links = Set<Text>()
+  for message in @messages { links.extend(message.links()) }
+  for draft in @drafts { links.extend(draft.links) }
+  links.keys()
 }
 
 // Decides whether a draft may be queued, given the messages that its author has been shown.

@@ -4,9 +4,14 @@ import io
 import json
 import smtp
 import uuid
+
+part drafts
+
 import extra/mime
+import ./conversation { Conversation }
+import ./draft_file
 import ./inbox { Contents, Inbox }
-import ./ledger { Ledger }
+import ./ledger { Draft, Ledger }
 import ./message { Message }
 import ./refusal { refuse }
 import ./snapshot { Snapshot }
@@ -66,13 +71,19 @@ fn save(top: Path, ledger: Ledger) { io.save(ledger_file(top), json.encode(ledge
 
 pub fn Folder.look(edit self) -> Snapshot {
   @inbox.refresh()
+  _lock = lock(@top)
   @snapshot(load(@top))
 }
 
 fn Folder.snapshot(self, ledger: Ledger) -> Snapshot {
   var messages = @inbox.messages() + ledger.replies.map(reply => reply.as_message())
   messages.sort_by(message => (message.arrived, message.references.size, message.key[..]))
-  Snapshot { messages, drafts: ledger.drafts, open_drafts: Set() }
+  var open_drafts = Set<Int>()
+  for draft in ledger.drafts {
+    if @is_open(draft.number) { _ = open_drafts.add(draft.number) }
+  }
+
+  Snapshot { messages, drafts: ledger.drafts, open_drafts }
 }
 
 // Returns none if the message is no longer in the folder.

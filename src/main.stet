@@ -6,7 +6,8 @@ import io
 import system
 import ./display
 import ./folder { Folder }
-import ./refusal { Refusal }
+import ./refusal { Refusal, refuse }
+import ./session
 
 // Answers mail from a shared Maildir, so that no customer is answered twice.
 data Options { folder: cli.File, command: Command }
@@ -16,12 +17,36 @@ Options is cli.Cli { folder as "FOLDER", command as "COMMAND" }
 type Command =
   // set the folder up, to send from an address such as 'Shop <help@shop.example>'
   | init(sender: Text)
-  | deliver         // add the message that's on standard input
-  | list(Listing)   // list the conversations that need attention
-  | show(id: Text)  // print a conversation
+  | deliver                    // add the message that's on standard input
+  | list(Listing)              // list the conversations that need attention
+  | show(id: Text)             // print a conversation
+  | reply(id: Text, Replying)  // claim a conversation, and write a reply in your editor
 
 data Listing {
   all: Bool,  // include those in which nobody is waiting
+}
+
+data Replying {
+  author: Text?,  // your name, if it isn't $USER
+  to: Text?,      // which of the conversation's customers to answer
+  again: Bool,    // write even if the customer has been answered
+}
+
+Replying is cli.Cli { author as "--as NAME", to as "--to ADDRESS" }
+
+fn author(given: Str?) -> Text {
+  name: Str = given else Env.get("USER") else ""
+  if name.is_blank() {
+    fail refuse("USER isn't set, so say who you are with --as NAME")
+  }
+
+  name
+}
+
+fn reply(top: Path, id: Str, options: Replying) {
+  var folder = Folder.open(top)
+  held = folder.start_draft(id, options.to, author(options.author), options.again)
+  session.run(folder, held)
 }
 
 fn list(top: Path, listing: Listing) {
@@ -45,6 +70,7 @@ fn run(top: Path, command: Command) {
     :deliver => Folder.open(top).deliver(io.read_stdin())
     :list(listing) => list(top, listing)
     :show(id) => show(top, id)
+    :reply(id, options) => reply(top, id, options)
   }
 }
 

@@ -1,10 +1,24 @@
 // These tests run the real main on a simulated machine.
-import server/scenarios { CommandResult, main_host, read_file, run_command, wait, write_file }
+import io
+import system
+import server/scenarios {
+  CommandResult, HostProcess, becomes_true, start_command, main_host, read_file, run_command, wait,
+  write_file,
+}
+import ./draft_file
 import ./message
+
+// Stands in for the editor. It adds the text in TYPED to the file, and fails if EDITOR_FAILS is
+// set.
+fn fake_editor() -> u8 {
+  file = system.any_path(Env.args().last() else panic("the editor is given a file"))
+  (io.save(file, concat([io.read(file), Env.get("TYPED") else ""]))) catch _ { return 2 }
+  if Env.get("EDITOR_FAILS") is none { 0 } else { 1 }
+}
 
 // Runs a test on a machine where the folder "mail" has been set up.
 fn with_folder(scene: fn()) {
-  scenarios.run(main, autostart: false, () => {
+  scenarios.run(main, autostart: false, other_programs: _ => fake_editor(), () => {
     expect run_command("mail init 'Shop <help@shop.test>'") == CommandResult {}
     scene()
   })
@@ -50,6 +64,27 @@ fn states(options: Str = "--all") -> List<Text> {
     cells = line.split_text("  ").map(cell => cell.trim()).filter(cell => not cell.is_empty())
     "{cells[1]}: {cells[4]}"
   })
+}
+
+fn prompts(founder: HostProcess) -> Int { founder.stdout().count("as a draft? ") }
+
+// Starts a command that opens the editor, types the text there, and leaves it at its prompt.
+fn begin(name: Str, command: Str, text: Str) -> HostProcess {
+  founder = start_command("USER={name} TYPED='{text}' mail {command}")
+  expect becomes_true(5s, () => prompts(founder) == 1)
+  founder
+}
+
+// Answers the prompt, and returns what's printed until the next one or the end.
+fn choose(founder: HostProcess, choice: Str) -> Text {
+  (printed, asked) = (founder.stdout().size, prompts(founder))
+  founder.type_text("{choice}\n")
+  expect becomes_true(5s, () => prompts(founder) > asked or founder.exit_code() is not none)
+  founder.stdout()[printed..] + founder.stderr()
+}
+
+fn draft_text(number: Int) -> Text? {
+  draft_file.reply_in(try read_file("mail/one-reply/drafts/{number}/reply.txt")).utf8_lossy()
 }
 
 test "a delivered message is in new/, byte for byte" with scenarios {
@@ -153,5 +188,68 @@ test "mail can't control the terminal, or forge a heading" with scenarios {
     shown = run_command("mail show {id}").stdout
     expect not shown.has(0x1b) and not shown.has('\r') and not shown.contains("\n--- Reply")
     expect shown.count("--- Reply") == 3
+  })
+}
+
+test "a reply claims the whole conversation, until its program ends" with scenarios {
+  with_folder(() => {
+    (first, other) = (deliver("refund"), deliver("login"))
+    ann = begin("ann", "reply {first}", "On its way")
+    later = deliver("more", ["refund"])
+    expect states() == ["claimed by ann: refund", "waiting: login"]
+    expect run_command("mail reply {each(first, later)} --as bob")
+      == refused("ann is answering this conversation, in draft 1")
+    _ = begin("bob", "reply {other}", "Try again")
+
+    match each("keep", "kill", "hang up") {
+      "keep" => expect choose(ann, "k") == "one-reply: not queued, but kept as draft 1\n"
+      "kill" => ann.signal(:kill)
+      else => ann.close_input()
+    }
+
+    expect ann.wait_for_exit(5s) is not none
+    expect states() == ["waiting: refund", "claimed by bob: login"]
+    expect draft_text(1) == "On its way"
+  })
+}
+
+test "the conversation is on the screen and in the editor, and editing again keeps the text"
+    with scenarios {
+  with_folder(() => {
+    ann = begin("ann", "reply {deliver("refund")}", "Yes")
+    expect ann.stdout().contains("The text of refund.")
+    expect choose(ann, "") == "Reply to cy@a.test: [e]dit or [k]eep as a draft? "
+    _ = choose(ann, "e")
+    expect draft_text(1) == "Yes\n\nYes"
+    expect read_file("mail/one-reply/drafts/1/reply.txt")?.count("#|     The text of refund.") == 1
+  })
+}
+
+test "a draft is kept if the editor fails" with scenarios {
+  with_folder(() => {
+    result = run_command("EDITOR_FAILS=1 TYPED=Yes mail reply {deliver("refund")} --as ann")
+    expect result.stdout.contains("The editor ended with an error.") and draft_text(1) == "Yes"
+  })
+}
+
+test "an empty draft is dropped, unless the editor has left a file beside it" with scenarios {
+  with_folder(() => {
+    id = deliver("refund")
+    expect choose(begin("ann", "reply {id}", ""), "k").contains("nothing is queued or kept")
+    expect draft_text(1) is none
+
+    ann = begin("ann", "reply {id}", "")
+    write_file("mail/one-reply/drafts/2/.reply.txt.swp", "Unsaved")
+    expect choose(ann, "k").contains("kept as draft 2")
+  })
+}
+
+test "a reply needs an author, and a customer who can be reached" with scenarios {
+  with_folder(() => {
+    expect run_command("USER= mail reply {deliver("a")}").stderr.contains("--as NAME")
+    for id in [deliver("b", fields: automatic), deliver("c", sender: "nobody")] {
+      expect run_command("mail reply {id} --as ann")
+        == refused("this conversation has no such customer, or none with a usable address")
+    }
   })
 }

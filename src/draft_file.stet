@@ -1,0 +1,40 @@
+// The file that the editor opens: the reply, and below it the conversation, for reference.
+//
+// Each line of reference is marked, and there's no dividing line. So text that's typed at the
+// bottom isn't lost, and deleting one line can't send the whole conversation to the customer.
+
+const mark = "#|"
+
+// Returns what the founder wrote, without the blank lines around it. It stays as bytes, so that a
+// draft in another charset isn't damaged.
+pub fn reply_in(file: [u8]) -> List<u8> {
+  var reply = List<u8>()
+  for line in file.split('\n') {
+    if line.starts_with(mark) or (reply.is_empty() and line.trim().is_empty()) { continue }
+    reply.extend(line)
+    reply.push('\n')
+  }
+
+  copy reply.trim_end()
+}
+
+pub fn compose(reply: [u8], to: Str, reference: Str) -> List<u8> {
+  var file = concat([reply, "\n\n"])
+  for line in "Write to {to} above. Lines that begin with {mark} aren't sent.\n\n{reference}".lines() {
+    file.extend("{mark} {line}".trim_end())
+    file.push('\n')
+  }
+
+  file
+}
+
+expect reply_in("\n  Hi\n#| old\n\n# 1\n#|\nBye\n\n") == "  Hi\n\n# 1\nBye".bytes
+
+test "the reply comes back unchanged, with none of the reference" (
+  typed: List<List<u8>>,
+  to: Text,
+  reference: List<Text>,
+) {
+  reply = reply_in(typed.join("\n"))
+  expect reply_in(compose(reply, to, reference.join("\n"))) == reply
+}

@@ -1,0 +1,90 @@
+// Drafts and the claims on them. Each draft has a folder, which its program keeps locked. The
+// system lets go of that lock however the program ends, so a claim is never stale and needs no time
+// limit.
+part of folder
+
+// A draft that this program has locked, and its conversation as that was at the time.
+pub type Claim { pub readonly draft: Draft, pub readonly conversation: Conversation, lock: io.Lock }
+
+fn Folder.draft_folder(self, number: Int) -> Path { "{@top}/one-reply/drafts/{number}" }
+fn Folder.draft_file(self, number: Int) -> Path { "{@draft_folder(number)}/reply.txt" }
+
+// Only call this under the folder's lock, or another program could take this try for a claim.
+fn Folder.is_open(self, number: Int) -> Bool {
+  _lock = io.lock("{@draft_folder(number)}/", 0s) catch e {
+    if e.reason is :busy | :missing { return e.reason is :busy }
+    fail e
+  }
+
+  false
+}
+
+pub fn Folder.start_draft(edit self, handle: Str, to: Str?, author: Str, again: Bool) -> Claim {
+  @inbox.refresh()  // The first look is the slow one, so it's made without the lock.
+  _lock = lock(@top)
+  @inbox.refresh()
+  ledger = load(@top)
+  conversation = @snapshot(ledger).find(handle)
+  question = conversation.message_to_answer(to)
+  draft = Draft {
+    number: ledger.last_turn + 1,
+    author,
+    to: question.address,
+    subject: question.subject,
+    links: [],
+    turn: 0,
+    lost_to: none,
+  }
+
+  @take_turn(ledger, conversation, draft, again)
+}
+
+fn Folder.take_turn(
+  self,
+  take ledger: Ledger,
+  take conversation: Conversation,
+  draft: Draft,
+  again: Bool,
+) -> Claim {
+  conversation.check_claim(draft.to, again)
+  io.make_folders(@draft_folder(draft.number))
+  draft_lock = io.lock("{@draft_folder(draft.number)}/", 0s)
+  claimed = Draft {
+    ..draft,
+    links: conversation.links(),
+    turn: ledger.last_turn + 1,
+    lost_to: none,
+  }
+
+  ledger.add_claim(claimed)
+  save(@top, ledger)
+  Claim { draft: claimed, conversation, lock: draft_lock }
+}
+
+// Returns what has been written, which is nothing if the editor hasn't been opened yet.
+pub fn Folder.draft_text(self, number: Int) -> List<u8> {
+  draft_file.reply_in(io.read(@draft_file(number)) catch io.Error { reason: :missing, .. } { [] })
+}
+
+// Puts the reference below what has been written, and returns the file for the editor.
+pub fn Folder.prepare_draft(self, held: Claim, reference: Str) -> Path {
+  file = @draft_file(held.draft.number)
+  io.save(file, draft_file.compose(@draft_text(held.draft.number), held.draft.to, reference))
+  file
+}
+
+// Removes a draft that has no text, and no swap file or backup in which an editor may have some.
+pub fn Folder.discard_if_untouched(self, held: Claim) -> Bool {
+  number = held.draft.number
+  has_other_files = io.list_names(@draft_folder(number)).any(name => name != "reply.txt")
+  if has_other_files or not @draft_text(number).is_empty() { return false }
+  _lock = lock(@top)
+  @remove_draft(load(@top), number)
+  true
+}
+
+fn Folder.remove_draft(self, take ledger: Ledger, number: Int) {
+  ledger.remove_draft(number)
+  save(@top, ledger)
+  io.remove_tree(@draft_folder(number))
+}
