@@ -1,0 +1,80 @@
+// Turns a draft into the mail that goes to the customer.
+import printf
+import smtp
+import ./conversation { Conversation }
+import ./ledger { Draft, Ledger, Reply }
+import ./message { Message, is_same_address }
+import ./refusal { refuse }
+
+pub data Outgoing { reply: Reply, contents: Text }
+
+// `name` is one that no other reply has, made of letters, digits and hyphens.
+pub fn compose(
+  ledger: Ledger,
+  conversation: Conversation,
+  draft: Draft,
+  text: Str,
+  name: Str,
+  now: Moment,
+) -> Outgoing {
+  references = references_to(conversation.messages.last_where(message => {
+    message.kind is :customer and is_same_address(message.address, draft.to)
+  }))
+
+  var headers = List<smtp.Header>()
+  if references.last() is some(parent) {
+    headers.push(smtp.Header { name: "In-Reply-To", value: "<{parent}>" })
+    headers.push(smtp.Header {
+      name: "References",
+      value: references.map(id => "<{id}>").join(" "),
+    })
+  }
+
+  id = "{name}@{ledger.address.cut_last('@').1 else ledger.address}"
+  mail = smtp.Mail {
+    sender: mailbox(ledger.name, ledger.address),
+    to: [mailbox("", draft.to)],
+    subject: reply_subject(draft.subject),
+    text: "{text}\n",
+    headers,
+    message_id: id,
+  }
+
+  var written = ""
+  mail.write(now, name, edit written) catch e { fail refuse("the reply can't be written: {e}") }
+  contents = written.replace("\r\n", "\n")  // This is what a local sendmail expects.
+  reply = Reply {
+    key: message.key_of_file(name, contents.size),
+    author: draft.author,
+    queued: now,
+    id,
+    references,
+    to: draft.to,
+    subject: mail.subject,
+    answered: conversation.answered_by_reply_to(draft.to),
+  }
+
+  Outgoing { reply, contents }
+}
+
+fn mailbox(name: Str, address: Str) -> smtp.Mailbox {
+  parsed = smtp.Address.parse_international(address) else fail refuse("{address} isn't an address")
+  smtp.Mailbox { name, address: parsed }
+}
+
+fn reply_subject(subject: Str) -> Text {
+  plain = printf.replace_control_chars(subject.words().list().join(" "))
+  if plain.first_bytes(3).equals_no_case_ascii("re:") { plain } else { "Re: {plain}".trim_end() }
+}
+
+// An ID that can't go in a header is left out, so that no customer's mail is impossible to answer.
+fn references_to(parent: Message?) -> List<Text> {
+  some(message) = parent else return []
+  var ids = copy message.references
+  if message.id is some(id) { ids.push(id) }
+  ids.filter(
+    id => id.size <= max_id_bytes and id.bytes.all(b => b is '!'..='~') and not id.contains("=?")
+  )
+}
+
+const max_id_bytes = 898  // With its brackets, this is the longest word that smtp writes as it is.

@@ -1,0 +1,61 @@
+import extra/mime
+
+fn answer(question: [u8], text: Str) -> Outgoing {
+  asked =
+    message.parse("key", Moment.epoch(), concat(["From: cy@a.test\n", question]), "help@shop.test")
+  draft = Draft {
+    number: 1,
+    author: "ann",
+    to: "cy@a.test",
+    subject: asked.subject,
+    links: [],
+    turn: 1,
+    lost_to: none,
+  }
+
+  conversation = Conversation { messages: [asked], drafts: [draft], open_drafts: Set() }
+  ledger = Ledger { name: "Shop", address: "help@shop.test" }
+  compose(ledger, conversation, draft, text, "reply-0001", Moment.epoch())
+}
+
+test "a reply follows the customer's message" {
+  outgoing = answer("Subject: Refund\nMessage-ID: <2@a>\nReferences: <1@a>\n", "Done.")
+  expect outgoing.reply.answered == ["key"]
+  expect outgoing.contents == """
+    Date: Thu, 01 Jan 1970 00:00:00 +0000
+    From: Shop <help@shop.test>
+    To: cy@a.test
+    Subject: Re: Refund
+    Message-ID: <reply-0001@shop.test>
+    In-Reply-To: <2@a>
+    References: <1@a> <2@a>
+    MIME-Version: 1.0
+    Content-Type: text/plain; charset=us-ascii
+    Content-Transfer-Encoding: 7bit
+
+    Done.
+
+    """
+}
+
+expect reply_subject("RE: a\r\n b") == "RE: a b" and reply_subject("") == "Re:"
+
+test "the longest ID is kept, and a longer one is left out" {
+  id = "x".repeat(896) + "@a"
+  expect answer("Message-ID: <{id}>\n", "Hi").reply.references == [id]
+  expect answer("Message-ID: <x{id}>\n", "Hi").reply.references.is_empty()
+}
+
+test "whatever a customer's header says, the reply goes to them alone" (junk: Text) {
+  encoded = "=?utf-8?Q?=0D=0ABcc:_spy@b.test?="
+  question =
+    each("Subject: {junk}{encoded}\n", "Message-ID: <{junk}>\n", "References: <{encoded}> {junk}\n")
+  headers = mime.Headers.parse(answer(question, "Hi").contents)
+  expect headers.get_all("to") == ["cy@a.test".bytes] and headers.get("bcc") is none
+}
+
+test "the customer reads what the founder wrote" (text: Text) {
+  (root, problems) = mime.parse(answer("", text).contents, mime.Limits {})
+  expect problems.is_empty()
+  expect root.text_strict() == "{text}\n".replace("\r\n", "\n")
+}
