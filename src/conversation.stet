@@ -68,6 +68,17 @@ pub fn Conversation.holder(self) -> Draft? {
   @drafts.filter(draft => @is_claimed_by(draft)).min_by(draft => draft.turn)
 }
 
+// Returns the numbers of the other drafts that have a claim on this conversation.
+pub fn Conversation.rivals_of(self, number: Int) -> List<Int> {
+  claim every draft in @drafts {
+    if draft.number != number and @is_claimed_by(draft) { result.has(draft.number) }
+  }
+
+  @drafts
+    .filter(draft => draft.number != number and @is_claimed_by(draft))
+    .map(draft => draft.number)
+}
+
 // Returns the message that a new draft should answer: that of the customer who has waited longest,
 // or else of the one who wrote last. `to` picks the customer instead.
 pub fn Conversation.message_to_answer(self, to: Str?) -> Message {

@@ -23,7 +23,7 @@ pub fn Folder.start_draft(edit self, handle: Str, to: Str?, author: Str, again: 
   @inbox.refresh()  // The first look is the slow one, so it's made without the lock.
   _lock = lock(@top)
   @inbox.refresh()
-  ledger = load(@top)
+  ledger = @settled_ledger()
   conversation = @snapshot(ledger).find(handle)
   question = conversation.message_to_answer(to)
   draft = Draft {
@@ -79,7 +79,7 @@ pub fn Folder.discard_if_untouched(self, held: Claim) -> Bool {
   has_other_files = io.list_names(@draft_folder(number)).any(name => name != "reply.txt")
   if has_other_files or not @draft_text(number).is_empty() { return false }
   _lock = lock(@top)
-  @remove_draft(load(@top), number)
+  @remove_draft(@settled_ledger(), number)
   true
 }
 

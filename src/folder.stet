@@ -5,15 +5,17 @@ import json
 import smtp
 import uuid
 
-part drafts
+part drafts, outbox
 
 import extra/mime
-import ./conversation { Conversation }
+import ./conversation { Conversation, Verdict }
 import ./draft_file
 import ./inbox { Contents, Inbox }
-import ./ledger { Draft, Ledger }
+import ./ledger { Draft, Ledger, Queuing }
 import ./message { Message }
+import ./outgoing
 import ./refusal { refuse }
+import ./seen { Seen }
 import ./snapshot { Snapshot }
 
 pub type Folder { top: Path, inbox: Inbox }
@@ -72,7 +74,7 @@ fn save(top: Path, ledger: Ledger) { io.save(ledger_file(top), json.encode(ledge
 pub fn Folder.look(edit self) -> Snapshot {
   @inbox.refresh()
   _lock = lock(@top)
-  @snapshot(load(@top))
+  @snapshot(@settled_ledger())
 }
 
 fn Folder.snapshot(self, ledger: Ledger) -> Snapshot {
@@ -87,7 +89,9 @@ fn Folder.snapshot(self, ledger: Ledger) -> Snapshot {
 }
 
 // Returns none if the message is no longer in the folder.
-pub fn Folder.read(edit self, message: Message) -> Contents? { @inbox.read(message.key) }
+pub fn Folder.read(edit self, message: Message) -> Contents? {
+  if message.kind is :reply(_) { @read_reply(message.key) } else { @inbox.read(message.key) }
+}
 
 // Adds a message. It takes the lock, so it can't come between a reply's last check and its queuing.
 pub fn Folder.deliver(self, contents: [u8]) {

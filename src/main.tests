@@ -1,6 +1,7 @@
 // These tests run the real main on a simulated machine.
 import io
 import system
+import extra/mime
 import server/scenarios {
   CommandResult, HostProcess, becomes_true, start_command, main_host, read_file, run_command, wait,
   write_file,
@@ -86,6 +87,16 @@ fn choose(founder: HostProcess, choice: Str) -> Text {
 fn draft_text(number: Int) -> Text? {
   draft_file.reply_in(try read_file("mail/one-reply/drafts/{number}/reply.txt")).utf8_lossy()
 }
+
+// Returns each queued reply's recipient and text.
+fn outbox() -> List<Text> {
+  files_in("outbox").map(contents => {
+    (root, _) = mime.parse(contents, mime.Limits {})
+    "{root.headers.get_text("to") else ""}: {root.text_lossy().trim_end()}"
+  })
+}
+
+const queued = "Queued the reply to cy@a.test.\n"
 
 test "a delivered message is in new/, byte for byte" with scenarios {
   with_folder(() => {
@@ -218,7 +229,7 @@ test "the conversation is on the screen and in the editor, and editing again kee
   with_folder(() => {
     ann = begin("ann", "reply {deliver("refund")}", "Yes")
     expect ann.stdout().contains("The text of refund.")
-    expect choose(ann, "") == "Reply to cy@a.test: [e]dit or [k]eep as a draft? "
+    expect choose(ann, "") == "Reply to cy@a.test: [s]end, [e]dit or [k]eep as a draft? "
     _ = choose(ann, "e")
     expect draft_text(1) == "Yes\n\nYes"
     expect read_file("mail/one-reply/drafts/1/reply.txt")?.count("#|     The text of refund.") == 1
@@ -251,5 +262,97 @@ test "a reply needs an author, and a customer who can be reached" with scenarios
       expect run_command("mail reply {id} --as ann")
         == refused("this conversation has no such customer, or none with a usable address")
     }
+  })
+}
+
+test "a queued reply answers the customer, until they write again" with scenarios {
+  with_folder(() => {
+    id = deliver("refund")
+    ann = begin("ann", "reply {id}", "On its way")
+    _ = deliver("unrelated")
+    expect choose(ann, "s") == queued and ann.exit_code() == 0
+    expect outbox() == ["cy@a.test: On its way"] and draft_text(1) is none
+    expect run_command("mail show {id}").stdout.contains("--- Reply by ann")
+    expect run_command("mail reply {id} --as bob")
+      == refused("cy@a.test isn't waiting for an answer. To write anyway, add --again")
+
+    // These name only our reply, and not the customer's first message.
+    sent_id = mime.Headers.parse(files_in("outbox")[0]).get_text("message-id") else ""
+    _ = deliver("away", fields: "In-Reply-To: {sent_id}\n{automatic}")
+    expect states() == ["answered by ann: refund", "waiting: unrelated"]
+    _ = deliver("where", fields: "In-Reply-To: {sent_id}\n")
+    expect states() == ["waiting: where", "waiting: unrelated"]
+  })
+}
+
+test "new mail holds a reply back each time, and the claim is kept meanwhile" with scenarios {
+  with_folder(() => {
+    ann = begin("ann", "reply {deliver("refund")}", "On its way")
+    for name in ["wait", "stop"] {
+      _ = deliver(name, ["refund"], fields: each("", automatic))
+      printed = choose(ann, "s")
+      expect printed.count("The text of") == 1 and printed.contains("The text of {name}.")
+      expect printed.contains("Held back, because of the 1 message above.")
+      expect outbox().is_empty() and states() == ["claimed by ann: refund"]
+    }
+
+    expect choose(ann, "s") == queued and states() == ["answered by ann: refund"]
+  })
+}
+
+test "a message is new even if it's backdated, reuses an ID or has only now been finished"
+    with scenarios {
+  with_folder(() => {
+    ann = begin("ann", "reply {deliver("refund")}", "On its way")
+    contents = "Message-ID: <refund@test>\nDate: 1 Jan 1999 00:00 +0000\n\nCancel that"
+    write_file(each("mail/new/0", "mail/cur/0:2,S", "mail/new/refund"), contents)
+    expect choose(ann, "s").contains("Cancel that") and outbox().is_empty()
+  })
+}
+
+test "when claimed conversations join, the earlier claim wins and both drafts survive"
+    with scenarios {
+  with_folder(() => {
+    (first, second) = (deliver("refund"), deliver("login"))
+    ann = begin("ann", "reply {each(first, second)}", "From Ann")
+    free = if ann.stdout().contains("refund") { second } else { first }
+    bob = begin("bob", "reply {free}", "From Bob")
+    _ = deliver("both", ["refund", "login"])
+    bob_goes_first = each(true, false)
+    if bob_goes_first {
+      expect choose(bob, "s").contains("one that ann claimed first")
+    }
+
+    expect choose(ann, "s").contains("Held back, because of the 2 messages above.")
+    expect draft_text(1) == "From Ann" and draft_text(2) == "From Bob"
+    expect choose(ann, "s") == queued
+    if not bob_goes_first {
+      printed = choose(bob, "s")
+      expect printed.contains("From Ann") and printed.contains("one that ann claimed first")
+    }
+
+    expect bob.exit_code() == 1 and draft_text(2) == "From Bob"
+    expect outbox() == ["cy@a.test: From Ann"] and states() == ["answered by ann: refund"]
+  })
+}
+
+test "two customers in one conversation each get their own reply" with scenarios {
+  with_folder(() => {
+    id = deliver("first", ["newsletter"], "di@b.test")
+    _ = deliver("second", ["newsletter"])
+    expect choose(begin("ann", "reply {id} --to CY@a.test", "Hi Cy"), "s") == queued
+    expect states() == ["waiting: first"]
+    _ = choose(begin("bob", "reply {id}", "Hi Di"), "s")
+    expect outbox() == ["cy@a.test: Hi Cy", "di@b.test: Hi Di"]
+    expect states() == ["answered by bob: first"]
+  })
+}
+
+test "a draft that's empty or isn't UTF-8 is left for its author to mend" with scenarios {
+  with_folder(() => {
+    ann = begin("ann", "reply {deliver("refund")}", "")
+    expect choose(ann, "s").starts_with("The draft is empty.")
+    write_file("mail/one-reply/drafts/1/reply.txt", [0xe9])
+    expect choose(ann, "s").starts_with("The draft isn't in UTF-8.") and outbox().is_empty()
   })
 }

@@ -1,6 +1,7 @@
-// One founder's turn at one draft, from the claim until the draft is put down.
+// One founder's turn at one draft, from the claim until the draft is queued or put down.
 import io
 import system
+import tasks
 import ./display
 import ./editor
 import ./folder { Claim, Folder }
@@ -10,19 +11,66 @@ import ./seen { Seen }
 
 type Session { folder: Folder, held: Claim, seen: Seen }
 
-type Choice = edit_again | keep
+type Choice = send | edit_again | keep
 
+// Succeeds only if the reply was queued.
 pub fn run(take folder: Folder, take held: Claim) {
-  messages = copy held.conversation.messages
   var session = Session { folder, held, seen: Seen.new() }
-  session.show(messages)
-  session.open_editor()
+  session.converse() catch io.Error(problem) {
+    number = session.held.draft.number
+    io.print_error("one-reply: draft {number} is kept, unless list shows that it was queued")
+    fail problem
+  }
+}
+
+fn Session.converse(edit self) {
+  @show(@held.conversation.messages)
+  @open_editor()
   loop {
-    match session.ask() {
-      :edit_again => session.open_editor()
-      :keep => fail refuse(session.put_down())
+    match @ask() {
+      :send => if @try_to_send() { return }
+      :edit_again => @open_editor()
+      :keep => fail refuse(@put_down())
     }
   }
+}
+
+// Returns whether the reply was queued. If not, the author keeps the claim and is asked again.
+fn Session.try_to_send(edit self) -> Bool {
+  text = @folder.draft_text(@held.draft.number).into_text() else {
+    say("The draft isn't in UTF-8. Save it as that, and send it again.")
+    return false
+  }
+
+  if text.is_empty() {
+    say("The draft is empty.")
+    return false
+  }
+
+  attempt = @folder.try_to_queue(@held, text, @seen)
+  match attempt.verdict {
+    :clear => say("Queued the reply to {@held.draft.to}.")
+    :unseen(missed) => {
+      say("")
+      @show(missed)
+      say("Held back, because of the {missed.size.with_noun("message", "messages")} above.")
+      drop_typed_ahead()
+    }
+    :lost(winner) => {
+      say("")
+      @show(attempt.conversation.messages.filter(message => not @seen.keys.has(message.key)))
+      say("This conversation has turned out to be part of one that {winner} claimed first.")
+      fail refuse(@put_down())
+    }
+  }
+
+  attempt.verdict is :clear
+}
+
+// A second "s" that was typed before the new mail appeared isn't a decision about that mail.
+fn drop_typed_ahead() {
+  if not Terminal.is_terminal(:input) { return }
+  while tasks.limit_waits(20ms, () => Stdin.read(4096)) is :ok(_) {}
 }
 
 fn Session.show(edit self, messages: [Message]) {
@@ -38,13 +86,16 @@ fn Session.open_editor(self) {
 // There's no default, and the end of the input keeps the draft.
 fn Session.ask(self) -> Choice {
   loop {
-    io.write_stdout("Reply to {display.safe(@held.draft.to)}: [e]dit or [k]eep as a draft? ")
+    io.write_stdout(
+      "Reply to {display.safe(@held.draft.to)}: [s]end, [e]dit or [k]eep as a draft? "
+    )
     answer = io.read_stdin_line(system.no_limit) else {
       say("")
       return :keep
     }
 
     match answer.trim().lower_ascii().utf8_lossy() {
+      "s" | "send" => return :send
       "e" | "edit" => return :edit_again
       "k" | "keep" => return :keep
       else => {}

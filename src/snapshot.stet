@@ -28,6 +28,23 @@ pub fn Snapshot.conversations(self) -> List<Conversation> {
   by_label.values()
 }
 
+pub fn Snapshot.conversation_of_draft(self, index: Size) -> Conversation {
+  require index < @drafts.size
+
+  labels = @labels()
+  own = labels[@messages.size + index]
+  var messages = List<Message>(), drafts = List<Draft>()
+  for at, message in @messages {
+    if labels[at] == own { messages.push(message) }
+  }
+
+  for at, draft in @drafts {
+    if labels[@messages.size + at] == own { drafts.push(draft) }
+  }
+
+  Conversation { messages, drafts, open_drafts: @open_drafts }
+}
+
 // Returns the conversation that has a message whose key begins with `handle`.
 pub fn Snapshot.find(self, handle: Str) -> Conversation {
   if handle.is_empty() { fail refuse("give a conversation's ID, as list prints it") }

@@ -1,0 +1,79 @@
+// Queuing a reply, once and only once.
+//
+// The reply is staged in a file, the ledger notes that it's on its way, and the file is renamed
+// into outbox/. That rename is what queues it. The sender may remove it from there at once, so
+// after a crash it's the staged file that tells what happened: the reply was queued just if that is
+// gone.
+part of folder
+
+// `verdict` is clear if the reply was queued.
+pub data Attempt { verdict: Verdict, conversation: Conversation }
+
+fn Folder.staged_file(self) -> Path { "{@top}/one-reply/staged.eml" }
+fn Folder.sent_file(self, key: Str) -> Path { "{@top}/one-reply/sent/{key}.eml" }
+
+pub fn Folder.try_to_queue(edit self, held: Claim, text: Str, seen: Seen) -> Attempt {
+  _lock = lock(@top)
+  var ledger = @settled_ledger()
+  number = held.draft.number
+  at = ledger.drafts.find_where(draft => draft.number == number)
+    else fail refuse("draft {number} is no longer in the ledger")
+  first = @judge(ledger, at, seen)
+  if first.verdict is not :clear { return first }
+
+  name = unique_name()
+  mail = outgoing.compose(ledger, first.conversation, ledger.drafts[at], text, name, Clock.now())
+  io.save(@staged_file(), mail.contents)
+  ledger.queuing = Queuing {
+    reply: mail.reply,
+    draft: number,
+    rivals: first.conversation.rivals_of(number),
+  }
+
+  save(@top, ledger)
+  io.save(@sent_file(mail.reply.key), mail.contents)
+
+  // Those saves take a while, and a delivery script needn't wait for the lock. So look once more.
+  last = @judge(ledger, at, seen)
+  if last.verdict is :clear { @move_to_outbox(name) }
+  _ = @settled_ledger()
+  last
+}
+
+// Looks at the folder as it is now, and judges the draft that's at this index in the ledger.
+fn Folder.judge(edit self, ledger: Ledger, at: Size, seen: Seen) -> Attempt {
+  @inbox.refresh()
+  conversation = @snapshot(ledger).conversation_of_draft(at)
+  Attempt { verdict: conversation.verdict(ledger.drafts[at], seen.keys), conversation }
+}
+
+fn Folder.move_to_outbox(self, name: Str) { io.rename(@staged_file(), "{@top}/outbox/{name}.eml") }
+
+// Reads the ledger, and settles a reply that was on its way. One that's still staged goes back to
+// being a draft, and is never queued from here, since mail may have come that its author hasn't
+// seen.
+fn Folder.settled_ledger(self) -> Ledger {
+  var ledger = load(@top)
+  queuing = ledger.queuing.take() else return ledger
+  if io.exists(@staged_file()) {
+    io.remove(@sent_file(queuing.reply.key))
+    save(@top, ledger)
+    io.remove(@staged_file())  // Any sooner, and a crash would make the reply look queued.
+  } else {
+    io.sync_all(["{@top}/outbox", "{@top}/one-reply"])  // A crash may have come before this.
+    io.remove_tree(@draft_folder(queuing.draft))
+    ledger.record_queued(queuing)
+    save(@top, ledger)
+  }
+
+  ledger
+}
+
+fn Folder.read_reply(self, key: Str) -> Contents {
+  path = @sent_file(key)
+  bytes = io.read(path) catch io.Error { reason: :missing, .. } {
+    "\n[Its copy has been removed.]".bytes
+  }
+
+  Contents { path, bytes }
+}
