@@ -5,6 +5,7 @@ import time
 import unicode
 import ./conversation { Conversation }
 import ./inbox { Contents }
+import ./ledger { Draft }
 import ./message { Message }
 import ./readable
 
@@ -23,25 +24,25 @@ fn state(conversation: Conversation) -> Text {
   "no customer"
 }
 
-// One line for each conversation, about its longest-waiting message, or else its first.
 pub fn list(conversations: [Conversation]) -> Text {
-  var rows = List<List<Text>>()
-  for conversation in conversations {
-    first = conversation.messages.first() else continue
-    waiting = conversation.waiting()
-    about = waiting.first() else first
-    rows.push([
-      handle(first),
-      state(conversation),
-      minute(about.arrived),
-      about.address,
-      about.subject,
-    ])
+  if conversations.is_empty() { return "Nobody is waiting.\n" }
+  var rows: List<List<Text>> = [["ID", "STATE", "SINCE (UTC)", "CUSTOMER", "DRAFTS", "SUBJECT"]]
+  for conversation in conversations { rows.push(row(conversation)) }
+  unicode.format_table(rows, [])
+}
+
+// A row describes the message that has waited longest, or else the first.
+fn row(conversation: Conversation) -> List<Text> {
+  numbers = conversation.drafts.map(draft => "{draft.number}").join(",")
+  drafts: Str = if numbers.is_empty() { "-" } else { numbers }
+  first = conversation.messages.first() else {
+    draft = conversation.drafts.first() else panic("a conversation has a message or a draft")
+    return ["-", state(conversation), "-", draft.to, drafts, draft.subject]
   }
 
-  if rows.is_empty() { return "Nobody is waiting.\n" }
-  rows.insert(0, ["ID", "STATE", "SINCE (UTC)", "CUSTOMER", "SUBJECT"])
-  unicode.format_table(rows, [])
+  waiting = conversation.waiting()
+  about = waiting.first() else first
+  [handle(first), state(conversation), minute(about.arrived), about.address, drafts, about.subject]
 }
 
 pub fn safe(text: Str) -> Text { printf.replace_control_chars(text.replace("\t", "    ")) }
@@ -66,4 +67,10 @@ pub fn message(mail: Message, contents: Contents) -> Text {
 
   heading = "{title}, {minute(mail.arrived)} UTC, {handle(mail)}"
   section(heading, readable.lines(contents.bytes, contents.path.display()))
+}
+
+pub fn draft(conversation: Conversation, draft: Draft, text: [u8]) -> Text {
+  status = if conversation.open_drafts.has(draft.number) { "open now" } else { "kept" }
+  lines = text.utf8_lossy().lines().map(line => "{line}")
+  section("Draft {draft.number} by {draft.author} to {draft.to}, not sent, {status}", lines)
 }

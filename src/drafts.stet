@@ -39,6 +39,35 @@ pub fn Folder.start_draft(edit self, handle: Str, to: Str?, author: Str, again: 
   @take_turn(ledger, conversation, draft, again)
 }
 
+// Claims a kept draft's conversation. This is a new claim, so it comes after any that's been made.
+pub fn Folder.resume_draft(edit self, number: Int, author: Str, again: Bool) -> Claim {
+  @inbox.refresh()
+  _lock = lock(@top)
+  @inbox.refresh()
+  ledger = @settled_ledger()
+  at = @find_kept_draft(ledger, number)
+  draft = Draft { ..ledger.drafts[at], author }
+  @take_turn(ledger, @snapshot(ledger).conversation_of_draft(at), draft, again)
+}
+
+pub fn Folder.discard_draft(self, number: Int) {
+  _lock = lock(@top)
+  ledger = @settled_ledger()
+  _ = @find_kept_draft(ledger, number)
+  @remove_draft(ledger, number)
+}
+
+// Returns the draft's index in the ledger, and fails if someone has it open.
+fn Folder.find_kept_draft(self, ledger: Ledger, number: Int) -> Size {
+  at = ledger.drafts.find_where(draft => draft.number == number)
+    else fail refuse("there's no draft {number}")
+  if @is_open(number) {
+    fail refuse("{ledger.drafts[at].author} has draft {number} open")
+  }
+
+  at
+}
+
 fn Folder.take_turn(
   self,
   take ledger: Ledger,

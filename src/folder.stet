@@ -102,5 +102,5 @@ pub fn Folder.deliver(self, contents: [u8]) {
   io.rename("{@top}/tmp/{name}", "{@top}/new/{name}")
 }
 
-// Returns a file name that no other run will choose. These sort by the second that they were made.
-pub fn unique_name() -> Text { "{Clock.now().seconds()}-{uuid.v4(Random.bytes(16))}" }
+// Returns a file name that no other run will choose. These sort in the order that they were made.
+pub fn unique_name() -> Text { "{Clock.now().micros()}-{uuid.v4(Random.bytes(16))}" }

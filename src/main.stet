@@ -15,15 +15,16 @@ data Options { folder: cli.File, command: Command }
 Options is cli.Cli { folder as "FOLDER", command as "COMMAND" }
 
 type Command =
-  // set the folder up, to send from an address such as 'Shop <help@shop.example>'
-  | init(sender: Text)
-  | deliver                    // add the message that's on standard input
-  | list(Listing)              // list the conversations that need attention
-  | show(id: Text)             // print a conversation
-  | reply(id: Text, Replying)  // claim a conversation, and write a reply in your editor
+  | init(sender: Text)            // set the folder up, as in: init 'Shop <help@shop.example>'
+  | deliver                       // add the message that's on standard input
+  | list(Listing)                 // list who is waiting, and the drafts
+  | show(id: Text)                // print a conversation and its drafts
+  | reply(id: Text, Replying)     // claim a conversation, and start a draft
+  | resume(draft: Int, Resuming)  // claim a conversation, and go on with a draft
+  | discard(draft: Int)           // delete a draft
 
 data Listing {
-  all: Bool,  // include those in which nobody is waiting
+  all: Bool,  // list every conversation
 }
 
 data Replying {
@@ -32,7 +33,13 @@ data Replying {
   again: Bool,    // write even if the customer has been answered
 }
 
+data Resuming {
+  author: Text?,  // your name, if it isn't $USER
+  again: Bool,    // write even if the customer has been answered
+}
+
 Replying is cli.Cli { author as "--as NAME", to as "--to ADDRESS" }
+Resuming is cli.Cli { author as "--as NAME" }
 
 fn author(given: Str?) -> Text {
   name: Str = given else Env.get("USER") else ""
@@ -49,6 +56,12 @@ fn reply(top: Path, id: Str, options: Replying) {
   session.run(folder, held)
 }
 
+fn resume(top: Path, number: Int, options: Resuming) {
+  var folder = Folder.open(top)
+  held = folder.resume_draft(number, author(options.author), options.again)
+  session.run(folder, held)
+}
+
 fn list(top: Path, listing: Listing) {
   var folder = Folder.open(top)
   var conversations = folder.look().conversations()
@@ -62,6 +75,10 @@ fn show(top: Path, id: Str) {
   for message in conversation.messages {
     io.write_stdout(display.message(message, folder.read(message) else continue))
   }
+
+  for draft in conversation.drafts {
+    io.write_stdout(display.draft(conversation, draft, folder.draft_text(draft.number)))
+  }
 }
 
 fn run(top: Path, command: Command) {
@@ -71,6 +88,8 @@ fn run(top: Path, command: Command) {
     :list(listing) => list(top, listing)
     :show(id) => show(top, id)
     :reply(id, options) => reply(top, id, options)
+    :resume(number, options) => resume(top, number, options)
+    :discard(number) => Folder.open(top).discard_draft(number)
   }
 }
 

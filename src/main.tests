@@ -3,8 +3,8 @@ import io
 import system
 import extra/mime
 import server/scenarios {
-  CommandResult, HostProcess, becomes_true, start_command, main_host, read_file, run_command, wait,
-  write_file,
+  CommandResult, HostProcess, becomes_true, start_command, main_host, read_file, remove_file,
+  run_command, wait, write_file,
 }
 import ./draft_file
 import ./message
@@ -29,13 +29,10 @@ fn refused(reason: Str) -> CommandResult {
   CommandResult { exit_code: 1, stderr: "one-reply: {reason}\n" }
 }
 
-// Returns the contents of the files in one of the Maildir's folders.
+// Returns the contents of the files in one of the Maildir's folders, in order of name.
 fn files_in(folder: Str) -> List<Text> {
-  main_host().edit_disk(disk => {
-    disk.files.filter_map((path, contents) => {
-      if path.starts_with("mail/{folder}/") { contents.utf8_lossy() } else { none }
-    })
-  })
+  paths = main_host().edit_disk(disk => disk.files.keys()).sorted()
+  paths.filter(path => path.starts_with("mail/{folder}/")).filter_map(path => read_file(path))
 }
 
 // Delivers a message as a script would, with no lock, and returns its handle. Its name is also its
@@ -63,7 +60,7 @@ fn states(options: Str = "--all") -> List<Text> {
   expect listed.exit_code == 0
   listed.stdout.lines()[1..].map(line => {
     cells = line.split_text("  ").map(cell => cell.trim()).filter(cell => not cell.is_empty())
-    "{cells[1]}: {cells[4]}"
+    "{cells[1]}: {cells[5]}"
   })
 }
 
@@ -129,9 +126,9 @@ test "list has a line for each conversation" with scenarios {
     _ = deliver("more", ["refund"])
     second = deliver("login", sender: "di@b.test")
     expect run_command("mail list").stdout.lines() == [
-      "ID        STATE    SINCE (UTC)       CUSTOMER   SUBJECT",
-      "{first}  waiting  2027-03-01 09:00  cy@a.test  refund",
-      "{second}  waiting  2027-03-01 09:00  di@b.test  login",
+      "ID        STATE    SINCE (UTC)       CUSTOMER   DRAFTS  SUBJECT",
+      "{first}  waiting  2027-03-01 09:00  cy@a.test  -       refund",
+      "{second}  waiting  2027-03-01 09:00  di@b.test  -       login",
     ]
   })
 }
@@ -323,7 +320,9 @@ test "when claimed conversations join, the earlier claim wins and both drafts su
       expect choose(bob, "s").contains("one that ann claimed first")
     }
 
-    expect choose(ann, "s").contains("Held back, because of the 2 messages above.")
+    changes = choose(ann, "s")
+    expect changes.contains("Held back, because of the 2 messages above.")
+      and changes.contains("From Bob")
     expect draft_text(1) == "From Ann" and draft_text(2) == "From Bob"
     expect choose(ann, "s") == queued
     if not bob_goes_first {
@@ -354,5 +353,73 @@ test "a draft that's empty or isn't UTF-8 is left for its author to mend" with s
     expect choose(ann, "s").starts_with("The draft is empty.")
     write_file("mail/one-reply/drafts/1/reply.txt", [0xe9])
     expect choose(ann, "s").starts_with("The draft isn't in UTF-8.") and outbox().is_empty()
+  })
+}
+
+test "either founder can resume a draft, and is shown the whole conversation" with scenarios {
+  with_folder(() => {
+    id = deliver("refund")
+    ann = begin("ann", "reply {id}", "Dear Cy,")
+    expect run_command("mail resume 1 --as bob") == refused("ann has draft 1 open")
+    expect run_command("mail discard 1") == refused("ann has draft 1 open")
+    ann.signal(:kill)
+    _ = deliver("more", ["refund"])
+    expect run_command("mail show {id}").stdout
+      .ends_with("--- Draft 1 by ann to cy@a.test, not sent, kept\n    Dear Cy,\n\n")
+
+    name = each("ann", "bob")
+    founder = begin(name, "resume 1", "Done.")
+    expect founder.stdout().count("The text of") == 2 and choose(founder, "s") == queued
+    expect outbox() == ["cy@a.test: Dear Cy,\n\nDone."]
+      and states() == ["answered by {name}: refund"]
+    expect run_command("mail resume 1 --as ann") == refused("there's no draft 1")
+  })
+}
+
+test "a draft outlives another's answer, but only goes out with --again" with scenarios {
+  with_folder(() => {
+    id = deliver("refund")
+    _ = choose(begin("ann", "reply {id}", "From Ann"), "k")
+    bob = begin("bob", "reply {id}", "From Bob")
+    expect bob.stdout().contains("From Ann")
+    expect run_command("mail resume 1 --as ann")
+      == refused("bob is answering this conversation, in draft 2")
+    expect choose(bob, "s") == queued and states("") == ["answered by bob: refund"]
+    expect run_command("mail resume 1 --as ann").stderr.contains("add --again")
+
+    ann = begin("ann", "resume 1 --again", "")
+    expect ann.stdout().contains("From Bob") and choose(ann, "s") == queued
+    expect outbox() == ["cy@a.test: From Bob", "cy@a.test: From Ann"]
+  })
+}
+
+test "a resumed draft's claim is later than one that was made meanwhile" with scenarios {
+  with_folder(() => {
+    _ = choose(begin("ann", "reply {deliver("refund")}", "From Ann"), "k")
+    _ = begin("bob", "reply {deliver("login")}", "From Bob")
+    ann = begin("ann", "resume 1", "")
+    _ = deliver("both", ["refund", "login"])
+    expect choose(ann, "s").contains("one that bob claimed first")
+  })
+}
+
+test "a draft is listed until it's discarded, even if its mail has been moved away" with scenarios {
+  with_folder(() => {
+    _ = choose(begin("ann", "reply {deliver("refund")}", "From Ann"), "k")
+    remove_file("mail/new/refund")
+    expect states("") == ["no customer: refund"]
+    expect run_command("mail discard 1") == CommandResult {} and draft_text(1) is none
+    expect run_command("mail list").stdout == "Nobody is waiting.\n"
+  })
+}
+
+test "a claim still covers a conversation whose linking message has been moved away"
+    with scenarios {
+  with_folder(() => {
+    (first, second) = (deliver("refund"), deliver("login"))
+    _ = deliver("both", ["refund", "login"])
+    _ = begin("ann", "reply {first}", "From Ann")
+    remove_file("mail/new/both")
+    expect run_command("mail reply {second} --as bob").stderr.contains("ann is answering")
   })
 }

@@ -2,6 +2,7 @@
 import io
 import system
 import tasks
+import ./conversation { Conversation }
 import ./display
 import ./editor
 import ./folder { Claim, Folder }
@@ -9,7 +10,7 @@ import ./message { Message }
 import ./refusal { refuse }
 import ./seen { Seen }
 
-type Session { folder: Folder, held: Claim, seen: Seen }
+type Session { folder: Folder, held: Claim, seen: Seen, other_drafts: Text = "" }
 
 type Choice = send | edit_again | keep
 
@@ -25,6 +26,7 @@ pub fn run(take folder: Folder, take held: Claim) {
 
 fn Session.converse(edit self) {
   @show(@held.conversation.messages)
+  @show_other_drafts(@held.conversation)
   @open_editor()
   loop {
     match @ask() {
@@ -53,6 +55,7 @@ fn Session.try_to_send(edit self) -> Bool {
     :unseen(missed) => {
       say("")
       @show(missed)
+      @show_other_drafts(attempt.conversation)
       say("Held back, because of the {missed.size.with_noun("message", "messages")} above.")
       drop_typed_ahead()
     }
@@ -77,8 +80,16 @@ fn Session.show(edit self, messages: [Message]) {
   for message in messages { @seen.show(message, @folder.read(message) else continue) }
 }
 
+fn Session.show_other_drafts(edit self, conversation: Conversation) {
+  @other_drafts = conversation.drafts
+    .filter(draft => draft.number != @held.draft.number)
+    .map(draft => display.draft(conversation, draft, @folder.draft_text(draft.number)))
+    .join("")
+  io.write_stdout(@other_drafts)
+}
+
 fn Session.open_editor(self) {
-  file = @folder.prepare_draft(@held, @seen.transcript)
+  file = @folder.prepare_draft(@held, @seen.transcript + @other_drafts)
   if not editor.open(file) { say("The editor ended with an error.") }
   io.sync(file) catch io.Error { reason: :missing, .. } {}
 }
