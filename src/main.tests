@@ -1,10 +1,12 @@
 // These tests run the real main on a simulated machine.
 import io
+import sim
 import system
+import tasks
 import extra/mime
 import server/scenarios {
-  CommandResult, HostProcess, becomes_true, start_command, main_host, read_file, remove_file,
-  run_command, wait, write_file,
+  CommandResult, HostProcess, becomes_true, start_command, main_host, power_loss, read_file,
+  remove_file, run_command, wait, write_file,
 }
 import ./draft_file
 import ./message
@@ -421,5 +423,164 @@ test "a claim still covers a conversation whose linking message has been moved a
     _ = begin("ann", "reply {first}", "From Ann")
     remove_file("mail/new/both")
     expect run_command("mail reply {second} --as bob").stderr.contains("ann is answering")
+  })
+}
+
+// Leaves Ann's draft 1 kept, so that `resume` can be run from start to end with its input piped.
+fn keep_a_draft() {
+  _ = choose(begin("ann", "reply {deliver("refund")}", "On its way"), "k")
+}
+
+// Plays the sender, which may empty the outbox before anyone has recovered from a crash.
+fn send_outbox() -> List<Text> {
+  sent = outbox()
+  main_host().run_function(() => {
+    for name in io.list_names("mail/outbox") { io.remove("mail/outbox/{name}") }
+  })
+
+  sent
+}
+
+test "whatever fails, a reply is queued once or is still a draft" with scenarios {
+  set_time_limit(300s)
+  with_folder(() => {
+    keep_a_draft()
+    result = simulate(() => run_command("mail resume 1 --as ann", input: "s\n"))
+    sent = send_outbox()
+    if result.exit_code == 0 { expect sent.size == 1 }
+
+    if sent.is_empty() {
+      expect states() == ["waiting: refund"] and draft_text(1) == "On its way"
+      expect outbox().is_empty()
+      expect run_command("mail resume 1 --as bob", input: "s\n").exit_code == 0
+    } else {
+      expect run_command("mail resume 1 --as bob", input: "s\n") == refused("there's no draft 1")
+    }
+
+    power_loss()
+    expect sent + outbox() == ["cy@a.test: On its way"]
+    expect states() == ["answered by {if sent.is_empty() { "bob" } else { "ann" }}: refund"]
+  })
+}
+
+// More than the number of file operations that sending takes.
+const operations = 150
+
+test "a kill at any point, and then a power cut, leaves a reply or a draft" with scenarios {
+  set_time_limit(300s)
+  with_folder(() => {
+    keep_a_draft()
+    ann = begin("ann", "resume 1", "")
+    operation = each(1..=operations)
+    (_, killed) =
+      sim.pause_at_file_operation(operation, 1m, () => choose(ann, "s"), _ => ann.signal(:kill))
+    if operation == operations { expect killed is none }
+
+    is_queued = not outbox().is_empty()
+    expected = if is_queued { "answered by ann: refund" } else { "waiting: refund" }
+    expect states() == [expected]
+    power_loss()
+    expect states() == [expected] and outbox().is_empty() != is_queued
+    expect draft_text(1) == if is_queued { none } else { "On its way" }
+  })
+}
+
+const late_mail = "From: cy@a.test\nSubject: stop\nReferences: <refund@test>\n\nCancel that"
+
+// Either the late mail held the reply back, or it came afterward and its sender is still waiting.
+fn expect_late_mail_handled(printed: Str, came_first: Bool) {
+  if outbox().is_empty() {
+    expect printed.contains("Cancel that") and states() == ["claimed by ann: refund"]
+  } else {
+    expect not came_first and states() == ["waiting: stop"]
+  }
+}
+
+test "mail that deliver adds before a reply is queued always holds it back" with scenarios {
+  set_time_limit(300s)
+  with_folder(() => {
+    ann = begin("ann", "reply {deliver("refund")}", "On its way")
+    operation = each(1..=operations)
+    (printed, delivery) = sim.pause_at_file_operation(
+      operation,
+      1m,
+      () => choose(ann, "s"),
+      _ => {
+        process = start_command("mail deliver", piped_input: late_mail.bytes)
+        (process, process.wait_for_exit(1s) == 0 and outbox().is_empty())
+      },
+    )
+
+    (process, came_first) = delivery else return
+    expect operation < operations and process.wait_for_exit(5s) == 0
+    expect_late_mail_handled(printed, came_first)
+  })
+}
+
+test "mail that's added with no lock holds a reply back until the reply is fully staged"
+    with scenarios {
+  set_time_limit(300s)
+  with_folder(() => {
+    ann = begin("ann", "reply {deliver("refund")}", "On its way")
+    (printed, delivery) = sim.pause_at_file_operation(
+      each(1..=operations),
+      1m,
+      () => choose(ann, "s"),
+      _ => {
+        write_file("mail/new/stop", late_mail)
+        files_in("one-reply/sent").is_empty()
+      },
+    )
+
+    expect_late_mail_handled(printed, delivery else return)
+  })
+}
+
+test "mail that a mail program moves during the check still holds a reply back" with scenarios {
+  set_time_limit(300s)
+  with_folder(() => {
+    ann = begin("ann", "reply {deliver("refund")}", "On its way")
+    (from, to) = each(
+      ("new/stop", "cur/stop:2,"),
+      ("cur/stop:2,", "cur/stop:2,S"),
+      ("cur/stop:2,", "new/stop"),
+    )
+    write_file("mail/{from}", late_mail)
+    operation = each(1..=50)
+    (printed, moved) = sim.pause_at_file_operation(
+      operation,
+      1m,
+      () => choose(ann, "s"),
+      _ => {
+        remove_file("mail/{from}")
+        write_file("mail/{to}", late_mail)
+      },
+    )
+
+    if operation == 50 { expect moved is none }
+    expect_late_mail_handled(printed, came_first: true)
+  })
+}
+
+test "of three founders who reply at once, just one answers" with scenarios {
+  set_time_limit(300s)
+  with_folder(() => {
+    id = deliver("refund")
+    results = simulate(only: [], () => tasks.map_index(3, n => {
+      run_command("TYPED=Hi mail reply {id} --as founder{n}", input: "s\n")
+    }))
+
+    expect results.map(result => result.exit_code).sorted() == [0, 1, 1]
+    expect outbox() == ["cy@a.test: Hi"]
+  })
+}
+
+test "a reply isn't queued if new mail can't be printed" with scenarios {
+  with_folder(() => {
+    ann = begin("ann", "reply {deliver("refund")}", "On its way")
+    write_file("mail/new/stop", late_mail)
+    ann.close_output()
+    ann.type_text("s\ns\n")
+    expect ann.wait_for_exit(5s) == 3 and outbox().is_empty() and draft_text(1) == "On its way"
   })
 }
