@@ -32,9 +32,11 @@ fn refused(reason: Str) -> CommandResult {
 }
 
 // Returns the contents of the files in one of the Maildir's folders, in order of name.
-fn files_in(folder: Str) -> List<Text> {
+fn files_in(folder: Str, suffix: Str = "") -> List<Text> {
   paths = main_host().edit_disk(disk => disk.files.keys()).sorted()
-  paths.filter(path => path.starts_with("mail/{folder}/")).filter_map(path => read_file(path))
+  paths
+    .filter(path => path.starts_with("mail/{folder}/") and path.ends_with(suffix))
+    .filter_map(path => read_file(path))
 }
 
 // Delivers a message as a script would, with no lock, and returns its handle. Its name is also its
@@ -89,7 +91,7 @@ fn draft_text(number: Int) -> Text? {
 
 // Returns each queued reply's recipient and text.
 fn outbox() -> List<Text> {
-  files_in("outbox").map(contents => {
+  files_in("outbox", ".eml").map(contents => {
     (root, _) = mime.parse(contents, mime.Limits {})
     "{root.headers.get_text("to") else ""}: {root.text_lossy().trim_end()}"
   })
@@ -276,7 +278,7 @@ test "a queued reply answers the customer, until they write again" with scenario
       == refused("cy@a.test isn't waiting for an answer. To write anyway, add --again")
 
     // These name only our reply, and not the customer's first message.
-    sent_id = mime.Headers.parse(files_in("outbox")[0]).get_text("message-id") else ""
+    sent_id = mime.Headers.parse(files_in("outbox", ".eml")[0]).get_text("message-id") else ""
     _ = deliver("away", fields: "In-Reply-To: {sent_id}\n{automatic}")
     expect states() == ["answered by ann: refund", "waiting: unrelated"]
     _ = deliver("where", fields: "In-Reply-To: {sent_id}\n")
@@ -435,7 +437,9 @@ fn keep_a_draft() {
 fn send_outbox() -> List<Text> {
   sent = outbox()
   main_host().run_function(() => {
-    for name in io.list_names("mail/outbox") { io.remove("mail/outbox/{name}") }
+    for name in io.list_names("mail/outbox") {
+      if name.ends_with(".eml") { io.remove("mail/outbox/{name}") }
+    }
   })
 
   sent
@@ -582,5 +586,159 @@ test "a reply isn't queued if new mail can't be printed" with scenarios {
     ann.close_output()
     ann.type_text("s\ns\n")
     expect ann.wait_for_exit(5s) == 3 and outbox().is_empty() and draft_text(1) == "On its way"
+  })
+}
+
+// A model of the spec, which calls none of the program's rules. Mail is about one of a few topics,
+// and a message that names two topics makes them one conversation.
+type Topic = a | b | c
+type Founder = ann | bob
+type Sender = cy | di | robot
+
+type Step =
+  | mail(Topic, Topic, Sender)
+  | start(Founder, Topic)
+  | take_over(Founder, newest: Bool)
+  | send(Founder)
+  | kill(Founder)
+
+type Steps = List<Step> where it.size <= 30
+
+data ModelMail { topic: Topic, text: Text, waiting: Text? }  // `waiting` is the customer's address
+data ModelDraft { number: Int, topic: Topic, to: Text, text: Text }
+
+data ModelClaim {
+  process: HostProcess,
+  draft: ModelDraft,
+  turn: Int,
+  seen: List<Text>,
+  is_beaten: Bool,
+}
+
+type Model {
+  groups: List<Int> = [0, 1, 2],
+  handles: List<Text> = [],
+  mail: List<ModelMail> = [],
+  claims: Map<Founder, ModelClaim> = Map(),
+  kept: List<ModelDraft> = [],
+  turns: Int = 0,
+  outbox: List<Text> = [],
+}
+
+fn Model.are_joined(self, a: Topic, b: Topic) -> Bool { @groups[Int(a)] == @groups[Int(b)] }
+
+fn Model.about(self, topic: Topic) -> List<ModelMail> {
+  @mail.filter(mail => @are_joined(mail.topic, topic))
+}
+
+fn Model.add_mail(edit self, topic: Topic, other: Topic, sender: Sender) -> Text {
+  (name, address) = ("m{@mail.size}", "{sender.name}@a.test")
+  handle =
+    deliver(name, [topic.name, other.name], address, if sender is :robot { automatic } else { "" })
+  @mail.push(ModelMail {
+    topic,
+    text: "The text of {name}.",
+    waiting: if sender is :robot { none } else { address },
+  })
+
+  (into, from) = (@groups[Int(topic)], @groups[Int(other)])
+  @groups = @groups.map(group => if group == from { into } else { group })
+  handle
+}
+
+// Runs a command that should claim the draft's conversation if that's free and its customer waits.
+fn Model.try_claim(
+  edit self,
+  founder: Founder,
+  command: Str,
+  draft: ModelDraft,
+  typed: Str,
+) -> Bool {
+  is_taken =
+    @claims.any((_, held) => not held.is_beaten and @are_joined(held.draft.topic, draft.topic))
+  if is_taken or not @about(draft.topic).any(mail => mail.waiting == draft.to) {
+    result = run_command("mail {command} --as {founder.name}")
+    expect result.exit_code == 1 and result.stdout == ""
+    return false
+  }
+
+  @turns += 1
+  seen = @about(draft.topic).map(mail => mail.text)
+  process = begin(founder.name, command, typed)
+  @claims[founder] = ModelClaim { process, draft, turn: @turns, seen, is_beaten: false }
+  true
+}
+
+fn Model.send(edit self, founder: Founder) {
+  var held = @claims.swap_remove(founder) else return
+  topic = held.draft.topic
+  texts = @about(topic).map(mail => mail.text)
+  rivals =
+    @claims.filter((_, other) => not other.is_beaten and @are_joined(other.draft.topic, topic))
+  _ = choose(held.process, "s")
+  for text in texts { expect held.process.stdout().contains(text) }
+
+  if held.is_beaten or rivals.any((_, other) => other.turn < held.turn) {
+    expect held.process.exit_code() == 1
+    @kept.push(held.draft)
+  } else if held.seen != texts {
+    expect held.process.exit_code() is none
+    held.seen = texts
+    @claims[founder] = held
+  } else {
+    expect held.process.exit_code() == 0
+    for other, _ in rivals { @claims[other].is_beaten = true }
+    for at in 0..@mail.size {
+      if @are_joined(@mail[at].topic, topic) and @mail[at].waiting == held.draft.to {
+        @mail[at].waiting = none
+      }
+    }
+
+    @mail.push(ModelMail { topic, text: held.draft.text, waiting: none })
+    @outbox.push("{held.draft.to}: {held.draft.text}")
+  }
+}
+
+fn Model.take_step(edit self, step: Step) {
+  match step {
+    :mail(topic, other, sender) => _ = @add_mail(topic, other, sender)
+    :start(founder, topic) => if not @claims.has(founder) {
+      to = @about(topic).filter_map(mail => mail.waiting).first() else "nobody"
+      draft = ModelDraft { number: @turns + 1, topic, to, text: "Answer {@turns + 1}." }
+      _ = @try_claim(founder, "reply {@handles[Int(topic)]}", draft, draft.text)
+    }
+    :take_over(founder, newest) => if not @claims.has(founder) and not @kept.is_empty() {
+      at = if newest { @kept.size - 1 } else { 0 }
+      if @try_claim(founder, "resume {@kept[at].number}", @kept[at], "") { _ = @kept.remove(at) }
+    }
+    :send(founder) => @send(founder)
+    :kill(founder) => if @claims.swap_remove(founder) is some(held) {
+      held.process.signal(:kill)
+      expect held.process.wait_for_exit(5s) is not none
+      @kept.push(held.draft)
+    }
+  }
+}
+
+test "two founders and a delivery script match a simple model" (starts_claimed: Bool, steps: Steps)
+    with scenarios {
+  set_time_limit(120s)
+  with_folder(() => {
+    var model = Model {}
+    for topic in Topic.all { model.handles.push(model.add_mail(topic, topic, :cy)) }
+    opening: List<Step> = if starts_claimed { [:start(:bob, :a), :start(:ann, :b)] } else { [] }
+
+    // The last steps bring any claims that are still open to a verdict.
+    for step in opening + steps + [:send(:ann), :send(:bob), :send(:bob), :send(:ann)] {
+      model.take_step(step)
+      expect outbox() == model.outbox
+      for draft in model.kept { expect draft_text(draft.number) == draft.text }
+    }
+
+    needs_answer = Set.of(
+      model.mail.filter(mail => mail.waiting is not none).map(mail => model.groups[Int(mail.topic)])
+    )
+    for _, held in model.claims { _ = choose(held.process, "k") }
+    expect states().count(state => state.starts_with("waiting")) == needs_answer.size
   })
 }

@@ -1,15 +1,16 @@
 // Queuing a reply, once and only once.
 //
-// The reply is staged in a file, the ledger notes that it's on its way, and the file is renamed
-// into outbox/. That rename is what queues it. The sender may remove it from there at once, so
-// after a crash it's the staged file that tells what happened: the reply was queued just if that is
-// gone.
+// The reply is staged in a hidden file, the ledger notes that it's on its way, and the file is
+// renamed to outbox/NAME.eml. That rename is what queues it. The sender may remove it at once, so
+// after a crash it's the staged file that tells what happened: if it's gone, the reply was queued.
 part of folder
 
 // `verdict` is clear if the reply was queued.
 pub data Attempt { verdict: Verdict, conversation: Conversation }
 
-fn Folder.staged_file(self) -> Path { "{@top}/one-reply/staged.eml" }
+// It's in outbox/ already, because a power cut can leave a move between folders half done.
+fn Folder.staged_file(self) -> Path { "{@top}/outbox/.staged" }
+
 fn Folder.sent_file(self, key: Str) -> Path { "{@top}/one-reply/sent/{key}.eml" }
 
 pub fn Folder.try_to_queue(edit self, held: Claim, text: Str, seen: Seen) -> Attempt {
@@ -35,7 +36,7 @@ pub fn Folder.try_to_queue(edit self, held: Claim, text: Str, seen: Seen) -> Att
 
   // Those saves take a while, and a delivery script needn't wait for the lock. So look once more.
   last = @judge(ledger, at, seen)
-  if last.verdict is :clear { @move_to_outbox(name) }
+  if last.verdict is :clear { @publish(name) }
   _ = @settled_ledger()
   last
 }
@@ -47,7 +48,7 @@ fn Folder.judge(edit self, ledger: Ledger, at: Size, seen: Seen) -> Attempt {
   Attempt { verdict: conversation.verdict(ledger.drafts[at], seen.keys), conversation }
 }
 
-fn Folder.move_to_outbox(self, name: Str) { io.rename(@staged_file(), "{@top}/outbox/{name}.eml") }
+fn Folder.publish(self, name: Str) { io.rename(@staged_file(), "{@top}/outbox/{name}.eml") }
 
 // Reads the ledger, and settles a reply that was on its way. One that's still staged goes back to
 // being a draft, and is never queued from here, since mail may have come that its author hasn't
@@ -60,7 +61,7 @@ fn Folder.settled_ledger(self) -> Ledger {
     save(@top, ledger)
     io.remove(@staged_file())  // Any sooner, and a crash would make the reply look queued.
   } else {
-    io.sync_all(["{@top}/outbox", "{@top}/one-reply"])  // A crash may have come before this.
+    io.sync("{@top}/outbox")  // A crash may have come before the rename was synced.
     io.remove_tree(@draft_folder(queuing.draft))
     ledger.record_queued(queuing)
     save(@top, ledger)
