@@ -4,10 +4,26 @@
 import cli
 import io
 import system
+import ./conversation
 import ./display
+import ./ledger
 import ./folder { Folder }
 import ./refusal { Refusal, refuse }
 import ./session
+
+// A reply reaches the outbox only after a verdict has cleared it, and one verdict clears one reply.
+claim before folder.Folder.publish inside folder.Folder.try_to_queue {
+  last folder.Folder.judge returned attempt
+    and attempt.verdict is :clear
+    and not folder.Folder.publish called
+}
+
+claim never uses io.rename except [folder.Folder.publish, folder.Folder.deliver, io.save]
+
+// A claim is recorded only after its conversation was found to be free.
+claim before ledger.Ledger.add_claim inside folder.Folder.take_turn {
+  last conversation.Conversation.holder returned none
+}
 
 // Answers mail from a shared Maildir, so that no customer is answered twice.
 data Options { folder: cli.File, command: Command }
