@@ -1,0 +1,39 @@
+#!/usr/bin/env python3
+"""Runs each command of $PROGRAM on a folder of 50,000 messages, with a conversation of 5,000 and a
+25 MB attachment among them."""
+import glob, os, subprocess, time
+
+MESSAGES, LONGEST = 50_000, 5_000
+ENVIRONMENT = {**os.environ, "USER": "ann", "VISUAL": "echo Thanks >>"}
+
+
+def run(*words, text="", code=0):
+    started = time.monotonic()
+    done = subprocess.run([os.environ["PROGRAM"], "mail", *words], input=text, text=True,
+                          stdout=subprocess.PIPE, env=ENVIRONMENT, timeout=120)
+    print(f"{words[0]}: {time.monotonic() - started:.1f} s")
+    assert done.returncode == code, done.returncode
+    return done.stdout
+
+
+run("init", "help@shop.test")
+for n in range(MESSAGES):
+    first = 0 if n < LONGEST else n - n % 5
+    references = " ".join(f"<{parent}@a>" for parent in range(max(first, n - 10), n))
+    with open(f"mail/cur/{n}.host:2,S", "w") as file:
+        file.write(f"From: c{first}@a.test\nSubject: topic{first}\nMessage-ID: <{n}@a>\n"
+                   f"References: {references}\n\nText {n}\n")
+
+run("deliver", text="From: c0@a.test\nReferences: <0@a>\nContent-Type: application/zip; name=logs.zip\n"
+                    "Content-Transfer-Encoding: base64\n\n" + ("A" * 76 + "\n") * 330_000)
+
+rows = run("list").splitlines()[1:]
+assert len(rows) == 1 + (MESSAGES - LONGEST) // 5
+longest = next(row for row in rows if row.endswith(" topic0")).split()[0]
+shown = run("show", longest)
+assert shown.count("--- Customer") == LONGEST + 1 and "logs.zip" in shown
+
+run("reply", longest, text="k\n", code=1)
+run("resume", "1", text="s\n")
+assert len(glob.glob("mail/outbox/*.eml")) == 1
+assert len(run("list").splitlines()[1:]) == len(rows) - 1

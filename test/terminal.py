@@ -1,0 +1,49 @@
+#!/usr/bin/env python3
+"""Runs the built program, $PROGRAM, on a real terminal, where keys can be typed too early."""
+import glob, os, pty, select, subprocess
+
+PROGRAM = os.environ["PROGRAM"]
+
+
+def run(*words, text=""):
+    command = [PROGRAM, "mail", *words]
+    return subprocess.run(command, input=text, text=True, check=True, stdout=subprocess.PIPE).stdout
+
+
+def expect(text):
+    printed = b""
+    while text.encode() not in printed:
+        assert select.select([terminal], [], [], 30)[0], f"no {text!r} in {printed!r}"
+        printed += os.read(terminal, 1)
+
+
+run("init", "help@shop.test")
+run("deliver", text="From: cy@a.test\nMessage-ID: <1@a>\n\nRefund me\n")
+conversation = run("list").splitlines()[1].split()[0]
+
+# This editor outlives Ctrl-C, as a real one does, and saves one line from the terminal.
+with open("editor", "w") as editor:
+    editor.write("trap '' INT; echo Editing; head -n 1 >> \"$1\"")
+
+pid, terminal = pty.fork()
+if pid == 0:
+    environment = {**os.environ, "VISUAL": "sh editor"}
+    os.execve(PROGRAM, [PROGRAM, "mail", "reply", conversation, "--as", "ann"], environment)
+
+expect("Editing")
+os.write(terminal, b"\x03")
+expect("^C")
+assert "claimed by ann" in run("list")
+os.write(terminal, b"On its way\n")
+expect("[s]end")
+
+# The second "s" was typed before the new mail appeared, so it doesn't send the reply.
+run("deliver", text="From: cy@a.test\nReferences: <1@a>\n\nNever mind\n")
+os.write(terminal, b"s\ns\n")
+expect("Never mind")
+expect("[s]end")
+os.write(terminal, b"k\n")
+expect("kept as draft 1")
+os.waitpid(pid, 0)
+assert not glob.glob("mail/outbox/*")
+assert "On its way" in run("show", conversation)
