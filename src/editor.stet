@@ -1,11 +1,14 @@
 import exec
 import sockets
 
-// Opens a file in the founder's editor, as git does, and returns whether that ended well. The file
+// Opens a file in the founder's editor, and returns whether that ended well. The file
 // is edited where it is, so whatever has been saved outlives this program.
 pub fn open(file: Path) -> Bool {
   editor = setting("VISUAL") else setting("EDITOR") else "vi"
-  command = exec.any_program("sh", ["-c", "{editor} \"$@\"", "editor", exec.path_argument(file)])
+
+  // The editor replaces the shell, so that it's the one that is signaled if this program dies.
+  line = "exec env {editor} \"$@\""
+  command = exec.any_program("sh", ["-c", line, "editor", exec.path_argument(file)])
   options = exec.Start {
     input: :inherit,
     output: :inherit,

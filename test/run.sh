@@ -38,6 +38,7 @@ letter() {
 # This editor saves $TYPED, and stays open for as long as the file $HOLD is there, up to a minute.
 cat > editor <<'END'
 #!/bin/sh
+trap 'touch hung-up; exit 1' HUP
 echo "$TYPED" >> "$2"
 for _ in $(seq 600); do
   test -e "${HOLD-}" || exit 0
@@ -52,7 +53,8 @@ trap 'rm -f hold-*' EXIT
 start() {
   touch "hold-$1"
   printf 's\ns\ns\n' > answers
-  HOLD="hold-$1" TYPED="From $1" "$PROGRAM" 'our mail' reply "$2" --as "$1" < answers > "$1.out" 2>&1 &
+  HOLD="hold-$1" TYPED="From $1" "$PROGRAM" 'our mail' reply "$2" --as "$1" \
+    < answers > "$1.out" 2>&1 &
   wait_for grep -rqs "^From $1" 'our mail/one-reply/drafts'
 }
 
@@ -86,12 +88,12 @@ expect_exit 0 mail show "$login"
 expect_text 'Draft 2 by bob'
 test -z "$(find 'our mail' ! -perm -g+rw -o -perm /o+rwx)"
 
-# A kill ends the claim, and what the editor had saved goes to the other founder.
+# A kill ends the claim and the editor, and what had been saved goes to the other founder.
 letter invoice | mail deliver
 start dee "$(id_of invoice)"
 kill -KILL $!
 wait_for is_listed 'waiting.*invoice'
-rm hold-dee
+wait_for test -e hung-up
 echo s | TYPED='and Bob' mail resume 3 --as bob > out
 grep -l '^From dee' 'our mail'/outbox/*.eml > found
 grep -q '^and Bob' "$(cat found)"
