@@ -41,8 +41,7 @@ pub fn parse(key: Key, arrived: Moment, header: [u8], support_address: Str) -> M
 
   headers = mime.Headers.parse(without_envelope(header))
   address = first_address(headers, "reply-to") else first_address(headers, "from") else ""
-  var references = ids_in(headers, "references")
-  for parent in ids_in(headers, "in-reply-to") { references.push_unique(parent) }
+  references = Set.of(ids_in(headers, "references") + ids_in(headers, "in-reply-to")).keys()
   kind: Kind = if is_automatic_reply(headers) {
     :automatic
   } else if is_same_address(address, support_address) {

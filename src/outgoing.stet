@@ -72,9 +72,16 @@ fn references_to(parent: Message?) -> List<Text> {
   some(message) = parent else return []
   var ids = copy message.references
   if message.id is some(id) { ids.push(id) }
-  ids.filter(
-    id => id.size <= max_id_bytes and id.bytes.all(b => b is '!'..='~') and not id.contains("=?")
-  )
+  ids.retain(id => is_writable(id))
+
+  // Relays refuse a very long header. The first ID and the latest are enough to place the reply.
+  if ids.size > max_references { ids.remove_range(1, ids.size - max_references + 1) }
+  ids
 }
 
+fn is_writable(id: Str) -> Bool {
+  id.size <= max_id_bytes and id.bytes.all(b => b is '!'..='~') and not id.contains("=?")
+}
+
+const max_references = 20
 const max_id_bytes = 898  // With its brackets, this is the longest word that smtp writes as it is.

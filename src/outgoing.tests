@@ -59,3 +59,10 @@ test "the customer reads what the founder wrote" (text: Text) {
   expect problems.is_empty()
   expect root.text_strict() == "{text}\n".replace("\r\n", "\n")
 }
+
+test "a long list of references keeps its first ID and its latest" {
+  ids = List.filled_by(100_000, n => "{n}@a")
+  field = each("References", "In-Reply-To")
+  question = "{field}: {ids.map(id => "<{id}>").join(" ")}\n"
+  expect answer(question, "Hi").reply.references == ids[..1] + ids.last_items(19)
+}

@@ -15,7 +15,10 @@ pub fn lines(contents: [u8], path: Str) -> List<Text> {
     if root.headers.get_text(field) is some(value) { lines.push("{field}: {value}") }
   }
 
-  for part in root.body_parts("text/plain") {
+  // Some senders leave the plain version blank.
+  plain = root.body_parts("text/plain")
+  is_blank = plain.all(part => part.text_lossy().is_blank())
+  for part in if is_blank { root.body_parts("text/html") } else { plain } {
     text = part.text_lossy()
     lines.push("")
     if part.headers.content_type() == "text/html" {

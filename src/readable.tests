@@ -39,3 +39,19 @@ test "any bytes can be shown" (junk: List<u8>) {
   kind = each("text/html", "multipart/mixed; boundary=x", "message/rfc822")
   expect lines(concat(["Subject: Hi\nContent-Type: {kind}\n\n", junk]), "new/1")[0] == "Subject: Hi"
 }
+
+test "a blank plain version doesn't hide the HTML" {
+  contents = """
+    Content-Type: multipart/alternative; boundary=x
+
+    --x
+    Content-Type: text/plain
+
+    --x
+    Content-Type: text/html
+
+    <p>Cancel my order</p>
+    --x--
+    """
+  expect lines(contents, "new/1") == ["", "Cancel my order"]
+}
