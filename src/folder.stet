@@ -23,12 +23,16 @@ pub type Folder { top: Path, inbox: Inbox }
 fn ledger_file(top: Path) -> Path { "{top}/one-reply/ledger.json" }
 
 pub fn Folder.open(top: Path) -> Folder {
-  ledger = load(top) catch io.Error { reason: :missing, .. } {
+  enter(top)
+  Folder { top, inbox: Inbox.new(top, load(top).address) }
+}
+
+fn enter(top: Path) {
+  if not io.exists(ledger_file(top)) {
     fail refuse("{top.display()} isn't set up yet, so run init first")
   }
 
   share_new_files(top)
-  Folder { top, inbox: Inbox.new(top, ledger.address) }
 }
 
 // Sets a folder up, or changes the sender of one that's in use.
@@ -94,13 +98,15 @@ pub fn Folder.read(edit self, message: Message) -> Contents? {
 }
 
 // Adds a message. It takes the lock, so it can't come between a reply's last check and its queuing.
-pub fn Folder.deliver(self, contents: [u8]) {
+// It doesn't read the ledger, so that a damaged one can't make a customer's mail bounce.
+pub fn deliver(top: Path, contents: [u8]) {
+  enter(top)
   if contents.is_empty() { fail refuse("there's no message on standard input") }
   name = unique_name()
-  io.save("{@top}/tmp/{name}", contents)
-  _lock = lock(@top)
-  io.rename("{@top}/tmp/{name}", "{@top}/new/{name}")
+  io.save("{top}/tmp/{name}", contents)
+  _lock = lock(top)
+  io.rename("{top}/tmp/{name}", "{top}/new/{name}")
 }
 
 // Returns a file name that no other run will choose. These sort in the order that they were made.
-pub fn unique_name() -> Text { "{Clock.now().micros()}-{uuid.v4(Random.bytes(16))}" }
+fn unique_name() -> Text { "{Clock.now().micros()}-{uuid.v4(Random.bytes(16))}" }

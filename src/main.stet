@@ -18,7 +18,7 @@ claim before folder.Folder.publish inside folder.Folder.try_to_queue {
     and not folder.Folder.publish called
 }
 
-claim never uses io.rename except [folder.Folder.publish, folder.Folder.deliver, io.save]
+claim never uses io.rename except [folder.Folder.publish, folder.deliver, io.save]
 
 // A claim is recorded only after its conversation was found to be free.
 claim before ledger.Ledger.add_claim inside folder.Folder.take_turn {
@@ -100,7 +100,7 @@ fn show(top: Path, id: Str) {
 fn run(top: Path, command: Command) {
   match command {
     :init(sender) => Folder.create(top, sender)
-    :deliver => Folder.open(top).deliver(io.read_stdin())
+    :deliver => folder.deliver(top, io.read_stdin())
     :list(listing) => list(top, listing)
     :show(id) => show(top, id)
     :reply(id, options) => reply(top, id, options)

@@ -115,11 +115,12 @@ test "a folder has to be set up, with one usable address" with scenarios {
   })
 }
 
-test "a damaged ledger is reported, and isn't replaced" with scenarios {
+test "a damaged ledger is reported and isn't replaced, and mail is still delivered" with scenarios {
   with_folder(() => {
     write_file("mail/one-reply/ledger.json", "[")
     expect run_command("mail init help@shop.test").stderr.contains("ledger.json is damaged")
     expect read_file("mail/one-reply/ledger.json") == "["
+    expect run_command("mail deliver", input: "Subject: Hi\n") == CommandResult {}
   })
 }
 
