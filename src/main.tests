@@ -15,7 +15,10 @@ import ./message
 // set.
 fn fake_editor() -> u8 {
   file = system.any_path(Env.args().last() else panic("the editor is given a file"))
-  (io.save(file, concat([io.read(file), Env.get("TYPED") else ""]))) catch _ { return 2 }
+  (io.save(file, concat([io.read(file), Env.get("TYPED") else ""]), durable: false)) catch _ {
+    return 2
+  }
+
   if Env.get("EDITOR_FAILS") is none { 0 } else { 1 }
 }
 
@@ -235,6 +238,14 @@ test "the conversation is on the screen and in the editor, and editing again kee
     _ = choose(ann, "e")
     expect draft_text(1) == "Yes\n\nYes"
     expect read_file("mail/one-reply/drafts/1/reply.txt")?.count("#|     The text of refund.") == 1
+  })
+}
+
+test "a draft survives a power cut once the editor has closed" with scenarios {
+  with_folder(() => {
+    _ = begin("ann", "reply {deliver("refund")}", "On its way")
+    power_loss()
+    expect draft_text(1) == "On its way" and states() == ["waiting: refund"]
   })
 }
 

@@ -91,7 +91,10 @@ fn Session.show_other_drafts(edit self, conversation: Conversation) {
 fn Session.open_editor(self) {
   file = @folder.prepare_draft(@held, @seen.transcript + @other_drafts)
   if not editor.open(file) { say("The editor ended with an error.") }
+
+  // An editor needn't sync what it saves, and may have saved by a rename.
   io.sync(file) catch io.Error { reason: :missing, .. } {}
+  io.sync_parent(file)
 }
 
 // There's no default, and the end of the input keeps the draft.
