@@ -741,7 +741,7 @@ test "two founders and a delivery script match a simple model" (starts_claimed: 
     opening: List<Step> = if starts_claimed { [:start(:bob, :a), :start(:ann, :b)] } else { [] }
 
     // The last steps bring any claims that are still open to a verdict.
-    for step in opening + steps + [:send(:ann), :send(:bob), :send(:bob), :send(:ann)] {
+    for step in opening + steps + [:send(:bob), :send(:bob), :send(:ann), :send(:ann)] {
       model.take_step(step)
       expect outbox() == model.outbox
       for draft in model.kept { expect draft_text(draft.number) == draft.text }
