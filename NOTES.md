@@ -11,3 +11,17 @@
 4. A draft is never lost. It stays until it's queued or one of us discards it, and either of us can pick it up.
 5. A customer is waiting until one of us has read their message and queued a reply to them. An automatic reply never counts.
 6. Whatever crashes, a reply is queued whole and once, or else it's still a draft.
+
+## Other rules
+- Only Message-ID, In-Reply-To and References tie messages together. Subjects and dates don't.
+- Every new message holds a reply back, even an automatic one.
+- A message is shown once its text and the names of its attachments have been printed. A malformed one is printed whole.
+- A reply goes to one address, with no copies: the Reply-To, or else the From, of the customer who has waited longest. A join doesn't change that, and anyone else in the conversation goes on waiting.
+- An automatic reply is one that's marked `Auto-Submitted: auto-replied`, `Precedence: auto_reply`, `X-Autoreply` or `X-Autorespond`, or is a delivery report. It never needs an answer, and a bounce doesn't reopen a conversation. Mail that's only marked as generated or bulk is a customer's.
+- To dismiss mail that needs no answer, move it out of the folder.
+- A message is known by its file's name, apart from the flags, and its size. If either changes, it's a new message.
+- If a file in new/ or cur/ can't be read, or is a link or a pipe, nothing is listed, claimed or queued until that's mended. Hidden files and folders are ignored.
+- Resuming a draft is a new claim, and comes after any that was made meanwhile. An abandoned claim doesn't beat anyone.
+- A draft with no text is dropped when its author puts it down, unless the editor has left a file beside it.
+- A reply that a crash interrupted is never queued later by itself. It's a draft again.
+- On a terminal, an answer that was typed before new mail appeared is ignored.
