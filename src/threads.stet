@@ -15,11 +15,7 @@ pub fn label(names: [List<Text>]) -> List<Size> {
 
   var groups = graph.UnionFind.new(), first_with = Map<Text, Size>()
   for item, own_names in names {
-    invariant every _, first in first_with { first < item }
-    invariant every done in 0..item { is_filed(groups, first_with, done, names[done]) }
-
     for at, name in own_names {
-      invariant every _, first in first_with { first <= item }
       invariant every done in 0..item { is_filed(groups, first_with, done, names[done]) }
       invariant is_filed(groups, first_with, item, own_names[..at])
 
