@@ -44,6 +44,11 @@ pub fn Folder.try_to_queue(edit self, held: Claim, text: Str, seen: Seen) -> Att
 // Looks at the folder as it is now, and judges the draft that's at this index in the ledger.
 fn Folder.judge(edit self, ledger: Ledger, at: Size, seen: Seen) -> Attempt {
   claim before Folder.snapshot { Inbox.refresh returned _ }
+  claim if succeeds {
+    last Snapshot.conversation_of_draft(_, at) returned found
+      and identical(found, result.conversation)
+  }
+
   claim if succeeds and result.verdict is :clear {
     result.conversation.messages.all(message => seen.keys.has(message.key))
   }
