@@ -9,8 +9,8 @@ pub type Claim { pub readonly draft: Draft, pub readonly conversation: Conversat
 fn Folder.draft_folder(self, number: Int) -> Path { "{@top}/one-reply/drafts/{number}" }
 fn Folder.draft_file(self, number: Int) -> Path { "{@draft_folder(number)}/reply.txt" }
 
-// Only call this under the folder's lock, or another program could take this try for a claim.
-fn Folder.is_open(self, number: Int) -> Bool {
+// This needs the folder's lock, or another program could take this try for a claim.
+fn Folder.is_open(self, _locked: FolderLock, number: Int) -> Bool {
   _lock = io.lock("{@draft_folder(number)}/", 0s) catch e {
     if e.reason is :busy | :missing { return e.reason is :busy }
     fail e
@@ -21,10 +21,10 @@ fn Folder.is_open(self, number: Int) -> Bool {
 
 pub fn Folder.start_draft(edit self, handle: Str, to: Str?, author: Str, again: Bool) -> Claim {
   @inbox.refresh()  // The first look is the slow one, so it's made without the lock.
-  _lock = lock(@top)
+  locked = lock(@top)
   @inbox.refresh()
-  ledger = @settled_ledger()
-  conversation = @snapshot(ledger).find(handle)
+  ledger = @settled_ledger(locked)
+  conversation = @snapshot(locked, ledger).find(handle)
   question = conversation.message_to_answer(to)
   draft = Draft {
     number: ledger.last_turn + 1,
@@ -36,32 +36,32 @@ pub fn Folder.start_draft(edit self, handle: Str, to: Str?, author: Str, again: 
     lost_to: none,
   }
 
-  @take_turn(ledger, conversation, draft, again)
+  @take_turn(locked, ledger, conversation, draft, again)
 }
 
 // Claims a kept draft's conversation. This is a new claim, so it comes after any that's been made.
 pub fn Folder.resume_draft(edit self, number: Int, author: Str, again: Bool) -> Claim {
   @inbox.refresh()
-  _lock = lock(@top)
+  locked = lock(@top)
   @inbox.refresh()
-  ledger = @settled_ledger()
-  at = @find_kept_draft(ledger, number)
+  ledger = @settled_ledger(locked)
+  at = @find_kept_draft(locked, ledger, number)
   draft = Draft { ..ledger.drafts[at], author }
-  @take_turn(ledger, @snapshot(ledger).conversation_of_draft(at), draft, again)
+  @take_turn(locked, ledger, @snapshot(locked, ledger).conversation_of_draft(at), draft, again)
 }
 
 pub fn Folder.discard_draft(self, number: Int) {
-  _lock = lock(@top)
-  ledger = @settled_ledger()
-  _ = @find_kept_draft(ledger, number)
-  @remove_draft(ledger, number)
+  locked = lock(@top)
+  ledger = @settled_ledger(locked)
+  _ = @find_kept_draft(locked, ledger, number)
+  @remove_draft(locked, ledger, number)
 }
 
 // Returns the draft's index in the ledger, and fails if someone has it open.
-fn Folder.find_kept_draft(self, ledger: Ledger, number: Int) -> Size {
+fn Folder.find_kept_draft(self, locked: FolderLock, ledger: Ledger, number: Int) -> Size {
   at = ledger.drafts.find_where(draft => draft.number == number)
     else fail refuse("there's no draft {number}")
-  if @is_open(number) {
+  if @is_open(locked, number) {
     fail refuse("{ledger.drafts[at].author} has draft {number} open")
   }
 
@@ -70,6 +70,7 @@ fn Folder.find_kept_draft(self, ledger: Ledger, number: Int) -> Size {
 
 fn Folder.take_turn(
   self,
+  locked: FolderLock,
   take ledger: Ledger,
   take conversation: Conversation,
   draft: Draft,
@@ -86,7 +87,7 @@ fn Folder.take_turn(
   }
 
   ledger.add_claim(claimed)
-  save(@top, ledger)
+  save(locked, ledger)
   Claim { draft: claimed, conversation, lock: draft_lock }
 }
 
@@ -107,13 +108,13 @@ pub fn Folder.discard_if_untouched(self, held: Claim) -> Bool {
   number = held.draft.number
   has_other_files = io.list_names(@draft_folder(number)).any(name => name != "reply.txt")
   if has_other_files or not @draft_text(number).is_empty() { return false }
-  _lock = lock(@top)
-  @remove_draft(@settled_ledger(), number)
+  locked = lock(@top)
+  @remove_draft(locked, @settled_ledger(locked), number)
   true
 }
 
-fn Folder.remove_draft(self, take ledger: Ledger, number: Int) {
+fn Folder.remove_draft(self, locked: FolderLock, take ledger: Ledger, number: Int) {
   ledger.remove_draft(number)
-  save(@top, ledger)
+  save(locked, ledger)
   io.remove_tree(@draft_folder(number))
 }

@@ -10,6 +10,7 @@ part drafts, outbox
 import extra/mime
 import ./conversation { Conversation, Verdict }
 import ./draft_file
+import ./folder_lock { FolderLock, lock }
 import ./inbox { Contents, Inbox }
 import ./ledger { Draft, Ledger, Queuing }
 import ./message { Message }
@@ -45,7 +46,7 @@ pub fn Folder.create(top: Path, sender: Str) {
 
   io.make_folders(top)
   share_new_files(top)
-  _lock = lock(top)
+  locked = lock(top)
   for name in ["tmp", "new", "cur", "outbox", "one-reply"] { io.make_folders("{top}/{name}") }
   for name in ["drafts", "sent"] { io.make_folders("{top}/one-reply/{name}") }
 
@@ -54,7 +55,7 @@ pub fn Folder.create(top: Path, sender: Str) {
   }
 
   (ledger.name, ledger.address) = (mailbox.name, mailbox.address)
-  save(top, ledger)
+  save(locked, ledger)
 }
 
 // Gives new files the folder's own permissions, or one founder's umask could shut the other out.
@@ -63,30 +64,28 @@ fn share_new_files(top: Path) {
   _ = ProcessControl.umask(~details.mode & 0o077)
 }
 
-// This is an flock on the folder itself, so a script can take it too, with flock(1). Nothing that
-// waits for a person may happen while it's held.
-fn lock(top: Path) -> io.Lock { io.lock("{top}/") }
-
 fn load(top: Path) -> Ledger {
   json.decode_saved<Ledger>(io.read(ledger_file(top))) catch json.Error(problem) {
     fail refuse("{ledger_file(top).display()} is damaged: {problem}")
   }
 }
 
-fn save(top: Path, ledger: Ledger) { io.save(ledger_file(top), json.encode(ledger)) }
+fn save(locked: FolderLock, ledger: Ledger) {
+  io.save(ledger_file(locked.top), json.encode(ledger))
+}
 
 pub fn Folder.look(edit self) -> Snapshot {
   @inbox.refresh()
-  _lock = lock(@top)
-  @snapshot(@settled_ledger())
+  locked = lock(@top)
+  @snapshot(locked, @settled_ledger(locked))
 }
 
-fn Folder.snapshot(self, ledger: Ledger) -> Snapshot {
+fn Folder.snapshot(self, locked: FolderLock, ledger: Ledger) -> Snapshot {
   var messages = @inbox.messages() + ledger.replies.map(reply => reply.as_message())
   messages.sort_by(message => (message.arrived, message.references.size, message.key[..]))
   var open_drafts = Set<Int>()
   for draft in ledger.drafts {
-    if @is_open(draft.number) { _ = open_drafts.add(draft.number) }
+    if @is_open(locked, draft.number) { _ = open_drafts.add(draft.number) }
   }
 
   Snapshot { messages, drafts: ledger.drafts, open_drafts }
@@ -104,8 +103,11 @@ pub fn deliver(top: Path, contents: [u8]) {
   if contents.is_empty() { fail refuse("there's no message on standard input") }
   name = unique_name()
   io.save("{top}/tmp/{name}", contents)
-  _lock = lock(top)
-  io.rename("{top}/tmp/{name}", "{top}/new/{name}")
+  move_to_new(lock(top), name)
+}
+
+fn move_to_new(locked: FolderLock, name: Str) {
+  io.rename("{locked.top}/tmp/{name}", "{locked.top}/new/{name}")
 }
 
 // Returns a file name that no other run will choose. These sort in the order that they were made.

@@ -8,6 +8,7 @@ import ./conversation
 import ./display
 import ./ledger
 import ./folder { Folder }
+import ./folder_lock
 import ./refusal { Refusal, refuse }
 import ./session
 
@@ -18,7 +19,26 @@ claim before folder.Folder.publish inside folder.Folder.try_to_queue {
     and not folder.Folder.publish called
 }
 
-claim never uses io.rename except [folder.Folder.publish, folder.deliver, io.save]
+claim never uses io.rename except [folder.Folder.publish, folder.move_to_new, io.save]
+
+// The ledger is saved, and a reply is queued, under the same hold of the lock as it was read under.
+spec fn is_read_under_one_lock() -> Bool {
+  folder_lock.lock.calls.size == 1
+    and folder.load called
+    and after folder_lock.lock returned _ { folder.load called }
+}
+
+claim before folder.save inside folder.Folder.create,
+    folder.Folder.look,
+    folder.Folder.start_draft,
+    folder.Folder.resume_draft,
+    folder.Folder.discard_draft,
+    folder.Folder.discard_if_untouched,
+    folder.Folder.try_to_queue {
+  is_read_under_one_lock()
+}
+
+claim before folder.Folder.publish inside folder.Folder.try_to_queue { is_read_under_one_lock() }
 
 // A claim is recorded only after its conversation was found to be free.
 claim before ledger.Ledger.add_claim inside folder.Folder.take_turn {

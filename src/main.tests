@@ -479,7 +479,7 @@ test "whatever fails, a reply is queued once or is still a draft" with scenarios
   })
 }
 
-// More than the number of file operations that sending takes.
+// More than the number of file operations that sending takes, or any other command.
 const operations = 150
 
 test "a kill at any point, and then a power cut, leaves a reply or a draft" with scenarios {
@@ -588,6 +588,105 @@ test "of three founders who reply at once, just one answers" with scenarios {
 
     expect results.map(result => result.exit_code).sorted() == [0, 1, 1]
     expect outbox() == ["cy@a.test: Hi"]
+  })
+}
+
+const login = "From: di@b.test\nSubject: login\n\nI can't log in"
+const login_id = message.key_of_file("login", login.size)
+
+// Leaves Ann's draft 1 kept, and Bob's draft 2 in another conversation.
+fn keep_two_drafts() {
+  keep_a_draft()
+  write_file("mail/new/login", login)
+  _ = choose(begin("bob", "reply {login_id}", "Try again"), "k")
+}
+
+// The commands that read the ledger and may save it. None is about Ann's conversation.
+table OtherCommand | words: Text                        | exit_code: Int {
+  list             | "list"                             | 0
+  show             | "show {login_id}"                  | 0
+  reply            | "reply {login_id} --as bob"        | 1
+  resume           | "resume 2 --as bob"                | 1
+  discard          | "discard 2"                        | 0
+  init             | "init 'Our shop <help@shop.test>'" | 0
+}
+
+fn OtherCommand.start(self) -> HostProcess {
+  start_command("mail {@words}", piped_input: "k\n".bytes)
+}
+
+// Both Ann's reply and the other command have done all that they would have done alone.
+fn expect_both_finished(ann: HostProcess, command: OtherCommand, other: HostProcess) {
+  expect ann.wait_for_exit(5s) == 0 and other.wait_for_exit(5s) == command.exit_code
+  expect outbox() == ["cy@a.test: On its way"] and draft_text(1) is none
+  expect states() == ["answered by ann: refund", "waiting: login"]
+
+  shown = run_command("mail show {login_id}").stdout
+  drafts = if command is :discard { 0 } else { 1 }
+  expect shown.count("--- Draft") == drafts and shown.count("Try again") == drafts
+  expect read_file("mail/one-reply/ledger.json")?.contains("Our shop") == (command is :init)
+}
+
+test "every command waits for a script that holds the folder's lock" with scenarios {
+  with_folder(() => {
+    keep_two_drafts()
+    (command, ledger) = (each(OtherCommand.all), read_file("mail/one-reply/ledger.json"))
+    (other, delivery) = main_host().run_function(() => {
+      _lock = io.lock("mail/")
+      started = (command.start(), start_command("mail deliver", piped_input: late_mail.bytes))
+      expect started.0.wait_for_exit(5s) is none and started.0.stdout() == ""
+      expect read_file("mail/one-reply/ledger.json") == ledger and files_in("new").size == 2
+      started
+    })
+
+    expect other.wait_for_exit(5s) == command.exit_code and delivery.wait_for_exit(5s) == 0
+  })
+}
+
+test "another command can't upset a reply that's being sent" with scenarios {
+  set_time_limit(300s)
+  with_folder(() => {
+    keep_two_drafts()
+    ann = begin("ann", "resume 1", "")
+    (command, operation) = (each(OtherCommand.all), each(1..=operations))
+    (_, other) = sim.pause_at_file_operation(
+      operation,
+      1m,
+      () => choose(ann, "s"),
+      _ => {
+        process = command.start()
+        _ = process.wait_for_exit(1s)
+        process
+      },
+    )
+
+    if operation == operations { expect other is none }
+    expect_both_finished(ann, command, other else return)
+  })
+}
+
+test "a reply that's sent in the middle of another command isn't forgotten" with scenarios {
+  set_time_limit(300s)
+  with_folder(() => {
+    keep_two_drafts()
+    (command, operation) = (each(OtherCommand.all), each(1..=operations))
+    (other, ann) = sim.pause_at_file_operation(
+      operation,
+      1m,
+      () => {
+        process = command.start()
+        _ = process.wait_for_exit(5s)
+        process
+      },
+      _ => {
+        process = start_command("mail resume 1 --as ann", piped_input: "s\n".bytes)
+        _ = process.wait_for_exit(1s)
+        process
+      },
+    )
+
+    if operation == operations { expect ann is none }
+    expect_both_finished(ann else return, command, other)
   })
 }
 

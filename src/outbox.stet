@@ -14,12 +14,12 @@ fn Folder.staged_file(self) -> Path { "{@top}/outbox/.staged" }
 fn Folder.sent_file(self, key: Str) -> Path { "{@top}/one-reply/sent/{key}.eml" }
 
 pub fn Folder.try_to_queue(edit self, held: Claim, text: Str, seen: Seen) -> Attempt {
-  _lock = lock(@top)
-  var ledger = @settled_ledger()
+  locked = lock(@top)
+  var ledger = @settled_ledger(locked)
   number = held.draft.number
   at = ledger.drafts.find_where(draft => draft.number == number)
     else fail refuse("draft {number} is no longer in the ledger")
-  first = @judge(ledger, at, seen)
+  first = @judge(locked, ledger, at, seen)
   if first.verdict is not :clear { return first }
 
   name = unique_name()
@@ -31,18 +31,18 @@ pub fn Folder.try_to_queue(edit self, held: Claim, text: Str, seen: Seen) -> Att
     rivals: first.conversation.rivals_of(number),
   }
 
-  save(@top, ledger)
+  save(locked, ledger)
   io.save(@sent_file(mail.reply.key), mail.contents)
 
   // Those saves take a while, and a delivery script needn't wait for the lock. So look once more.
-  last = @judge(ledger, at, seen)
-  if last.verdict is :clear { @publish(name) }
-  _ = @settled_ledger()
+  last = @judge(locked, ledger, at, seen)
+  if last.verdict is :clear { @publish(locked, name) }
+  _ = @settled_ledger(locked)
   last
 }
 
 // Looks at the folder as it is now, and judges the draft that's at this index in the ledger.
-fn Folder.judge(edit self, ledger: Ledger, at: Size, seen: Seen) -> Attempt {
+fn Folder.judge(edit self, locked: FolderLock, ledger: Ledger, at: Size, seen: Seen) -> Attempt {
   claim before Folder.snapshot { Inbox.refresh returned _ }
   claim if succeeds {
     last Snapshot.conversation_of_draft(_, at) returned found
@@ -54,27 +54,29 @@ fn Folder.judge(edit self, ledger: Ledger, at: Size, seen: Seen) -> Attempt {
   }
 
   @inbox.refresh()
-  conversation = @snapshot(ledger).conversation_of_draft(at)
+  conversation = @snapshot(locked, ledger).conversation_of_draft(at)
   Attempt { verdict: conversation.verdict(ledger.drafts[at], seen.keys), conversation }
 }
 
-fn Folder.publish(self, name: Str) { io.rename(@staged_file(), "{@top}/outbox/{name}.eml") }
+fn Folder.publish(self, _locked: FolderLock, name: Str) {
+  io.rename(@staged_file(), "{@top}/outbox/{name}.eml")
+}
 
 // Reads the ledger, and settles a reply that was on its way. One that's still staged goes back to
 // being a draft, and is never queued from here, since mail may have come that its author hasn't
 // seen.
-fn Folder.settled_ledger(self) -> Ledger {
+fn Folder.settled_ledger(self, locked: FolderLock) -> Ledger {
   var ledger = load(@top)
   queuing = ledger.queuing.take() else return ledger
   if io.exists(@staged_file()) {
     io.remove(@sent_file(queuing.reply.key))
-    save(@top, ledger)
+    save(locked, ledger)
     io.remove(@staged_file())  // Any sooner, and a crash would make the reply look queued.
   } else {
     io.sync("{@top}/outbox")  // A crash may have come before the rename was synced.
     io.remove_tree(@draft_folder(queuing.draft))
     ledger.record_queued(queuing)
-    save(@top, ledger)
+    save(locked, ledger)
   }
 
   ledger
