@@ -10,8 +10,12 @@ fn Folder.draft_folder(self, number: Int) -> Path { "{@top}/one-reply/drafts/{nu
 fn Folder.draft_file(self, number: Int) -> Path { "{@draft_folder(number)}/reply.txt" }
 
 // This needs the folder's lock, or another program could take this try for a claim.
-fn Folder.is_open(self, _locked: FolderLock, number: Int) -> Bool {
-  _lock = io.lock("{@draft_folder(number)}/", 0s) catch e {
+fn Folder.lock_draft(self, _locked: FolderLock, number: Int) -> io.Lock {
+  io.lock("{@draft_folder(number)}/", 0s)
+}
+
+fn Folder.is_open(self, locked: FolderLock, number: Int) -> Bool {
+  _lock = @lock_draft(locked, number) catch e {
     if e.reason is :busy | :missing { return e.reason is :busy }
     fail e
   }
@@ -78,7 +82,7 @@ fn Folder.take_turn(
 ) -> Claim {
   conversation.check_claim(draft.to, again)
   io.make_folders(@draft_folder(draft.number))
-  draft_lock = io.lock("{@draft_folder(draft.number)}/", 0s)
+  draft_lock = @lock_draft(locked, draft.number)
   claimed = Draft {
     ..draft,
     links: conversation.links(),

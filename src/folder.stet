@@ -22,6 +22,7 @@ import ./snapshot { Snapshot }
 pub type Folder { top: Path, inbox: Inbox }
 
 fn ledger_file(top: Path) -> Path { "{top}/one-reply/ledger.json" }
+fn incoming_file(top: Path, name: Str) -> Path { "{top}/tmp/{name}" }
 
 pub fn Folder.open(top: Path) -> Folder {
   enter(top)
@@ -102,12 +103,12 @@ pub fn deliver(top: Path, contents: [u8]) {
   enter(top)
   if contents.is_empty() { fail refuse("there's no message on standard input") }
   name = unique_name()
-  io.save("{top}/tmp/{name}", contents)
+  io.save(incoming_file(top, name), contents)
   move_to_new(lock(top), name)
 }
 
 fn move_to_new(locked: FolderLock, name: Str) {
-  io.rename("{locked.top}/tmp/{name}", "{locked.top}/new/{name}")
+  io.rename(incoming_file(locked.top, name), "{locked.top}/new/{name}")
 }
 
 // Returns a file name that no other run will choose. These sort in the order that they were made.

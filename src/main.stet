@@ -2,6 +2,7 @@
 //
 // Answers mail from a shared folder, one founder at a time.
 import cli
+import exec
 import io
 import system
 import ./conversation
@@ -9,6 +10,7 @@ import ./display
 import ./ledger
 import ./folder { Folder }
 import ./folder_lock
+import ./outgoing
 import ./refusal { Refusal, refuse }
 import ./session
 
@@ -19,7 +21,37 @@ claim before folder.Folder.publish inside folder.Folder.try_to_queue {
     and not folder.Folder.publish called
 }
 
-claim never uses io.rename except [folder.Folder.publish, folder.move_to_new, io.save]
+// What's queued is the reply that was composed, whole.
+claim before folder.Folder.publish inside folder.Folder.try_to_queue {
+  last outgoing.compose returned mail and any io.save(path, contents) returned _ {
+    contents == mail.contents.bytes and folder.Folder.staged_file returned path
+  }
+}
+
+// Nothing else reaches the outbox. A file is made only by a save or a rename, just two functions
+// rename, and a save goes to one of five places, none of which the sender looks in.
+claim never uses files except [
+  files.read,
+  io.save,
+  io.remove,
+  io.remove_tree,
+  io.make_folders,
+  io.sync,
+  io.sync_parent,
+  exec.run,  // the founder's editor
+  folder_lock.lock,
+  folder.Folder.lock_draft,
+  folder.Folder.publish,
+  folder.move_to_new,
+]
+
+claim before io.save(path) {
+  folder.ledger_file returned path
+    or folder.incoming_file returned path
+    or folder.Folder.draft_file returned path
+    or folder.Folder.staged_file returned path
+    or folder.Folder.sent_file returned path
+}
 
 // The ledger is saved, and a reply is queued, under the same hold of the lock as it was read under.
 spec fn is_read_under_one_lock() -> Bool {

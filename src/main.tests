@@ -552,6 +552,35 @@ test "mail that's added with no lock holds a reply back until the reply is fully
   })
 }
 
+test "the sender never sees a reply that the last check holds back, however long it is"
+    with scenarios {
+  set_time_limit(300s)
+  with_folder(() => {
+    ann = begin("ann", "reply {deliver("refund")}", "")
+    text = "On its way, with our apologies.\n".repeat(each(1, 2500)).trim_end()[..]
+    write_file("mail/one-reply/drafts/1/reply.txt", text)
+    operation = each(1..=operations)
+    (_, visible) = sim.pause_at_file_operation(
+      operation,
+      1m,
+      () => choose(ann, "s"),
+      _ => {
+        write_file("mail/new/stop", late_mail)
+        (outbox(), files_in("one-reply/sent").is_empty())
+      },
+    )
+
+    if operation == operations { expect visible is none }
+    (at_pause, is_early) = visible else return
+    if is_early or outbox().is_empty() {
+      expect at_pause.is_empty() and outbox().is_empty() and draft_text(1) == text
+      expect files_in("outbox").is_empty() and files_in("one-reply/sent").is_empty()
+    } else {
+      expect outbox() == ["cy@a.test: {text}"] and (at_pause.is_empty() or at_pause == outbox())
+    }
+  })
+}
+
 test "mail that a mail program moves during the check still holds a reply back" with scenarios {
   set_time_limit(300s)
   with_folder(() => {

@@ -14,6 +14,11 @@ fn Folder.staged_file(self) -> Path { "{@top}/outbox/.staged" }
 fn Folder.sent_file(self, key: Str) -> Path { "{@top}/one-reply/sent/{key}.eml" }
 
 pub fn Folder.try_to_queue(edit self, held: Claim, text: Str, seen: Seen) -> Attempt {
+  // The reply has the text that was given, and is for the draft that's held.
+  claim before outgoing.compose(_, _, draft, words) {
+    draft.number == held.draft.number and words == text
+  }
+
   locked = lock(@top)
   var ledger = @settled_ledger(locked)
   number = held.draft.number
