@@ -15,10 +15,7 @@ pub fn lines(contents: [u8], path: Str) -> List<Text> {
     if root.headers.get_text(field) is some(value) { lines.push("{field}: {value}") }
   }
 
-  // Some senders leave the plain version blank.
-  plain = root.body_parts("text/plain")
-  is_blank = plain.all(part => part.text_lossy().is_blank())
-  for part in if is_blank { root.body_parts("text/html") } else { plain } {
+  for part in text_parts(root) {
     text = part.text_lossy()
     lines.push("")
     if part.headers.content_type() == "text/html" {
@@ -40,6 +37,19 @@ pub fn lines(contents: [u8], path: Str) -> List<Text> {
   }
 
   lines
+}
+
+// Returns the plain version's parts. Some senders leave that blank, and a list or a virus scanner
+// may add a footer to it, so if any part is blank, the HTML version's are returned too.
+fn text_parts(root: mime.Part) -> List<mime.Part> {
+  plain = root.body_parts("text/plain")
+  if not plain.any(part => part.text_lossy().is_blank()) { return plain }
+
+  starts = Set.of(plain.map(part => part.start))
+  var parts = plain + root.body_parts("text/html").filter(part => not starts.has(part.start))
+  parts.retain(part => not part.text_lossy().is_blank())
+  parts.sort_by(part => part.start)
+  parts
 }
 
 // Returns a line for each block of text. A link is followed by its address.

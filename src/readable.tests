@@ -55,3 +55,43 @@ test "a blank plain version doesn't hide the HTML" {
     """
   expect lines(contents, "new/1") == ["", "Cancel my order"]
 }
+
+fn mime_part(kind: Str, text: Str) -> Text { "Content-Type: {kind}\n\n{text}" }
+
+fn multipart(kind: Str, parts: [Text]) -> Text {
+  body = parts.map(part => "--{kind}\n{part}\n").join("")
+  "Content-Type: multipart/{kind}; boundary={kind}\n\n{body}--{kind}--\n"
+}
+
+fn versions(plain: Str, markup: Str) -> Text {
+  multipart("alternative", [mime_part("text/plain", plain), mime_part("text/html", markup)])
+}
+
+test "a footer after a blank plain version doesn't hide the HTML" {
+  footer = mime_part("text/plain", "Sent by a list")
+  contents = multipart("mixed", [versions(" ", "<p>Cancel my order</p>"), footer])
+  expect lines(contents, "new/1") == ["", "Cancel my order", "", "Sent by a list"]
+}
+
+type Piece = plain | markup | both | blank_plain | blank_markup | blank | file
+type Pieces = List<Piece> where it.size <= 8
+
+test "no part's words are hidden, whatever parts are around it" (pieces: Pieces) {
+  var parts = List<Text>(), words = List<Text>()
+  for at, piece in pieces {
+    word = "word{at}."
+    if piece is not :blank { words.push(word) }
+    parts.push(match piece {
+      :plain => mime_part("text/plain", word)
+      :markup => mime_part("text/html", "<p>{word}</p>")
+      :both => versions(word, "<p>{word}</p>")
+      :blank_plain => versions(" ", "<p>{word}</p>")
+      :blank_markup => versions(word, " ")
+      :blank => mime_part("text/plain", " ")
+      :file => mime_part("application/pdf; name={word}pdf", "PDF")
+    })
+  }
+
+  shown = lines(multipart("mixed", parts), "new/1").join("\n")
+  for word in words { expect shown.contains(word) }
+}
