@@ -45,19 +45,38 @@ fn row(conversation: Conversation) -> List<Text> {
   [handle(first), state(conversation), minute(about.arrived), about.address, drafts, about.subject]
 }
 
-pub fn safe(text: Str) -> Text { printf.replace_control_chars(text.replace("\t", "    ")) }
+pub fn safe(text: Str) -> Text {
+  // Only tabs and control characters are changed, and nothing is cut off.
+  claim result.chars.remaining()
+    == text.replace("\t", "    ").chars
+      .remaining()
+      .map(c => if c.is_unsafe_to_print() { '\u{fffd}' } else { c })
+
+  printf.replace_control_chars(text.replace("\t", "    "))
+}
 
 // Everything under the heading is indented, so that no mail can pass for this program's words.
 fn section(heading: Str, lines: [Text]) -> Text {
-  var text = "--- {safe(heading)}\n"
-  for line in lines {
-    text.add(if line.is_empty() { "\n" } else { "    {safe(line)}\n" })
-  }
+  claim result.bytes.ends_with(lines.flat_map(line => indented(line).bytes) + ['\n'])
 
-  text + "\n"
+  var body = ""
+  for line in lines { body.add(indented(line)) }
+  "--- {safe(heading)}\n{body}\n"
+}
+
+fn indented(line: Str) -> Text {
+  claim line.is_empty() or result == "    {safe(line)}\n"
+
+  if line.is_empty() { "\n" } else { "    {safe(line)}\n" }
 }
 
 pub fn message(mail: Message, contents: Contents) -> Text {
+  // However long a message is, every line of it is there, to its end.
+  claim result.bytes.ends_with(
+    readable.lines(contents.bytes, contents.path.display()).flat_map(line => indented(line).bytes)
+      + ['\n']
+  )
+
   title: Text = match mail.kind {
     :customer => "Customer's message"
     :automatic => "Automatic reply"

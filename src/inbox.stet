@@ -16,6 +16,11 @@ pub data Contents { path: Path, bytes: List<u8> }
 
 // Returns none if the message is no longer in the folder.
 pub fn Inbox.read(edit self, key: Key) -> Contents? {
+  // It's the whole of the file that has this key.
+  claim if succeeds and result is some(found) {
+    @files.get(key)?.path == found.path and io.read(found.path) returned found.bytes
+  }
+
   loop {
     path = (try @files.get(key)).path
     bytes = io.read(path) catch io.Error { reason: :missing, .. } {

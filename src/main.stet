@@ -12,6 +12,7 @@ import ./folder { Folder }
 import ./folder_lock
 import ./outgoing
 import ./refusal { Refusal, refuse }
+import ./seen
 import ./session
 
 // A reply reaches the outbox only after a verdict has cleared it, and one verdict clears one reply.
@@ -51,6 +52,11 @@ claim before io.save(path) {
     or folder.Folder.draft_file returned path
     or folder.Folder.staged_file returned path
     or folder.Folder.sent_file returned path
+}
+
+// What's printed for a message is what was just read for that message.
+claim before seen.Seen.show(_, mail, contents) {
+  last folder.Folder.read(_, mail) returned some(found) and identical(found, contents)
 }
 
 // The ledger is saved, and a reply is queued, under the same hold of the lock as it was read under.

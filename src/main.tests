@@ -313,6 +313,52 @@ test "new mail holds a reply back each time, and the claim is kept meanwhile" wi
   })
 }
 
+// Returns a long text in which every word is different, and the words.
+fn long_text(lines: Int, words_per_line: Int) -> (Text, List<Text>) {
+  words = List.filled_by(lines * words_per_line, n => "w{n}")
+  (words.chunks(words_per_line).map(line => line.join(" ")).join("\n"), words)
+}
+
+// Returns the words of a long text that were printed, in order.
+fn long_words_in(printed: Str) -> List<Text> {
+  printed.words().filter(word => word.strip_prefix("w")?.to_u64() is not none).map(word => "{word}")
+}
+
+test "a long message is printed to its end before a reply can be queued" with scenarios {
+  with_folder(() => {
+    (text, words) = each(long_text(5000, 1), long_text(1, 20_000))
+    contents = "References: <refund@test>\n" + each(
+      "\n{text}",
+      "Content-Type: text/html\n\n{text.replace("\n", "<br>")}",
+      "Content-Type: multipart/mixed; boundary=x\n\n--x\n\n{text.replace("\n", "\n--x\n\n")}\n--x--\n",
+      "Content-Type: multipart/mixed; boundary=missing\n\n{text}",
+    )
+
+    (id, comes_late) = (deliver("refund"), each(false, true))
+    if not comes_late { write_file("mail/new/long", contents) }
+    ann = begin("ann", "reply {id}", "On its way")
+    if comes_late {
+      write_file("mail/new/long", contents)
+      expect choose(ann, "s").contains("Held back")
+    }
+
+    expect long_words_in(ann.stdout()) == words
+    expect long_words_in(run_command("mail show {id}").stdout) == words
+    expect choose(ann, "s") == queued
+  })
+}
+
+test "a long reply is queued whole, and is printed to its end for the other founder"
+    with scenarios {
+  with_folder(() => {
+    (text, words) = each(long_text(5000, 1), long_text(1, 20_000))
+    id = deliver("refund")
+    expect choose(begin("ann", "reply {id}", text), "s") == queued
+    expect outbox() == ["cy@a.test: {text}"]
+    expect long_words_in(begin("bob", "reply {id} --again", "").stdout()) == words
+  })
+}
+
 test "a message is new even if it's backdated, reuses an ID or has only now been finished"
     with scenarios {
   with_folder(() => {

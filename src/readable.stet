@@ -9,39 +9,57 @@ const shown_fields = ["From", "Reply-To", "To", "Cc", "Date", "Subject"]
 // Returns the main header fields, the text and the names of the attachments. `path` is where the
 // reader can find whatever couldn't be shown. The lines may still have control characters.
 pub fn lines(contents: [u8], path: Str) -> List<Text> {
+  spec parsed = mime.parse(message.without_envelope(contents), mime.Limits {})
+
+  // Nothing is left out: no line of the text, no attachment, and no line of a malformed message.
+  claim every part in text_parts(parsed.0) {
+    every line in part_lines(part) { result.has(line) }
+  }
+
+  claim every part in parsed.0.attachments() { result.has(attachment_line(part, path)) }
+  claim if not parsed.1.is_empty() {
+    every line in contents.utf8_lossy().lines() { result.has(line) }
+  }
+
   (root, problems) = mime.parse(message.without_envelope(contents), mime.Limits {})
   var lines = List<Text>()
   for field in shown_fields {
     if root.headers.get_text(field) is some(value) { lines.push("{field}: {value}") }
   }
 
-  for part in text_parts(root) {
-    text = part.text_lossy()
-    lines.push("")
-    if part.headers.content_type() == "text/html" {
-      lines.append(html_lines(text))
-    } else {
-      for line in text.trim_end().lines() { lines.push(line) }
+  parts = text_parts(root)
+  for at, part in parts {
+    invariant every done in parts[..at] {
+      every line in part_lines(done) { lines.has(line) }
     }
+
+    lines.push("")
+    lines.append(part_lines(part))
   }
 
-  for part in root.attachments() {
-    name = part.headers.file_name() else "with no name"
-    lines.push("[attachment {name}, {part.headers.content_type()}, in {path}]")
-  }
+  lines.append(root.attachments().map(part => attachment_line(part, path)))
 
   // Nobody can say which parts of a malformed message matter, so none is left out.
   if not problems.is_empty() {
     lines.push("[This message is malformed, so here is all of {path}]")
-    for line in contents.utf8_lossy().lines() { lines.push(line) }
+    lines.append(contents.utf8_lossy().lines().map(line => "{line}"))
   }
 
   lines
 }
 
+fn attachment_line(part: mime.Part, path: Str) -> Text {
+  name = part.headers.file_name() else "with no name"
+  "[attachment {name}, {part.headers.content_type()}, in {path}]"
+}
+
 // Returns the plain version's parts. Some senders leave that blank, and a list or a virus scanner
 // may add a footer to it, so if any part is blank, the HTML version's are returned too.
 fn text_parts(root: mime.Part) -> List<mime.Part> {
+  claim every part in root.body_parts("text/plain") {
+    part.text_lossy().is_blank() or result.has(part)
+  }
+
   plain = root.body_parts("text/plain")
   if not plain.any(part => part.text_lossy().is_blank()) { return plain }
 
@@ -50,6 +68,16 @@ fn text_parts(root: mime.Part) -> List<mime.Part> {
   parts.retain(part => not part.text_lossy().is_blank())
   parts.sort_by(part => part.start)
   parts
+}
+
+fn part_lines(part: mime.Part) -> List<Text> {
+  claim if part.headers.content_type() != "text/html" {
+    every line in part.text_lossy().trim_end().lines() { result.has(line) }
+  }
+
+  text = part.text_lossy()
+  if part.headers.content_type() == "text/html" { return html_lines(text) }
+  text.trim_end().lines().map(line => "{line}")
 }
 
 // Returns a line for each block of text. A link is followed by its address.

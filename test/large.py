@@ -1,7 +1,7 @@
 #!/usr/bin/env python3
-"""Runs each command of $PROGRAM on a folder of 50,000 messages, with a conversation of 5,000 and a
-25 MB attachment among them."""
-import glob, os, subprocess, time
+"""Runs each command of $PROGRAM on a folder of 50,000 messages, with a conversation of 5,000, a
+25 MB attachment and a text of 200,000 lines among them."""
+import email, glob, os, subprocess, textwrap, time
 
 MESSAGES, LONGEST = 50_000, 5_000
 ENVIRONMENT = {**os.environ, "USER": "ann", "VISUAL": "echo Thanks >>"}
@@ -27,13 +27,22 @@ for n in range(MESSAGES):
 run("deliver", text="From: c0@a.test\nReferences: <0@a>\nContent-Type: application/zip; name=logs.zip\n"
                     "Content-Transfer-Encoding: base64\n\n" + ("A" * 76 + "\n") * 330_000)
 
+log = "".join(f"Line {n} of the log\n" for n in range(200_000))
+run("deliver", text="From: c0@a.test\nReferences: <0@a>\n\n" + log)
+
 rows = run("list").splitlines()[1:]
 assert len(rows) == 1 + (MESSAGES - LONGEST) // 5
 longest = next(row for row in rows if row.endswith(" topic0")).split()[0]
 shown = run("show", longest)
-assert shown.count("--- Customer") == LONGEST + 1 and "logs.zip" in shown
+assert shown.count("--- Customer") == LONGEST + 2 and "logs.zip" in shown
 
 run("reply", longest, text="k\n", code=1)
-run("resume", "1", text="s\n")
-assert len(glob.glob("mail/outbox/*.eml")) == 1
+with open("mail/one-reply/drafts/1/reply.txt", "w") as file:
+    file.write(log)
+
+assert textwrap.indent(log, "    ") in run("resume", "1", text="s\n")
+[queued] = glob.glob("mail/outbox/*.eml")
+with open(queued) as file:
+    assert email.message_from_file(file).get_payload(decode=True).decode().startswith(log)
+
 assert len(run("list").splitlines()[1:]) == len(rows) - 1
