@@ -82,10 +82,29 @@ pub fn Folder.look(edit self) -> Snapshot {
 }
 
 fn Folder.snapshot(self, locked: FolderLock, ledger: Ledger) -> Snapshot {
+  // It has every message of the inbox and every queued reply, and nothing else.
+  claim if succeeds {
+    is_permutation(
+      result.messages,
+      @inbox.messages() + ledger.replies.map(reply => reply.as_message()),
+    )
+  }
+
+  // It has every draft, and a draft is free only if its lock was found to be.
+  claim if succeeds {
+    result.drafts == ledger.drafts and every draft in ledger.drafts {
+      result.open_drafts.has(draft.number) or Folder.is_open(number: draft.number) returned false
+    }
+  }
+
   var messages = @inbox.messages() + ledger.replies.map(reply => reply.as_message())
   messages.sort_by(message => (message.arrived, message.references.size, message.key[..]))
   var open_drafts = Set<Int>()
-  for draft in ledger.drafts {
+  for at, draft in ledger.drafts {
+    invariant every done in ledger.drafts[..at] {
+      open_drafts.has(done.number) or Folder.is_open(number: done.number) returned false
+    }
+
     if @is_open(locked, draft.number) { _ = open_drafts.add(draft.number) }
   }
 

@@ -10,7 +10,11 @@ pub type Inbox { top: Path, support_address: Text, files: Map<Key, MailFile> = M
 
 pub fn Inbox.new(top: Path, support_address: Str) -> Inbox { Inbox { top, support_address } }
 
-pub fn Inbox.messages(self) -> List<Message> { @files.map((_, file) => file.message) }
+pub fn Inbox.messages(self) -> List<Message> {
+  claim result.size == @files.size and every _, file in @files { result.has(file.message) }
+
+  @files.map((_, file) => file.message)
+}
 
 pub data Contents { path: Path, bytes: List<u8> }
 
@@ -60,6 +64,13 @@ pub fn Inbox.refresh(edit self) {
 }
 
 fn Inbox.add_file(edit self, path: Path, name: Str, edit known: Map<Key, MailFile>) {
+  // Whatever a file holds, it's taken in, and no other is dropped.
+  claim every key, _ in old @files { @files.has(key) }
+  claim if succeeds {
+    last io.stat_no_follow(path) returned some(stat)
+      and (stat.kind is :folder or @files.has(message.key_of_file(name, stat.size)))
+  }
+
   stat = io.stat_no_follow(path) else fail io.error(path, :missing)
   if stat.kind is :folder { return }
   if stat.kind is not :file { fail io.error(path, :not_file) }

@@ -45,3 +45,17 @@ test "a message is still read after a mail program has moved it" {
   io.remove("mail/cur/1:2,S")
   expect inbox.read(key) is none
 }
+
+test "every file is a message, whatever it holds" (contents: List<List<u8>>) {
+  for at, bytes in contents {
+    io.save("mail/{if at % 2 == 0 { "new" } else { "cur" }}/x{at}", bytes)
+  }
+
+  io.make_folders("mail/new/folder")
+  var inbox = Inbox.new("mail", "help@shop.test")
+  inbox.refresh()
+  expect inbox.messages().size == contents.size + 2
+  for at, bytes in contents {
+    expect inbox.read(message.key_of_file("x{at}", bytes.size))?.bytes == bytes
+  }
+}

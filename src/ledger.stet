@@ -38,6 +38,9 @@ pub data Ledger {
 pub Ledger is Json { is_saved = true }
 
 pub fn Reply.as_message(self) -> Message {
+  claim result.key == @key and result.id == @id and result.references == @references
+  claim result.kind is :reply(answer) and answer.answered == @answered
+
   Message {
     key: @key,
     kind: :reply(Answer { author: @author, answered: @answered }),

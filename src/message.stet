@@ -72,6 +72,11 @@ pub fn without_envelope(contents: [u8]) -> [u8] {
 
 // The names that tie this message to others. IDs are in brackets, so that none can pass for a key.
 pub fn Message.links(self) -> List<Text> {
+  claim result.has(@key)
+  claim if @id is some(id) { result.has("<{id}>") }
+  claim every id in @references { result.has("<{id}>") }
+  claim if @kind is :reply(answer) { answer.answered.all(key => result.has(key)) }
+
   var links: List<Text> = [@key]
   if @id is some(id) { links.push("<{id}>") }
   for id in @references { links.push("<{id}>") }

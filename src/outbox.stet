@@ -19,6 +19,19 @@ pub fn Folder.try_to_queue(edit self, held: Claim, text: Str, seen: Seen) -> Att
     draft.number == held.draft.number and words == text
   }
 
+  // It's that draft which is judged, by the ledger's drafts and replies and by what its author saw.
+  claim before Folder.judge(_, _, judged, at, shown) {
+    last Folder.settled_ledger returned saved
+      and judged.drafts == saved.drafts
+      and judged.replies == saved.replies
+      and at < judged.drafts.size
+      and judged.drafts[at].number == held.draft.number
+      and identical(shown, seen)
+  }
+
+  // The founder is told that the reply was queued only if it was.
+  claim if succeeds and result.verdict is :clear { Folder.publish returned _ }
+
   locked = lock(@top)
   var ledger = @settled_ledger(locked)
   number = held.draft.number
@@ -50,8 +63,12 @@ pub fn Folder.try_to_queue(edit self, held: Claim, text: Str, seen: Seen) -> Att
 fn Folder.judge(edit self, locked: FolderLock, ledger: Ledger, at: Size, seen: Seen) -> Attempt {
   claim before Folder.snapshot { Inbox.refresh returned _ }
   claim if succeeds {
-    last Snapshot.conversation_of_draft(_, at) returned found
-      and identical(found, result.conversation)
+    last Folder.snapshot(_, _, ledger) returned now
+      and identical(result.conversation, now.conversation_of_draft(at))
+  }
+
+  claim if succeeds {
+    result.verdict == result.conversation.verdict(ledger.drafts[at], seen.keys)
   }
 
   claim if succeeds and result.verdict is :clear {
