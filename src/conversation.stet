@@ -112,9 +112,30 @@ pub fn Conversation.check_claim(self, to: Str, again: Bool) {
 
 // Returns all the names that tie this conversation together.
 pub fn Conversation.links(self) -> List<Text> {
+  claim every name: Text {
+    result.has(name)
+      == (@messages.any(message => message.links().has(name))
+        or @drafts.any(draft => draft.links.has(name)))
+  }
+
   var links = Set<Text>()
-  for message in @messages { links.extend(message.links()) }
-  for draft in @drafts { links.extend(draft.links) }
+  for at, message in @messages {
+    invariant every name: Text {
+      links.has(name) == @messages[..at].any(done => done.links().has(name))
+    }
+
+    links.extend(message.links())
+  }
+
+  spec of_messages = links
+  for at, draft in @drafts {
+    invariant every name: Text {
+      links.has(name) == (of_messages.has(name) or @drafts[..at].any(done => done.links.has(name)))
+    }
+
+    links.extend(draft.links)
+  }
+
   links.keys()
 }
 

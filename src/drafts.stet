@@ -6,6 +6,11 @@ part of folder
 // A draft that this program has locked, and its conversation as that was at the time.
 pub type Claim { pub readonly draft: Draft, pub readonly conversation: Conversation, lock: io.Lock }
 
+// This is the claim that was added to the ledger, and it covers this conversation.
+spec fn Claim.is_recorded(self) -> Bool {
+  Ledger.add_claim(draft: @draft) returned _ and @draft.links == @conversation.links()
+}
+
 fn Folder.draft_folder(self, number: Int) -> Path { "{@top}/one-reply/drafts/{number}" }
 fn Folder.draft_file(self, number: Int) -> Path { "{@draft_folder(number)}/reply.txt" }
 
@@ -24,6 +29,12 @@ fn Folder.is_open(self, locked: FolderLock, number: Int) -> Bool {
 }
 
 pub fn Folder.start_draft(edit self, handle: Str, to: Str?, author: Str, again: Bool) -> Claim {
+  // What's claimed is the conversation that was asked for.
+  claim if succeeds {
+    result.conversation.messages.any(message => message.key.starts_with(handle))
+      and result.is_recorded()
+  }
+
   @inbox.refresh()  // The first look is the slow one, so it's made without the lock.
   locked = lock(@top)
   @inbox.refresh()
@@ -45,6 +56,12 @@ pub fn Folder.start_draft(edit self, handle: Str, to: Str?, author: Str, again: 
 
 // Claims a kept draft's conversation. This is a new claim, so it comes after any that's been made.
 pub fn Folder.resume_draft(edit self, number: Int, author: Str, again: Bool) -> Claim {
+  claim if succeeds {
+    result.draft.number == number
+      and result.conversation.drafts.any(draft => draft.number == number)
+      and result.is_recorded()
+  }
+
   @inbox.refresh()
   locked = lock(@top)
   @inbox.refresh()

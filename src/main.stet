@@ -7,6 +7,7 @@ import io
 import system
 import ./conversation
 import ./display
+import ./inbox
 import ./ledger
 import ./folder { Folder }
 import ./folder_lock
@@ -78,9 +79,29 @@ claim before folder.save inside folder.Folder.create,
 
 claim before folder.Folder.publish inside folder.Folder.try_to_queue { is_read_under_one_lock() }
 
-// A claim is recorded only after its conversation was found to be free.
-claim before ledger.Ledger.add_claim inside folder.Folder.take_turn {
-  last conversation.Conversation.holder returned none
+// A claim is recorded only on a whole conversation, of the folder as it is now, that's free.
+claim before ledger.Ledger.add_claim(saved, draft) inside folder.Folder.start_draft,
+    folder.Folder.resume_draft {
+  last folder.Folder.snapshot(_, _, saved) returned now
+    and last conversation.Conversation.check_claim(claimed, draft.to) returned _
+    and now.is_whole(claimed)
+    and claimed.holder() is none
+    and draft.links == claimed.links()
+}
+
+// So no claim ever starts out sharing a name with one that another founder still holds.
+claim before ledger.Ledger.add_claim(saved, draft) inside folder.Folder.start_draft,
+    folder.Folder.resume_draft {
+  last folder.Folder.snapshot returned now and every other in saved.drafts {
+    if now.open_drafts.has(other.number) and other.lost_to is none {
+      every name in draft.links { not other.links.has(name) }
+    }
+  }
+}
+
+// The inbox is read again once the lock is held, so a join that came first isn't missed.
+claim before folder.Folder.take_turn inside folder.Folder.start_draft, folder.Folder.resume_draft {
+  folder_lock.lock called and after folder_lock.lock returned _ { inbox.Inbox.refresh returned _ }
 }
 
 // Answers mail from a shared Maildir, so that no customer is answered twice.
