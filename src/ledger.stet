@@ -21,6 +21,8 @@ pub data Reply {
   to: Text,
   subject: Text,
   answered: List<Key>,
+  // This keeps it in its conversation, even if it answers nothing and has no references.
+  follows: Key? = none,
 }
 
 // A reply on its way to the outbox, with the draft that it replaces and the drafts that it beats.
@@ -39,11 +41,13 @@ pub Ledger is Json { is_saved = true }
 
 pub fn Reply.as_message(self) -> Message {
   claim result.key == @key and result.id == @id and result.references == @references
-  claim result.kind is :reply(answer) and answer.answered == @answered
+  claim result.kind is :reply(answer)
+    and answer.answered == @answered
+    and answer.follows == @follows
 
   Message {
     key: @key,
-    kind: :reply(Answer { author: @author, answered: @answered }),
+    kind: :reply(Answer { author: @author, answered: @answered, follows: @follows }),
     arrived: @queued,
     id: @id,
     references: @references,

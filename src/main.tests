@@ -455,6 +455,27 @@ test "a draft outlives another's answer, but only goes out with --again" with sc
   })
 }
 
+test "a second reply stays with a message that has no ID, and is shown before a third"
+    with scenarios {
+  with_folder(() => {
+    write_file("mail/new/login", login)
+    _ = choose(begin("ann", "reply {login_id}", "Try again"), "s")
+    _ = choose(begin("bob", "reply {login_id} --again", "Mended now"), "s")
+    expect states() == ["answered by bob: login"]
+    expect begin("ann", "reply {login_id} --again", "").stdout().contains("Mended now")
+  })
+}
+
+test "a reply is queued and shown even if its customer's mail has been moved away" with scenarios {
+  with_folder(() => {
+    (id, other) = (deliver("refund"), deliver("agreed", ["refund"], "di@b.test"))
+    ann = begin("ann", "reply {id}", "On its way")
+    remove_file("mail/new/refund")
+    expect choose(ann, "s") == queued and states() == ["waiting: agreed"]
+    expect begin("bob", "reply {other}", "").stdout().contains("On its way")
+  })
+}
+
 test "a resumed draft's claim is later than one that was made meanwhile" with scenarios {
   with_folder(() => {
     _ = choose(begin("ann", "reply {deliver("refund")}", "From Ann"), "k")

@@ -12,8 +12,8 @@ pub type Kind =
   | own            // from the support address, but not queued by this program
   | reply(Answer)  // queued by this program
 
-// Who wrote a reply, and the customer's messages that it answered.
-pub data Answer { author: Text, answered: List<Key> }
+// Who wrote a reply, the customer's messages that it answered, and the message that it follows.
+pub data Answer { author: Text, answered: List<Key>, follows: Key? }
 
 pub data Message {
   key: Key,
@@ -76,11 +76,16 @@ pub fn Message.links(self) -> List<Text> {
   claim if @id is some(id) { result.has("<{id}>") }
   claim every id in @references { result.has("<{id}>") }
   claim if @kind is :reply(answer) { answer.answered.all(key => result.has(key)) }
+  claim if @kind is :reply(answer) and answer.follows is some(key) { result.has(key) }
 
   var links: List<Text> = [@key]
   if @id is some(id) { links.push("<{id}>") }
   for id in @references { links.push("<{id}>") }
-  if @kind is :reply(answer) { links.extend(answer.answered) }
+  if @kind is :reply(answer) {
+    links.extend(answer.answered)
+    if answer.follows is some(key) { links.push(key) }
+  }
+
   links
 }
 

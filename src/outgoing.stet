@@ -17,10 +17,16 @@ pub fn compose(
   name: Str,
   now: Moment,
 ) -> Outgoing {
-  references = references_to(conversation.messages.last_where(message => {
-    message.kind is :customer and is_same_address(message.address, draft.to)
-  }))
+  // The reply joins the conversation, so whoever writes next is shown it.
+  claim if succeeds and not conversation.messages.is_empty() {
+    conversation.messages.any(earlier => result.reply.follows == earlier.key)
+  }
 
+  question = conversation.messages.last_where(message => {
+    message.kind is :customer and is_same_address(message.address, draft.to)
+  })
+
+  references = references_to(question)
   var headers = List<smtp.Header>()
   if references.last() is some(parent) {
     headers.push(smtp.Header { name: "In-Reply-To", value: "<{parent}>" })
@@ -52,6 +58,7 @@ pub fn compose(
     to: draft.to,
     subject: mail.subject,
     answered: conversation.answered_by_reply_to(draft.to),
+    follows: question?.key else conversation.messages.last()?.key,
   }
 
   Outgoing { reply, contents }
