@@ -16,7 +16,7 @@
 - Only Message-ID, In-Reply-To and References tie messages together. Subjects and dates don't.
 - Every new message holds a reply back, even an automatic one.
 - A message is shown once its text and the names of its attachments have been printed. A malformed one is printed whole.
-- A reply goes to one address, with no copies: the Reply-To, or else the From, of the customer who has waited longest. A join doesn't change that, and anyone else in the conversation goes on waiting.
+- A reply goes to one address, with no copies: the Reply-To, or else the From, of the customer who has waited longest. Our own address is passed over, and mail that gives no other is ours. A join doesn't change that, and anyone else in the conversation goes on waiting.
 - An automatic reply is one that's marked `Auto-Submitted: auto-replied`, `Precedence: auto_reply`, `X-Autoreply` or `X-Autorespond`, or is a delivery report. It never needs an answer, and a bounce doesn't reopen a conversation. Mail that's only marked as generated or bulk is a customer's.
 - To dismiss mail that needs no answer, move it out of the folder.
 - A message is known by its file's name, apart from the flags, and its size. If either changes, it's a new message.

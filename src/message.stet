@@ -40,7 +40,7 @@ pub fn parse(key: Key, arrived: Moment, header: [u8], support_address: Str) -> M
   claim result.key == key
 
   headers = mime.Headers.parse(without_envelope(header))
-  address = first_address(headers, "reply-to") else first_address(headers, "from") else ""
+  address = sender_address(headers, support_address)
   references = Set.of(ids_in(headers, "references") + ids_in(headers, "in-reply-to")).keys()
   kind: Kind = if is_automatic_reply(headers) {
     :automatic
@@ -89,9 +89,17 @@ pub fn Message.links(self) -> List<Text> {
   links
 }
 
-fn first_address(headers: mime.Headers, field: Str) -> Text? {
-  mailboxes = mime.parse_mailboxes_lossy(try headers.get(field))
-  mailboxes.first_where(mailbox => mailbox.address.contains("@"))?.address
+// A group that forwards to the folder may put the support address in a customer's Reply-To.
+fn sender_address(headers: mime.Headers, support_address: Str) -> Text {
+  addresses = addresses_in(headers, "reply-to") + addresses_in(headers, "from")
+  addresses.first_where(address => not is_same_address(address, support_address))
+    else addresses.first()
+    else ""
+}
+
+fn addresses_in(headers: mime.Headers, field: Str) -> List<Text> {
+  mailboxes = mime.parse_mailboxes_lossy(headers.get(field) else return [])
+  mailboxes.map(mailbox => mailbox.address).filter(address => address.contains("@"))
 }
 
 fn ids_in(headers: mime.Headers, field: Str) -> List<Text> {

@@ -54,6 +54,13 @@ test "mail from the support address is our own, unless it's a contact form's" {
   expect form.kind == :customer and form.address == "cy@a.test"
 }
 
+test "a customer is still waiting if their Reply-To is the support address" {
+  reply_to = each("help@shop.test", "Shop <HELP@shop.test>, cy@a.test")
+  forwarded = parsed("From: cy@a.test\nReply-To: {reply_to}\n")
+  expect forwarded.kind == :customer and forwarded.address == "cy@a.test"
+  expect parsed("From: help@shop.test\nReply-To: help@shop.test\n").kind == :own
+}
+
 test "a key ignores flags, but not the size" {
   expect key_of_file("1.host", 10) == key_of_file("1.host:2,RS", 10)
   expect key_of_file("1.host", 10) != key_of_file("1.host", 11)
