@@ -46,6 +46,10 @@ pub fn Conversation.answered_by_reply_to(self, address: Str) -> List<Key> {
     }
   }
 
+  claim every message in @waiting() {
+    if is_same_address(message.address, address) { result.has(message.key) }
+  }
+
   @waiting()
     .filter(message => is_same_address(message.address, address))
     .map(message => message.key)

@@ -72,6 +72,11 @@ pub fn Folder.resume_draft(edit self, number: Int, author: Str, again: Bool) -> 
 }
 
 pub fn Folder.discard_draft(self, number: Int) {
+  // It never removes another draft, or one that a founder has open.
+  claim before Folder.remove_draft(_, _, _, removed) {
+    removed == number and last Folder.is_open(_, _, number) returned false
+  }
+
   locked = lock(@top)
   ledger = @settled_ledger(locked)
   _ = @find_kept_draft(locked, ledger, number)
@@ -126,6 +131,12 @@ pub fn Folder.prepare_draft(self, held: Claim, reference: Str) -> Path {
 
 // Removes a draft that has no text, and no swap file or backup in which an editor may have some.
 pub fn Folder.discard_if_untouched(self, held: Claim) -> Bool {
+  claim before Folder.remove_draft(_, _, _, removed) {
+    removed == held.draft.number
+      and last Folder.draft_text(_, removed) returned text
+      and text.is_empty()
+  }
+
   number = held.draft.number
   has_other_files = io.list_names(@draft_folder(number)).any(name => name != "reply.txt")
   if has_other_files or not @draft_text(number).is_empty() { return false }

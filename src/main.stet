@@ -55,6 +55,24 @@ claim before io.save(path) {
     or folder.Folder.sent_file returned path
 }
 
+// A draft is removed only by discard, or because it's empty or its reply has been queued.
+claim never uses io.remove_tree except [folder.Folder.remove_draft, folder.Folder.settled_ledger]
+
+claim never uses ledger.Ledger.remove_draft except [
+  folder.Folder.remove_draft,
+  folder.Folder.settled_ledger,
+  ledger.Ledger.add_claim,
+]
+
+claim never uses folder.Folder.remove_draft except [
+  folder.Folder.discard_draft,
+  folder.Folder.discard_if_untouched,
+]
+
+claim before io.remove(path) {
+  folder.Folder.staged_file returned path or folder.Folder.sent_file returned path
+}
+
 // What's printed for a message is what was just read for that message.
 claim before seen.Seen.show(_, mail, contents) {
   last folder.Folder.read(_, mail) returned some(found) and identical(found, contents)

@@ -29,6 +29,20 @@ pub fn Folder.try_to_queue(edit self, held: Claim, text: Str, seen: Seen) -> Att
       and identical(shown, seen)
   }
 
+  // A reply answers only messages that its author has been shown.
+  claim before Folder.publish {
+    last outgoing.compose returned mail and mail.reply.answered.all(key => seen.keys.has(key))
+  }
+
+  // It's queued only once the saved ledger says that it's on its way, or a crash could repeat it.
+  claim before Folder.publish {
+    last outgoing.compose returned mail
+      and last save(_, saved) returned _
+      and saved.queuing is some(queuing)
+      and queuing.reply == mail.reply
+      and queuing.draft == held.draft.number
+  }
+
   // The founder is told that the reply was queued only if it was.
   claim if succeeds and result.verdict is :clear { Folder.publish returned _ }
 
@@ -88,6 +102,11 @@ fn Folder.publish(self, _locked: FolderLock, name: Str) {
 // being a draft, and is never queued from here, since mail may have come that its author hasn't
 // seen.
 fn Folder.settled_ledger(self, locked: FolderLock) -> Ledger {
+  // A draft is removed, and its reply recorded, only if the staged file has gone.
+  claim before io.remove_tree { io.exists(@staged_file()) returned false }
+  claim before Ledger.record_queued { io.exists(@staged_file()) returned false }
+  claim if succeeds { result.queuing is none }
+
   var ledger = load(@top)
   queuing = ledger.queuing.take() else return ledger
   if io.exists(@staged_file()) {
