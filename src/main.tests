@@ -1,5 +1,6 @@
 // These tests run the real main on a simulated machine.
 import io
+import json
 import sim
 import system
 import tasks
@@ -9,6 +10,7 @@ import server/scenarios {
   remove_file, run_command, wait, write_file,
 }
 import ./draft_file
+import ./ledger { Ledger }
 import ./message
 
 // Stands in for the editor. It adds the text in TYPED to the file, and fails if EDITOR_FAILS is
@@ -721,6 +723,62 @@ fn expect_both_finished(ann: HostProcess, command: OtherCommand, other: HostProc
   drafts = if command is :discard { 0 } else { 1 }
   expect shown.count("--- Draft") == drafts and shown.count("Try again") == drafts
   expect read_file("mail/one-reply/ledger.json")?.contains("Our shop") == (command is :init)
+}
+
+test "whatever fails in another command, no draft is lost but the one that's discarded"
+    with scenarios {
+  set_time_limit(300s)
+  with_folder(() => {
+    keep_two_drafts()
+    command = each(OtherCommand.all)
+    result = simulate(() => run_command("mail {command.words}", input: "k\n"))
+    power_loss()
+    expect states() == ["waiting: refund", "waiting: login"] and outbox().is_empty()
+    expect draft_text(1) == "On its way"
+
+    // A discard that was interrupted leaves the whole draft or none of it.
+    shown = run_command("mail show {login_id}").stdout
+    is_kept = shown.contains("--- Draft 2")
+    expect shown.contains("Try again") == is_kept
+    if command is not :discard {
+      expect is_kept
+    } else if result.exit_code == 0 {
+      expect not is_kept
+    }
+  })
+}
+
+test "whatever fails in the recovery from a crash, a reply is queued once or is still a draft"
+    with scenarios {
+  set_time_limit(300s)
+  with_folder(() => {
+    keep_a_draft()
+    ann = begin("ann", "resume 1", "")
+    operation = 6 * each(1..=operations / 6)  // Points that are closer leave much the same files.
+    _ = sim.pause_at_file_operation(operation, 1m, () => choose(ann, "s"), _ => ann.signal(:kill))
+    saved = json.decode_saved<Ledger>(read_file("mail/one-reply/ledger.json") else "")
+    if saved.queuing is none { return }
+
+    // The ledger says that a reply is on its way, so the next command has to settle it.
+    sent = send_outbox()
+    _ = simulate(() => run_command("mail list"))
+    power_loss()
+    expect outbox().is_empty()
+    if sent.is_empty() {
+      expect states() == ["waiting: refund"] and draft_text(1) == "On its way"
+    } else {
+      expect states() == ["answered by ann: refund"] and draft_text(1) is none
+    }
+  })
+}
+
+test "whatever fails, a message is delivered whole or not at all" with scenarios {
+  set_time_limit(300s)
+  with_folder(() => {
+    result = simulate(() => run_command("mail deliver", input: late_mail))
+    power_loss()
+    expect files_in("new") == [late_mail] or (files_in("new").is_empty() and result.exit_code != 0)
+  })
 }
 
 test "every command waits for a script that holds the folder's lock" with scenarios {
