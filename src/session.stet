@@ -39,6 +39,11 @@ fn Session.converse(edit self) {
 
 // Returns whether the reply was queued. If not, the author keeps the claim and is asked again.
 fn Session.try_to_send(edit self) -> Bool {
+  // What's sent is all of the draft's text, as it was just read.
+  claim before Folder.try_to_queue(_, held, words) {
+    last Folder.draft_text(_, held.draft.number) returned written and written == words.bytes
+  }
+
   text = @folder.draft_text(@held.draft.number).into_text() else {
     say("The draft isn't in UTF-8. Save it as that, and send it again.")
     return false
