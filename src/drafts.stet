@@ -56,10 +56,9 @@ pub fn Folder.start_draft(edit self, handle: Str, to: Str?, author: Str, again: 
 
 // Claims a kept draft's conversation. This is a new claim, so it comes after any that's been made.
 pub fn Folder.resume_draft(edit self, number: Int, author: Str, again: Bool) -> Claim {
+  claim if succeeds { result.draft.number == number and result.is_recorded() }
   claim if succeeds {
-    result.draft.number == number
-      and result.conversation.drafts.any(draft => draft.number == number)
-      and result.is_recorded()
+    result.conversation.drafts.any(draft => draft.number == number)
   }
 
   @inbox.refresh()
@@ -85,6 +84,10 @@ pub fn Folder.discard_draft(self, number: Int) {
 
 // Returns the draft's index in the ledger, and fails if someone has it open.
 fn Folder.find_kept_draft(self, locked: FolderLock, ledger: Ledger, number: Int) -> Size {
+  claim if succeeds {
+    result < ledger.drafts.size and ledger.drafts[result].number == number
+  }
+
   at = ledger.drafts.find_where(draft => draft.number == number)
     else fail refuse("there's no draft {number}")
   if @is_open(locked, number) {
@@ -102,6 +105,9 @@ fn Folder.take_turn(
   draft: Draft,
   again: Bool,
 ) -> Claim {
+  claim if succeeds { result.draft.number == draft.number and result.is_recorded() }
+  claim if succeeds { identical(result.conversation, old conversation) }
+
   conversation.check_claim(draft.to, again)
   io.make_folders(@draft_folder(draft.number))
   draft_lock = @lock_draft(locked, draft.number)
