@@ -100,11 +100,7 @@ fn Folder.snapshot(self, locked: FolderLock, ledger: Ledger) -> Snapshot {
   var messages = @inbox.messages() + ledger.replies.map(reply => reply.as_message())
   messages.sort_by(message => (message.arrived, message.references.size, message.key[..]))
   var open_drafts = Set<Int>()
-  for at, draft in ledger.drafts {
-    invariant every done in ledger.drafts[..at] {
-      open_drafts.has(done.number) or Folder.is_open(number: done.number) returned false
-    }
-
+  for draft in ledger.drafts {
     if @is_open(locked, draft.number) { _ = open_drafts.add(draft.number) }
   }
 

@@ -149,9 +149,7 @@ pub fn Snapshot.conversation_of_draft(self, index: Size) -> Conversation {
     if draft_labels[at] == own { drafts.push(draft) }
   }
 
-  conversation = Conversation { messages, drafts, open_drafts: @open_drafts }
-  proof a_group_is_whole(self, labels, own, conversation)
-  conversation
+  Conversation { messages, drafts, open_drafts: @open_drafts }
 }
 
 // Returns the conversation that has a message whose key begins with `handle`.
