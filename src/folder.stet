@@ -109,6 +109,15 @@ fn Folder.snapshot(self, locked: FolderLock, ledger: Ledger) -> Snapshot {
 
 // Returns none if the message is no longer in the folder.
 pub fn Folder.read(edit self, message: Message) -> Contents? {
+  claim if succeeds and result is some(found) {
+    if message.kind is :reply(_) {
+      found.path == @sent_file(message.key)
+        and (io.read(found.path) returned found.bytes or io.read(found.path) failed _)
+    } else {
+      Inbox.read(key: message.key) returned result
+    }
+  }
+
   if message.kind is :reply(_) { @read_reply(message.key) } else { @inbox.read(message.key) }
 }
 

@@ -478,6 +478,21 @@ test "a reply is queued and shown even if its customer's mail has been moved awa
   })
 }
 
+test "a reply whose copy has been removed still counts, and is shown as removed" with scenarios {
+  with_folder(() => {
+    id = deliver("refund")
+    _ = choose(begin("ann", "reply {id}", "On its way"), "s")
+    main_host().run_function(
+      () => for name in io.list_names("mail/one-reply/sent") {
+        io.remove("mail/one-reply/sent/{name}")
+      }
+    )
+
+    bob = begin("bob", "reply {id} --again", "Any news?")
+    expect bob.stdout().contains("[Its copy has been removed.]") and choose(bob, "s") == queued
+  })
+}
+
 test "a resumed draft's claim is later than one that was made meanwhile" with scenarios {
   with_folder(() => {
     _ = choose(begin("ann", "reply {deliver("refund")}", "From Ann"), "k")
