@@ -13,9 +13,9 @@
 6. Whatever crashes, a reply is queued whole and once, or else it's still a draft.
 
 ## Other rules
-- Only Message-ID, In-Reply-To and References tie messages together. Subjects and dates don't.
+- Only Message-ID, In-Reply-To and References tie delivered messages together. Subjects and dates don't. A reply that's queued here stays with the message that it follows, even if that has no ID.
 - Every new message holds a reply back, even an automatic one.
-- A message is shown once its text and the names of its attachments have been printed. A malformed one is printed whole.
+- A message is shown once its text and the names of its attachments have been printed. Its text is the plain version, and the HTML too if a plain part is blank or there is none. A malformed one is printed whole. If our copy of a reply has been removed, a line that says so is shown instead.
 - A reply goes to one address, with no copies: the Reply-To, or else the From, of the customer who has waited longest. Our own address is passed over, and mail that gives no other is ours. A join doesn't change that, and anyone else in the conversation goes on waiting.
 - An automatic reply is one that's marked `Auto-Submitted: auto-replied`, `Precedence: auto_reply`, `X-Autoreply` or `X-Autorespond`, or is a delivery report. It never needs an answer, and a bounce doesn't reopen a conversation. Mail that's only marked as generated or bulk is a customer's.
 - To dismiss mail that needs no answer, move it out of the folder.
