@@ -315,6 +315,14 @@ test "new mail holds a reply back each time, and the claim is kept meanwhile" wi
   })
 }
 
+test "new mail holds a reply back even if its references are in encoded words" with scenarios {
+  with_folder(() => {
+    ann = begin("ann", "reply {deliver("refund")}", "On its way")
+    _ = deliver("stop", fields: "In-Reply-To: =?utf-8?q?=3Crefund=40?=\n =?utf-8?q?test=3E?=\n")
+    expect choose(ann, "s").contains("The text of stop.") and outbox().is_empty()
+  })
+}
+
 // Returns a long text in which every word is different, and the words.
 fn long_text(lines: Int, words_per_line: Int) -> (Text, List<Text>) {
   words = List.filled_by(lines * words_per_line, n => "w{n}")
