@@ -20,6 +20,49 @@ test "IDs with no brackets count, and empty ones don't" {
   expect parsed("Message-ID: <>\nReferences: <>\nIn-Reply-To:\n").links() == ["key"]
 }
 
+type Spelling = bracketed | bare | unclosed
+type Gap = space | comma | fold
+type Spelled = List<(Spelling, Gap)> where 1 <= it.size <= 6
+
+// Writes a field's value as encoded words, which may end in the middle of an ID.
+fn encoded_words(value: Str) -> Text {
+  value.replace("\n", "").bytes
+    .chunks(9)
+    .map(piece => "=?utf-8?B?{codec.base64(piece)}?=")
+    .join("\n ")
+}
+
+test "a field's IDs are all read, in order, however it's written" (
+  spelled: Spelled,
+  is_encoded: Bool,
+) {
+  var ids = List<Text>(), value = ""
+  for at, (spelling, gap) in spelled {
+    id = "m{at}.x_y=z@a.test"
+    ids.push(id)
+    value.add(match spelling {
+      :bracketed => "<{id}>"
+      :bare => id
+      :unclosed => "<{id}"
+    })
+
+    value.add(match gap {
+      :space => " "
+      :comma => ","
+      :fold => "\n\t"
+    })
+  }
+
+  written: Text = if is_encoded { encoded_words(value) } else { value }
+  expect parsed("{each("References", "In-Reply-To")}: {written}\n").references == ids
+  expect parsed("Message-ID: {written}\n").id == ids[0]
+}
+
+test "an address that's mentioned beside an ID doesn't join conversations" {
+  remark = each("; from help@shop.test on Thursday", " (help@shop.test)", ` "help@shop.test"`)
+  expect parsed("In-Reply-To: <1@a>{remark}\n").references == ["1@a"]
+}
+
 test "an mbox envelope line doesn't hide the header" {
   expect parsed("From cy@a.test Thu Jan  7 09:00:00 2027\nMessage-ID: <1@a>\n").id == "1@a"
 }
