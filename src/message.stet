@@ -106,14 +106,21 @@ fn ids_in(headers: mime.Headers, field: Str) -> List<Text> {
   headers.get_all(field).flat_map(value => parse_ids(value))
 }
 
-// Some mail programs leave out the angle brackets.
+// Some mail programs write a long ID as encoded words, and some leave out angle brackets. Where a
+// field has remarks too, its brackets tell an ID from an address that's only mentioned.
 fn parse_ids(value: [u8]) -> List<Text> {
-  if value.has('<') {
-    return mime.parse_message_ids(value).filter(id => not id.is_empty())
+  text = mime.decode_header_text(value)
+  words = text.split_in(id_punctuation).filter(word => not word.is_empty())
+  has_remarks = words.any(word => not word.has('@') or word.find_in(remark_marks) is not none)
+  if has_remarks and text.has('<') {
+    return mime.parse_message_ids(text).filter(id => not id.is_empty())
   }
 
-  value.words().filter(word => word.has('@')).map(word => word.utf8_lossy())
+  words.filter(word => word.has('@')).map(word => "{word}")
 }
+
+const id_punctuation = ascii_set(" \t\r\n,<>")
+const remark_marks = ascii_set(`()"`)
 
 // Only marks that mean an automatic *reply* count. Contact forms, help desks and mailing lists put
 // "auto-generated", "bulk" or "list" on mail that people wrote, and those people are waiting.
