@@ -379,6 +379,17 @@ test "a message is new even if it's backdated, reuses an ID or has only now been
   })
 }
 
+test "a message isn't hidden by another whose name has the same start, up to a colon"
+    with scenarios {
+  with_folder(() => {
+    ann = begin("ann", "reply {deliver("refund")}", "On its way")
+    write_file("mail/new/2027-03-01T09:04:33", "References: <refund@test>\n\nSend the red one")
+    expect choose(ann, "s").contains("Send the red one")
+    write_file("mail/new/2027-03-01T09:40:10", "References: <refund@test>\n\nNo, the blue one")
+    expect choose(ann, "s").contains("No, the blue one") and outbox().is_empty()
+  })
+}
+
 test "when claimed conversations join, the earlier claim wins and both drafts survive"
     with scenarios {
   with_folder(() => {
