@@ -59,3 +59,45 @@ test "every file is a message, whatever it holds" (contents: List<List<u8>>) {
     expect inbox.read(message.key_of_file("x{at}", bytes.size))?.bytes == bytes
   }
 }
+
+// What delivery scripts make names of: times, counters, hosts and sizes.
+table NamePiece | spelling: Str {
+  minute        | ":04"
+  later_minute  | ":20"
+  count         | "2"
+  host          | ".host"
+  size          | ",S=9"
+}
+
+type Name = List<NamePiece> where it.size <= 8
+
+fn file_name(name: Name) -> Text { "m" + name.map(piece => piece.spelling).join("") }
+
+table Place | folder: Str | flags: Str {
+  fresh     | "new"       | ""
+  moved     | "cur"       | ":2,"
+  flagged   | "cur"       | ":2,RS"
+}
+
+test "files with different names are different messages, and moving one doesn't make another" (
+  files: List<(Name, Place)>,
+) {
+  io.remove("mail/new/1")
+  io.remove("mail/cur/2:2,S")
+  places = Map.of(files, ((pieces, place)) => (file_name(pieces), place))
+  for name, place in places {
+    io.save("mail/{place.folder}/{name}{place.flags}", "Subject: Hi\n")
+  }
+
+  var inbox = Inbox.new("mail", "help@shop.test")
+  inbox.refresh()
+  keys = Set.of(inbox.messages().map(message => message.key))
+  expect keys.size == places.size
+
+  for name, place in places {
+    io.rename("mail/{place.folder}/{name}{place.flags}", "mail/cur/{name}:2,T")
+  }
+
+  inbox.refresh()
+  expect Set.of(inbox.messages().map(message => message.key)) == keys
+}
