@@ -28,7 +28,7 @@ pub data Message {
 // A file's key stays the same when a mail program moves it to cur/ or changes its flags. The size
 // is part of it, so that a file that was read while it was half written is new once it's whole.
 pub fn key_of_file(name: Str, size: Int) -> Key {
-  (unique_name, _) = name.cut(':')
+  (unique_name, _) = name.cut_text(":2,")  // The flags follow this, and not just any colon.
   codec.hex(sha256.sha256("{unique_name}:{size}")[..16])
 }
 
