@@ -95,3 +95,20 @@ test "no part's words are hidden, whatever parts are around it" (pieces: Pieces)
   shown = lines(multipart("mixed", parts), "new/1").join("\n")
   for word in words { expect shown.contains(word) }
 }
+
+test "a second plain version doesn't hide the first" {
+  second = mime_part("text/plain", each("", "Scanned for viruses"))
+  contents = multipart("alternative", [mime_part("text/plain", "Cancel my order"), second])
+  expect lines(contents, "new/1").has("Cancel my order")
+}
+
+test "HTML that's never closed doesn't hide the words after it" {
+  opening = each("<!--", "<style>", "<script src=shop.js />", "<b")
+  contents = mime_part("text/html", "My page breaks at {opening} so cancel my order")
+  expect lines(contents, "new/1").any(line => line.contains("cancel my order"))
+}
+
+test "text that's wrongly marked as Base64 isn't lost" {
+  contents = "Content-Transfer-Encoding: base64\n\n{each("", "SGk=\n\n")}Cancel my order, please!"
+  expect lines(contents, "new/1").has("Cancel my order, please!")
+}
