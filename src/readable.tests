@@ -73,7 +73,18 @@ test "a footer after a blank plain version doesn't hide the HTML" {
   expect lines(contents, "new/1") == ["", "Cancel my order", "", "Sent by a list"]
 }
 
-type Piece = plain | markup | both | blank_plain | blank_markup | blank | file
+type Piece =
+  | plain
+  | markup
+  | both
+  | blank_plain
+  | blank_markup
+  | blank
+  | file
+  | same_kind(is_markup: Bool, place: Place)  // one of three versions that have one type
+  | not_base64
+
+type Place = Int where 0 <= it < 3
 type Pieces = List<Piece> where it.size <= 8
 
 test "no part's words are hidden, whatever parts are around it" (pieces: Pieces) {
@@ -89,11 +100,32 @@ test "no part's words are hidden, whatever parts are around it" (pieces: Pieces)
       :blank_markup => versions(word, " ")
       :blank => mime_part("text/plain", " ")
       :file => mime_part("application/pdf; name={word}pdf", "PDF")
+      :same_kind(is_markup, place) => {
+        kind = if is_markup { "text/html" } else { "text/plain" }
+        multipart(
+          "alternative",
+          List.filled_by(3, n => mime_part(kind, if n == place { word } else { "Footer" })),
+        )
+      }
+      :not_base64 => "Content-Transfer-Encoding: base64\n\n{word}"
     })
   }
 
   shown = lines(multipart("mixed", parts), "new/1").join("\n")
   for word in words { expect shown.contains(word) }
+}
+
+const page = `<title>Help</title><style>p {}</style><!-- form --><script>go()</script><a href="a.test" id='x'>Hi</a>`
+
+test "wherever HTML breaks off, the words that follow are printed" {
+  contents = mime_part("text/html", "{page.first_bytes(each(0..=page.size))} Cancel")
+  expect lines(contents, "new/1").any(line => line.contains("Cancel"))
+}
+
+test "a well-formed message is printed once, with no markup" {
+  expect lines(versions("Hi", page), "new/1") == ["", "Hi"]
+  expect lines(mime_part("text/html", page), "new/1") == ["", "Help", "Hi <a.test>"]
+  expect lines("Content-Transfer-Encoding: base64\n\nSGk=\n", "new/1") == ["", "Hi"]
 }
 
 test "a second plain version doesn't hide the first" {
