@@ -40,7 +40,7 @@ pub fn lines(contents: [u8], path: Str) -> List<Text> {
   lines.append(root.attachments().map(part => attachment_line(part, path)))
 
   // Nobody can say which parts of a malformed message matter, so none is left out.
-  if not problems.is_empty() {
+  if not problems.is_empty() or parts.any(part => is_garbled(part)) {
     lines.push("[This message is malformed, so here is all of {path}]")
     lines.append(contents.utf8_lossy().lines().map(line => "{line}"))
   }
@@ -53,22 +53,43 @@ fn attachment_line(part: mime.Part, path: Str) -> Text {
   "[attachment {name}, {part.headers.content_type()}, in {path}]"
 }
 
-// Returns the plain version's parts. Some senders leave that blank, and a list or a virus scanner
-// may add a footer to it, so if any part is blank, the HTML version's are returned too.
+// Base64 that's decoded in spite of its errors is noise, and may have been text all along.
+fn is_garbled(part: mime.Part) -> Bool {
+  if part.headers.transfer_encoding() is not :base64 { return false }
+  _ = part.decoded_body_strict() catch _ { return true }
+  false
+}
+
+// Returns the parts of every plain version, since a list or a virus scanner may add its footer as
+// one more. Those of the HTML versions are returned too if a plain part is blank or missing.
 fn text_parts(root: mime.Part) -> List<mime.Part> {
   claim every part in root.body_parts("text/plain") {
     part.text_lossy().is_blank() or result.has(part)
   }
 
-  plain = root.body_parts("text/plain")
-  if not plain.any(part => part.text_lossy().is_blank()) { return plain }
+  preferred = root.body_parts("text/plain")
+  starts = Set.of(preferred.map(part => part.start))
+  others = parts_of_versions(root).filter(part => not starts.has(part.start))
+  needs_html = preferred.any(part => is_html(part))
+    or (preferred + others).any(part => not is_html(part) and part.text_lossy().is_blank())
 
-  starts = Set.of(plain.map(part => part.start))
-  var parts = plain + root.body_parts("text/html").filter(part => not starts.has(part.start))
-  parts.retain(part => not part.text_lossy().is_blank())
+  var parts = preferred + others.filter(part => needs_html or not is_html(part))
+  parts.retain(part => is_garbled(part) or not part.text_lossy().is_blank())
   parts.sort_by(part => part.start)
   parts
 }
+
+// Returns the plain and HTML parts of all the versions in each multipart/alternative.
+fn parts_of_versions(part: mime.Part, is_in_version: Bool = false) -> List<mime.Part> {
+  if not part.is_multipart {
+    return if is_in_version { part.body_parts("text/plain") } else { [] }
+  }
+
+  has_versions = part.headers.content_type() == "multipart/alternative"
+  part.parts.flat_map(inner => parts_of_versions(inner, is_in_version or has_versions))
+}
+
+fn is_html(part: mime.Part) -> Bool { part.headers.content_type() == "text/html" }
 
 fn part_lines(part: mime.Part) -> List<Text> {
   claim if part.headers.content_type() != "text/html" {
@@ -76,8 +97,24 @@ fn part_lines(part: mime.Part) -> List<Text> {
   }
 
   text = part.text_lossy()
-  if part.headers.content_type() == "text/html" { return html_lines(text) }
-  text.trim_end().lines().map(line => "{line}")
+  if is_html(part) and not is_left_open(text) { return html_lines(text) }
+  source = text.trim_end().lines().map(line => "{line}")
+  if is_html(part) {
+    html_lines(text) + ["[This HTML breaks off, so here is its source]"] + source
+  } else {
+    source
+  }
+}
+
+// Whether the HTML ends inside a tag, a comment, a style or a script, which would swallow any words
+// that follow its opening. A tag that's put at the end is then swallowed too.
+fn is_left_open(source: Str) -> Bool {
+  var ends_with_marker = false
+  for token in html.tokenizer("{source}<end-marker>") {
+    ends_with_marker = token is :start(tag) and tag.name == "end-marker"
+  }
+
+  not ends_with_marker
 }
 
 // Returns a line for each block of text. A link is followed by its address.

@@ -141,6 +141,7 @@ test "HTML that's never closed doesn't hide the words after it" {
 }
 
 test "text that's wrongly marked as Base64 isn't lost" {
-  contents = "Content-Transfer-Encoding: base64\n\n{each("", "SGk=\n\n")}Cancel my order, please!"
-  expect lines(contents, "new/1").has("Cancel my order, please!")
+  text = each("Cancel my order, please!", "Отмените заказ")  // The second decodes to nothing.
+  contents = "Content-Transfer-Encoding: base64\n\n{each("", "SGk=\n\n")}{text}"
+  expect lines(contents, "new/1").has(text)
 }
