@@ -543,6 +543,16 @@ test "a claim still covers a conversation whose linking message has been moved a
   })
 }
 
+test "a draft that the ledger has lost isn't sent to another customer" with scenarios {
+  with_folder(() => {
+    _ = choose(begin("ann", "reply {deliver("refund")}", "Cy, your code is 1234"), "k")
+    remove_file("mail/one-reply/ledger.json")
+    expect run_command("mail init help@shop.test") == CommandResult {}
+    _ = choose(begin("bob", "reply {deliver("login", sender: "di@b.test")}", "Try again"), "s")
+    expect outbox() == ["di@b.test: Try again"] and draft_text(1) == "Cy, your code is 1234"
+  })
+}
+
 // Leaves Ann's draft 1 kept, so that `resume` can be run from start to end with its input piped.
 fn keep_a_draft() {
   _ = choose(begin("ann", "reply {deliver("refund")}", "On its way"), "k")
