@@ -35,6 +35,11 @@ pub fn Folder.start_draft(edit self, handle: Str, to: Str?, author: Str, again: 
       and result.is_recorded()
   }
 
+  // A new draft never takes over a folder, which may hold what was written to someone else.
+  claim before Folder.take_turn(_, _, _, _, fresh) {
+    io.exists((old self).draft_folder(fresh.number)) returned false
+  }
+
   @inbox.refresh()  // The first look is the slow one, so it's made without the lock.
   locked = lock(@top)
   @inbox.refresh()
