@@ -43,7 +43,11 @@ pub fn Folder.start_draft(edit self, handle: Str, to: Str?, author: Str, again: 
   @inbox.refresh()  // The first look is the slow one, so it's made without the lock.
   locked = lock(@top)
   @inbox.refresh()
-  ledger = @settled_ledger(locked)
+  var ledger = @settled_ledger(locked)
+
+  // A ledger that has been restored, or begun again, is behind the drafts' folders.
+  while io.exists(@draft_folder(ledger.last_turn + 1)) { ledger.last_turn += 1 }
+
   conversation = @snapshot(locked, ledger).find(handle)
   question = conversation.message_to_answer(to)
   draft = Draft {
