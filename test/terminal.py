@@ -42,6 +42,15 @@ run("deliver", text="From: cy@a.test\nReferences: <1@a>\n\nNever mind\n")
 os.write(terminal, b"s\ns\n")
 expect("Never mind")
 expect("[s]end")
+
+# Nor does one that was typed early and is entered afterward.
+run("deliver", text="From: cy@a.test\nReferences: <1@a>\n\nAre you there?\n")
+os.write(terminal, b"s\ns")
+expect("Are you there?")
+expect("[s]end")
+os.write(terminal, b"\n")
+expect("[s]end")
+
 os.write(terminal, b"k\n")
 expect("kept as draft 1")
 os.waitpid(pid, 0)
