@@ -1,6 +1,6 @@
 #!/usr/bin/env python3
 """Runs the built program, $PROGRAM, on a real terminal, where keys can be typed too early."""
-import glob, os, pty, select, subprocess
+import glob, itertools, os, pty, select, subprocess, termios
 
 PROGRAM = os.environ["PROGRAM"]
 
@@ -36,6 +36,7 @@ expect("^C")
 assert "claimed by ann" in run("list")
 os.write(terminal, b"On its way\n")
 expect("[s]end")
+usual_mode = termios.tcgetattr(terminal)
 
 # The second "s" was typed before the new mail appeared, so it doesn't send the reply.
 run("deliver", text="From: cy@a.test\nReferences: <1@a>\n\nNever mind\n")
@@ -51,6 +52,16 @@ expect("[s]end")
 os.write(terminal, b"\n")
 expect("[s]end")
 
+# Whatever was typed early, none of it counts. Ctrl-D ends a read without ending a line.
+for number, keys in enumerate(itertools.product([b"s", b"k", b"\n", b"\x04"], repeat=3)):
+    run("deliver", text=f"From: cy@a.test\nReferences: <1@a>\n\nThought {number}\n")
+    os.write(terminal, b"s\n" + b"".join(keys))
+    expect(f"Thought {number}")
+    expect("[s]end")
+    os.write(terminal, b"\n")
+    expect("[s]end")
+
+assert termios.tcgetattr(terminal) == usual_mode
 os.write(terminal, b"k\n")
 expect("kept as draft 1")
 os.waitpid(pid, 0)
