@@ -78,7 +78,11 @@ fn Session.try_to_send(edit self) -> Bool {
 // A second "s" that was typed before the new mail appeared isn't a decision about that mail.
 fn drop_typed_ahead() {
   if not Terminal.is_terminal(:input) { return }
+
+  // In its normal mode, a terminal keeps back a line that hasn't been entered.
+  switched = Terminal.set_input_mode(:raw)
   while tasks.limit_waits(20ms, () => Stdin.read(4096)) is :ok(_) {}
+  if switched is :done(usual) { _ = Terminal.set_input_mode(usual) }
 }
 
 fn Session.show(edit self, messages: [Message]) {
