@@ -40,6 +40,14 @@ test "a reply follows the customer's message" {
 
 expect reply_subject("RE: a\r\n b") == "RE: a b" and reply_subject("") == "Re:"
 
+fn subject_of(outgoing: Outgoing) -> Text? {
+  mime.Headers.parse(outgoing.contents).get_text("subject")
+}
+
+test "a right-to-left subject comes back as it was" {
+  expect subject_of(answer("Subject: \u{200f}שלום\n", "Hi")) == "Re: \u{200f}שלום"
+}
+
 test "the longest ID is kept, and a longer one is left out" {
   id = "x".repeat(896) + "@a"
   expect answer("Message-ID: <{id}>\n", "Hi").reply.references == [id]
