@@ -1,3 +1,4 @@
+import codec
 import extra/mime
 
 fn answer(question: [u8], text: Str) -> Outgoing {
@@ -46,6 +47,14 @@ fn subject_of(outgoing: Outgoing) -> Text? {
 
 test "a right-to-left subject comes back as it was" {
   expect subject_of(answer("Subject: \u{200f}שלום\n", "Hi")) == "Re: \u{200f}שלום"
+}
+
+test "every character that isn't a space or a control comes back in the subject" {
+  block = 256 * each(0..256)
+  chars = List.filled_by(256, n => block + n).filter_map(n => Char.of(u32(n)))
+  subject = chars.filter(c => Int(c) is 0x21..=0x7e | 0xa0..=0xffff).map(c => "{c}").join("")
+  question = "Subject: =?utf-8?B?{codec.base64("({subject})")}?=\n"
+  expect subject_of(answer(question, "Hi")) == "Re: ({subject})"
 }
 
 test "the longest ID is kept, and a longer one is left out" {
