@@ -1,6 +1,6 @@
 // Turns a draft into the mail that goes to the customer.
-import printf
 import smtp
+import unicode
 import ./conversation { Conversation }
 import ./ledger { Draft, Ledger, Reply }
 import ./message { Message, is_same_address }
@@ -70,7 +70,11 @@ fn mailbox(name: Str, address: Str) -> smtp.Mailbox {
 }
 
 fn reply_subject(subject: Str) -> Text {
-  plain = printf.replace_control_chars(subject.words().list().join(" "))
+  var plain = ""
+  for c in subject.words().list().join(" ").chars {
+    plain.push_char(if unicode.category(c) is :control { '\u{fffd}' } else { c })
+  }
+
   if plain.first_bytes(3).equals_no_case_ascii("re:") { plain } else { "Re: {plain}".trim_end() }
 }
 
