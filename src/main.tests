@@ -143,6 +143,14 @@ test "list has a line for each conversation" with scenarios {
   })
 }
 
+test "one huge address doesn't pad every row of the list" with scenarios {
+  with_folder(() => {
+    _ = (deliver("refund"), deliver("spam", sender: "{"x".repeat(100_000)}@b.test"))
+    expect run_command("mail list").stdout.lines()[1].size < 400
+    expect states() == ["waiting: refund", "waiting: spam"]
+  })
+}
+
 test "conversations join through a later message, or a parent that never arrived" with scenarios {
   with_folder(() => {
     _ = (deliver("a"), deliver("b"), deliver("c", ["lost"]), deliver("d", ["lost"]))
