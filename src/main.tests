@@ -151,6 +151,25 @@ test "one huge address doesn't pad every row of the list" with scenarios {
   })
 }
 
+test "however long a field of one message is, the other rows stay short" with scenarios {
+  with_folder(() => {
+    field = each("From", "Reply-To", "To", "Subject", "Date", "Message-ID", "References")
+    value = "{each("x", "語", "x y", "\u{301}").repeat(5000)}@b.test"
+    _ = deliver("refund")
+    write_file("mail/new/spam", "{field}: {value}\n\nBuy now")
+    rows = run_command("mail list").stdout.lines().map(row => row.size)
+    expect rows.size == 3 and rows.count(size => size >= 400) <= 1
+  })
+}
+
+test "the longest address that mail can have is listed whole" with scenarios {
+  with_folder(() => {
+    address = "{"x".repeat(247)}@b.test"
+    _ = deliver("refund", sender: address)
+    expect run_command("mail list").stdout.contains(address)
+  })
+}
+
 test "conversations join through a later message, or a parent that never arrived" with scenarios {
   with_folder(() => {
     _ = (deliver("a"), deliver("b"), deliver("c", ["lost"]), deliver("d", ["lost"]))
