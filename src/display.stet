@@ -37,13 +37,25 @@ fn row(conversation: Conversation) -> List<Text> {
   drafts: Str = if numbers.is_empty() { "-" } else { numbers }
   first = conversation.messages.first() else {
     draft = conversation.drafts.first() else panic("a conversation has a message or a draft")
-    return ["-", state(conversation), "-", draft.to, drafts, draft.subject]
+    return ["-", state(conversation), "-", customer(draft.to), drafts, draft.subject]
   }
 
   waiting = conversation.waiting()
   about = waiting.first() else first
-  [handle(first), state(conversation), minute(about.arrived), about.address, drafts, about.subject]
+  [
+    handle(first),
+    state(conversation),
+    minute(about.arrived),
+    customer(about.address),
+    drafts,
+    about.subject,
+  ]
 }
+
+// Every row is padded to the widest address, so one that's longer than SMTP allows is cut.
+fn customer(address: Str) -> Text { unicode.truncate(address, max_address_size) }
+
+const max_address_size = 254
 
 pub fn safe(text: Str) -> Text {
   // Only tabs and control characters are changed, and nothing is cut off.
