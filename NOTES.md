@@ -3,6 +3,13 @@
 ## Open questions
 - **Should a reply that a founder sends from another mail program count as an answer?** Here it doesn't. An autoresponder that doesn't label its mail looks just the same, and the spec says that those never count. Such a reply is shown with the conversation, which stays waiting until it's answered here or its mail is moved out of the folder.
 - **Can the delivery script take a lock?** If it doesn't, nothing can stop it from delivering in the moment between the last look at the folder and the queuing of a reply. Such a message counts as having come after the reply, so its sender is still waiting.
+- **Should a bounce reopen a conversation?** Here it doesn't, so a customer whose reply never arrived is listed as answered.
+- **Does a contact form send from the support address with no Reply-To?** Such mail is taken for our own, and only `list --all` has it. Listing it as waiting would list every unlabeled acknowledgment too.
+- **Can the delivery script reuse a file's name, or a sync tool rename one?** A new message with the name and size of another is taken for it, and may never be listed or shown. An answered message that's renamed, or delivered again, is waiting again. Knowing messages by their contents would mend both, but each command would have to read all the mail.
+- **Should mail that's moved out of the folder while I write still hold my reply back?** Here it doesn't, since moving mail is how it's dismissed. So if my cofounder archives a new message before I send, I never see it.
+- **Should the HTML always be shown too?** A plain version that only says "view this as HTML" is all that's printed, and counts as shown. Showing both would print most mail twice.
+- **Should a reply go to the From if the Reply-To is mistyped?** Here it's refused, and the customer stays waiting. A contact form's From is often an address that nobody reads.
+- **Should a line of my own that begins with `#|` be sent?** It's taken for the editor's copy of the conversation, and dropped from the reply and the draft. Only the note at the top of that copy says so.
 
 ## Rules that must always hold
 1. My reply is never queued until I've been shown every message in its conversation, including my cofounder's replies.
@@ -13,15 +20,16 @@
 6. Whatever crashes, a reply is queued whole and once, or else it's still a draft.
 
 ## Other rules
-- Only Message-ID, In-Reply-To and References tie delivered messages together. Subjects and dates don't. A reply that's queued here stays with the message that it follows, even if that has no ID.
+- Only Message-ID, In-Reply-To and References tie delivered messages together. Subjects and dates don't. An ID needs angle brackets or an @, and a message whose header can't be read is a conversation by itself. A reply that's queued here stays with the message that it follows, even if that has no ID.
 - Every new message holds a reply back, even an automatic one.
-- A message is shown once its text and the names of its attachments have been printed. Its text is the plain version, and the HTML too if a plain part is blank or there is none. A malformed one is printed whole. If our copy of a reply has been removed, a line that says so is shown instead.
+- A message is shown once its text and the names of its attachments have been printed. Its text is every plain version, and the HTML too if a plain part is blank or missing. HTML is printed without its formatting, even a strike-through, and is followed by its source if it breaks off. A forwarded message that's attached is only named. A malformed message, or one whose text is damaged Base64, is printed whole. If our copy of a reply has been removed, a line that says so is shown instead.
 - A reply goes to one address, with no copies: the Reply-To, or else the From, of the customer who has waited longest. Our own address is passed over, and mail that gives no other is ours. A join doesn't change that, and anyone else in the conversation goes on waiting.
-- An automatic reply is one that's marked `Auto-Submitted: auto-replied`, `Precedence: auto_reply`, `X-Autoreply` or `X-Autorespond`, or is a delivery report. It never needs an answer, and a bounce doesn't reopen a conversation. Mail that's only marked as generated or bulk is a customer's.
+- An automatic reply is one that's marked `Auto-Submitted: auto-replied`, `Precedence: auto_reply`, `X-Autoreply` or `X-Autorespond`, or is a report (`multipart/report`), such as a bounce, a read receipt or an abuse report. It never needs an answer, and a bounce doesn't reopen a conversation. Mail that's only marked as generated or bulk is a customer's.
 - To dismiss mail that needs no answer, move it out of the folder.
-- A message is known by its file's name, apart from the flags, and its size. If either changes, it's a new message.
+- A message is known by its file's name, apart from the flags that follow `:2,`, and its size. If either changes, it's a new message.
 - If a file in new/ or cur/ can't be read, or is a link or a pipe, nothing is listed, claimed or queued until that's mended. Hidden files and folders are ignored.
 - Resuming a draft is a new claim, and comes after any that was made meanwhile. An abandoned claim doesn't beat anyone.
 - A draft with no text is dropped when its author puts it down, unless the editor has left a file beside it.
+- If the ledger is removed or an older one is restored, the drafts that it lacks stay in one-reply/drafts, but aren't listed.
 - A reply that a crash interrupted is never queued later by itself. It's a draft again.
-- On a terminal, an answer that was typed before new mail appeared is ignored.
+- On a terminal, whatever was typed before new mail appeared is ignored.
