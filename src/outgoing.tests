@@ -71,11 +71,16 @@ test "whatever a customer's header says, the reply goes to them alone" (junk: Te
   expect headers.get_all("to") == ["cy@a.test".bytes] and headers.get("bcc") is none
 }
 
-test "the customer reads what the founder wrote" (text: Text) {
+fn expect_sent_exactly(text: Str) {
   (root, problems) = mime.parse(answer("", text).contents, mime.Limits {})
-  expect problems.is_empty()
-  expect root.text_strict() == "{text}\n".replace("\r\n", "\n")
+  written = "{text}\n".replace("\r\n", "\n")
+  expect problems.is_empty() and root.decoded_body_strict() == written.bytes
+  expect root.text_strict() == written.trim_prefix("\u{feff}")  // A reader drops a byte-order mark.
 }
+
+test "the customer reads what the founder wrote" (text: Text) { expect_sent_exactly(text) }
+
+test "a reply may begin with a byte-order mark" { expect_sent_exactly("\u{feff}{each("", "Hi")}") }
 
 test "a long list of references keeps its first ID and its latest" {
   ids = List.filled_by(100_000, n => "{n}@a")
