@@ -466,6 +466,14 @@ test "a draft that's empty or isn't UTF-8 is left for its author to mend" with s
   })
 }
 
+test "a draft with only invisible characters isn't queued" with scenarios {
+  with_folder(() => {
+    ann = begin("ann", "reply {deliver("refund")}", "")
+    write_file("mail/one-reply/drafts/1/reply.txt", each("\u{feff}\n\n", "\u{a0}"))
+    expect choose(ann, "s").starts_with("The draft is empty.") and outbox().is_empty()
+  })
+}
+
 test "either founder can resume a draft, and is shown the whole conversation" with scenarios {
   with_folder(() => {
     id = deliver("refund")
