@@ -49,7 +49,7 @@ fn Session.try_to_send(edit self) -> Bool {
     return false
   }
 
-  if text.is_empty() {
+  if text.is_blank() {
     say("The draft is empty.")
     return false
   }
