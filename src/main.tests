@@ -14,10 +14,14 @@ import ./ledger { Ledger }
 import ./message
 
 // Stands in for the editor. It adds the text in TYPED to the file, and fails if EDITOR_FAILS is
-// set.
+// set. With SAVES_ONLY, it leaves just that many bytes in the file.
 fn fake_editor() -> u8 {
   file = system.any_path(Env.args().last() else panic("the editor is given a file"))
-  (io.save(file, concat([io.read(file), Env.get("TYPED") else ""]), durable: false)) catch _ {
+  {
+    edited = concat([io.read(file), Env.get("TYPED") else ""])
+    size = Env.get("SAVES_ONLY")?.to_int() else edited.size
+    io.save(file, edited[..size], durable: false)
+  } catch _ {
     return 2
   }
 
@@ -591,6 +595,21 @@ test "a draft that the ledger has lost isn't sent to another customer" with scen
 // Leaves Ann's draft 1 kept, so that `resume` can be run from start to end with its input piped.
 fn keep_a_draft() {
   _ = choose(begin("ann", "reply {deliver("refund")}", "On its way"), "k")
+}
+
+// Returns the kept draft that `show` prints for the only conversation.
+fn kept_draft() -> Text? {
+  row = try run_command("mail list").stdout.lines().get(1)
+  (_, text) = run_command("mail show {row.first_bytes(8)}").stdout.cut_text("not sent, kept\n")
+  "{(try text).trim()}"
+}
+
+test "an editor that fails as it saves doesn't lose what had been kept" with scenarios {
+  with_folder(() => {
+    keep_a_draft()
+    _ = run_command("SAVES_ONLY=0 EDITOR_FAILS=1 mail resume 1 --as bob", input: "k\n")
+    expect kept_draft() == "On its way"
+  })
 }
 
 // Plays the sender, which may empty the outbox before anyone has recovered from a crash.
