@@ -14,7 +14,7 @@ import ./ledger { Ledger }
 import ./message
 
 // Stands in for the editor. It adds the text in TYPED to the file, and fails if EDITOR_FAILS is
-// set. With SAVES_ONLY, it leaves just that many bytes in the file.
+// set. With SAVES_ONLY, it leaves just that many bytes in the file, and with STAYS_OPEN, it waits.
 fn fake_editor() -> u8 {
   file = system.any_path(Env.args().last() else panic("the editor is given a file"))
   {
@@ -25,6 +25,7 @@ fn fake_editor() -> u8 {
     return 2
   }
 
+  if Env.get("STAYS_OPEN") is not none { _ = tasks.sleep(1h) }
   if Env.get("EDITOR_FAILS") is none { 0 } else { 1 }
 }
 
@@ -609,6 +610,61 @@ test "an editor that fails as it saves doesn't lose what had been kept" with sce
     keep_a_draft()
     _ = run_command("SAVES_ONLY=0 EDITOR_FAILS=1 mail resume 1 --as bob", input: "k\n")
     expect kept_draft() == "On its way"
+  })
+}
+
+// Resumes draft 1, and ends the program while the editor is open and has left this in its file.
+fn interrupt_editor(left: Str?) {
+  bob = start_command("STAYS_OPEN=1 mail resume 1 --as bob")
+  wait(5s)
+  main_host().run_function(() => {
+    file: Path = "mail/one-reply/drafts/1/reply.txt"
+    if left is some(contents) { io.save(file, contents) } else { io.remove(file) }
+  })
+
+  if each("kill", "power cut") == "kill" { bob.signal(:kill) } else { power_loss() }
+  expect bob.wait_for_exit(5s) is not none
+}
+
+test "wherever an editor's save is cut off, the draft can still be sent whole" with scenarios {
+  with_folder(() => {
+    keep_a_draft()
+    start = "On its way".first_bytes(each(0..10))
+    match each("cut", "zeroed", "removed", "failed") {
+      "cut" => interrupt_editor(start)
+      "zeroed" => interrupt_editor(start + "\0".repeat(100))
+      "removed" => interrupt_editor(none)
+      else => _ = run_command("SAVES_ONLY={start.size} EDITOR_FAILS=1 mail resume 1 --as bob")
+    }
+
+    expect kept_draft() == "On its way"
+    expect run_command("mail resume 1 --as ann", input: "s\n").exit_code == 0
+    expect outbox() == ["cy@a.test: On its way"]
+  })
+}
+
+test "what an editor saved whole is the draft, even if it's shorter or empty" with scenarios {
+  with_folder(() => {
+    keep_a_draft()
+    match each("interrupted", "closed", "emptied") {
+      "interrupted" => interrupt_editor("On\n\n#| Write to cy@a.test above.\n")
+      "closed" => _ = run_command("SAVES_ONLY=2 mail resume 1 --as bob")
+      else => {
+        expect run_command("SAVES_ONLY=0 mail resume 1 --as bob").stderr
+          .contains("nothing was written")
+        return
+      }
+    }
+
+    expect kept_draft() == "On"
+  })
+}
+
+test "text that a failed editor removed isn't sent unless it's been opened again" with scenarios {
+  with_folder(() => {
+    keep_a_draft()
+    result = run_command("SAVES_ONLY=0 EDITOR_FAILS=1 mail resume 1 --as bob", input: "s\n")
+    expect result.stdout.contains("The draft is empty.") and outbox().is_empty()
   })
 }
 
