@@ -30,6 +30,8 @@
 - If a file in new/ or cur/ can't be read, or is a link or a pipe, nothing is listed, claimed or queued until that's mended. Hidden files and folders are ignored.
 - Resuming a draft is a new claim, and comes after any that was made meanwhile. An abandoned claim doesn't beat anyone.
 - A draft with no text is dropped when its author puts it down, unless the editor has left a file beside it.
+- If an editor fails or is interrupted, and leaves nothing or just the start of the text that it was given, `show` and the editor get that text back. Other damage isn't noticed.
+- A draft with only spaces or invisible characters isn't queued.
 - If the ledger is removed or an older one is restored, the drafts that it lacks stay in one-reply/drafts, but aren't listed.
 - A reply that a crash interrupted is never queued later by itself. It's a draft again.
 - On a terminal, whatever was typed before new mail appeared is ignored.

@@ -18,6 +18,13 @@ pub fn reply_in(file: [u8]) -> List<u8> {
   copy reply.trim_end()
 }
 
+// Returns the reply in the file, or the backup if the file is only the start of that. A save that's
+// cut off leaves such a file, perhaps with zeros after it, while a whole one has the reference too.
+pub fn recover(file: [u8], backup: [u8]) -> List<u8> {
+  is_cut_off = not backup.is_empty() and backup.starts_with(file.trim_chars("\0"))
+  if is_cut_off { copy backup } else { reply_in(file) }
+}
+
 pub fn compose(reply: [u8], to: Str, reference: Str) -> List<u8> {
   var file = concat([reply, "\n\n"])
   for line in "Write to {to} above. Lines that begin with {mark} aren't sent.\n\n{reference}".lines() {

@@ -14,6 +14,9 @@ spec fn Claim.is_recorded(self) -> Bool {
 fn Folder.draft_folder(self, number: Int) -> Path { "{@top}/one-reply/drafts/{number}" }
 fn Folder.draft_file(self, number: Int) -> Path { "{@draft_folder(number)}/reply.txt" }
 
+// A copy of the draft's text, from when the editor opens until it has ended well.
+fn Folder.backup_file(self, number: Int) -> Path { "{@draft_folder(number)}/before-editing.txt" }
+
 // This needs the folder's lock, or another program could take this try for a claim.
 fn Folder.lock_draft(self, _locked: FolderLock, number: Int) -> io.Lock {
   io.lock("{@draft_folder(number)}/", 0s)
@@ -134,14 +137,43 @@ fn Folder.take_turn(
 
 // Returns what has been written, which is nothing if the editor hasn't been opened yet.
 pub fn Folder.draft_text(self, number: Int) -> List<u8> {
-  draft_file.reply_in(io.read(@draft_file(number)) catch io.Error { reason: :missing, .. } { [] })
+  draft_file.reply_in(read_if_there(@draft_file(number)))
+}
+
+// Like draft_text, but with whatever was lost by a save that was cut off. That's only for a founder
+// to look at, so it's sent only once it has been through the editor again.
+pub fn Folder.recovered_text(self, number: Int) -> List<u8> {
+  draft_file.recover(read_if_there(@draft_file(number)), read_if_there(@backup_file(number)))
+}
+
+fn read_if_there(path: Path) -> List<u8> {
+  io.read(path) catch io.Error { reason: :missing, .. } { [] }
 }
 
 // Puts the reference below what has been written, and returns the file for the editor.
 pub fn Folder.prepare_draft(self, held: Claim, reference: Str) -> Path {
-  file = @draft_file(held.draft.number)
-  io.save(file, draft_file.compose(@draft_text(held.draft.number), held.draft.to, reference))
+  // The editor is never given the only copy of a draft's text.
+  claim if succeeds {
+    last Folder.recovered_text(_, held.draft.number) returned text
+      and (text.is_empty() or io.save(@backup_file(held.draft.number), text) returned _)
+  }
+
+  number = held.draft.number
+  text = @recovered_text(number)
+  if not text.is_empty() { io.save(@backup_file(number), text) }
+  file = @draft_file(number)
+  io.save(file, draft_file.compose(text, held.draft.to, reference))
   file
+}
+
+// Makes the editor's work durable, since it needn't sync what it saves, and may have used a rename.
+pub fn Folder.finish_editing(self, held: Claim, ended_well: Bool) {
+  claim before io.remove { ended_well and io.sync called and io.sync_parent returned _ }
+
+  file = @draft_file(held.draft.number)
+  io.sync(file) catch io.Error { reason: :missing, .. } {}
+  io.sync_parent(file)
+  if ended_well { io.remove(@backup_file(held.draft.number)) }
 }
 
 // Removes a draft that has no text, and no swap file or backup in which an editor may have some.

@@ -31,7 +31,7 @@ claim before folder.Folder.publish inside folder.Folder.try_to_queue {
 }
 
 // Nothing else reaches the outbox. A file is made only by a save or a rename, just two functions
-// rename, and a save goes to one of five places, none of which the sender looks in.
+// rename, and a save goes to one of six places, none of which the sender looks in.
 claim never uses files except [
   files.read,
   io.save,
@@ -51,6 +51,7 @@ claim before io.save(path) {
   folder.ledger_file returned path
     or folder.incoming_file returned path
     or folder.Folder.draft_file returned path
+    or folder.Folder.backup_file returned path
     or folder.Folder.staged_file returned path
     or folder.Folder.sent_file returned path
 }
@@ -70,7 +71,9 @@ claim never uses folder.Folder.remove_draft except [
 ]
 
 claim before io.remove(path) {
-  folder.Folder.staged_file returned path or folder.Folder.sent_file returned path
+  folder.Folder.staged_file returned path
+    or folder.Folder.sent_file returned path
+    or folder.Folder.backup_file returned path
 }
 
 // What's printed for a message is what was just read for that message.
@@ -190,7 +193,7 @@ fn show(top: Path, id: Str) {
   }
 
   for draft in conversation.drafts {
-    io.write_stdout(display.draft(conversation, draft, folder.draft_text(draft.number)))
+    io.write_stdout(display.draft(conversation, draft, folder.recovered_text(draft.number)))
   }
 }
 

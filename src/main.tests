@@ -689,7 +689,7 @@ test "whatever fails, a reply is queued once or is still a draft" with scenarios
     if result.exit_code == 0 { expect sent.size == 1 }
 
     if sent.is_empty() {
-      expect states() == ["waiting: refund"] and draft_text(1) == "On its way"
+      expect states() == ["waiting: refund"] and kept_draft() == "On its way"
       expect outbox().is_empty()
       expect run_command("mail resume 1 --as bob", input: "s\n").exit_code == 0
     } else {

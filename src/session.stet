@@ -92,18 +92,16 @@ fn Session.show(edit self, messages: [Message]) {
 fn Session.show_other_drafts(edit self, conversation: Conversation) {
   @other_drafts = conversation.drafts
     .filter(draft => draft.number != @held.draft.number)
-    .map(draft => display.draft(conversation, draft, @folder.draft_text(draft.number)))
+    .map(draft => display.draft(conversation, draft, @folder.recovered_text(draft.number)))
     .join("")
   io.write_stdout(@other_drafts)
 }
 
 fn Session.open_editor(self) {
   file = @folder.prepare_draft(@held, @seen.transcript + @other_drafts)
-  if not editor.open(file) { say("The editor ended with an error.") }
-
-  // An editor needn't sync what it saves, and may have saved by a rename.
-  io.sync(file) catch io.Error { reason: :missing, .. } {}
-  io.sync_parent(file)
+  ended_well = editor.open(file)
+  if not ended_well { say("The editor ended with an error.") }
+  @folder.finish_editing(@held, ended_well)
 }
 
 // There's no default, and the end of the input keeps the draft.
