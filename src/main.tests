@@ -14,13 +14,15 @@ import ./ledger { Ledger }
 import ./message
 
 // Stands in for the editor. It adds the text in TYPED to the file, and fails if EDITOR_FAILS is
-// set. With SAVES_ONLY, it leaves just that many bytes in the file, and with STAYS_OPEN, it waits.
+// set. With SAVES_ONLY, it leaves just that many bytes in the file, and then as many zeros as ZEROS
+// says. With STAYS_OPEN, it waits.
 fn fake_editor() -> u8 {
   file = system.any_path(Env.args().last() else panic("the editor is given a file"))
   {
     edited = concat([io.read(file), Env.get("TYPED") else ""])
     size = Env.get("SAVES_ONLY")?.to_int() else edited.size
-    io.save(file, edited[..size], durable: false)
+    zeros = "\0".repeat(Env.get("ZEROS")?.to_int() else 0)
+    io.save(file, concat([edited[..size], zeros]), durable: false)
   } catch _ {
     return 2
   }
@@ -665,6 +667,22 @@ test "text that a failed editor removed isn't sent unless it's been opened again
     keep_a_draft()
     result = run_command("SAVES_ONLY=0 EDITOR_FAILS=1 mail resume 1 --as bob", input: "s\n")
     expect result.stdout.contains("The draft is empty.") and outbox().is_empty()
+  })
+}
+
+const refund_terms = "We will refund you only if the item is unused."
+const failing_editor = "EDITOR_FAILS=1 SAVES_ONLY=18"
+
+test "half a reply isn't queued, and the draft is still kept whole" with scenarios {
+  with_folder(() => {
+    _ = choose(begin("ann", "reply {deliver("refund")}", refund_terms), "k")
+    ann = start_command("{failing_editor} ZEROS={each(0, 28)} mail resume 1 --as ann")
+    expect becomes_true(5s, () => prompts(ann) == 1)
+    printed = choose(ann, "s")
+    expect outbox() == []
+    expect printed.contains("cut off") and prompts(ann) == 2
+    expect states() == ["claimed by ann: refund"]
+    expect choose(ann, "k").contains("kept as draft 1") and kept_draft() == refund_terms
   })
 }
 
