@@ -45,3 +45,16 @@ test "the reply comes back unchanged, with none of the reference" (
   reply = reply_in(typed.join("\n"))
   expect reply_in(compose(reply, to, reference.join("\n"))) == reply
 }
+
+test "the reply is recovered as it was, wherever its file is cut off" (
+  typed: List<List<u8>>,
+  reference: List<Text>,
+  has_zeros: Bool,
+) {
+  reply = reply_in(concat(["Hi", typed.join("\n")]))
+  file = compose(reply, "cy@a.test", reference.join("\n"))
+  zeros: Str = if has_zeros { "\0\0" } else { "" }
+  for size in 0..=file.size {
+    expect recover(concat([file[..size], zeros]), reply) == reply
+  }
+}

@@ -671,18 +671,65 @@ test "text that a failed editor removed isn't sent unless it's been opened again
 }
 
 const refund_terms = "We will refund you only if the item is unused."
-const failing_editor = "EDITOR_FAILS=1 SAVES_ONLY=18"
 
 test "half a reply isn't queued, and the draft is still kept whole" with scenarios {
   with_folder(() => {
     _ = choose(begin("ann", "reply {deliver("refund")}", refund_terms), "k")
-    ann = start_command("{failing_editor} ZEROS={each(0, 28)} mail resume 1 --as ann")
-    expect becomes_true(5s, () => prompts(ann) == 1)
+    ann = begin_with_failing_editor("resume 1", "SAVES_ONLY=18 ZEROS={each(0, 28)}")
     printed = choose(ann, "s")
     expect outbox() == []
     expect printed.contains("cut off") and prompts(ann) == 2
     expect states() == ["claimed by ann: refund"]
     expect choose(ann, "k").contains("kept as draft 1") and kept_draft() == refund_terms
+  })
+}
+
+// Starts a command whose editor fails, and leaves it at its prompt.
+fn begin_with_failing_editor(command: Str, settings: Str = "") -> HostProcess {
+  founder = start_command("USER=ann EDITOR_FAILS=1 {settings} mail {command}")
+  expect becomes_true(5s, () => prompts(founder) == 1)
+  founder
+}
+
+test "wherever a save is cut off, only the whole reply is ever queued" with scenarios {
+  with_folder(() => {
+    text = "Sí,\nif new."
+    _ = choose(begin("ann", "reply {deliver("refund")}", text), "k")
+    ann = begin_with_failing_editor("resume 1")
+
+    // The last of these cuts are in the conversation that's below the text.
+    (file, size) = ("mail/one-reply/drafts/1/reply.txt", each(0..text.size + 6))
+    start = (read_file(file) else "").bytes[..size]
+    write_file(file, concat([start, each("", "\0\0\0")]))
+    printed = choose(ann, "s")
+    if size < text.size or printed != queued {
+      expect printed.contains("cut off") and outbox() == []
+      _ = choose(ann, "e")
+      expect choose(ann, "s") == queued
+    }
+
+    expect outbox() == ["cy@a.test: {text}"]
+  })
+}
+
+test "a save that ends in zeros isn't queued, even if its text is new" with scenarios {
+  with_folder(() => {
+    keep_a_draft()
+    command: Text = each("resume 1", "reply {deliver("login")}")
+    ann = begin_with_failing_editor(command)
+    number = if command == "resume 1" { 1 } else { 2 }
+    text = each("On its way, unless", "It's on", "\n\n#| Write\n")
+    write_file("mail/one-reply/drafts/{number}/reply.txt", "{text}\0\0\0")
+    expect choose(ann, "s").contains("cut off") and outbox() == []
+  })
+}
+
+test "what a failed editor saved whole is queued, even if it's shorter" with scenarios {
+  with_folder(() => {
+    keep_a_draft()
+    (ann, text) = (begin_with_failing_editor("resume 1"), each("On", "On its way", "Sent\n#"))
+    write_file("mail/one-reply/drafts/1/reply.txt", "{text}\n\n#| Write to cy@a.test above.\n")
+    expect choose(ann, "s") == queued and outbox() == ["cy@a.test: {text}"]
   })
 }
 

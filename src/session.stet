@@ -44,6 +44,11 @@ fn Session.try_to_send(edit self) -> Bool {
     last Folder.draft_text(_, held.draft.number) returned written and written == words.bytes
   }
 
+  // It's also all that `show` would print of the draft, so nothing that a save lost is left out.
+  claim before Folder.try_to_queue(_, held, words) {
+    last Folder.recovered_text(_, held.draft.number) returned whole and whole == words.bytes
+  }
+
   text = @folder.draft_text(@held.draft.number).into_text() else {
     say("The draft isn't in UTF-8. Save it as that, and send it again.")
     return false
