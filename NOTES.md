@@ -18,6 +18,7 @@
 4. A draft is never lost. It stays until it's queued or one of us discards it, and either of us can pick it up.
 5. A customer is waiting until one of us has read their message and queued a reply to them. An automatic reply never counts.
 6. Whatever crashes, a reply is queued whole and once, or else it's still a draft.
+7. A reply that's known to be cut off is never queued, and its text isn't lost.
 
 ## Other rules
 - Only Message-ID, In-Reply-To and References tie delivered messages together. Subjects and dates don't. An ID needs angle brackets or an @, and a message whose header can't be read is a conversation by itself. A reply that's queued here stays with the message that it follows, even if that has no ID.
@@ -30,7 +31,7 @@
 - If a file in new/ or cur/ can't be read, or is a link or a pipe, nothing is listed, claimed or queued until that's mended. Hidden files and folders are ignored.
 - Resuming a draft is a new claim, and comes after any that was made meanwhile. An abandoned claim doesn't beat anyone.
 - A draft with no text is dropped when its author puts it down, unless the editor has left a file beside it.
-- If an editor fails or is interrupted, and leaves nothing or just the start of the text that it was given, `show` and the editor get that text back. Other damage isn't noticed.
+- If an editor fails or is interrupted, and leaves nothing or just the start of the text that it was given, `show` and the editor get that text back. A draft that ends in zero bytes counts as cut off too, though its text may be new, and then nothing is brought back. Other damage isn't noticed.
 - A draft with only spaces or invisible characters isn't queued.
 - If the ledger is removed or an older one is restored, the drafts that it lacks stay in one-reply/drafts, but aren't listed.
 - A reply that a crash interrupted is never queued later by itself. It's a draft again.

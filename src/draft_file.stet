@@ -18,11 +18,14 @@ pub fn reply_in(file: [u8]) -> List<u8> {
   copy reply.trim_end()
 }
 
-// Returns the reply in the file, or the backup if the file is only the start of that. A save that's
-// cut off leaves such a file, perhaps with zeros after it, while a whole one has the reference too.
+// Returns the reply in the file, or the backup if the file has no more than that. A save that's cut
+// off leaves such a file, perhaps with half a mark or zeros at its end, while a whole one of a
+// shorter text has the reference too.
 pub fn recover(file: [u8], backup: [u8]) -> List<u8> {
-  is_cut_off = not backup.is_empty() and backup.starts_with(file.trim_chars("\0"))
-  if is_cut_off { copy backup } else { reply_in(file) }
+  saved = file.trim_chars("\0")
+  has_no_more = not backup.is_empty()
+    and (backup.starts_with(saved) or reply_in(saved.strip_suffix("\n#") else saved) == backup)
+  if has_no_more { copy backup } else { reply_in(file) }
 }
 
 pub fn compose(reply: [u8], to: Str, reference: Str) -> List<u8> {

@@ -666,7 +666,7 @@ test "text that a failed editor removed isn't sent unless it's been opened again
   with_folder(() => {
     keep_a_draft()
     result = run_command("SAVES_ONLY=0 EDITOR_FAILS=1 mail resume 1 --as bob", input: "s\n")
-    expect result.stdout.contains("The draft is empty.") and outbox().is_empty()
+    expect result.stdout.contains("cut off") and outbox().is_empty()
   })
 }
 

@@ -49,8 +49,19 @@ fn Session.try_to_send(edit self) -> Bool {
     last Folder.recovered_text(_, held.draft.number) returned whole and whole == words.bytes
   }
 
-  text = @folder.draft_text(@held.draft.number).into_text() else {
+  saved = @folder.draft_text(@held.draft.number)
+  if saved != @folder.recovered_text(@held.draft.number) {
+    say("The draft was cut off as it was saved. Edit it to get the whole text back.")
+    return false
+  }
+
+  text = saved.into_text() else {
     say("The draft isn't in UTF-8. Save it as that, and send it again.")
+    return false
+  }
+
+  if text.ends_with("\0") {
+    say("The draft was cut off as it was saved, and ends in zeros. Edit it to finish it.")
     return false
   }
 
