@@ -357,6 +357,36 @@ test "new mail holds a reply back even if its references are in encoded words" w
   })
 }
 
+test "HTML that says more than its plain version is printed before a reply is queued"
+    with scenarios {
+  with_folder(() => {
+    contents = """
+      References: <refund@test>
+      Content-Type: multipart/alternative; boundary=x
+
+      --x
+
+      Please view this message as HTML.
+      --x
+      Content-Type: text/html
+
+      <p>Cancel my order.</p>
+      --x--
+      """
+    (id, comes_late) = (deliver("refund"), each(false, true))
+    if not comes_late { write_file("mail/new/cancel", contents) }
+    ann = begin("ann", "reply {id}", "On its way")
+    if comes_late {
+      write_file("mail/new/cancel", contents)
+      expect choose(ann, "s").contains("Held back")
+    }
+
+    both = "    Please view this message as HTML.\n\n    Cancel my order.\n"
+    expect ann.stdout().contains(both) and run_command("mail show {id}").stdout.contains(both)
+    expect choose(ann, "s") == queued
+  })
+}
+
 // Returns a long text in which every word is different, and the words.
 fn long_text(lines: Int, words_per_line: Int) -> (Text, List<Text>) {
   words = List.filled_by(lines * words_per_line, n => "w{n}")
