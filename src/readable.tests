@@ -1,3 +1,5 @@
+import unicode
+
 test "text is decoded, and attachments are named" {
   contents = """
     From: Cy <cy@a.test>
@@ -144,4 +146,80 @@ test "text that's wrongly marked as Base64 isn't lost" {
   text = each("Cancel my order, please!", "Отмените заказ")  // The second decodes to nothing.
   contents = "Content-Transfer-Encoding: base64\n\n{each("", "SGk=\n\n")}{text}"
   expect lines(contents, "new/1").has(text)
+}
+
+// No two of these are the same word, though some differ by little. Each has two spellings.
+table Word | plain: Str | markup: Str {
+  cancel   | "cancel"   | "Can<b>CEL</b>"
+  can      | "Can"      | "can"
+  number   | "12"       | "&#49;2"
+  longer   | "123"      | "123"
+  street   | "straße"   | "STRASSE"
+  order    | "заказ"    | "ЗАКАЗ"
+  refusal  | "отказ"    | "Отказ"
+  day      | "दिन"      | "दिन"
+  gift     | "दान"      | "दान"
+  picture  | "picture"  | "Picture"
+}
+
+// What may come between two words of HTML, and has none of its own.
+table Filler | markup: Str {
+  space      | " "
+  marks      | "_&amp;&nbsp;❤️&#847;"
+  block      | "<br>"
+  picture    | "<img src=logo.png>"
+  link       | ` <a href="https://a.test/track">-</a>`
+  code       | "<style>p \{ color: red }</style><!-- form --> "
+}
+
+type Layout = two_versions | split_plain | split_markup | related | footer
+type PlainWords = List<Word> where 1 <= it.size <= 8
+type MarkupWords = List<(Word, Filler)> where it.size <= 3
+
+fn laid_out(layout: Layout, plain: [Text], markup: [Text]) -> Text {
+  (text, source) = (plain.join(", "), markup.join(""))
+  (text_part, source_part) = (mime_part("text/plain", text), mime_part("text/html", source))
+  match layout {
+    :two_versions => multipart("alternative", [source_part, text_part])
+    :split_plain =>
+      multipart("alternative", plain.map(word => mime_part("text/plain", word)) + [source_part])
+    :split_markup => {
+      pieces = multipart("mixed", markup.map(piece => mime_part("text/html", piece)))
+      multipart("alternative", [text_part, pieces])
+    }
+    :related => multipart("alternative", [text_part, multipart("related", [source_part])])
+    :footer => multipart("mixed", [versions(text, source), mime_part("text/plain", "A list")])
+  }
+}
+
+test "the HTML is printed just when it has a word that the plain versions lack" (
+  plain: PlainWords,
+  markup: MarkupWords,
+  layout: Layout,
+) {
+  pieces = markup.map(((word, filler)) => "{word.markup}{filler.markup}") + ["<p>***</p>"]
+  shown = lines(laid_out(layout, plain.map(word => "{word.plain}"), pieces), "new/1").join("\n")
+  expect shown.contains("***") == markup.any(((word, _)) => not plain.has(word))
+  for word in plain + markup.map(((word, _)) => word) {
+    expect unicode.fold_full(shown).contains(unicode.fold_full(word.plain))
+  }
+}
+
+test "one word of HTML is told from every other, whatever follows it" {
+  (plain, word, filler) = (each(Word.all), each(Word.all), each(Filler.all))
+  shown = lines(versions(plain.plain, "{word.markup}{filler.markup}{plain.markup}"), "new/1")
+  expect (shown == ["", "{plain.plain}"]) == (word == plain)
+}
+
+test "a plain version doesn't hide the words of HTML that breaks off, or is damaged Base64" {
+  broken = mime_part("text/html", "{page.first_bytes(each(0..=page.size))} Отмените")
+  markup: Text =
+    each(broken, "Content-Transfer-Encoding: base64\n{mime_part("text/html", "Отмените")}")
+  contents = multipart("alternative", [mime_part("text/plain", "Help, hi"), markup])
+  expect lines(contents, "new/1").any(line => line.contains("Отмените"))
+}
+
+test "HTML that breaks off with no new word isn't printed" {
+  source = each("", "\u{feff}") + "<p>Café</p>" + each("<!--", "<!-- café", "<style>")
+  expect lines(versions("Café", source), "new/1") == ["", "Café"]
 }
