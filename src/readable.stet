@@ -1,5 +1,6 @@
 // Turns a message's file into text for a person.
 import html
+import unicode
 import extra/mime
 import html/appearance
 import ./message
@@ -61,7 +62,8 @@ fn is_garbled(part: mime.Part) -> Bool {
 }
 
 // Returns the parts of every plain version, since a list or a virus scanner may add its footer as
-// one more. Those of the HTML versions are returned too if a plain part is blank or missing.
+// one more. Those of the HTML versions are returned too if a plain part is blank or missing, or if
+// they have a word that the plain parts lack.
 fn text_parts(root: mime.Part) -> List<mime.Part> {
   claim every part in root.body_parts("text/plain") {
     part.text_lossy().is_blank() or result.has(part)
@@ -72,11 +74,47 @@ fn text_parts(root: mime.Part) -> List<mime.Part> {
   others = parts_of_versions(root).filter(part => not starts.has(part.start))
   needs_html = preferred.any(part => is_html(part))
     or (preferred + others).any(part => not is_html(part) and part.text_lossy().is_blank())
+    or html_says_more(preferred + others)
 
   var parts = preferred + others.filter(part => needs_html or not is_html(part))
   parts.retain(part => is_garbled(part) or not part.text_lossy().is_blank())
   parts.sort_by(part => part.start)
   parts
+}
+
+// Whether the HTML parts have a word that the plain ones lack. A garbled part may have any word.
+fn html_says_more(parts: [mime.Part]) -> Bool {
+  if not parts.any(part => is_html(part)) { return false }
+  var plain = Set<Text>()
+  for part in parts {
+    if not is_html(part) { plain.add_all(words_in(part.text_lossy())) }
+  }
+
+  parts.any(part => {
+    is_html(part) and (is_garbled(part) or not plain.has_all(html_words(part.text_lossy())))
+  })
+}
+
+fn html_words(source: Str) -> Set<Text> {
+  words_in("{html_text(source, has_marks: false)} {open_end(source) else ""}")
+}
+
+// Returns the runs of letters and digits, without their case.
+fn words_in(text: Str) -> Set<Text> {
+  var words = Set<Text>()
+  for word in unicode.split_where(text, c => not is_in_word(c)) {
+    if not word.is_empty() { _ = words.add(unicode.fold_full(word)) }
+  }
+
+  words
+}
+
+// An accent or a vowel sign is part of its letter, and may be all that tells two words apart.
+fn is_in_word(c: Char) -> Bool {
+  unicode.is_letter(c)
+    or unicode.is_digit(c)
+    or (unicode.category(c) is :nonspacing_mark | :spacing_mark
+      and not unicode.is_default_ignorable(c))
 }
 
 // Returns the plain and HTML parts of all the versions in each multipart/alternative.
@@ -97,7 +135,7 @@ fn part_lines(part: mime.Part) -> List<Text> {
   }
 
   text = part.text_lossy()
-  if is_html(part) and not is_left_open(text) { return html_lines(text) }
+  if is_html(part) and open_end(text) is none { return html_lines(text) }
   source = text.trim_end().lines().map(line => "{line}")
   if is_html(part) {
     html_lines(text) + ["[This HTML breaks off, so here is its source]"] + source
@@ -106,26 +144,39 @@ fn part_lines(part: mime.Part) -> List<Text> {
   }
 }
 
-// Whether the HTML ends inside a tag, a comment, a style or a script, which would swallow any words
-// that follow its opening. A tag that's put at the end is then swallowed too.
-fn is_left_open(source: Str) -> Bool {
-  var ends_with_marker = false
-  for token in html.tokenizer("{source}<end-marker>") {
+// Returns what follows the last whole tag, if the HTML ends inside a tag, a comment, a style or a
+// script, which would swallow any words there. A tag that's put at the end is then swallowed too.
+fn open_end(source: Str) -> Str? {
+  marked = "{source}<end-marker>"
+  var tokens = html.tokenizer(marked), after_tag = 0, ends_with_marker = false
+  while tokens.next() is some(token) {
     ends_with_marker = token is :start(tag) and tag.name == "end-marker"
+    if token is :start(_) | :end(_) and tokens.position <= source.size {
+      after_tag = tokens.position
+    }
   }
 
-  not ends_with_marker
+  if ends_with_marker { none } else { source[after_tag..] }
 }
 
-// Returns a line for each block of text. A link is followed by its address.
 fn html_lines(source: Str) -> List<Text> {
+  text = html_text(source, has_marks: true)
+  text.lines().filter(line => not line.is_blank()).map(line => line.words().list().join(" "))
+}
+
+// Returns a line for each block of text. With marks, a link is followed by its address, and each
+// picture is noted.
+fn html_text(source: Str, has_marks: Bool) -> Text {
   var text = "", link: Text? = none, is_code = false
   for token in html.tokenizer(source) {
     match token {
       :start(tag) => {
         is_code = tag.name is "script" | "style"
-        if tag.name == "a" { link = tag.get("href") }
-        if tag.name == "img" { text.add(" [picture] ") }
+        if tag.name == "a" and has_marks { link = tag.get("href") }
+        if tag.name == "img" {
+          text.add(if has_marks { " [picture] " } else { " " })
+        }
+
         if appearance.separates_words(tag.name) { text.add("\n") }
       }
       :end(name) => {
@@ -138,5 +189,5 @@ fn html_lines(source: Str) -> List<Text> {
     }
   }
 
-  text.lines().filter(line => not line.is_blank()).map(line => line.words().list().join(" "))
+  text
 }

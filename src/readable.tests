@@ -1,5 +1,3 @@
-import unicode
-
 test "text is decoded, and attachments are named" {
   contents = """
     From: Cy <cy@a.test>
@@ -125,7 +123,7 @@ test "wherever HTML breaks off, the words that follow are printed" {
 }
 
 test "a well-formed message is printed once, with no markup" {
-  expect lines(versions("Hi", page), "new/1") == ["", "Hi"]
+  expect lines(versions("Hi, help", page), "new/1") == ["", "Hi, help"]
   expect lines(mime_part("text/html", page), "new/1") == ["", "Help", "Hi <a.test>"]
   expect lines("Content-Transfer-Encoding: base64\n\nSGk=\n", "new/1") == ["", "Hi"]
 }
