@@ -119,9 +119,32 @@ test "a delivered message is in new/, byte for byte" with scenarios {
   })
 }
 
+const question = "From: cy@a.test\nSubject: Refund\nMessage-ID: <a@t>\n\nCan I have one?\n"
+
+// Puts a file in the place of one of the Maildir's empty folders.
+fn spoil_folder(name: Str) {
+  main_host().run_function(() => io.remove("mail/{name}"))
+  write_file("mail/{name}", "not a folder\n")
+}
+
+test "a file that fails makes deliver say to try again later, and other commands exit 3"
+    with scenarios {
+  with_folder(() => {
+    (folder, command, code) =
+      each(("tmp", "deliver", 75), ("new", "deliver", 75), ("new", "list", 3))
+    spoil_folder(folder)
+    result = run_command("mail {command}", input: question)
+    expect result.exit_code == code and result.stdout == ""
+    expect result.stderr.contains("mail/{folder}")
+  })
+}
+
 test "a folder has to be set up, with one usable address" with scenarios {
   with_folder(() => {
-    expect run_command("other deliver") == refused("other isn't set up yet, so run init first")
+    not_set_up = refused("other isn't set up yet, so run init first")
+    expect run_command("other list") == not_set_up
+    expect run_command("other deliver", input: question)
+      == CommandResult { ..not_set_up, exit_code: 75 }
     expect run_command("other init nobody") == refused("mail can't be sent from nobody")
     expect run_command("other init a@b.test,c@d.test") == refused("give one address to send from")
   })
