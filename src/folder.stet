@@ -124,6 +124,13 @@ pub fn Folder.read(edit self, message: Message) -> Contents? {
 // Adds a message. It takes the lock, so it can't come between a reply's last check and its queuing.
 // It doesn't read the ledger, so that a damaged one can't make a customer's mail bounce.
 pub fn deliver(top: Path, contents: [u8]) {
+  // It succeeds only once the whole message has been saved, and that file has been moved on.
+  claim if succeeds {
+    last unique_name returned name
+      and io.save(incoming_file(top, name), contents) returned _
+      and io.rename(incoming_file(top, name), _) returned _
+  }
+
   enter(top)
   if contents.is_empty() { fail refuse("there's no message on standard input") }
   name = unique_name()

@@ -210,6 +210,12 @@ fn run(top: Path, command: Command) {
 }
 
 fn main() -> u8 {
+  // `deliver` exits 0 only if the message is stored, and turns away only empty input for good.
+  claim not run(_, :deliver) called
+    or result == 75
+    or (result == 0 and last io.read_stdin returned input and folder.deliver(_, input) returned _)
+    or (result == 1 and last io.read_stdin returned input and input.is_empty())
+
   options = cli.read<Options>("one-reply") catch e { return cli.report(e) }
   run(options.folder.path(), options.command) catch e {
     return match e {

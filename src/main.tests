@@ -1050,6 +1050,9 @@ test "whatever fails, a message is delivered whole or not at all" with scenarios
     result = simulate(() => run_command("mail deliver", input: late_mail))
     power_loss()
     expect files_in("new") == [late_mail] or (files_in("new").is_empty() and result.exit_code != 0)
+
+    // If it ends by itself, with a complaint, then the mail server is told to try again.
+    expect (result.exit_code == 75) == result.stderr.starts_with("one-reply: ")
   })
 }
 
