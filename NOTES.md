@@ -19,6 +19,7 @@
 6. Whatever crashes, a reply is queued whole and once, or else it's still a draft.
 7. A reply that's known to be cut off is never queued, and its text isn't lost.
 8. Before my reply is queued, I've been shown every word of each message's plain and HTML text.
+9. `deliver` exits 0 only if the message is stored, and never turns one away for good because a file failed.
 
 ## Other rules
 - Only Message-ID, In-Reply-To and References tie delivered messages together. Subjects and dates don't. An ID needs angle brackets or an @, and a message whose header can't be read is a conversation by itself. A reply that's queued here stays with the message that it follows, even if that has no ID.
@@ -27,6 +28,7 @@
 - A word is a run of letters or digits, with their accents, compared without case. Link addresses and picture marks don't count, but a title does, and so does whatever follows the last whole tag of HTML that breaks off. HTML that's damaged Base64 is always shown.
 - A reply goes to one address, with no copies: the Reply-To, or else the From, of the customer who has waited longest. Our own address is passed over, and mail that gives no other is ours. A join doesn't change that, and anyone else in the conversation goes on waiting.
 - An automatic reply is one that's marked `Auto-Submitted: auto-replied`, `Precedence: auto_reply`, `X-Autoreply` or `X-Autorespond`, or is a report (`multipart/report`), such as a bounce, a read receipt or an abuse report. It never needs an answer, and a bounce doesn't reopen a conversation. Mail that's only marked as generated or bulk is a customer's.
+- Empty input makes `deliver` exit 1 even if the folder isn't set up. If a file fails after the message has reached new/, it still exits 75, so a retry may deliver that message twice.
 - To dismiss mail that needs no answer, move it out of the folder.
 - A message is known by its file's name, apart from the flags that follow `:2,`, and its size. If either changes, it's a new message.
 - If a file in new/ or cur/ can't be read, or is a link or a pipe, nothing is listed, claimed or queued until that's mended. Hidden files and folders are ignored.

@@ -21,6 +21,9 @@ import ./snapshot { Snapshot }
 
 pub type Folder { top: Path, inbox: Inbox }
 
+// This isn't a Refusal, since it may pass by itself, as when the folder's disk is mounted.
+pub data NotSetUp { reason: Text }
+
 fn ledger_file(top: Path) -> Path { "{top}/one-reply/ledger.json" }
 fn incoming_file(top: Path, name: Str) -> Path { "{top}/tmp/{name}" }
 
@@ -31,7 +34,7 @@ pub fn Folder.open(top: Path) -> Folder {
 
 fn enter(top: Path) {
   if not io.exists(ledger_file(top)) {
-    fail refuse("{top.display()} isn't set up yet, so run init first")
+    fail NotSetUp { reason: "{top.display()} isn't set up yet, so run init first" }
   }
 
   share_new_files(top)
@@ -131,8 +134,8 @@ pub fn deliver(top: Path, contents: [u8]) {
       and io.rename(incoming_file(top, name), _) returned _
   }
 
-  enter(top)
   if contents.is_empty() { fail refuse("there's no message on standard input") }
+  enter(top)
   name = unique_name()
   io.save(incoming_file(top, name), contents)
   move_to_new(lock(top), name)

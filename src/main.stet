@@ -9,7 +9,7 @@ import ./conversation
 import ./display
 import ./inbox
 import ./ledger
-import ./folder { Folder }
+import ./folder { Folder, NotSetUp }
 import ./folder_lock
 import ./outgoing
 import ./refusal { Refusal, refuse }
@@ -209,18 +209,29 @@ fn run(top: Path, command: Command) {
   }
 }
 
+fn complain(code: u8, reason: Str) -> u8 {
+  io.report(code, "one-reply: {system.unquoted_line(reason)}")
+}
+
+// This is EX_TEMPFAIL. A mail server may take any other code as final, and bounce the mail.
+const try_again_later = 75
+
 fn main() -> u8 {
   // `deliver` exits 0 only if the message is stored, and turns away only empty input for good.
-  claim not run(_, :deliver) called
+  claim cli.read<Options> called
+  claim not (last cli.read<Options> returned options and options.command is :deliver)
     or result == 75
     or (result == 0 and last io.read_stdin returned input and folder.deliver(_, input) returned _)
     or (result == 1 and last io.read_stdin returned input and input.is_empty())
 
   options = cli.read<Options>("one-reply") catch e { return cli.report(e) }
+  is_delivery = options.command is :deliver
   run(options.folder.path(), options.command) catch e {
     return match e {
-      Refusal(refusal) => io.report(1, "one-reply: {system.unquoted_line(refusal.reason)}")
-      io.Error(problem) => io.report(3, "one-reply: {problem}")
+      Refusal(refusal) => complain(1, refusal.reason)
+      NotSetUp(problem) => complain(if is_delivery { try_again_later } else { 1 }, problem.reason)
+      io.Error(problem) =>
+        io.report(if is_delivery { try_again_later } else { 3 }, "one-reply: {problem}")
     }
   }
 

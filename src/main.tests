@@ -115,7 +115,8 @@ test "a delivered message is in new/, byte for byte" with scenarios {
   with_folder(() => {
     expect run_command("mail deliver", input: "Subject: Hi\r\n\r\nHello") == CommandResult {}
     expect files_in("new") == ["Subject: Hi\r\n\r\nHello"] and files_in("tmp").is_empty()
-    expect run_command("mail deliver") == refused("there's no message on standard input")
+    expect run_command("{each("mail", "other")} deliver")
+      == refused("there's no message on standard input")
   })
 }
 

@@ -121,3 +121,8 @@ mkfifo 'our mail/new/pipe'
 expect_exit 3 mail list
 expect_text new/pipe
 expect_exit 2 mail reply
+
+# A mail server is told to try again later, unless its command line is wrong.
+letter full > message
+(ulimit -f 0; expect_exit 75 mail deliver < message)
+expect_exit 2 mail deliver now < message
