@@ -338,6 +338,26 @@ test "a reply needs an author, and a customer who can be reached" with scenarios
   })
 }
 
+test "a customer whose Reply-To is mistyped is listed and answered by their From" with scenarios {
+  with_folder(() => {
+    id = deliver("refund", fields: "Reply-To: {each("cy@", "cy@a..test")}\n")
+    expect run_command("mail list").stdout.contains("  cy@a.test  ")
+    expect choose(begin("ann", "reply {id}", "On its way"), "s") == queued
+    expect outbox() == ["cy@a.test: On its way"] and states() == ["answered by ann: refund"]
+    expect run_command("mail reply {id} --as bob")
+      == refused("cy@a.test isn't waiting for an answer. To write anyway, add --again")
+  })
+}
+
+test "mail that gives no usable address is still waiting, even if its From is ours" with scenarios {
+  with_folder(() => {
+    id = deliver("refund", [], each("help@shop.test", "cy@"), "Reply-To: cy@a..test\n")
+    expect states("") == ["waiting: refund"]
+    expect run_command("mail reply {id} --as ann")
+      == refused("this conversation has no such customer, or none with a usable address")
+  })
+}
+
 test "a queued reply answers the customer, until they write again" with scenarios {
   with_folder(() => {
     id = deliver("refund")
