@@ -1,3 +1,5 @@
+import smtp
+
 fn parsed(header: Str) -> Message { parse("key", Moment.epoch(), header, "help@shop.test") }
 
 test "reads the IDs, the address and the subject" {
@@ -102,6 +104,49 @@ test "a customer is still waiting if their Reply-To is the support address" {
   forwarded = parsed("From: cy@a.test\nReply-To: {reply_to}\n")
   expect forwarded.kind == :customer and forwarded.address == "cy@a.test"
   expect parsed("From: help@shop.test\nReply-To: help@shop.test\n").kind == :own
+}
+
+type Reach = customer | us | nobody
+
+table Given | written: Str            | reach: Reach {
+  cy        | "cy@a.test"             | :customer
+  zoe       | "zoë@b.test"            | :customer
+  ours      | "Shop <HELP@shop.test>" | :us
+  no_domain | "cy@"                   | :nobody
+  two_dots  | "Cy <cy@a..test>"       | :nobody
+  no_name   | "@a.test"               | :nobody
+  two_ats   | "cy@@a.test"            | :nobody
+  no_at     | "cy.a.test"             | :nobody
+}
+
+type Field = List<Given> where it.size <= 3
+
+fn field(name: Str, given: [Given]) -> Text {
+  "{name}: {given.map(address => address.written).join(", ")}\n"
+}
+
+test "the first address that reaches a customer is theirs, and mail is ours only if all are ours" (
+  reply_to: Field,
+  from: Field,
+) {
+  (message, all) = (parsed(field("From", from) + field("Reply-To", reply_to)), reply_to + from)
+  is_ours = not all.is_empty() and all.all(given => given.reach is :us)
+  expect message.kind == if is_ours { :own } else { :customer }
+  if all.first_where(given => given.reach is :customer) is some(first) {
+    expect message.address == first.written
+  } else if not is_ours {
+    expect smtp.Address.parse_international(message.address) is none
+  }
+}
+
+test "a contact form's customer is waiting, however their address is mistyped" {
+  typo = each("cy@", "cy", "cy at a.test", "Cy <cy@a.test")
+  expect parsed("From: help@shop.test\nReply-To: {typo}\n").kind == :customer
+  expect parsed("From: cy@a.test\nReply-To: {typo}\n").address == "cy@a.test"
+}
+
+test "a Reply-To with no address in it leaves our own mail ours" {
+  expect parsed("From: help@shop.test\nReply-To: {each("", "<>", "nobody:;")}\n").kind == :own
 }
 
 test "a key ignores flags, but not the size" {
