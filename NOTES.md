@@ -7,7 +7,6 @@
 - **Does a contact form send from the support address with no Reply-To?** Such mail is taken for our own, and only `list --all` has it. Listing it as waiting would list every unlabeled acknowledgment too.
 - **Can the delivery script reuse a file's name, or a sync tool rename one?** A new message with the name and size of another is taken for it, and may never be listed or shown. An answered message that's renamed, or delivered again, is waiting again. Knowing messages by their contents would mend both, but each command would have to read all the mail.
 - **Should mail that's moved out of the folder while I write still hold my reply back?** Here it doesn't, since moving mail is how it's dismissed. So if my cofounder archives a new message before I send, I never see it.
-- **Should a reply go to the From if the Reply-To is mistyped?** Here it's refused, and the customer stays waiting. A contact form's From is often an address that nobody reads.
 - **Should a line of my own that begins with `#|` be sent?** It's taken for the editor's copy of the conversation, and dropped from the reply and the draft. Only the note at the top of that copy says so.
 
 ## Rules that must always hold
@@ -26,7 +25,8 @@
 - Every new message holds a reply back, even an automatic one.
 - A message is shown once its text and the names of its attachments have been printed. Its text is every plain version, and the HTML too if a plain part is blank or missing, or if the HTML has a word that no plain part has. HTML is printed without its formatting, even a strike-through, and is followed by its source if it breaks off. A forwarded message that's attached is only named. A malformed message, or one whose text is damaged Base64, is printed whole. If our copy of a reply has been removed, a line that says so is shown instead.
 - A word is a run of letters or digits, with their accents, compared without case. Link addresses and picture marks don't count, but a title does, and so does whatever follows the last whole tag of HTML that breaks off. HTML that's damaged Base64 is always shown.
-- A reply goes to one address, with no copies: the Reply-To, or else the From, of the customer who has waited longest. Our own address is passed over, and mail that gives no other is ours. A join doesn't change that, and anyone else in the conversation goes on waiting.
+- A reply goes to one address, with no copies: the Reply-To, or else the From, of the customer who has waited longest. A join doesn't change that, and anyone else in the conversation goes on waiting.
+- Our own address is passed over, and mail that gives no other is ours. An address that mail can't be sent to is passed over too, even one with no @. If that leaves none, the message is waiting, even if its From is ours, and `reply` is refused.
 - An automatic reply is one that's marked `Auto-Submitted: auto-replied`, `Precedence: auto_reply`, `X-Autoreply` or `X-Autorespond`, or is a report (`multipart/report`), such as a bounce, a read receipt or an abuse report. It never needs an answer, and a bounce doesn't reopen a conversation. Mail that's only marked as generated or bulk is a customer's.
 - Empty input makes `deliver` exit 1 even if the folder isn't set up. If a file fails after the message has reached new/, it still exits 75, so a retry may deliver that message twice.
 - To dismiss mail that needs no answer, move it out of the folder.

@@ -1,7 +1,6 @@
 // The rules: who is waiting, who holds a conversation, and whether a reply may be queued.
-import smtp
 import ./ledger { Draft }
-import ./message { Key, Message, is_same_address }
+import ./message { Key, Message, is_same_address, is_usable }
 import ./refusal { refuse }
 
 pub data Conversation {
@@ -95,7 +94,7 @@ pub fn Conversation.message_to_answer(self, to: Str?) -> Message {
 
 fn can_answer(message: Message, to: Str?) -> Bool {
   message.kind is :customer
-    and smtp.Address.parse_international(message.address) is not none
+    and is_usable(message.address)
     and (if to is some(address) { is_same_address(message.address, address) } else { true })
 }
 

@@ -1,6 +1,7 @@
 // What's known about one message from its header.
 import codec
 import sha256
+import smtp
 import extra/mime
 
 // Names one delivery. A Message-ID can't, since a sender may leave it out or use it twice.
@@ -33,6 +34,9 @@ pub fn key_of_file(name: Str, size: Int) -> Key {
 }
 
 pub fn is_same_address(a: Str, b: Str) -> Bool { a.equals_no_case_ascii(b) }
+
+// Whether mail can be sent to this address.
+pub fn is_usable(address: Str) -> Bool { smtp.Address.parse_international(address) is not none }
 
 pub fn parse(key: Key, arrived: Moment, header: [u8], support_address: Str) -> Message {
   // Whatever a delivered message says about itself, it isn't taken for a founder's reply.
@@ -89,17 +93,25 @@ pub fn Message.links(self) -> List<Text> {
   links
 }
 
-// A group that forwards to the folder may put the support address in a customer's Reply-To.
+// A group that forwards to the folder may put the support address in a customer's Reply-To, and a
+// customer may mistype theirs. Even a mistyped address shows that the mail isn't our own.
 fn sender_address(headers: mime.Headers, support_address: Str) -> Text {
   addresses = addresses_in(headers, "reply-to") + addresses_in(headers, "from")
-  addresses.first_where(address => not is_same_address(address, support_address))
-    else addresses.first()
+  others = addresses.filter(address => not is_same_address(address, support_address))
+  if others.is_empty() { return addresses.first() else "" }
+  others.first_where(address => is_usable(address))
+    else others.first_where(address => address.contains("@"))
     else ""
 }
 
+// An address that can't be read, since its bracket isn't closed, is returned as an empty one.
 fn addresses_in(headers: mime.Headers, field: Str) -> List<Text> {
-  mailboxes = mime.parse_mailboxes_lossy(headers.get(field) else return [])
-  mailboxes.map(mailbox => mailbox.address).filter(address => address.contains("@"))
+  value = headers.get(field) else return []
+  mailboxes = mime.parse_mailboxes_strict(value) catch _ {
+    return mime.parse_mailboxes_lossy(value).map(mailbox => mailbox.address) + [""]
+  }
+
+  mailboxes.map(mailbox => mailbox.address).filter(address => not address.is_empty())
 }
 
 fn ids_in(headers: mime.Headers, field: Str) -> List<Text> {

@@ -1,5 +1,3 @@
-import smtp
-
 fn parsed(header: Str) -> Message { parse("key", Moment.epoch(), header, "help@shop.test") }
 
 test "reads the IDs, the address and the subject" {
@@ -116,7 +114,7 @@ table Given | written: Str            | reach: Reach {
   two_dots  | "Cy <cy@a..test>"       | :nobody
   no_name   | "@a.test"               | :nobody
   two_ats   | "cy@@a.test"            | :nobody
-  no_at     | "cy.a.test"             | :nobody
+  no_at     | "<cy.a.test>"           | :nobody
 }
 
 type Field = List<Given> where it.size <= 3
@@ -143,6 +141,10 @@ test "a contact form's customer is waiting, however their address is mistyped" {
   typo = each("cy@", "cy", "cy at a.test", "Cy <cy@a.test")
   expect parsed("From: help@shop.test\nReply-To: {typo}\n").kind == :customer
   expect parsed("From: cy@a.test\nReply-To: {typo}\n").address == "cy@a.test"
+}
+
+test "a word before a comma and a bracketed address is part of its name" {
+  expect parsed("From: cy.a.test, Shop <HELP@shop.test>\n").kind == :own
 }
 
 test "a Reply-To with no address in it leaves our own mail ours" {
