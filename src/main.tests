@@ -220,6 +220,20 @@ test "an acknowledgment doesn't answer a customer, even if it isn't marked" with
   })
 }
 
+test "a customer whose mail says that it isn't an automatic reply is waiting" with scenarios {
+  with_folder(() => {
+    _ = deliver("away", fields: "X-Autoreply: true\n")
+    _ = deliver("gone", fields: "X-Autoreply: off\n{automatic}")
+    expect run_command("mail list") == CommandResult { stdout: "Nobody is waiting.\n" }
+
+    id = deliver("refund", fields: "X-Autoreply: {each("false", "False")}\n")
+    expect states("") == ["waiting: refund"]
+    expect choose(begin("ann", "reply {id}", "On its way"), "s") == queued
+    expect run_command("mail reply {id} --as bob")
+      == refused("cy@a.test isn't waiting for an answer. To write anyway, add --again")
+  })
+}
+
 test "show prints a conversation, by the ID of any of its messages" with scenarios {
   with_folder(() => {
     (first, _, ack) =
