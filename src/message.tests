@@ -91,6 +91,26 @@ test "mail that a person may have written is a customer's" {
   expect parsed("From: cy@a.test\n{mark}\n").kind == :customer
 }
 
+type Mark = absent | yes | no
+
+// Returns each way to write the field, or no field at all.
+fn marked(name: Str, mark: Mark) -> Text {
+  value = match mark {
+    :absent => return ""
+    :yes => each("true", "on", "1", "01", "Office closed")
+    :no => each("no", "false", "off", "0")
+  }
+
+  "{name}:{each(" {value}", "\n\t{value.upper_ascii()} (by a form)")}\n"
+}
+
+test "X-Autoreply and X-Autorespond make mail automatic just when one of them says yes" {
+  (reply, respond) = (each(Mark.all), each(Mark.all))
+  header = "From: cy@a.test\n{marked("X-Autoreply", reply)}{marked("X-Autorespond", respond)}"
+  expect parsed(header).kind
+    == if reply is :yes or respond is :yes { :automatic } else { :customer }
+}
+
 test "mail from the support address is our own, unless it's a contact form's" {
   expect parsed("From: Shop <HELP@shop.test>\n").kind == :own
   form = parsed("From: help@shop.test\nReply-To: cy@a.test\n")
