@@ -139,9 +139,13 @@ const remark_marks = ascii_set(`()"`)
 fn is_automatic_reply(headers: mime.Headers) -> Bool {
   keyword(headers, "auto-submitted") == "auto-replied"
     or keyword(headers, "precedence") == "auto_reply"
-    or keyword(headers, "x-autoreply") is not "" | "no"
-    or keyword(headers, "x-autorespond") is not "" | "no"
+    or is_switched_on(headers, "x-autoreply")
+    or is_switched_on(headers, "x-autorespond")
     or headers.content_type() == "multipart/report"
+}
+
+fn is_switched_on(headers: mime.Headers, field: Str) -> Bool {
+  keyword(headers, field) is not "" | "no" | "false" | "off" | "0"
 }
 
 // Returns a field's first word in lower case, without any parameter or comment.
