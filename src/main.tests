@@ -552,6 +552,21 @@ test "two customers in one conversation each get their own reply" with scenarios
   })
 }
 
+test "a reply follows the latest message of the customer that it goes to" with scenarios {
+  with_folder(() => {
+    id = deliver("a")
+    wrote_again = each(false, true)
+    if wrote_again { _ = deliver("more", ["a"], "CY@a.test") }
+    _ = (deliver("b", ["a"], "di@b.test"), deliver("away", ["a"], fields: automatic))
+    expect choose(begin("ann", "reply {id}", "Hi Cy"), "s") == queued
+
+    [sent] = files_in("outbox", ".eml") else panic("one reply was queued")
+    headers = mime.Headers.parse(sent)
+    expect headers.get_text("in-reply-to") == if wrote_again { "<more@test>" } else { "<a@test>" }
+    expect not sent.contains("<b@test>") and not sent.contains("<away@test>")
+  })
+}
+
 test "a draft that's empty or isn't UTF-8 is left for its author to mend" with scenarios {
   with_folder(() => {
     ann = begin("ann", "reply {deliver("refund")}", "")

@@ -8,6 +8,13 @@ import ./refusal { refuse }
 
 pub data Outgoing { reply: Reply, contents: Text }
 
+spec fn is_latest_from(messages: [Message], at: Int, customer: Str) -> Bool {
+  0 <= at < messages.size and every other in at..messages.size {
+    (messages[other].kind is :customer and is_same_address(messages[other].address, customer))
+      == (other == at)
+  }
+}
+
 // `name` is one that no other reply has, made of letters, digits and hyphens.
 pub fn compose(
   ledger: Ledger,
@@ -20,6 +27,16 @@ pub fn compose(
   // The reply joins the conversation, so whoever writes next is shown it.
   claim if succeeds and not conversation.messages.is_empty() {
     conversation.messages.any(earlier => result.reply.follows == earlier.key)
+  }
+
+  // It follows the latest message of the customer that it goes to, and not someone else's.
+  claim if succeeds {
+    every at in 0..conversation.messages.size {
+      if is_latest_from(conversation.messages, at, draft.to) {
+        result.reply.follows == conversation.messages[at].key
+          and result.reply.references == references_to(conversation.messages[at])
+      }
+    }
   }
 
   question = conversation.messages.last_where(message => {
