@@ -81,6 +81,11 @@ claim before seen.Seen.show(_, mail, contents) {
   last folder.Folder.read(_, mail) returned some(found) and identical(found, contents)
 }
 
+// What's printed for a draft is all that was just recovered of it.
+claim before display.draft(_, draft, text) {
+  last folder.Folder.recovered_text(_, draft.number) returned whole and whole == text
+}
+
 // The ledger is saved, and a reply is queued, under the same hold of the lock as it was read under.
 spec fn is_read_under_one_lock() -> Bool {
   folder_lock.lock.calls.size == 1

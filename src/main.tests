@@ -787,6 +787,25 @@ test "half a reply isn't queued, and the draft is still kept whole" with scenari
   })
 }
 
+test "whoever replies is shown the other drafts whole, even one that was cut off" with scenarios {
+  with_folder(() => {
+    (id, joins_late) = (deliver("refund"), each(false, true))
+    _ = choose(begin("ann", "reply {id}", refund_terms), "k")
+    _ = choose(begin_with_failing_editor("resume 1", "SAVES_ONLY=18"), "k")
+    expect draft_text(1) == "We will refund you"
+
+    bob = begin("bob", "reply {if joins_late { deliver("login") } else { id }}", "From Bob")
+    if joins_late {
+      _ = deliver("both", ["refund", "login"])
+      expect choose(bob, "s").contains("Held back")
+      _ = choose(bob, "e")
+    }
+
+    expect bob.stdout().contains("not sent, kept\n    {refund_terms}\n")
+    expect read_file("mail/one-reply/drafts/3/reply.txt")?.contains(refund_terms) == true
+  })
+}
+
 // Starts a command whose editor fails, and leaves it at its prompt.
 fn begin_with_failing_editor(command: Str, settings: Str = "") -> HostProcess {
   founder = start_command("USER=ann EDITOR_FAILS=1 {settings} mail {command}")
