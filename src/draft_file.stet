@@ -39,6 +39,7 @@ pub fn compose(reply: [u8], to: Str, reference: Str) -> List<u8> {
 }
 
 expect reply_in("\n  Hi\n#| old\n\n# 1\n#|\nBye\n\n") == "  Hi\n\n# 1\nBye".bytes
+expect reply_in(" #| mine\n#| old\n\t#| too\n") == " #| mine\n\t#| too".bytes
 
 test "the reply comes back unchanged, with none of the reference" (
   typed: List<List<u8>>,
