@@ -1,6 +1,6 @@
 #!/usr/bin/env python3
 """Runs each command of $PROGRAM on a folder of 50,000 messages, with a conversation of 5,000, a
-25 MB attachment and a text of 200,000 lines among them."""
+25 MB attachment and texts of 200,000 lines, plain and HTML, among them."""
 import email, glob, os, subprocess, textwrap, time
 
 MESSAGES, LONGEST = 50_000, 5_000
@@ -30,11 +30,19 @@ run("deliver", text="From: c0@a.test\nReferences: <0@a>\nContent-Type: applicati
 log = "".join(f"Line {n} of the log\n" for n in range(200_000))
 run("deliver", text="From: c0@a.test\nReferences: <0@a>\n\n" + log)
 
+# Each of these has the log as HTML too, and only the second's has a word that's new.
+for last_word in ["log", "Cancel"]:
+    markup = log.replace("\n", "<br>\n") + f"<p>*** {last_word}</p>"
+    run("deliver", text="From: c0@a.test\nReferences: <0@a>\n"
+                        f"Content-Type: multipart/alternative; boundary=x\n\n--x\n\n{log}"
+                        f"--x\nContent-Type: text/html\n\n{markup}\n--x--\n")
+
 rows = run("list").splitlines()[1:]
 assert len(rows) == 1 + (MESSAGES - LONGEST) // 5
 longest = next(row for row in rows if row.endswith(" topic0")).split()[0]
 shown = run("show", longest)
-assert shown.count("--- Customer") == LONGEST + 2 and "logs.zip" in shown
+assert shown.count("--- Customer") == LONGEST + 4 and "logs.zip" in shown
+assert "*** Cancel" in shown and "*** log" not in shown
 
 run("reply", longest, text="k\n", code=1)
 with open("mail/one-reply/drafts/1/reply.txt", "w") as file:
