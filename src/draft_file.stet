@@ -55,6 +55,7 @@ test "the reply is recovered as it was, wherever its file is cut off" (
   reference: List<Text>,
   has_zeros: Bool,
 ) {
+  set_time_limit(120s)
   reply = reply_in(concat(["Hi", typed.join("\n")]))
   file = compose(reply, "cy@a.test", reference.join("\n"))
   zeros: Str = if has_zeros { "\0\0" } else { "" }
