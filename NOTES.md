@@ -1,22 +1,26 @@
 # Notes
 
 ## Open questions
-- **Should `s` be refused after any failure of the editor?** Here it's refused only if the save is known to be cut off. If I change the text or write a new one, and the editor then fails and leaves only the start of that with no zeros, it looks like a shorter draft and can be queued. The only warning is "The editor ended with an error." Refusing would cost one more `e` whenever an editor fails harmlessly.
+- **Does a close that ends in `n` still beat a later reply?** The ticket keeps a losing reply as a draft "even once the close is over". Here that means a close that went through. One that ends in `n` or a kill leaves nothing behind, so like any abandoned claim it beats nobody afterward.
 
 ## Rules that must always hold
-1. My reply is never queued until I've been shown every message in its conversation, including my cofounder's replies.
-2. While I'm answering a conversation, nobody else can start to, and nobody answers it afterward by accident.
-3. When two claimed conversations join, only the earlier claim may send.
+1. My reply is never queued, and my close is never made, until I've been shown every message in its conversation, including my cofounder's replies and every close and reopen.
+2. While I'm answering or closing a conversation, nobody else can start to or reopen it, and nobody answers it afterward by accident.
+3. When two claimed conversations join, only the earlier claim may send or close.
 4. A draft is never lost. It stays until it's queued or one of us discards it, and either of us can pick it up.
-5. A customer is waiting until one of us has read their message and queued a reply to them. An automatic reply never counts.
-6. Whatever crashes, a reply is queued whole and once, or else it's still a draft.
-7. A reply that's known to be cut off is never queued, and its text isn't lost.
+5. A customer is waiting until one of us has read their message, and has queued a reply to them or closed the conversation. An automatic reply never counts. After a reopen they're waiting until the next reply or close, whatever the clock does.
+6. Whatever crashes, a reply is queued whole and once, or else it's still a draft. A close or a reopen happens whole or not at all.
+7. A reply that's known to be cut off is never queued, and its text isn't lost. Once the editor has failed, nothing is queued until an edit ends well.
 8. Before my reply is queued, I've been shown every word of each message's plain and HTML text.
 9. `deliver` exits 0 only if the message is stored, and never turns one away for good because a file failed.
+10. Closing and reopening never send anything or lose a draft, and the reason for one never reaches a customer.
 
 ## Other rules
-- Only Message-ID, In-Reply-To and References tie delivered messages together. Subjects and dates don't. An ID needs angle brackets or an @, and a message whose header can't be read is a conversation by itself. A reply that's queued here stays with the message that it follows, even if that has no ID.
-- Every new message holds a reply back, even an automatic one.
+- Only Message-ID, In-Reply-To and References tie delivered messages together. Subjects and dates don't. An ID needs angle brackets or an @, and a message whose header can't be read is a conversation by itself. A reply that's queued here stays with the message that it follows, even if that has no ID, and a close or a reopen stays with the messages that it's about and those that share their IDs.
+- Every new message holds a reply back, even an automatic one. "Held back" counts a close or a reopen as a message.
+- Mail is in the order of its files' times, which also decides who wrote last. A close or a reopen is printed at its own time, but never before what its conversation had by then, nor after a later reply, close or reopen. So mail that comes later with an old file is printed above it.
+- To `reopen`, a customer is waiting if any message of theirs is, and all of a conversation's mail with no address is one customer's.
+- The refusal to write to a closed customer names whoever closed their mail last. Once a reply has gone to them since, it names nobody.
 - A message is shown once its text and the names of its attachments have been printed. Its text is every plain version, and the HTML too if a plain part is blank or missing, or if the HTML has a word that no plain part has. HTML is printed without its formatting, even a strike-through, and is followed by its source if it breaks off. A forwarded message that's attached is only named. A malformed message, or one whose text is damaged Base64, is printed whole. If our copy of a reply has been removed, a line that says so is shown instead.
 - A word is a run of letters or digits, with their accents, compared without case. Link addresses and picture marks don't count, but a title does, and so does whatever follows the last whole tag of HTML that breaks off. HTML that's damaged Base64 is always shown.
 - A reply goes to one address, with no copies: the Reply-To, or else the From, of the customer who has waited longest. A join doesn't change that, and anyone else in the conversation goes on waiting.
@@ -29,6 +33,6 @@
 - A draft with no text is dropped when its author puts it down, unless the editor has left a file beside it.
 - If an editor fails or is interrupted, and leaves nothing or just the start of the text that it was given, `show` and the editor get that text back. A draft that ends in zero bytes counts as cut off too, though its text may be new, and then nothing is brought back. Other damage isn't noticed.
 - A draft with only spaces or invisible characters isn't queued.
-- If the ledger is removed or an older one is restored, the drafts that it lacks stay in one-reply/drafts, but aren't listed.
+- If the ledger is removed or an older one is restored, the drafts that it lacks stay in one-reply/drafts, but aren't listed. The closes and reopens that it lacks are undone.
 - A reply that a crash interrupted is never queued later by itself. It's a draft again.
 - On a terminal, whatever was typed before new mail appeared is ignored.
