@@ -14,8 +14,8 @@ import ./ledger { Ledger }
 import ./message
 
 // Stands in for the editor. It adds the text in TYPED to the file, and fails if EDITOR_FAILS is
-// set. With SAVES_ONLY, it leaves just that many bytes in the file, and then as many zeros as ZEROS
-// says. With STAYS_OPEN, it waits.
+// set and it hasn't been mended. With SAVES_ONLY, it leaves just that many bytes in the file, and
+// then as many zeros as ZEROS says. With STAYS_OPEN, it waits.
 fn fake_editor() -> u8 {
   file = system.any_path(Env.args().last() else panic("the editor is given a file"))
   {
@@ -28,8 +28,11 @@ fn fake_editor() -> u8 {
   }
 
   if Env.get("STAYS_OPEN") is not none { _ = tasks.sleep(1h) }
-  if Env.get("EDITOR_FAILS") is none { 0 } else { 1 }
+  is_mended = io.exists("mail/editor-is-mended") catch _ { return 2 }
+  if Env.get("EDITOR_FAILS") is none or is_mended { 0 } else { 1 }
 }
+
+fn mend_editor() { write_file("mail/editor-is-mended", "") }
 
 // Runs a test on a machine where the folder "mail" has been set up.
 fn with_folder(scene: fn()) {
@@ -824,13 +827,12 @@ test "wherever a save is cut off, only the whole reply is ever queued" with scen
     start = (read_file(file) else "").bytes[..size]
     write_file(file, concat([start, each("", "\0\0\0")]))
     printed = choose(ann, "s")
-    if size < text.size or printed != queued {
-      expect printed.contains("cut off") and outbox() == []
-      _ = choose(ann, "e")
-      expect choose(ann, "s") == queued
-    }
+    expect printed.contains("cut off") or (size >= text.size and printed.contains("edit again"))
+    expect outbox() == []
 
-    expect outbox() == ["cy@a.test: {text}"]
+    mend_editor()
+    _ = choose(ann, "e")
+    expect choose(ann, "s") == queued and outbox() == ["cy@a.test: {text}"]
   })
 }
 
@@ -846,12 +848,41 @@ test "a save that ends in zeros isn't queued, even if its text is new" with scen
   })
 }
 
-test "what a failed editor saved whole is queued, even if it's shorter" with scenarios {
+test "what a failed editor saved whole is queued only once an edit has ended well" with scenarios {
   with_folder(() => {
     keep_a_draft()
     (ann, text) = (begin_with_failing_editor("resume 1"), each("On", "On its way", "Sent\n#"))
     write_file("mail/one-reply/drafts/1/reply.txt", "{text}\n\n#| Write to cy@a.test above.\n")
+    for _ in 0..2 {
+      expect choose(ann, "s").contains("edit again") and choose(ann, "s").contains("edit again")
+      expect outbox() == [] and states() == ["claimed by ann: refund"]
+      _ = choose(ann, "e")
+    }
+
+    mend_editor()
+    _ = choose(ann, "e")
     expect choose(ann, "s") == queued and outbox() == ["cy@a.test: {text}"]
+  })
+}
+
+test "after the editor has failed on a new draft, whatever it left has to be edited again"
+    with scenarios {
+  with_folder(() => {
+    ann = begin_with_failing_editor("reply {deliver("refund")}")
+    write_file("mail/one-reply/drafts/1/reply.txt", "Sí, we will".bytes[..each(0, 2, 7)])
+    printed = choose(ann, "s")
+    expect printed.contains("edit again") and not printed.contains("cut off")
+    expect outbox() == [] and states() == ["claimed by ann: refund"]
+  })
+}
+
+test "an edit that ended well doesn't excuse a later one that fails" with scenarios {
+  with_folder(() => {
+    mend_editor()
+    ann = begin_with_failing_editor("reply {deliver("refund")}", "TYPED=Yes")
+    remove_file("mail/editor-is-mended")
+    _ = choose(ann, "e")
+    expect choose(ann, "s").contains("edit again") and outbox() == []
   })
 }
 

@@ -10,7 +10,13 @@ import ./message { Message }
 import ./refusal { refuse }
 import ./seen { Seen }
 
-type Session { folder: Folder, held: Claim, seen: Seen, other_drafts: Text = "" }
+type Session {
+  folder: Folder,
+  held: Claim,
+  seen: Seen,
+  other_drafts: Text = "",
+  editor_failed: Bool = false,  // the last time that it was opened
+}
 
 type Choice = send | edit_again | keep
 
@@ -25,6 +31,9 @@ pub fn run(take folder: Folder, take held: Claim) {
 }
 
 fn Session.converse(edit self) {
+  // Once the editor has failed, nothing is queued until an edit ends well.
+  claim before Folder.try_to_queue { last editor.open returned true }
+
   @show(@held.conversation.messages)
   @show_other_drafts(@held.conversation)
   @open_editor()
@@ -36,6 +45,8 @@ fn Session.converse(edit self) {
     }
   }
 }
+
+const advice_after_failure = "The editor failed, so edit again and check that the draft is whole."
 
 // Returns whether the reply was queued. If not, the author keeps the claim and is asked again.
 fn Session.try_to_send(edit self) -> Bool {
@@ -56,12 +67,18 @@ fn Session.try_to_send(edit self) -> Bool {
   }
 
   text = saved.into_text() else {
-    say("The draft isn't in UTF-8. Save it as that, and send it again.")
+    not_utf8 = "The draft isn't in UTF-8. Save it as that, and send it again."
+    say(if @editor_failed { advice_after_failure } else { not_utf8 })
     return false
   }
 
   if text.ends_with("\0") {
     say("The draft was cut off as it was saved, and ends in zeros. Edit it to finish it.")
+    return false
+  }
+
+  if @editor_failed {
+    say(advice_after_failure)
     return false
   }
 
@@ -113,9 +130,10 @@ fn Session.show_other_drafts(edit self, conversation: Conversation) {
   io.write_stdout(@other_drafts)
 }
 
-fn Session.open_editor(self) {
+fn Session.open_editor(edit self) {
   file = @folder.prepare_draft(@held, @seen.transcript + @other_drafts)
   ended_well = editor.open(file)
+  @editor_failed = not ended_well
   if not ended_well { say("The editor ended with an error.") }
   @folder.finish_editing(@held, ended_well)
 }
