@@ -13,7 +13,7 @@ pub type Verdict = clear | lost(to: Text) | unseen(List<Message>)
 
 // A founder's reply names this message as one that it answered.
 spec fn is_answered(messages: [Message], key: Key) -> Bool {
-  any message in messages { message.kind is :reply(answer) and answer.answered.has(key) }
+  any message in messages { message.kind is :reply(answer) and answer.about.has(key) }
 }
 
 // Returns the customers' messages that no founder has answered, oldest first.
@@ -27,7 +27,7 @@ pub fn Conversation.waiting(self) -> List<Message> {
   for at, message in @messages {
     invariant every key: Key { answered.has(key) == is_answered(@messages[..at], key) }
 
-    if message.kind is :reply(answer) { answered.extend(answer.answered) }
+    if message.kind is :reply(answer) { answered.extend(answer.about) }
   }
 
   @messages.filter(message => message.kind is :customer and not answered.has(message.key))

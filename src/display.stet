@@ -17,11 +17,12 @@ fn minute(moment: Moment) -> Text { time.format(moment).first_bytes(16).replace(
 fn state(conversation: Conversation) -> Text {
   if conversation.holder() is some(draft) { return "claimed by {draft.author}" }
   if not conversation.waiting().is_empty() { return "waiting" }
-  for _, message in reverse conversation.messages {
-    if message.kind is :reply(answer) { return "answered by {answer.author}" }
-  }
+  endings = conversation.messages.filter_map(message => match message.kind {
+    :reply(answer) => (answer.place, "answered by {answer.author}")
+    :customer | :automatic | :own => none
+  })
 
-  "no customer"
+  endings.sorted_by(ending => ending.0).last()?.1 else "no customer"
 }
 
 pub fn list(conversations: [Conversation]) -> Text {

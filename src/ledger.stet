@@ -1,6 +1,6 @@
 // All that the program saves, apart from the text of drafts and replies.
 import json { Json }
-import ./message { Answer, Key, Message }
+import ./message { Action, Key, Message }
 
 pub data Draft {
   number: Int,
@@ -23,6 +23,7 @@ pub data Reply {
   answered: List<Key>,
   // This keeps it in its conversation, even if it answers nothing and has no references.
   follows: Key? = none,
+  place: Int = 0,  // as in an Action, or 0 if it was queued before places were recorded
 }
 
 // A reply on its way to the outbox, with the draft that it replaces and the drafts that it beats.
@@ -42,18 +43,26 @@ pub Ledger is Json { is_saved = true }
 pub fn Reply.as_message(self) -> Message {
   claim result.key == @key and result.id == @id and result.references == @references
   claim result.kind is :reply(answer)
-    and answer.answered == @answered
+    and answer.about == @answered
     and answer.follows == @follows
+    and answer.place == @place
 
   Message {
     key: @key,
-    kind: :reply(Answer { author: @author, answered: @answered, follows: @follows }),
+    kind: :reply(Action { author: @author, place: @place, about: @answered, follows: @follows }),
     arrived: @queued,
     id: @id,
     references: @references,
     address: @to,
     subject: @subject,
   }
+}
+
+// Returns the place of an action that comes after all the others.
+pub fn Ledger.next_place(self) -> Int {
+  claim every reply in @replies { reply.place < result }
+
+  (@replies.map(reply => reply.place).max() else 0) + 1
 }
 
 // Records a claim that comes after all the others. A draft that's resumed keeps its number.

@@ -624,6 +624,24 @@ test "a draft outlives another's answer, but only goes out with --again" with sc
   })
 }
 
+// Makes everything that the ledger records look as if a clock that was far ahead had dated it.
+fn date_ledger_ahead() {
+  file = "mail/one-reply/ledger.json"
+  write_file(file, (read_file(file) else "").replace(`"2027-03-`, `"2099-03-`))
+}
+
+test "a conversation is answered by whoever replied last, even if the clock has gone back"
+    with scenarios {
+  with_folder(() => {
+    id = deliver("refund")
+    expect choose(begin("ann", "reply {id}", "On its way"), "s") == queued
+    date_ledger_ahead()
+    expect choose(begin("bob", "reply {id} --again", "It has left"), "s") == queued
+    expect run_command("mail show {id}").stdout.contains("Reply by ann, 2099-")
+    expect states() == ["answered by bob: refund"]
+  })
+}
+
 test "a second reply stays with a message that has no ID, and is shown before a third"
     with scenarios {
   with_folder(() => {

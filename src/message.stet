@@ -11,10 +11,15 @@ pub type Kind =
   | customer
   | automatic      // a vacation notice, an acknowledgment or a bounce
   | own            // from the support address, but not queued by this program
-  | reply(Answer)  // queued by this program
+  | reply(Action)  // queued by this program
 
-// Who wrote a reply, the customer's messages that it answered, and the message that it follows.
-pub data Answer { author: Text, answered: List<Key>, follows: Key? }
+// What a founder did with this program.
+pub data Action {
+  author: Text,
+  place: Int,        // its place among all actions, which no clock can upset
+  about: List<Key>,  // the customers' messages whose wait it ended
+  follows: Key?,
+}
 
 pub data Message {
   key: Key,
@@ -79,14 +84,14 @@ pub fn Message.links(self) -> List<Text> {
   claim result.has(@key)
   claim if @id is some(id) { result.has("<{id}>") }
   claim every id in @references { result.has("<{id}>") }
-  claim if @kind is :reply(answer) { answer.answered.all(key => result.has(key)) }
+  claim if @kind is :reply(answer) { answer.about.all(key => result.has(key)) }
   claim if @kind is :reply(answer) and answer.follows is some(key) { result.has(key) }
 
   var links: List<Text> = [@key]
   if @id is some(id) { links.push("<{id}>") }
   for id in @references { links.push("<{id}>") }
   if @kind is :reply(answer) {
-    links.extend(answer.answered)
+    links.extend(answer.about)
     if answer.follows is some(key) { links.push(key) }
   }
 

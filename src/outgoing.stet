@@ -76,6 +76,7 @@ pub fn compose(
     subject: mail.subject,
     answered: conversation.answered_by_reply_to(draft.to),
     follows: question?.key else conversation.messages.last()?.key,
+    place: ledger.next_place(),
   }
 
   Outgoing { reply, contents }
