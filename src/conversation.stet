@@ -11,27 +11,58 @@ pub data Conversation {
 
 pub type Verdict = clear | lost(to: Text) | unseen(List<Message>)
 
-// A founder's reply names this message as one that it answered.
-spec fn is_answered(messages: [Message], key: Key) -> Bool {
-  any message in messages { message.kind is :reply(answer) and answer.about.has(key) }
+// A reopen that came after the action at this place names this message.
+spec fn is_reopened_after(messages: [Message], key: Key, place: Int) -> Bool {
+  any message in messages {
+    message.kind is :reopen(action) and action.about.has(key) and action.place > place
+  }
 }
 
-// Returns the customers' messages that no founder has answered, oldest first.
+// One of `endings` is a reply that names this message, which hasn't been reopened since.
+spec fn is_settled_by(endings: [Message], messages: [Message], key: Key) -> Bool {
+  any ending in endings {
+    ending.kind is :reply(action)
+      and action.about.has(key)
+      and not is_reopened_after(messages, key, action.place)
+  }
+}
+
+// Returns the place of the last reopen of each message that has had one.
+fn Conversation.last_reopens(self) -> Map<Key, Int> {
+  var places = Map<Key, Int>()
+  for message in @messages {
+    :reopen(action) = message.kind else continue
+    for key in action.about {
+      places[key] = max(places.get(key) else action.place, action.place)
+    }
+  }
+
+  places
+}
+
+// Returns the customers' messages that still need an answer, oldest first.
 pub fn Conversation.waiting(self) -> List<Message> {
   claim every message in result { @messages.has(message) }
   claim every message in @messages {
-    result.has(message) == (message.kind is :customer and not is_answered(@messages, message.key))
+    result.has(message)
+      == (message.kind is :customer and not is_settled_by(@messages, @messages, message.key))
   }
 
-  var answered = Set<Key>()
+  reopens = @last_reopens()
+  var settled = Set<Key>()
   for at, message in @messages {
-    invariant every key: Key { answered.has(key) == is_answered(@messages[..at], key) }
+    invariant every key: Key {
+      settled.has(key) == is_settled_by(@messages[..at], @messages, key)
+    }
 
-    if message.kind is :reply(answer) { answered.extend(answer.about) }
+    :reply(action) = message.kind else continue
+    settled.extend(action.about.filter(key => not is_later(reopens.get(key), action.place)))
   }
 
-  @messages.filter(message => message.kind is :customer and not answered.has(message.key))
+  @messages.filter(message => message.kind is :customer and not settled.has(message.key))
 }
+
+fn is_later(place: Int?, than: Int) -> Bool { place is some(known) and known > than }
 
 pub fn Conversation.needs_attention(self) -> Bool {
   not @waiting().is_empty() or not @drafts.is_empty()
@@ -93,9 +124,31 @@ pub fn Conversation.message_to_answer(self, to: Str?) -> Message {
 }
 
 fn can_answer(message: Message, to: Str?) -> Bool {
+  is_from_customer(message, to) and is_usable(message.address)
+}
+
+fn is_from_customer(message: Message, to: Str?) -> Bool {
   message.kind is :customer
-    and is_usable(message.address)
     and (if to is some(address) { is_same_address(message.address, address) } else { true })
+}
+
+// Returns the latest message of the customer who wrote last, of those who aren't waiting. `to`
+// picks the customer instead.
+pub fn Conversation.message_to_reopen(self, to: Str?) -> Message {
+  theirs = @messages.filter(message => is_from_customer(message, to))
+  if theirs.is_empty() { fail refuse("this conversation has no such customer") }
+
+  waiting = Set.of(@waiting().map(message => message.address.lower_ascii()))
+  theirs.last_where(message => not waiting.has(message.address.lower_ascii()))
+    else fail refuse("{to else "everyone in this conversation"} is already waiting")
+}
+
+pub fn Conversation.check_free(self) {
+  claim succeeds == @drafts.all(draft => not @is_claimed_by(draft))
+
+  if @holder() is some(draft) {
+    fail refuse("{draft.author} is answering this conversation, in draft {draft.number}")
+  }
 }
 
 // Fails unless a founder may now start or resume a draft to this customer.
@@ -104,10 +157,7 @@ pub fn Conversation.check_claim(self, to: Str, again: Bool) {
     == (@drafts.all(draft => not @is_claimed_by(draft))
       and (again or @waiting().any(message => is_same_address(message.address, to))))
 
-  if @holder() is some(draft) {
-    fail refuse("{draft.author} is answering this conversation, in draft {draft.number}")
-  }
-
+  @check_free()
   if not again and not @waiting().any(message => is_same_address(message.address, to)) {
     fail refuse("{to} isn't waiting for an answer. To write anyway, add --again")
   }
@@ -200,6 +250,6 @@ pub proof fn only_one_may_send(
 
 // No mail that's delivered, automatic or not, ends a customer's wait.
 pub proof fn no_delivery_answers(before: Conversation, after: Conversation, delivered: Message) {
-  require after.messages == before.messages + [delivered] and delivered.kind is not :reply(_)
+  require after.messages == before.messages + [delivered] and delivered.action() is none
   claim every message in before.waiting() { after.waiting().has(message) }
 }

@@ -19,7 +19,7 @@ fn state(conversation: Conversation) -> Text {
   if not conversation.waiting().is_empty() { return "waiting" }
   endings = conversation.messages.filter_map(message => match message.kind {
     :reply(answer) => (answer.place, "answered by {answer.author}")
-    :customer | :automatic | :own => none
+    :customer | :automatic | :own | :reopen(_) => none
   })
 
   endings.sorted_by(ending => ending.0).last()?.1 else "no customer"
@@ -36,7 +36,8 @@ pub fn list(conversations: [Conversation]) -> Text {
 fn row(conversation: Conversation) -> List<Text> {
   numbers = conversation.drafts.map(draft => "{draft.number}").join(",")
   drafts: Str = if numbers.is_empty() { "-" } else { numbers }
-  first = conversation.messages.first() else {
+  first_mail = conversation.messages.first_where(message => not message.is_mark())
+  first = first_mail else conversation.messages.first() else {
     draft = conversation.drafts.first() else panic("a conversation has a message or a draft")
     return ["-", state(conversation), "-", customer(draft.to), drafts, draft.subject]
   }
@@ -57,6 +58,11 @@ fn row(conversation: Conversation) -> List<Text> {
 fn customer(address: Str) -> Text { unicode.truncate(address, max_address_size) }
 
 const max_address_size = 254
+
+pub fn reopened(address: Str) -> Text {
+  if address.is_empty() { return "Reopened.\n" }
+  unicode.format_table([["Reopened {customer(address)}."]], [])  // It's escaped as in a row.
+}
 
 pub fn safe(text: Str) -> Text {
   // Only tabs and control characters are changed, and nothing is cut off.
@@ -86,8 +92,7 @@ fn indented(line: Str) -> Text {
 pub fn message(mail: Message, contents: Contents) -> Text {
   // However long a message is, every line of it is there, to its end.
   claim result.bytes.ends_with(
-    readable.lines(contents.bytes, contents.path.display()).flat_map(line => indented(line).bytes)
-      + ['\n']
+    lines_of(mail, contents).flat_map(line => indented(line).bytes) + ['\n']
   )
 
   title: Text = match mail.kind {
@@ -95,14 +100,24 @@ pub fn message(mail: Message, contents: Contents) -> Text {
     :automatic => "Automatic reply"
     :own => "From our address, by another program"
     :reply(answer) => "Reply by {answer.author}"
+    :reopen(mark) if mail.address.is_empty() => "Reopened by {mark.author}"
+    :reopen(mark) => "Reopened by {mark.author} for {customer(mail.address)}"
   }
 
   heading = "{title}, {minute(mail.arrived)} UTC, {handle(mail)}"
-  section(heading, readable.lines(contents.bytes, contents.path.display()))
+  section(heading, lines_of(mail, contents))
 }
+
+// A mark's contents are its reason, which isn't mail.
+fn lines_of(mail: Message, contents: Contents) -> List<Text> {
+  if mail.is_mark() { return plain_lines(contents.bytes.trim_end()) }
+  readable.lines(contents.bytes, contents.path.display())
+}
+
+fn plain_lines(text: [u8]) -> List<Text> { text.utf8_lossy().lines().map(line => "{line}") }
 
 pub fn draft(conversation: Conversation, draft: Draft, text: [u8]) -> Text {
   status = if conversation.open_drafts.has(draft.number) { "open now" } else { "kept" }
-  lines = text.utf8_lossy().lines().map(line => "{line}")
+  lines = plain_lines(text)
   section("Draft {draft.number} by {draft.author} to {draft.to}, not sent, {status}", lines)
 }

@@ -5,15 +5,15 @@ import json
 import smtp
 import uuid
 
-part drafts, outbox
+part drafts, marks, outbox
 
 import extra/mime
 import ./conversation { Conversation, Verdict }
 import ./draft_file
 import ./folder_lock { FolderLock, lock }
 import ./inbox { Contents, Inbox }
-import ./ledger { Draft, Ledger, Queuing }
-import ./message { Message }
+import ./ledger { Draft, Ledger, Mark, MarkKind, Queuing }
+import ./message { Action, Message }
 import ./outgoing
 import ./refusal { refuse }
 import ./seen { Seen }
@@ -85,12 +85,9 @@ pub fn Folder.look(edit self) -> Snapshot {
 }
 
 fn Folder.snapshot(self, locked: FolderLock, ledger: Ledger) -> Snapshot {
-  // It has every message of the inbox and every queued reply, and nothing else.
+  // It has every message of the inbox, every queued reply and every mark, and nothing else.
   claim if succeeds {
-    is_permutation(
-      result.messages,
-      @inbox.messages() + ledger.replies.map(reply => reply.as_message()),
-    )
+    is_permutation(result.messages, @inbox.messages() + ledger.messages())
   }
 
   // It has every draft, and a draft is free only if its lock was found to be.
@@ -100,7 +97,7 @@ fn Folder.snapshot(self, locked: FolderLock, ledger: Ledger) -> Snapshot {
     }
   }
 
-  var messages = @inbox.messages() + ledger.replies.map(reply => reply.as_message())
+  var messages = @inbox.messages() + ledger.messages()
   messages.sort_by(message => (message.arrived, message.references.size, message.key[..]))
   var open_drafts = Set<Int>()
   for draft in ledger.drafts {
@@ -116,12 +113,18 @@ pub fn Folder.read(edit self, message: Message) -> Contents? {
     if message.kind is :reply(_) {
       found.path == @sent_file(message.key)
         and (io.read(found.path) returned found.bytes or io.read(found.path) failed _)
+    } else if message.action() is some(mark) {
+      found.bytes == mark.why.bytes
     } else {
       Inbox.read(key: message.key) returned result
     }
   }
 
-  if message.kind is :reply(_) { @read_reply(message.key) } else { @inbox.read(message.key) }
+  match message.kind {
+    :reply(_) => @read_reply(message.key)
+    :reopen(mark) => Contents { path: ledger_file(@top), bytes: copy mark.why.bytes }
+    :customer | :automatic | :own => @inbox.read(message.key)
+  }
 }
 
 // Adds a message. It takes the lock, so it can't come between a reply's last check and its queuing.

@@ -26,6 +26,19 @@ pub data Reply {
   place: Int = 0,  // as in an Action, or 0 if it was queued before places were recorded
 }
 
+pub type MarkKind = reopen
+
+// A reopen. It's kept here alone, so one save makes all of it.
+pub data Mark {
+  key: Key,
+  kind: MarkKind,
+  made: Moment,
+  action: Action,
+  references: List<Text>,  // these keep it in its conversation, even if mail is moved away
+  address: Text,
+  subject: Text,
+}
+
 // A reply on its way to the outbox, with the draft that it replaces and the drafts that it beats.
 pub data Queuing { reply: Reply, draft: Int, rivals: List<Int> }
 
@@ -35,6 +48,7 @@ pub data Ledger {
   last_turn: Int = 0,
   drafts: List<Draft> = [],
   replies: List<Reply> = [],
+  marks: List<Mark> = [],
   queuing: Queuing? = none,
 }
 
@@ -58,11 +72,34 @@ pub fn Reply.as_message(self) -> Message {
   }
 }
 
+pub fn Mark.as_message(self) -> Message {
+  claim result.key == @key and result.references == @references
+  claim result.kind == :reopen(@action)
+
+  Message {
+    key: @key,
+    kind: :reopen(@action),
+    arrived: @made,
+    id: none,
+    references: @references,
+    address: @address,
+    subject: @subject,
+  }
+}
+
+// Returns all that the founders have added to conversations.
+pub fn Ledger.messages(self) -> List<Message> {
+  @replies.map(reply => reply.as_message()) + @marks.map(mark => mark.as_message())
+}
+
 // Returns the place of an action that comes after all the others.
 pub fn Ledger.next_place(self) -> Int {
   claim every reply in @replies { reply.place < result }
+  claim every mark in @marks { mark.action.place < result }
 
-  (@replies.map(reply => reply.place).max() else 0) + 1
+  last_reply = @replies.map(reply => reply.place).max() else 0
+  last_mark = @marks.map(mark => mark.action.place).max() else 0
+  max(last_reply, last_mark) + 1
 }
 
 // Records a claim that comes after all the others. A draft that's resumed keeps its number.
@@ -70,7 +107,7 @@ pub fn Ledger.add_claim(edit self, take draft: Draft) {
   proved require draft.turn > @last_turn
   claim @last_turn == old draft.turn and @drafts.has(old draft)
   claim every other in old @drafts { other.number == old draft.number or @drafts.has(other) }
-  claim @replies == old @replies
+  claim @replies == old @replies and @marks == old @marks
 
   @last_turn = draft.turn
   @remove_draft(draft.number)

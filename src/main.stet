@@ -99,6 +99,7 @@ claim before folder.save inside folder.Folder.create,
     folder.Folder.resume_draft,
     folder.Folder.discard_draft,
     folder.Folder.discard_if_untouched,
+    folder.Folder.reopen,
     folder.Folder.try_to_queue {
   is_read_under_one_lock()
 }
@@ -143,6 +144,7 @@ type Command =
   | reply(id: Text, Replying)     // claim a conversation, and start a draft
   | resume(draft: Int, Resuming)  // claim a conversation, and go on with a draft
   | discard(draft: Int)           // delete a draft
+  | reopen(id: Text, Reopening)   // make a customer waiting again
 
 data Listing {
   all: Bool,  // list every conversation
@@ -159,8 +161,18 @@ data Resuming {
   again: Bool,    // write even if the customer has been answered
 }
 
+data Reopening {
+  author: Text?,  // your name, if it isn't $USER
+  to: Text?,      // which of the conversation's customers is waiting
+  why: Text?,     // the reason, which only the founders see
+}
+
 Replying is cli.Cli { author as "--as NAME", to as "--to ADDRESS" }
 Resuming is cli.Cli { author as "--as NAME" }
+
+Reopening is cli.Cli {
+  author as "--as NAME", to as "--to ADDRESS", why as "--why TEXT"
+}
 
 fn author(given: Str?) -> Text {
   name: Str = given else Env.get("USER") else ""
@@ -181,6 +193,12 @@ fn resume(top: Path, number: Int, options: Resuming) {
   var folder = Folder.open(top)
   held = folder.resume_draft(number, author(options.author), options.again)
   session.run(folder, held)
+}
+
+fn reopen(top: Path, id: Str, options: Reopening) {
+  var folder = Folder.open(top)
+  question = folder.reopen(id, options.to, author(options.author), options.why else "")
+  io.write_stdout(display.reopened(question.address))
 }
 
 fn list(top: Path, listing: Listing) {
@@ -211,6 +229,7 @@ fn run(top: Path, command: Command) {
     :reply(id, options) => reply(top, id, options)
     :resume(number, options) => resume(top, number, options)
     :discard(number) => Folder.open(top).discard_draft(number)
+    :reopen(id, options) => reopen(top, id, options)
   }
 }
 

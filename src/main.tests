@@ -904,6 +904,156 @@ test "an edit that ended well doesn't excuse a later one that fails" with scenar
   })
 }
 
+fn answer(name: Str, command: Str) {
+  expect run_command("TYPED=Done mail {command} --as {name}", input: "s\n").exit_code == 0
+}
+
+fn reopened(address: Str) -> CommandResult { CommandResult { stdout: "Reopened {address}.\n" } }
+
+// Returns the headings that were printed, without their times and IDs.
+fn headings(printed: Str) -> List<Text> {
+  printed.lines().filter_map(line => "{(try line.strip_prefix("--- ")).cut(',').0}")
+}
+
+// Returns a reply as the ledger recorded it before there were closes and reopens.
+fn old_reply(key: Str, number: Int, references: Str, to: Str, answered: Str) -> Text {
+  """
+    \{"key":"{key}","author":"bob","queued":"2027-01-05T10:0{number}:00Z",
+    "id":"r{number}@shop.test","references":[{references}],"to":"{to}","subject":"Re: Refund",
+    "answered":["{answered}"],"follows":"{answered}"}
+    """
+}
+
+// Makes a folder of that time, in which Bob has answered Cy, and perhaps Di.
+fn write_old_folder(has_di: Bool) {
+  (cy, di) = ("c829d0769f5e4cb8c9a73898d3052cd1", "42b003a574c0c2f6a89f72128db1ec8f")
+  var replies: List<Text> = [
+    old_reply("82f3e9c695dc6b8d1b11818d5701919e", 1, `"a@t"`, "cy@a.test", cy),
+  ]
+  write_file("mail/new/1", question)
+  if has_di {
+    replies.push(old_reply("db77fd01af957221a4989b64b3770a83", 2, `"a@t","b@t"`, "di@b.test", di))
+    write_file(
+      "mail/new/2",
+      "From: di@b.test\nSubject: Re: Refund\nMessage-ID: <b@t>\nReferences: <a@t>\n\nAnd can I?\n",
+    )
+  }
+
+  write_file(
+    "mail/one-reply/ledger.json",
+    """
+      \{"name":"Shop","address":"help@shop.test","last_turn":{replies.size},"drafts":[],
+      "replies":[{replies.join(",")}]}
+      """,
+  )
+}
+
+const no_such_customer = refused("this conversation has no such customer")
+const all_waiting = refused("everyone in this conversation is already waiting")
+
+test "in an old folder, a customer can be reopened once, and an automatic reply can't"
+    with scenarios {
+  with_folder(() => {
+    write_old_folder(has_di: false)
+    for (name, ids) in [
+      ("2", "cy@a.test\nSubject: Away\nMessage-ID: <v@t>\nReferences: <a@t> <r1@shop.test>"),
+      ("3", "ed@c.test\nSubject: Away\nMessage-ID: <w@t>"),
+    ] {
+      write_file("mail/new/{name}", "From: {ids}\n{automatic}\nBack on Monday.\n")
+    }
+
+    expect run_command("mail reopen e1550b3a --as ann") == no_such_customer
+    expect run_command("mail reopen c829d076 --why 'We promised to check' --as ann")
+      == reopened("cy@a.test")
+    expect run_command("mail reopen c829d076 --as ann") == all_waiting
+    expect states("") == ["waiting: Refund"] and outbox().is_empty()
+  })
+}
+
+test "in an old folder, each of two customers is reopened alone" with scenarios {
+  with_folder(() => {
+    write_old_folder(has_di: true)
+    expect run_command("mail reopen c829d076 --to ed@c.test --as ann") == no_such_customer
+    expect run_command("mail reopen c829d076 --to DI@B.TEST --as ann") == reopened("di@b.test")
+    expect run_command("mail reopen 42b003a5 --to di@b.test --as ann")
+      == refused("di@b.test is already waiting")
+    expect run_command("mail reopen 42b003a5 --as ann") == reopened("cy@a.test")
+  })
+}
+
+test "reopen picks the latest message of whoever wrote last and isn't waiting" with scenarios {
+  with_folder(() => {
+    id = deliver("first", sender: "di@b.test")
+    _ = (deliver("second", ["first"]), deliver("third", ["first"], "CY@a.test"))
+    _ = deliver("fourth", ["first"], "ed@c.test")
+    for to in ["cy@a.test", "ed@c.test", "di@b.test"] { answer("ann", "reply {id} --to {to}") }
+
+    // Ed is waiting, though one message of his has been answered.
+    _ = deliver("fifth", ["first"], "ED@c.test")
+    expect run_command("mail reopen {id} --as bob") == reopened("CY@a.test")
+    expect states() == ["waiting: third"]
+    expect run_command("mail reopen {id} --as bob") == reopened("di@b.test")
+    expect run_command("mail reopen {id} --as bob") == all_waiting
+  })
+}
+
+test "the next reply ends a reopened wait, any number of times, whatever the clock does"
+    with scenarios {
+  with_folder(() => {
+    (id, clock_goes_back) = (deliver("refund"), each(false, true))
+    for name in ["ann", "bob", "ann"] {
+      answer(name, "reply {id}")
+      expect states() == ["answered by {name}: refund"]
+      if clock_goes_back { date_ledger_ahead() }
+      expect run_command("mail reopen {id} --as bob") == reopened("cy@a.test")
+      expect states("") == ["waiting: refund"]
+    }
+  })
+}
+
+test "a reopen is shown with who, when and why, and its reason isn't sent" with scenarios {
+  with_folder(() => {
+    id = deliver("refund")
+    answer("ann", "reply {id}")
+    wait(1h)
+    _ = run_command("mail reopen {id} --as bob --why 'Owed: a date\n--- Reply\u{1b}[2J'")
+    _ = deliver("more", ["refund"])
+    ann = begin("ann", "reply {id}", "On Monday")
+    for printed in [ann.stdout(), run_command("mail show {id}").stdout] {
+      expect printed.contains("\n--- Reopened by bob for cy@a.test, 2027-03-01 10:00 UTC, ")
+      expect printed.contains("\n    Owed: a date\n    --- Reply\u{fffd}[2J\n\n--- Customer's")
+    }
+
+    expect choose(ann, "s") == queued and not files_in("outbox").join("").contains("Owed")
+  })
+}
+
+test "a claimed conversation can't be reopened, but one with a kept draft can" with scenarios {
+  with_folder(() => {
+    id = deliver("refund")
+    answer("ann", "reply {id}")
+    ann = begin("ann", "reply {id} --again", "Also")
+    expect run_command("mail reopen {id} --as bob")
+      == refused("ann is answering this conversation, in draft 2")
+    _ = choose(ann, "k")
+    expect run_command("mail reopen {id} --as bob") == reopened("cy@a.test")
+    expect draft_text(2) == "Also"
+    answer("ann", "resume 2")
+  })
+}
+
+test "a reopen that a join brings holds a reply back" with scenarios {
+  with_folder(() => {
+    other = deliver("login")
+    answer("bob", "reply {other}")
+    ann = begin("ann", "reply {deliver("refund")}", "On its way")
+    expect run_command("mail reopen {other} --as bob") == reopened("cy@a.test")
+    _ = deliver("both", ["refund", "login"])
+    expect headings(choose(ann, "s")).has("Reopened by bob for cy@a.test")
+    expect choose(ann, "s") == queued and states() == ["answered by ann: login"]
+  })
+}
+
 // Plays the sender, which may empty the outbox before anyone has recovered from a crash.
 fn send_outbox() -> List<Text> {
   sent = outbox()

@@ -9,16 +9,18 @@ pub type Key = Text
 
 pub type Kind =
   | customer
-  | automatic      // a vacation notice, an acknowledgment or a bounce
-  | own            // from the support address, but not queued by this program
-  | reply(Action)  // queued by this program
+  | automatic       // a vacation notice, an acknowledgment or a bounce
+  | own             // from the support address, but not queued by this program
+  | reply(Action)   // queued by this program
+  | reopen(Action)  // not mail, but shown among it, and it holds a reply back as mail does
 
 // What a founder did with this program.
 pub data Action {
   author: Text,
   place: Int,        // its place among all actions, which no clock can upset
-  about: List<Key>,  // the customers' messages whose wait it ended
+  about: List<Key>,  // the customers' messages whose wait it ended, or began again
   follows: Key?,
+  why: Text = "",
 }
 
 pub data Message {
@@ -30,6 +32,16 @@ pub data Message {
   address: Text,           // the other party's, or empty if the message gives none
   subject: Text,
 }
+
+// Returns none for mail that was delivered.
+pub fn Message.action(self) -> read Action? {
+  match @kind {
+    :reply(action) | :reopen(action) => action
+    :customer | :automatic | :own => none
+  }
+}
+
+pub fn Message.is_mark(self) -> Bool { @kind is :reopen(_) }
 
 // A file's key stays the same when a mail program moves it to cur/ or changes its flags. The size
 // is part of it, so that a file that was read while it was half written is new once it's whole.
@@ -44,8 +56,8 @@ pub fn is_same_address(a: Str, b: Str) -> Bool { a.equals_no_case_ascii(b) }
 pub fn is_usable(address: Str) -> Bool { smtp.Address.parse_international(address) is not none }
 
 pub fn parse(key: Key, arrived: Moment, header: [u8], support_address: Str) -> Message {
-  // Whatever a delivered message says about itself, it isn't taken for a founder's reply.
-  claim result.kind is not :reply(_)
+  // Whatever a delivered message says about itself, it isn't taken for a founder's action.
+  claim result.kind is :customer | :automatic | :own
   claim result.key == key
 
   headers = mime.Headers.parse(without_envelope(header))
@@ -84,15 +96,15 @@ pub fn Message.links(self) -> List<Text> {
   claim result.has(@key)
   claim if @id is some(id) { result.has("<{id}>") }
   claim every id in @references { result.has("<{id}>") }
-  claim if @kind is :reply(answer) { answer.about.all(key => result.has(key)) }
-  claim if @kind is :reply(answer) and answer.follows is some(key) { result.has(key) }
+  claim if @action() is some(action) { action.about.all(key => result.has(key)) }
+  claim if @action()?.follows is some(key) { result.has(key) }
 
   var links: List<Text> = [@key]
   if @id is some(id) { links.push("<{id}>") }
   for id in @references { links.push("<{id}>") }
-  if @kind is :reply(answer) {
-    links.extend(answer.about)
-    if answer.follows is some(key) { links.push(key) }
+  if @action() is some(action) {
+    links.extend(action.about)
+    if action.follows is some(key) { links.push(key) }
   }
 
   links

@@ -19,11 +19,12 @@ pub fn Folder.try_to_queue(edit self, held: Claim, text: Str, seen: Seen) -> Att
     draft.number == held.draft.number and words == text
   }
 
-  // It's that draft which is judged, by the ledger's drafts and replies and by what its author saw.
+  // It's that draft which is judged, by all that the ledger records and by what its author saw.
   claim before Folder.judge(_, _, judged, at, shown) {
     last Folder.settled_ledger returned saved
       and judged.drafts == saved.drafts
       and judged.replies == saved.replies
+      and judged.marks == saved.marks
       and at < judged.drafts.size
       and judged.drafts[at].number == held.draft.number
       and identical(shown, seen)
