@@ -6,7 +6,7 @@ import unicode
 import ./conversation { Conversation }
 import ./inbox { Contents }
 import ./ledger { Draft }
-import ./message { Message }
+import ./message { Key, Message }
 import ./readable
 
 // What a founder types to name a message's conversation. It still works after a join.
@@ -87,6 +87,27 @@ fn indented(line: Str) -> Text {
   claim line.is_empty() or result == "    {safe(line)}\n"
 
   if line.is_empty() { "\n" } else { "    {safe(line)}\n" }
+}
+
+// Puts messages that are in order of time into the order to print them in. That's the same unless a
+// clock has been wrong: an action stays after the earlier ones, and a mark after what it followed.
+pub fn in_order(messages: [Message]) -> List<Message> {
+  var index_of = Map<Key, Int>()
+  for at, mail in messages { index_of[mail.key] = at }
+
+  indexes = List.filled_by(messages.size, at => at)
+  var ranks = indexes.map(at => (at, 0)), latest = 0
+  for at in indexes.sorted_by(at => messages[at].action()?.place else 0) {
+    action = messages[at].action() else continue
+    latest = max(latest, at)
+    if messages[at].is_mark() and action.follows is some(key) {
+      latest = max(latest, index_of.get(key) else at)
+    }
+
+    ranks[at] = (latest, action.place + 1)
+  }
+
+  indexes.sorted_by(at => ranks[at]).map(at => messages[at])
 }
 
 pub fn message(mail: Message, contents: Contents) -> Text {

@@ -211,7 +211,7 @@ fn list(top: Path, listing: Listing) {
 fn show(top: Path, id: Str) {
   var folder = Folder.open(top)
   conversation = folder.look().find(id)
-  for message in conversation.messages {
+  for message in display.in_order(conversation.messages) {
     io.write_stdout(display.message(message, folder.read(message) else continue))
   }
 

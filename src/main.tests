@@ -1028,6 +1028,29 @@ test "a reopen is shown with who, when and why, and its reason isn't sent" with 
   })
 }
 
+test "replies and reopens are printed in the order that they were made, whatever the clock did"
+    with scenarios {
+  with_folder(() => {
+    (id, wrong_after) = (deliver("refund"), each(0..4))
+    for round, name in ["ann", "bob"] {
+      answer(name, "reply {id}")
+      if wrong_after == 2 * round { date_ledger_ahead() }
+      expect run_command("mail reopen {id} --as {name}") == reopened("cy@a.test")
+      if wrong_after == 2 * round + 1 { date_ledger_ahead() }
+    }
+
+    for printed in [run_command("mail show {id}").stdout, begin("ann", "reply {id}", "").stdout()] {
+      expect headings(printed) == [
+        "Customer's message",
+        "Reply by ann",
+        "Reopened by ann for cy@a.test",
+        "Reply by bob",
+        "Reopened by bob for cy@a.test",
+      ]
+    }
+  })
+}
+
 test "a claimed conversation can't be reopened, but one with a kept draft can" with scenarios {
   with_folder(() => {
     id = deliver("refund")

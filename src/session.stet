@@ -119,7 +119,9 @@ fn drop_typed_ahead() {
 }
 
 fn Session.show(edit self, messages: [Message]) {
-  for message in messages { @seen.show(message, @folder.read(message) else continue) }
+  for message in display.in_order(messages) {
+    @seen.show(message, @folder.read(message) else continue)
+  }
 }
 
 fn Session.show_other_drafts(edit self, conversation: Conversation) {
