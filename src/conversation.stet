@@ -4,9 +4,9 @@ import ./message { Key, Message, is_same_address, is_usable }
 import ./refusal { refuse }
 
 pub data Conversation {
-  messages: List<Message>,  // oldest first, with the replies that were queued here
-  drafts: List<Draft>,
-  open_drafts: Set<Int>,  // the numbers of the drafts that a running program has locked
+  messages: List<Message>,  // oldest first, with the replies and marks that were made here
+  drafts: List<Draft>,      // with any closes that are waiting for an answer
+  open_drafts: Set<Int>,    // the numbers of the drafts that a running program has locked
 }
 
 pub type Verdict = clear | lost(to: Text) | unseen(List<Message>)
@@ -18,10 +18,10 @@ spec fn is_reopened_after(messages: [Message], key: Key, place: Int) -> Bool {
   }
 }
 
-// One of `endings` is a reply that names this message, which hasn't been reopened since.
+// One of `endings` is a reply or a close that names this message, which hasn't been reopened since.
 spec fn is_settled_by(endings: [Message], messages: [Message], key: Key) -> Bool {
   any ending in endings {
-    ending.kind is :reply(action)
+    ending.kind is :reply(action) | :close(action)
       and action.about.has(key)
       and not is_reopened_after(messages, key, action.place)
   }
@@ -55,7 +55,7 @@ pub fn Conversation.waiting(self) -> List<Message> {
       settled.has(key) == is_settled_by(@messages[..at], @messages, key)
     }
 
-    :reply(action) = message.kind else continue
+    :reply(action) | :close(action) = message.kind else continue
     settled.extend(action.about.filter(key => not is_later(reopens.get(key), action.place)))
   }
 
@@ -65,7 +65,28 @@ pub fn Conversation.waiting(self) -> List<Message> {
 fn is_later(place: Int?, than: Int) -> Bool { place is some(known) and known > than }
 
 pub fn Conversation.needs_attention(self) -> Bool {
-  not @waiting().is_empty() or not @drafts.is_empty()
+  not @waiting().is_empty() or not @written_drafts().is_empty() or @holder() is not none
+}
+
+pub fn Conversation.written_drafts(self) -> List<Draft> {
+  @drafts.filter(draft => not draft.is_close)
+}
+
+// Returns the reply or the close that was made last.
+pub fn last_ending(messages: [Message]) -> Message? {
+  endings = messages.filter(message => message.kind is :reply(_) | :close(_))
+  endings.sorted_by(ending => ending.action()?.place else 0).last()
+}
+
+// Returns who closed this customer's mail, unless a reply has gone to them since.
+fn Conversation.closer_of(self, address: Str) -> Text? {
+  theirs = Set.of(@messages.filter(mail => is_from_customer(mail, address)).map(mail => mail.key))
+  about_them = @messages.filter(message => {
+    message.action() is some(action)
+      and (is_same_address(message.address, address) or action.about.any(key => theirs.has(key)))
+  })
+
+  if last_ending(about_them)?.kind is some(:close(action)) { action.author } else { none }
 }
 
 // Returns the messages that a reply to this address would answer. Anyone else goes on waiting.
@@ -85,7 +106,7 @@ pub fn Conversation.answered_by_reply_to(self, address: Str) -> List<Key> {
     .map(message => message.key)
 }
 
-// A claim lasts until its program ends, or an earlier claim has been used to answer.
+// A claim lasts until its program ends, or an earlier claim has been used to answer or close.
 pub fn Conversation.is_claimed_by(self, draft: Draft) -> Bool {
   @open_drafts.has(draft.number) and draft.lost_to is none
 }
@@ -146,9 +167,12 @@ pub fn Conversation.message_to_reopen(self, to: Str?) -> Message {
 pub fn Conversation.check_free(self) {
   claim succeeds == @drafts.all(draft => not @is_claimed_by(draft))
 
-  if @holder() is some(draft) {
-    fail refuse("{draft.author} is answering this conversation, in draft {draft.number}")
+  draft = @holder() else return
+  if draft.is_close {
+    fail refuse("this conversation is claimed by {draft.author}, to close it")
   }
+
+  fail refuse("{draft.author} is answering this conversation, in draft {draft.number}")
 }
 
 // Fails unless a founder may now start or resume a draft to this customer.
@@ -159,7 +183,8 @@ pub fn Conversation.check_claim(self, to: Str, again: Bool) {
 
   @check_free()
   if not again and not @waiting().any(message => is_same_address(message.address, to)) {
-    fail refuse("{to} isn't waiting for an answer. To write anyway, add --again")
+    since = @closer_of(to).map(name => ", since their mail was closed by {name}") else ""
+    fail refuse("{to} isn't waiting for an answer{since}. To write anyway, add --again")
   }
 }
 
@@ -192,7 +217,7 @@ pub fn Conversation.links(self) -> List<Text> {
   links.keys()
 }
 
-// Decides whether a draft may be queued, given the messages that its author has been shown.
+// Decides whether a draft may be queued, or a close made, given what its author has been shown.
 pub fn Conversation.verdict(self, draft: Draft, shown: Set<Key>) -> Verdict {
   claim (result is :clear)
     == (draft.lost_to is none

@@ -3,7 +3,7 @@
 import printf
 import time
 import unicode
-import ./conversation { Conversation }
+import ./conversation { Conversation, last_ending }
 import ./inbox { Contents }
 import ./ledger { Draft }
 import ./message { Key, Message }
@@ -17,12 +17,11 @@ fn minute(moment: Moment) -> Text { time.format(moment).first_bytes(16).replace(
 fn state(conversation: Conversation) -> Text {
   if conversation.holder() is some(draft) { return "claimed by {draft.author}" }
   if not conversation.waiting().is_empty() { return "waiting" }
-  endings = conversation.messages.filter_map(message => match message.kind {
-    :reply(answer) => (answer.place, "answered by {answer.author}")
-    :customer | :automatic | :own | :reopen(_) => none
-  })
-
-  endings.sorted_by(ending => ending.0).last()?.1 else "no customer"
+  match last_ending(conversation.messages)?.kind {
+    some(:reply(action)) => "answered by {action.author}"
+    some(:close(action)) => "closed by {action.author}"
+    else => "no customer"
+  }
 }
 
 pub fn list(conversations: [Conversation]) -> Text {
@@ -34,7 +33,7 @@ pub fn list(conversations: [Conversation]) -> Text {
 
 // A row describes the message that has waited longest, or else the first.
 fn row(conversation: Conversation) -> List<Text> {
-  numbers = conversation.drafts.map(draft => "{draft.number}").join(",")
+  numbers = conversation.written_drafts().map(draft => "{draft.number}").join(",")
   drafts: Str = if numbers.is_empty() { "-" } else { numbers }
   first_mail = conversation.messages.first_where(message => not message.is_mark())
   first = first_mail else conversation.messages.first() else {
@@ -121,6 +120,7 @@ pub fn message(mail: Message, contents: Contents) -> Text {
     :automatic => "Automatic reply"
     :own => "From our address, by another program"
     :reply(answer) => "Reply by {answer.author}"
+    :close(mark) => "Closed by {mark.author}"
     :reopen(mark) if mail.address.is_empty() => "Reopened by {mark.author}"
     :reopen(mark) => "Reopened by {mark.author} for {customer(mail.address)}"
   }

@@ -18,12 +18,13 @@ fn Folder.draft_file(self, number: Int) -> Path { "{@draft_folder(number)}/reply
 fn Folder.backup_file(self, number: Int) -> Path { "{@draft_folder(number)}/before-editing.txt" }
 
 // This needs the folder's lock, or another program could take this try for a claim.
-fn Folder.lock_draft(self, _locked: FolderLock, number: Int) -> io.Lock {
-  io.lock("{@draft_folder(number)}/", 0s)
+fn Folder.lock_draft(self, _locked: FolderLock, draft: Draft) -> io.Lock {
+  own = if draft.is_close { @closing_folder(draft.number) } else { @draft_folder(draft.number) }
+  io.lock("{own}/", 0s)
 }
 
-fn Folder.is_open(self, locked: FolderLock, number: Int) -> Bool {
-  _lock = @lock_draft(locked, number) catch e {
+fn Folder.is_open(self, locked: FolderLock, draft: Draft) -> Bool {
+  _lock = @lock_draft(locked, draft) catch e {
     if e.reason is :busy | :missing { return e.reason is :busy }
     fail e
   }
@@ -47,10 +48,7 @@ pub fn Folder.start_draft(edit self, handle: Str, to: Str?, author: Str, again: 
   locked = lock(@top)
   @inbox.refresh()
   var ledger = @settled_ledger(locked)
-
-  // A ledger that has been restored, or begun again, is behind the drafts' folders.
-  while io.exists(@draft_folder(ledger.last_turn + 1)) { ledger.last_turn += 1 }
-
+  ledger.last_turn = @free_number(ledger.last_turn + 1) - 1
   conversation = @snapshot(locked, ledger).find(handle)
   question = conversation.message_to_answer(to)
   draft = Draft {
@@ -64,6 +62,13 @@ pub fn Folder.start_draft(edit self, handle: Str, to: Str?, author: Str, again: 
   }
 
   @take_turn(locked, ledger, conversation, draft, again)
+}
+
+// A ledger that has been restored, or begun again, is behind the claims' folders.
+fn Folder.free_number(self, least: Int) -> Int {
+  var number = least
+  while io.exists(@draft_folder(number)) or io.exists(@closing_folder(number)) { number += 1 }
+  number
 }
 
 // Claims a kept draft's conversation. This is a new claim, so it comes after any that's been made.
@@ -85,7 +90,10 @@ pub fn Folder.resume_draft(edit self, number: Int, author: Str, again: Bool) -> 
 pub fn Folder.discard_draft(self, number: Int) {
   // It never removes another draft, or one that a founder has open.
   claim before Folder.remove_draft(_, _, _, removed) {
-    removed == number and last Folder.is_open(_, _, number) returned false
+    removed == number
+      and last Folder.is_open(_, _, checked) returned false
+      and checked.number == number
+      and not checked.is_close
   }
 
   locked = lock(@top)
@@ -100,9 +108,9 @@ fn Folder.find_kept_draft(self, locked: FolderLock, ledger: Ledger, number: Int)
     result < ledger.drafts.size and ledger.drafts[result].number == number
   }
 
-  at = ledger.drafts.find_where(draft => draft.number == number)
+  at = ledger.drafts.find_where(draft => draft.number == number and not draft.is_close)
     else fail refuse("there's no draft {number}")
-  if @is_open(locked, number) {
+  if @is_open(locked, ledger.drafts[at]) {
     fail refuse("{ledger.drafts[at].author} has draft {number} open")
   }
 
@@ -122,7 +130,7 @@ fn Folder.take_turn(
 
   conversation.check_claim(draft.to, again)
   io.make_folders(@draft_folder(draft.number))
-  draft_lock = @lock_draft(locked, draft.number)
+  draft_lock = @lock_draft(locked, draft)
   claimed = Draft {
     ..draft,
     links: conversation.links(),

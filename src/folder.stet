@@ -93,7 +93,7 @@ fn Folder.snapshot(self, locked: FolderLock, ledger: Ledger) -> Snapshot {
   // It has every draft, and a draft is free only if its lock was found to be.
   claim if succeeds {
     result.drafts == ledger.drafts and every draft in ledger.drafts {
-      result.open_drafts.has(draft.number) or Folder.is_open(number: draft.number) returned false
+      result.open_drafts.has(draft.number) or Folder.is_open(draft: draft) returned false
     }
   }
 
@@ -101,7 +101,7 @@ fn Folder.snapshot(self, locked: FolderLock, ledger: Ledger) -> Snapshot {
   messages.sort_by(message => (message.arrived, message.references.size, message.key[..]))
   var open_drafts = Set<Int>()
   for draft in ledger.drafts {
-    if @is_open(locked, draft.number) { _ = open_drafts.add(draft.number) }
+    if @is_open(locked, draft) { _ = open_drafts.add(draft.number) }
   }
 
   Snapshot { messages, drafts: ledger.drafts, open_drafts }
@@ -122,7 +122,7 @@ pub fn Folder.read(edit self, message: Message) -> Contents? {
 
   match message.kind {
     :reply(_) => @read_reply(message.key)
-    :reopen(mark) => Contents { path: ledger_file(@top), bytes: copy mark.why.bytes }
+    :close(mark) | :reopen(mark) => Contents { path: ledger_file(@top), bytes: copy mark.why.bytes }
     :customer | :automatic | :own => @inbox.read(message.key)
   }
 }

@@ -9,7 +9,10 @@ pub data Draft {
   subject: Text,
   links: List<Text>,  // its conversation's, which hold it together even if mail is moved away
   turn: Int,          // the place of its latest claim among all claims, which no clock can upset
-  lost_to: Text?,     // who has answered under an earlier claim since this one was made
+  lost_to: Text?,     // who has answered or closed under an earlier claim since this one was made
+  // A close that's waiting for its answer takes its turn as a draft does. But it has no text, it's
+  // never shown as a draft, and it's dropped once its program has ended.
+  is_close: Bool = false,
 }
 
 pub data Reply {
@@ -26,9 +29,9 @@ pub data Reply {
   place: Int = 0,  // as in an Action, or 0 if it was queued before places were recorded
 }
 
-pub type MarkKind = reopen
+pub type MarkKind = close | reopen
 
-// A reopen. It's kept here alone, so one save makes all of it.
+// A close or a reopen. It's kept here alone, so one save makes all of it.
 pub data Mark {
   key: Key,
   kind: MarkKind,
@@ -74,11 +77,11 @@ pub fn Reply.as_message(self) -> Message {
 
 pub fn Mark.as_message(self) -> Message {
   claim result.key == @key and result.references == @references
-  claim result.kind == :reopen(@action)
+  claim result.kind == if @kind is :close { :close(@action) } else { :reopen(@action) }
 
   Message {
     key: @key,
-    kind: :reopen(@action),
+    kind: if @kind is :close { :close(@action) } else { :reopen(@action) },
     arrived: @made,
     id: none,
     references: @references,
@@ -136,10 +139,26 @@ pub fn Ledger.record_queued(edit self, take queuing: Queuing) {
   }
 
   @remove_draft(queuing.draft)
-  for edit draft in @drafts {
-    if queuing.rivals.has(draft.number) { draft.lost_to = queuing.reply.author }
-  }
-
+  @record_losses(queuing.rivals, queuing.reply.author)
   @replies.push(queuing.reply)
   @queuing = none
+}
+
+// Records a close, which ends the claim that has this number and beats its rivals.
+pub fn Ledger.record_close(edit self, take mark: Mark, number: Int, rivals: [Int]) {
+  @drop_close(number)
+  @record_losses(rivals, mark.action.author)
+  @marks.push(mark)
+}
+
+fn Ledger.record_losses(edit self, losers: [Int], winner: Str) {
+  for edit draft in @drafts {
+    if losers.has(draft.number) { draft.lost_to = winner }
+  }
+}
+
+// Removes a close's claim. The last turn is given back, so that no draft's number is skipped.
+pub fn Ledger.drop_close(edit self, number: Int) {
+  at = @drafts.find_where(draft => draft.is_close and draft.number == number) else return
+  if @drafts.remove(at).turn == @last_turn { @last_turn -= 1 }
 }

@@ -74,6 +74,7 @@ claim before io.remove(path) {
   folder.Folder.staged_file returned path
     or folder.Folder.sent_file returned path
     or folder.Folder.backup_file returned path
+    or folder.Folder.closing_folder returned path
 }
 
 // What's printed for a message is what was just read for that message.
@@ -99,6 +100,9 @@ claim before folder.save inside folder.Folder.create,
     folder.Folder.resume_draft,
     folder.Folder.discard_draft,
     folder.Folder.discard_if_untouched,
+    folder.Folder.start_close,
+    folder.Folder.try_to_close,
+    folder.Folder.give_up_close,
     folder.Folder.reopen,
     folder.Folder.try_to_queue {
   is_read_under_one_lock()
@@ -144,6 +148,7 @@ type Command =
   | reply(id: Text, Replying)     // claim a conversation, and start a draft
   | resume(draft: Int, Resuming)  // claim a conversation, and go on with a draft
   | discard(draft: Int)           // delete a draft
+  | close(id: Text, Closing)      // end a conversation's wait, with no reply
   | reopen(id: Text, Reopening)   // make a customer waiting again
 
 data Listing {
@@ -153,12 +158,17 @@ data Listing {
 data Replying {
   author: Text?,  // your name, if it isn't $USER
   to: Text?,      // which of the conversation's customers to answer
-  again: Bool,    // write even if the customer has been answered
+  again: Bool,    // write even if the customer has been answered or closed
 }
 
 data Resuming {
   author: Text?,  // your name, if it isn't $USER
-  again: Bool,    // write even if the customer has been answered
+  again: Bool,    // write even if the customer has been answered or closed
+}
+
+data Closing {
+  author: Text?,  // your name, if it isn't $USER
+  why: Text?,     // the reason, which only the founders see
 }
 
 data Reopening {
@@ -169,6 +179,8 @@ data Reopening {
 
 Replying is cli.Cli { author as "--as NAME", to as "--to ADDRESS" }
 Resuming is cli.Cli { author as "--as NAME" }
+
+Closing is cli.Cli { author as "--as NAME", why as "--why TEXT" }
 
 Reopening is cli.Cli {
   author as "--as NAME", to as "--to ADDRESS", why as "--why TEXT"
@@ -195,6 +207,12 @@ fn resume(top: Path, number: Int, options: Resuming) {
   session.run(folder, held)
 }
 
+fn close(top: Path, id: Str, options: Closing) {
+  var folder = Folder.open(top)
+  held = folder.start_close(id, author(options.author))
+  session.run_close(folder, held, options.why else "")
+}
+
 fn reopen(top: Path, id: Str, options: Reopening) {
   var folder = Folder.open(top)
   question = folder.reopen(id, options.to, author(options.author), options.why else "")
@@ -215,7 +233,7 @@ fn show(top: Path, id: Str) {
     io.write_stdout(display.message(message, folder.read(message) else continue))
   }
 
-  for draft in conversation.drafts {
+  for draft in conversation.written_drafts() {
     io.write_stdout(display.draft(conversation, draft, folder.recovered_text(draft.number)))
   }
 }
@@ -229,6 +247,7 @@ fn run(top: Path, command: Command) {
     :reply(id, options) => reply(top, id, options)
     :resume(number, options) => resume(top, number, options)
     :discard(number) => Folder.open(top).discard_draft(number)
+    :close(id, options) => close(top, id, options)
     :reopen(id, options) => reopen(top, id, options)
   }
 }

@@ -83,7 +83,11 @@ fn states(options: Str = "--all") -> List<Text> {
   })
 }
 
-fn prompts(founder: HostProcess) -> Int { founder.stdout().count("as a draft? ") }
+const close_prompt = "Close this conversation? [y]es or [n]o: "
+
+fn prompts(founder: HostProcess) -> Int {
+  founder.stdout().count("as a draft? ") + founder.stdout().count(close_prompt)
+}
 
 // Starts a command that opens the editor, types the text there, and leaves it at its prompt.
 fn begin(name: Str, command: Str, text: Str) -> HostProcess {
@@ -949,6 +953,7 @@ fn write_old_folder(has_di: Bool) {
 }
 
 const no_such_customer = refused("this conversation has no such customer")
+const nobody_waiting = refused("nobody in this conversation is waiting")
 const all_waiting = refused("everyone in this conversation is already waiting")
 
 test "in an old folder, a customer can be reopened once, and an automatic reply can't"
@@ -962,6 +967,8 @@ test "in an old folder, a customer can be reopened once, and an automatic reply 
       write_file("mail/new/{name}", "From: {ids}\n{automatic}\nBack on Monday.\n")
     }
 
+    expect run_command("mail close c829d076 --why 'Settled by phone' --as ann", input: "y\n")
+      == nobody_waiting
     expect run_command("mail reopen e1550b3a --as ann") == no_such_customer
     expect run_command("mail reopen c829d076 --why 'We promised to check' --as ann")
       == reopened("cy@a.test")
@@ -1074,6 +1081,108 @@ test "a reopen that a join brings holds a reply back" with scenarios {
     _ = deliver("both", ["refund", "login"])
     expect headings(choose(ann, "s")).has("Reopened by bob for cy@a.test")
     expect choose(ann, "s") == queued and states() == ["answered by ann: login"]
+  })
+}
+
+// Starts a close, and leaves it at its prompt.
+fn begin_close(name: Str, id: Str) -> HostProcess { begin(name, "close {id}", "") }
+
+fn close_as(name: Str, id: Str) { expect choose(begin_close(name, id), "y") == "Closed.\n" }
+
+// Returns all that's in the program's own folder.
+fn own_files() -> (List<Text>, List<Text>) {
+  names = main_host().run_function(() => {
+    io.list_names("mail/one-reply") + io.list_names("mail/one-reply/drafts")
+  })
+
+  (names.sorted(), files_in("one-reply"))
+}
+
+test "a close shows the conversation and its drafts, and ends every customer's wait"
+    with scenarios {
+  with_folder(() => {
+    id = deliver("refund")
+    _ = (deliver("agreed", ["refund"], "di@b.test"), deliver("spam", ["refund"], "nobody"))
+    _ = choose(begin("bob", "reply {id}", "From Bob"), "k")
+    (before, mail) = (run_command("mail show {id}").stdout, files_in("new"))
+    wait(1h)
+    expect run_command("mail close {id} --why 'By phone' --as ann", input: each("y\n", " YES"))
+      == CommandResult { stdout: "{before}{close_prompt}Closed.\n" }
+    expect states("") == ["closed by ann: refund"] and draft_text(1) == "From Bob"
+    expect files_in("outbox").is_empty() and files_in("new") == mail
+
+    shown = run_command("mail show {id}").stdout
+    expect shown.contains("\n--- Closed by ann, 2027-03-01 10:00 UTC, ")
+    expect shown.contains("\n    By phone\n\n--- Draft 1")
+    expect run_command("mail close {id} --as bob", input: "y\n") == nobody_waiting
+    expect run_command("mail discard 1") == CommandResult {}
+    expect run_command("mail list").stdout == "Nobody is waiting.\n"
+  })
+}
+
+test "a close holds the conversation while it asks, and isn't a draft" with scenarios {
+  with_folder(() => {
+    id = deliver("refund")
+    _ = choose(begin("bob", "reply {id}", "From Bob"), "k")
+    shown = run_command("mail show {id}")
+    ann = begin_close("ann", id)
+    expect choose(ann, each("", "s", "yes please")) == close_prompt
+    expect states("") == ["claimed by ann: refund"] and run_command("mail show {id}") == shown
+    expect run_command("mail list").stdout.ends_with("  1       refund\n")
+    for command in ["reply {id}", "resume 1", "close {id}", "reopen {id}"] {
+      expect run_command("mail {command} --as bob", input: "y\n")
+        == refused("this conversation is claimed by ann, to close it")
+    }
+
+    for command in ["resume 2 --as bob", "discard 2"] {
+      expect run_command("mail {command}") == refused("there's no draft 2")
+    }
+  })
+}
+
+test "a conversation that's being answered can't be closed" with scenarios {
+  with_folder(() => {
+    id = deliver("refund")
+    _ = begin("ann", "reply {id}", "On its way")
+    expect run_command("mail close {id} --as bob", input: "y\n")
+      == refused("ann is answering this conversation, in draft 1")
+  })
+}
+
+test "a close that's declined or killed leaves nothing behind" with scenarios {
+  with_folder(() => {
+    (id, before) = (deliver("refund"), own_files())
+    ann = begin_close("ann", id)
+    ending = each("n", "NO", "hang up", "kill")
+    match ending {
+      "kill" => ann.signal(:kill)
+      "hang up" => ann.close_input()
+      else => expect choose(ann, ending) == "one-reply: not closed\n"
+    }
+
+    code = ann.wait_for_exit(5s)
+    if ending != "kill" { expect code == 1 and own_files() == before }
+    expect states() == ["waiting: refund"] and own_files() == before
+  })
+}
+
+test "a closed customer is written to only with --again, and the refusal says who closed it"
+    with scenarios {
+  with_folder(() => {
+    id = deliver("first", sender: "di@b.test")
+    _ = deliver("refund", ["first"])
+    _ = choose(begin("bob", "reply {id} --to cy@a.test", "From Bob"), "k")
+    close_as("ann", id)
+    command: Text = each("reply {id}", "resume 1")
+    expect run_command("mail {command} --as bob") == refused(
+      "cy@a.test isn't waiting for an answer, since their mail was closed by ann. "
+        + "To write anyway, add --again"
+    )
+
+    answer("bob", "{command} --again")
+    expect states() == ["answered by bob: first"]
+    expect not run_command("mail reply {id} --as bob").stderr.contains("closed")
+    expect run_command("mail reply {id} --to di@b.test --as bob").stderr.contains("closed by ann")
   })
 }
 

@@ -1,5 +1,65 @@
-// Reopening, which changes who is waiting without sending anything.
+// Closing and reopening, which change who is waiting without sending anything.
 part of folder
+
+// What a close keeps locked while it asks. It's empty, and is there only while the ledger has the
+// close's claim, so whatever a crash leaves is found and removed by the next command.
+fn Folder.closing_folder(self, number: Int) -> Path { "{@top}/one-reply/closing-{number}" }
+
+pub fn Folder.start_close(edit self, handle: Str, author: Str) -> Claim {
+  @inbox.refresh()
+  locked = lock(@top)
+  @inbox.refresh()
+  var ledger = @settled_ledger(locked)
+  conversation = @snapshot(locked, ledger).find(handle)
+  conversation.check_free()
+  question =
+    conversation.waiting().first() else fail refuse("nobody in this conversation is waiting")
+  number = @free_number(ledger.last_turn + 1)
+  draft = Draft {
+    number,
+    author,
+    to: question.address,
+    subject: question.subject,
+    links: conversation.links(),
+    turn: number,
+    lost_to: none,
+    is_close: true,
+  }
+
+  ledger.add_claim(draft)
+  save(locked, ledger)
+  io.make_folders(@closing_folder(number))
+  Claim { draft, conversation, lock: @lock_draft(locked, draft) }
+}
+
+pub fn Folder.try_to_close(edit self, held: Claim, why: Str, seen: Seen) -> Attempt {
+  locked = lock(@top)
+  var ledger = @settled_ledger(locked)
+  number = held.draft.number
+  at = ledger.drafts.find_where(draft => draft.number == number and draft.is_close)
+    else fail refuse("this close is no longer in the ledger")
+  attempt = @judge(locked, ledger, at, seen)
+  if attempt.verdict is not :clear { return attempt }
+
+  conversation = attempt.conversation
+  mark = new_mark(:close, ledger, conversation, conversation.waiting(), held.draft.author, why)
+  io.remove(@closing_folder(number))
+  ledger.record_close(mark, number, conversation.rivals_of(number))
+  save(locked, ledger)
+  attempt
+}
+
+pub fn Folder.give_up_close(self, held: Claim) {
+  locked = lock(@top)
+  var ledger = @settled_ledger(locked)
+  @drop_close(locked, edit ledger, held.draft.number)
+}
+
+fn Folder.drop_close(self, locked: FolderLock, edit ledger: Ledger, number: Int) {
+  io.remove(@closing_folder(number))
+  ledger.drop_close(number)
+  save(locked, ledger)
+}
 
 // Makes one customer's latest message waiting again, and returns that message.
 pub fn Folder.reopen(edit self, handle: Str, to: Str?, author: Str, why: Str) -> Message {

@@ -9,10 +9,11 @@ pub type Key = Text
 
 pub type Kind =
   | customer
-  | automatic       // a vacation notice, an acknowledgment or a bounce
-  | own             // from the support address, but not queued by this program
-  | reply(Action)   // queued by this program
-  | reopen(Action)  // not mail, but shown among it, and it holds a reply back as mail does
+  | automatic      // a vacation notice, an acknowledgment or a bounce
+  | own            // from the support address, but not queued by this program
+  | reply(Action)  // queued by this program
+  | close(Action)  // this and the next are marks, which aren't mail but are shown as if they were
+  | reopen(Action)
 
 // What a founder did with this program.
 pub data Action {
@@ -36,12 +37,12 @@ pub data Message {
 // Returns none for mail that was delivered.
 pub fn Message.action(self) -> read Action? {
   match @kind {
-    :reply(action) | :reopen(action) => action
+    :reply(action) | :close(action) | :reopen(action) => action
     :customer | :automatic | :own => none
   }
 }
 
-pub fn Message.is_mark(self) -> Bool { @kind is :reopen(_) }
+pub fn Message.is_mark(self) -> Bool { @kind is :close(_) | :reopen(_) }
 
 // A file's key stays the same when a mail program moves it to cur/ or changes its flags. The size
 // is part of it, so that a file that was read while it was half written is new once it's whole.

@@ -5,7 +5,7 @@
 // after a crash it's the staged file that tells what happened: if it's gone, the reply was queued.
 part of folder
 
-// `verdict` is clear if the reply was queued.
+// `verdict` is clear if the reply was queued, or the close was made.
 pub data Attempt { verdict: Verdict, conversation: Conversation }
 
 // It's in outbox/ already, because a power cut can leave a move between folders half done.
@@ -101,7 +101,7 @@ fn Folder.publish(self, _locked: FolderLock, name: Str) {
 
 // Reads the ledger, and settles a reply that was on its way. One that's still staged goes back to
 // being a draft, and is never queued from here, since mail may have come that its author hasn't
-// seen.
+// seen. It also drops the claim of any close whose program has ended.
 fn Folder.settled_ledger(self, locked: FolderLock) -> Ledger {
   // A draft is removed, and its reply recorded, only if the staged file has gone.
   claim before io.remove_tree { io.exists(@staged_file()) returned false }
@@ -109,16 +109,21 @@ fn Folder.settled_ledger(self, locked: FolderLock) -> Ledger {
   claim if succeeds { result.queuing is none }
 
   var ledger = load(@top)
-  queuing = ledger.queuing.take() else return ledger
-  if io.exists(@staged_file()) {
-    io.remove(@sent_file(queuing.reply.key))
-    save(locked, ledger)
-    io.remove(@staged_file())  // Any sooner, and a crash would make the reply look queued.
-  } else {
-    io.sync("{@top}/outbox")  // A crash may have come before the rename was synced.
-    io.remove_tree(@draft_folder(queuing.draft))
-    ledger.record_queued(queuing)
-    save(locked, ledger)
+  if ledger.queuing.take() is some(queuing) {
+    if io.exists(@staged_file()) {
+      io.remove(@sent_file(queuing.reply.key))
+      save(locked, ledger)
+      io.remove(@staged_file())  // Any sooner, and a crash would make the reply look queued.
+    } else {
+      io.sync("{@top}/outbox")  // A crash may have come before the rename was synced.
+      io.remove_tree(@draft_folder(queuing.draft))
+      ledger.record_queued(queuing)
+      save(locked, ledger)
+    }
+  }
+
+  for close in ledger.drafts.filter(draft => draft.is_close) {
+    if not @is_open(locked, close) { @drop_close(locked, edit ledger, close.number) }
   }
 
   ledger

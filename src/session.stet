@@ -1,11 +1,11 @@
-// One founder's turn at one draft, from the claim until the draft is queued or put down.
+// One founder's turn at one draft or close, from the claim until it goes through or is put down.
 import io
 import system
 import tasks
 import ./conversation { Conversation }
 import ./display
 import ./editor
-import ./folder { Claim, Folder }
+import ./folder { Attempt, Claim, Folder }
 import ./message { Message }
 import ./refusal { refuse }
 import ./seen { Seen }
@@ -28,6 +28,19 @@ pub fn run(take folder: Folder, take held: Claim) {
     io.print_error("one-reply: draft {number} is kept, unless list shows that it was queued")
     fail problem
   }
+}
+
+// Succeeds only if the conversation was closed.
+pub fn run_close(take folder: Folder, take held: Claim, why: Str) {
+  var session = Session { folder, held, seen: Seen.new() }
+  session.show(session.held.conversation.messages)
+  session.show_other_drafts(session.held.conversation)
+  while ask_to_close() {
+    attempt = session.folder.try_to_close(session.held, why, session.seen)
+    if session.report(attempt, "Closed.") { return }
+  }
+
+  fail refuse(session.put_down())
 }
 
 fn Session.converse(edit self) {
@@ -88,8 +101,13 @@ fn Session.try_to_send(edit self) -> Bool {
   }
 
   attempt = @folder.try_to_queue(@held, text, @seen)
+  @report(attempt, "Queued the reply to {@held.draft.to}.")
+}
+
+// Returns whether the attempt went through, and fails if an earlier claim has won.
+fn Session.report(edit self, attempt: Attempt, success: Str) -> Bool {
   match attempt.verdict {
-    :clear => say("Queued the reply to {@held.draft.to}.")
+    :clear => say(success)
     :unseen(missed) => {
       say("")
       @show(missed)
@@ -108,7 +126,7 @@ fn Session.try_to_send(edit self) -> Bool {
   attempt.verdict is :clear
 }
 
-// A second "s" that was typed before the new mail appeared isn't a decision about that mail.
+// A second "s" or "y" that was typed before the new mail appeared isn't a decision about that mail.
 fn drop_typed_ahead() {
   if not Terminal.is_terminal(:input) { return }
 
@@ -125,7 +143,7 @@ fn Session.show(edit self, messages: [Message]) {
 }
 
 fn Session.show_other_drafts(edit self, conversation: Conversation) {
-  @other_drafts = conversation.drafts
+  @other_drafts = conversation.written_drafts()
     .filter(draft => draft.number != @held.draft.number)
     .map(draft => display.draft(conversation, draft, @folder.recovered_text(draft.number)))
     .join("")
@@ -143,15 +161,8 @@ fn Session.open_editor(edit self) {
 // There's no default, and the end of the input keeps the draft.
 fn Session.ask(self) -> Choice {
   loop {
-    io.write_stdout(
-      "Reply to {display.safe(@held.draft.to)}: [s]end, [e]dit or [k]eep as a draft? "
-    )
-    answer = io.read_stdin_line(system.no_limit) else {
-      say("")
-      return :keep
-    }
-
-    match answer.trim().lower_ascii().utf8_lossy() {
+    question = "Reply to {display.safe(@held.draft.to)}: [s]end, [e]dit or [k]eep as a draft? "
+    match read_answer(question) else "keep" {
       "s" | "send" => return :send
       "e" | "edit" => return :edit_again
       "k" | "keep" => return :keep
@@ -160,8 +171,34 @@ fn Session.ask(self) -> Choice {
   }
 }
 
-// Returns what became of the draft.
+fn ask_to_close() -> Bool {
+  loop {
+    match read_answer("Close this conversation? [y]es or [n]o: ") else "no" {
+      "y" | "yes" => return true
+      "n" | "no" => return false
+      else => {}
+    }
+  }
+}
+
+// Returns none at the end of the input.
+fn read_answer(question: Str) -> Text? {
+  io.write_stdout(question)
+  answer = io.read_stdin_line(system.no_limit) else {
+    say("")
+    return none
+  }
+
+  answer.trim().lower_ascii().utf8_lossy()
+}
+
+// Returns what became of the draft or the close.
 fn Session.put_down(self) -> Text {
+  if @held.draft.is_close {
+    @folder.give_up_close(@held)
+    return "not closed"
+  }
+
   if @folder.discard_if_untouched(@held) {
     return "nothing was written, so nothing is queued or kept"
   }
