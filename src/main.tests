@@ -1186,6 +1186,188 @@ test "a closed customer is written to only with --again, and the refusal says wh
   })
 }
 
+test "new mail holds a close back each time, and the claim is kept meanwhile" with scenarios {
+  with_folder(() => {
+    ann = begin_close("ann", deliver("refund"))
+    for name in ["wait", "stop"] {
+      _ = deliver(name, ["refund"], "di@b.test", each("", automatic))
+      printed = choose(ann, "y")
+      expect printed.count("The text of") == 1 and printed.contains("The text of {name}.")
+      expect printed.ends_with(close_prompt) and states() == ["claimed by ann: refund"]
+    }
+
+    expect choose(ann, "y") == "Closed.\n" and states() == ["closed by ann: refund"]
+  })
+}
+
+test "a conversation isn't closed if new mail can't be printed" with scenarios {
+  with_folder(() => {
+    ann = begin_close("ann", deliver("refund"))
+    write_file("mail/new/stop", late_mail)
+    ann.close_output()
+    ann.type_text("y\ny\n")
+    expect ann.wait_for_exit(5s) == 3 and states() == ["waiting: refund"]
+  })
+}
+
+test "after a close, a customer's later message is waiting, and an automatic one isn't"
+    with scenarios {
+  with_folder(() => {
+    // This file is older than the closed one, but it's moved into place afterward.
+    write_file("mail/tmp/0", "Date: 1 Jan 1999 00:00 +0000\n{late_mail}")
+    id = deliver("refund")
+    close_as("ann", id)
+    _ = deliver("away", ["refund"], fields: automatic)
+    expect states() == ["closed by ann: refund"]
+
+    if each(false, true) { date_ledger_ahead() }
+    main_host().run_function(() => io.rename("mail/tmp/0", "mail/new/0"))
+    expect states("") == ["waiting: stop"]
+    answer("bob", "reply {id}")
+    expect states() == ["answered by bob: stop"]
+  })
+}
+
+test "a close stays with its conversation once the closed mail has been moved away" with scenarios {
+  with_folder(() => {
+    close_as("ann", deliver("refund"))
+    remove_file("mail/new/refund")
+    id = deliver("more", ["refund"])
+    expect run_command("mail list --all").stdout.lines()[1..].map(row => row.first_bytes(8)) == [id]
+    expect headings(run_command("mail show {id}").stdout) == ["Closed by ann", "Customer's message"]
+  })
+}
+
+test "closing, answering and reopening can go round in any order, whatever the clock does"
+    with scenarios {
+  with_folder(() => {
+    (id, clock_goes_back) = (deliver("refund"), each(false, true))
+    var expected: List<Text> = ["Customer's message"]
+    for name in ["ann", "bob", "ann"] {
+      closes = each(false, true)
+      if closes { close_as(name, id) } else { answer(name, "reply {id}") }
+      expect states() == ["{if closes { "closed" } else { "answered" }} by {name}: refund"]
+      if clock_goes_back { date_ledger_ahead() }
+      expect run_command("mail reopen {id} --as bob") == reopened("cy@a.test")
+      expect states("") == ["waiting: refund"]
+      expected.push("{if closes { "Closed" } else { "Reply" }} by {name}")
+      expected.push("Reopened by bob for cy@a.test")
+    }
+
+    expect headings(run_command("mail show {id}").stdout) == expected
+  })
+}
+
+test "closed mail is reopened whatever its address, which is printed as list gives it"
+    with scenarios {
+  with_folder(() => {
+    (sender, listed) = each(
+      ("nobody", ""),
+      ("cy@a..test", "cy@a..test"),
+      ("c\u{9b}y@a.test", "c\u{fffd}y@a.test"),
+      ("{"x".repeat(300)}@b.test", "{"x".repeat(253)}…"),
+    )
+
+    id = deliver("spam", sender: sender)
+    close_as("ann", id)
+    expect run_command("mail reopen {id} --as bob").stdout
+      == if listed.is_empty() { "Reopened.\n" } else { "Reopened {listed}.\n" }
+    row = run_command("mail list").stdout.lines()[1]
+    expect row.contains("  waiting  ") and row.contains("  {listed}  ")
+  })
+}
+
+type Turn = reply | close
+
+fn Turn.begin(self, name: Str, id: Str) -> HostProcess {
+  begin(name, "{@name} {id}", "From {name}")
+}
+
+fn Turn.confirm(self, founder: HostProcess) -> Text {
+  choose(founder, if self is :close { "y" } else { "s" })
+}
+
+test "after a join the earlier claim wins, whether each is a close or a reply" with scenarios {
+  with_folder(() => {
+    (earlier, later, bob_goes_first) = (each(Turn.all), each(Turn.all), each(true, false))
+    (ann, bob) = (earlier.begin("ann", deliver("refund")), later.begin("bob", deliver("login")))
+    id = deliver("both", ["refund", "login"])
+    if bob_goes_first {
+      expect later.confirm(bob).contains("one that ann claimed first")
+      expect states() == ["claimed by ann: refund"]
+    }
+
+    changes = earlier.confirm(ann)
+    expect changes.contains("Held back") and changes.contains("--- Draft") == (later is :reply)
+    _ = earlier.confirm(ann)
+    state: Text = if earlier is :close {
+      "closed by ann: refund"
+    } else {
+      "answered by ann: refund"
+    }
+
+    expect ann.exit_code() == 0 and states() == [state]
+    expect states("").size == if later is :reply { 1 } else { 0 }
+    if not bob_goes_first {
+      expect later.confirm(bob).contains("one that ann claimed first")
+    }
+
+    expect bob.exit_code() == 1 and states() == [state]
+    expect outbox().size == if earlier is :reply { 1 } else { 0 }
+    expect draft_text(2) == if later is :reply { "From bob" } else { none }
+    expect not run_command("mail show {id}").stdout.contains("Closed by bob")
+    expect not own_files().0.any(name => name.starts_with("closing"))
+  })
+}
+
+test "a close that was given up beats nobody" with scenarios {
+  with_folder(() => {
+    later = each(Turn.all)
+    (ann, bob) = (begin_close("ann", deliver("refund")), later.begin("bob", deliver("login")))
+    _ = deliver("both", ["refund", "login"])
+    if each("n", "kill") == "n" { _ = choose(ann, "n") } else { ann.signal(:kill) }
+    expect ann.wait_for_exit(5s) is not none and later.confirm(bob).contains("Held back")
+    _ = later.confirm(bob)
+    expect bob.exit_code() == 0
+  })
+}
+
+test "a close or a reopen that I haven't been shown holds my reply or close back" with scenarios {
+  with_folder(() => {
+    (turn, other) = (each(Turn.all), deliver("login"))
+    ann = turn.begin("ann", deliver("refund"))
+    close_as("bob", other)
+    _ = run_command("mail reopen {other} --as bob")
+    _ = deliver("both", ["refund", "login"])
+    expect headings(turn.confirm(ann)) == [
+      "Customer's message",
+      "Closed by bob",
+      "Reopened by bob for cy@a.test",
+      "Customer's message",
+    ]
+
+    // They're apart for a while, so now the close is all that she hasn't been shown.
+    remove_file("mail/new/both")
+    expect run_command("mail close {other} --as bob", input: "y\n").exit_code == 0
+    _ = deliver("both", ["refund", "login"])
+    expect headings(turn.confirm(ann)) == ["Closed by bob"] and ann.exit_code() is none
+    _ = turn.confirm(ann)
+    expect ann.exit_code() == 0
+  })
+}
+
+test "a claim that the ledger has lost isn't taken for a new one" with scenarios {
+  with_folder(() => {
+    (lost, new) = (each(Turn.all), each(Turn.all))
+    ann = lost.begin("ann", deliver("refund"))
+    remove_file("mail/one-reply/ledger.json")
+    expect run_command("mail init help@shop.test") == CommandResult {}
+    _ = new.begin("bob", deliver("login", sender: "di@b.test"))
+    expect lost.confirm(ann).contains("is no longer in the ledger") and outbox().is_empty()
+    expect states() == ["waiting: refund", "claimed by bob: login"]
+  })
+}
+
 // Plays the sender, which may empty the outbox before anyone has recovered from a crash.
 fn send_outbox() -> List<Text> {
   sent = outbox()
