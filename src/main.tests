@@ -1098,6 +1098,12 @@ fn own_files() -> (List<Text>, List<Text>) {
   (names.sorted(), files_in("one-reply"))
 }
 
+fn no_close_is_left() -> Bool {
+  not own_files().0.any(name => name.starts_with("closing"))
+    and json.decode_saved<Ledger>(read_file("mail/one-reply/ledger.json") else "").drafts
+      .all(draft => not draft.is_close)
+}
+
 test "a close shows the conversation and its drafts, and ends every customer's wait"
     with scenarios {
   with_folder(() => {
@@ -1316,7 +1322,7 @@ test "after a join the earlier claim wins, whether each is a close or a reply" w
     expect outbox().size == if earlier is :reply { 1 } else { 0 }
     expect draft_text(2) == if later is :reply { "From bob" } else { none }
     expect not run_command("mail show {id}").stdout.contains("Closed by bob")
-    expect not own_files().0.any(name => name.starts_with("closing"))
+    expect no_close_is_left()
   })
 }
 
@@ -1560,6 +1566,7 @@ table OtherCommand | words: Text                        | exit_code: Int {
   reply            | "reply {login_id} --as bob"        | 1
   resume           | "resume 2 --as bob"                | 1
   discard          | "discard 2"                        | 0
+  close            | "close {login_id} --as bob"        | 1
   init             | "init 'Our shop <help@shop.test>'" | 0
 }
 
@@ -1698,6 +1705,149 @@ test "a reply that's sent in the middle of another command isn't forgotten" with
 
     if operation == operations { expect ann is none }
     expect_both_finished(ann else return, command, other)
+  })
+}
+
+type Marking = close | reopen
+
+// Leaves a conversation of two customers and a draft ready for the command, and returns that.
+fn Marking.prepare(self) -> Text {
+  id = deliver("spam")
+  _ = deliver("agreed", ["spam"], "di@b.test")
+  _ = choose(begin("ann", "reply {id}", "No thanks"), "k")
+  if self is :reopen { close_as("ann", id) }
+  "{@name} {id} --why Because --as bob"
+}
+
+// Returns whether it has happened, and checks that it's then whole.
+fn Marking.has_happened(self, command: Str) -> Bool {
+  shown = run_command("mail show {command.words().get(1) else ""}").stdout
+  happened = shown.contains("Because")
+  expect shown.count(" by bob") == if happened { 1 } else { 0 }
+  expect states().first() == match (self, happened) {
+    (:close, false) => "waiting: spam"
+    (:close, true) => "closed by bob: spam"
+    (:reopen, false) => "closed by ann: spam"
+    (:reopen, true) => "waiting: agreed"
+  }
+
+  expect shown.contains("No thanks") and no_close_is_left()
+  happened
+}
+
+test "whatever fails, a close or a reopen happens whole or not at all" with scenarios {
+  set_time_limit(300s)
+  with_folder(() => {
+    marking = each(Marking.all)
+    command = marking.prepare()
+    result = simulate(() => run_command("mail {command}", input: "y\n"))
+    power_loss()
+    if not marking.has_happened(command) {
+      expect result.exit_code != 0 and result.stdout.count("Closed.") == 0
+      expect run_command("mail {command}", input: "y\n").exit_code == 0
+    }
+
+    expect marking.has_happened(command) and files_in("outbox").is_empty()
+  })
+}
+
+test "a kill at any point of a close or a reopen leaves all of it or nothing" with scenarios {
+  set_time_limit(300s)
+  with_folder(() => {
+    (marking, operation) = (each(Marking.all), each(1..=operations))
+    (command, before) = (marking.prepare(), read_file("mail/one-reply/ledger.json"))
+    bob = start_command("mail {command}", piped_input: "y\n".bytes)
+    (_, killed) = sim.pause_at_file_operation(
+      operation,
+      1m,
+      () => bob.wait_for_exit(5s),
+      _ => bob.signal(:kill),
+    )
+    if operation == operations { expect killed is none }
+    if operation == 1 { expect killed is not none }
+    if not marking.has_happened(command) {
+      expect killed is not none and read_file("mail/one-reply/ledger.json") == before
+    }
+  })
+}
+
+test "a close that's killed at any point beats a later reply just if it went through"
+    with scenarios {
+  set_time_limit(300s)
+  with_folder(() => {
+    ann = begin_close("ann", deliver("refund"))
+    bob = begin("bob", "reply {deliver("login")}", "From Bob")
+    _ = deliver("both", ["refund", "login"])
+    _ = choose(ann, "y")
+    operation = each(1..=operations / 2)
+    (_, killed) =
+      sim.pause_at_file_operation(operation, 1m, () => choose(ann, "y"), _ => ann.signal(:kill))
+    if operation == operations / 2 { expect killed is none }
+
+    has_lost = choose(bob, "s").contains("one that ann claimed first")
+    expect states() == [if has_lost { "closed by ann: refund" } else { "claimed by bob: refund" }]
+    expect draft_text(2) == "From Bob" and outbox().is_empty()
+  })
+}
+
+test "mail that comes at any point of a close is shown first, or is still waiting" with scenarios {
+  set_time_limit(300s)
+  with_folder(() => {
+    (ann, operation) = (begin_close("ann", deliver("refund")), each(1..=operations / 2))
+    (printed, delivery) = sim.pause_at_file_operation(
+      operation,
+      1m,
+      () => choose(ann, "y"),
+      _ => write_file("mail/new/stop", late_mail),
+    )
+
+    if delivery is none { return }
+    expect operation < operations / 2
+    is_shown = printed.contains("Cancel that")
+    expect states() == [if is_shown { "claimed by ann: refund" } else { "waiting: stop" }]
+  })
+}
+
+test "a close or a reopen and a reply that's sent in the middle of it both go through"
+    with scenarios {
+  set_time_limit(300s)
+  with_folder(() => {
+    (marking, operation) = (each(Marking.all), each(1..=operations))
+    command = marking.prepare()
+    ann = begin("ann", "reply {deliver("refund")}", "On its way")
+    (bob, sent) = sim.pause_at_file_operation(
+      operation,
+      1m,
+      () => {
+        process = start_command("mail {command}", piped_input: "y\n".bytes)
+        _ = process.wait_for_exit(5s)
+        process
+      },
+      _ => {
+        ann.type_text("s\n")
+        _ = ann.wait_for_exit(1s)
+      },
+    )
+
+    if sent is none { return }
+    expect operation < operations and ann.wait_for_exit(5s) == 0 and bob.wait_for_exit(5s) == 0
+    expect marking.has_happened(command) and states().last() == "answered by ann: refund"
+    expect outbox() == ["cy@a.test: On its way"]
+  })
+}
+
+test "of three founders who close or reply at once, just one does, and so with reopening"
+    with scenarios {
+  set_time_limit(300s)
+  with_folder(() => {
+    (id, commands) = (deliver("refund"), each(["close", "close", "reply"], ["reopen"; 3]))
+    if commands[0] == "reopen" { close_as("ann", id) }
+    results = simulate(only: [], () => tasks.map_index(3, n => {
+      run_command("TYPED=Hi mail {commands[n]} {id} --as founder{n}", input: "y\ns\n")
+    }))
+
+    expect results.map(result => result.exit_code).sorted() == [0, 1, 1]
+    expect run_command("mail show {id}").stdout.count(" by founder") == 1
   })
 }
 
