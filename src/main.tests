@@ -1871,13 +1871,28 @@ type Step =
   | mail(Topic, Topic, Sender)
   | start(Founder, Topic)
   | take_over(Founder, newest: Bool)
-  | send(Founder)
+  | close(Founder, Topic)
+  | reopen(Topic, Sender?)
+  | send(Founder)  // or say yes to a close
   | kill(Founder)
 
 type Steps = List<Step> where it.size <= 30
 
-data ModelMail { topic: Topic, text: Text, waiting: Text? }  // `waiting` is the customer's address
-data ModelDraft { number: Int, topic: Topic, to: Text, text: Text }
+// A message, a reply, a close or a reopen.
+data ModelMail {
+  topic: Topic,
+  text: Text,
+  customer: Text? = none,
+  is_waiting: Bool = false,
+  state: Text? = none,  // what list says if this was done last and nobody waits
+}
+
+fn ModelMail.waiting(self) -> Text? {
+  if @is_waiting { @customer } else { none }
+}
+
+// A close has no number and no customer, and its text is its reason.
+data ModelDraft { number: Int, topic: Topic, to: Text?, text: Text }
 
 data ModelClaim {
   process: HostProcess,
@@ -1894,6 +1909,7 @@ type Model {
   claims: Map<Founder, ModelClaim> = Map(),
   kept: List<ModelDraft> = [],
   turns: Int = 0,
+  has_begun_close: Bool = false,
   outbox: List<Text> = [],
 }
 
@@ -1910,7 +1926,8 @@ fn Model.add_mail(edit self, topic: Topic, other: Topic, sender: Sender) -> Text
   @mail.push(ModelMail {
     topic,
     text: "The text of {name}.",
-    waiting: if sender is :robot { none } else { address },
+    customer: if sender is :robot { none } else { address },
+    is_waiting: sender is not :robot,
   })
 
   (into, from) = (@groups[Int(topic)], @groups[Int(other)])
@@ -1918,17 +1935,23 @@ fn Model.add_mail(edit self, topic: Topic, other: Topic, sender: Sender) -> Text
   handle
 }
 
+fn Model.is_taken(self, topic: Topic) -> Bool {
+  @claims.any((_, held) => not held.is_beaten and @are_joined(held.draft.topic, topic))
+}
+
+fn ModelDraft.is_for(self, mail: ModelMail) -> Bool {
+  mail.is_waiting and (@to is none or mail.customer == @to)
+}
+
 // Runs a command that should claim the draft's conversation if that's free and its customer waits.
 fn Model.try_claim(
   edit self,
   founder: Founder,
   command: Str,
-  draft: ModelDraft,
+  take draft: ModelDraft,
   typed: Str,
 ) -> Bool {
-  is_taken =
-    @claims.any((_, held) => not held.is_beaten and @are_joined(held.draft.topic, draft.topic))
-  if is_taken or not @about(draft.topic).any(mail => mail.waiting == draft.to) {
+  if @is_taken(draft.topic) or not @about(draft.topic).any(mail => draft.is_for(mail)) {
     result = run_command("mail {command} --as {founder.name}")
     expect result.exit_code == 1 and result.stdout == ""
     return false
@@ -1937,6 +1960,14 @@ fn Model.try_claim(
   @turns += 1
   seen = @about(draft.topic).map(mail => mail.text)
   process = begin(founder.name, command, typed)
+  if draft.to is none { @has_begun_close = true }
+
+  // Nothing says whether a close uses up a number.
+  if @has_begun_close and command.starts_with("reply") {
+    draft.number =
+      List.filled_by(@turns, n => n + 1).first_where(n => draft_text(n) == typed) else 0
+  }
+
   @claims[founder] = ModelClaim { process, draft, turn: @turns, seen, is_beaten: false }
   true
 }
@@ -1947,12 +1978,12 @@ fn Model.send(edit self, founder: Founder) {
   texts = @about(topic).map(mail => mail.text)
   rivals =
     @claims.filter((_, other) => not other.is_beaten and @are_joined(other.draft.topic, topic))
-  _ = choose(held.process, "s")
+  _ = choose(held.process, if held.draft.to is none { "y" } else { "s" })
   for text in texts { expect held.process.stdout().contains(text) }
 
   if held.is_beaten or rivals.any((_, other) => other.turn < held.turn) {
     expect held.process.exit_code() == 1
-    @kept.push(held.draft)
+    if held.draft.to is not none { @kept.push(held.draft) }
   } else if held.seen != texts {
     expect held.process.exit_code() is none
     held.seen = texts
@@ -1961,21 +1992,51 @@ fn Model.send(edit self, founder: Founder) {
     expect held.process.exit_code() == 0
     for other, _ in rivals { @claims[other].is_beaten = true }
     for at in 0..@mail.size {
-      if @are_joined(@mail[at].topic, topic) and @mail[at].waiting == held.draft.to {
-        @mail[at].waiting = none
+      if @are_joined(@mail[at].topic, topic) and held.draft.is_for(@mail[at]) {
+        @mail[at].is_waiting = false
       }
     }
 
-    @mail.push(ModelMail { topic, text: held.draft.text, waiting: none })
-    @outbox.push("{held.draft.to}: {held.draft.text}")
+    verb = if held.draft.to is none { "closed" } else { "answered" }
+    @mail.push(ModelMail { topic, text: held.draft.text, state: "{verb} by {founder.name}" })
+    if held.draft.to is some(to) { @outbox.push("{to}: {held.draft.text}") }
   }
+}
+
+fn Model.reopen(edit self, topic: Topic, named: Sender?) {
+  (to, why) = (named.map(sender => "{sender.name}@a.test"), "Owed {@mail.size}.")
+  waiting = @about(topic).filter_map(mail => mail.waiting())
+  latest = @mail.find_last_where(mail => {
+    @are_joined(mail.topic, topic)
+      and mail.customer is some(customer)
+      and not waiting.has(customer)
+      and (to is none or to == customer)
+  })
+
+  option = to.map(address => "--to {address}") else ""
+  result = run_command("mail reopen {@handles[Int(topic)]} {option} --why '{why}' --as ann")
+  if latest is some(at) and not @is_taken(topic) {
+    expect result == reopened(@mail[at].customer else "")
+    @mail[at].is_waiting = true
+    @mail.push(ModelMail { topic, text: why })
+  } else {
+    expect result.exit_code == 1 and result.stdout == ""
+  }
+}
+
+// Returns the state of each conversation, when none is claimed.
+fn Model.states(self) -> List<Text> {
+  @mail.group_by(mail => @groups[Int(mail.topic)]).values().map(group => {
+    if group.any(mail => mail.is_waiting) { return "waiting" }
+    group.filter_map(mail => mail.state).last() else "no customer"
+  })
 }
 
 fn Model.take_step(edit self, step: Step) {
   match step {
     :mail(topic, other, sender) => _ = @add_mail(topic, other, sender)
     :start(founder, topic) => if not @claims.has(founder) {
-      to = @about(topic).filter_map(mail => mail.waiting).first() else "nobody"
+      to = @about(topic).filter_map(mail => mail.waiting()).first() else "nobody"
       draft = ModelDraft { number: @turns + 1, topic, to, text: "Answer {@turns + 1}." }
       _ = @try_claim(founder, "reply {@handles[Int(topic)]}", draft, draft.text)
     }
@@ -1983,22 +2044,32 @@ fn Model.take_step(edit self, step: Step) {
       at = if newest { @kept.size - 1 } else { 0 }
       if @try_claim(founder, "resume {@kept[at].number}", @kept[at], "") { _ = @kept.remove(at) }
     }
+    :close(founder, topic) => if not @claims.has(founder) {
+      close = ModelDraft { number: 0, topic, to: none, text: "Settled {@turns + 1}." }
+      _ = @try_claim(founder, "close {@handles[Int(topic)]} --why '{close.text}'", close, "")
+    }
+    :reopen(topic, named) => @reopen(topic, named)
     :send(founder) => @send(founder)
     :kill(founder) => if @claims.swap_remove(founder) is some(held) {
       held.process.signal(:kill)
       expect held.process.wait_for_exit(5s) is not none
-      @kept.push(held.draft)
+      if held.draft.to is not none { @kept.push(held.draft) }
     }
   }
 }
 
-test "two founders and a delivery script match a simple model" (starts_claimed: Bool, steps: Steps)
+fn Turn.step(self, founder: Founder, topic: Topic) -> Step {
+  if self is :close { :close(founder, topic) } else { :start(founder, topic) }
+}
+
+test "two founders and a delivery script match a simple model" (first: (Turn, Turn)?, steps: Steps)
     with scenarios {
   set_time_limit(120s)
   with_folder(() => {
     var model = Model {}
     for topic in Topic.all { model.handles.push(model.add_mail(topic, topic, :cy)) }
-    opening: List<Step> = if starts_claimed { [:start(:bob, :a), :start(:ann, :b)] } else { [] }
+    var opening = List<Step>()
+    if first is some((bob, ann)) { opening = [bob.step(:bob, :a), ann.step(:ann, :b)] }
 
     // The last steps bring any claims that are still open to a verdict.
     for step in opening + steps + [:send(:bob), :send(:bob), :send(:ann), :send(:ann)] {
@@ -2007,10 +2078,10 @@ test "two founders and a delivery script match a simple model" (starts_claimed: 
       for draft in model.kept { expect draft_text(draft.number) == draft.text }
     }
 
-    needs_answer = Set.of(
-      model.mail.filter(mail => mail.waiting is not none).map(mail => model.groups[Int(mail.topic)])
-    )
-    for _, held in model.claims { _ = choose(held.process, "k") }
-    expect states().count(state => state.starts_with("waiting")) == needs_answer.size
+    for _, held in model.claims {
+      _ = choose(held.process, if held.draft.to is none { "n" } else { "k" })
+    }
+
+    expect states().map(state => "{state.cut(':').0}").sorted() == model.states().sorted()
   })
 }
