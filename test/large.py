@@ -1,9 +1,10 @@
 #!/usr/bin/env python3
 """Runs each command of $PROGRAM on a folder of 50,000 messages, with a conversation of 5,000, a
-25 MB attachment and texts of 200,000 lines, plain and HTML, among them."""
-import email, glob, os, subprocess, textwrap, time
+25 MB attachment and texts of 200,000 lines, plain and HTML, among them. Then 8,000 of its
+conversations are closed."""
+import email, glob, hashlib, json, os, subprocess, textwrap, time
 
-MESSAGES, LONGEST = 50_000, 5_000
+MESSAGES, LONGEST, CLOSED = 50_000, 5_000, 8_000
 ENVIRONMENT = {**os.environ, "USER": "ann", "VISUAL": "echo Thanks >>"}
 
 
@@ -54,3 +55,34 @@ with open(queued) as file:
     assert email.message_from_file(file).get_payload(decode=True).decode().startswith(log)
 
 assert len(run("list").splitlines()[1:]) == len(rows) - 1
+
+assert run("reopen", longest, "--why", "x" * 100_000) == "Reopened c0@a.test.\n"
+assert run("close", longest, text="y\n").endswith("Closed.\n")
+
+
+def key_of(n):
+    name = f"{n}.host"
+    size = os.path.getsize(f"mail/cur/{name}:2,S")
+    return hashlib.sha256(f"{name}:{size}".encode()).hexdigest()[:32]
+
+
+# It would take hours to close them one by one, so the ledger is given copies of the close above.
+with open("mail/one-reply/ledger.json") as file:
+    ledger = json.load(file)
+
+close = ledger["marks"][-1]
+for count in range(1, CLOSED + 1):
+    numbers = range(MESSAGES - 5 * count, MESSAGES - 5 * count + 5)
+    keys = [key_of(n) for n in numbers]
+    action = {**close["action"], "place": close["action"]["place"] + count, "about": keys,
+              "follows": keys[-1], "why": "Spam"}
+    ledger["marks"].append({**close, "key": f"{count:032x}", "action": action,
+                            "references": [f"{n}@a" for n in numbers]})
+
+with open("mail/one-reply/ledger.json", "w") as file:
+    json.dump(ledger, file)
+
+assert len(run("list").splitlines()[1:]) == len(rows) - 1 - CLOSED
+assert run("list", "--all").count("closed by ann") == 1 + CLOSED
+assert run("reopen", keys[0]) == f"Reopened c{numbers[0]}@a.test.\n"
+assert run("close", keys[0], text="y\n").count("--- Closed by ann") == 1

@@ -116,6 +116,30 @@ done
 wait
 test "$(queued)" = 4
 
+# A close holds its conversation while it asks, and a kill leaves nothing of it.
+letter spam | mail deliver
+spam=$(id_of spam)
+ls -R 'our mail' > before
+mkfifo keys
+"$PROGRAM" 'our mail' close "$spam" --as ann <> keys > ann.out &
+wait_for grep -q 'Close this conversation' ann.out
+is_listed 'claimed by ann.*spam'
+test -z "$(find 'our mail' -path '*/one-reply*' ! -perm -g+rw)"
+expect_exit 1 mail reply "$spam" --as bob
+kill -KILL $!
+wait_for is_listed 'waiting.*spam'
+ls -R 'our mail' | cmp - before
+
+# Of eight closes that start at once, one goes through.
+for n in 1 2 3 4 5 6 7 8; do
+  echo y | mail close "$spam" --as "founder$n" > /dev/null 2>&1 &
+done
+wait
+test "$(mail show "$spam" | grep -c '^--- Closed by founder')" = 1
+test "$(mail reopen "$spam" --as ann)" = 'Reopened cy@a.test.'
+test "$(queued)" = 4
+expect_exit 2 mail close "$spam" --again
+
 # Something that can't be read as mail stops the check, and doesn't hang it.
 mkfifo 'our mail/new/pipe'
 expect_exit 3 mail list

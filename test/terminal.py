@@ -67,3 +67,18 @@ expect("kept as draft 1")
 os.waitpid(pid, 0)
 assert not glob.glob("mail/outbox/*")
 assert "On its way" in run("show", conversation)
+
+# Nor does an early "y" close mail that hasn't been read.
+pid, terminal = pty.fork()
+if pid == 0:
+    os.execv(PROGRAM, [PROGRAM, "mail", "close", conversation, "--as", "ann"])
+
+expect("[y]es")
+run("deliver", text="From: cy@a.test\nReferences: <1@a>\n\nOne more thing\n")
+os.write(terminal, b"y\ny\n")
+expect("One more thing")
+expect("[y]es")
+os.write(terminal, b"n\n")
+expect("not closed")
+os.waitpid(pid, 0)
+assert "waiting" in run("list")
