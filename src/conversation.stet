@@ -29,10 +29,25 @@ spec fn is_settled_by(endings: [Message], messages: [Message], key: Key) -> Bool
 
 // Returns the place of the last reopen of each message that has had one.
 fn Conversation.last_reopens(self) -> Map<Key, Int> {
+  claim every key: Key, place: Int {
+    is_later(result.get(key), place) == is_reopened_after(@messages, key, place)
+  }
+
   var places = Map<Key, Int>()
-  for message in @messages {
+  for at, message in @messages {
+    invariant every key: Key, place: Int {
+      is_later(places.get(key), place) == is_reopened_after(@messages[..at], key, place)
+    }
+
     :reopen(action) = message.kind else continue
-    for key in action.about {
+    spec before = places
+    for done, key in action.about {
+      invariant every other: Key, place: Int {
+        is_later(places.get(other), place)
+          == (is_later(before.get(other), place)
+            or (action.about[..done].has(other) and action.place > place))
+      }
+
       places[key] = max(places.get(key) else action.place, action.place)
     }
   }
@@ -156,6 +171,13 @@ fn is_from_customer(message: Message, to: Str?) -> Bool {
 // Returns the latest message of the customer who wrote last, of those who aren't waiting. `to`
 // picks the customer instead.
 pub fn Conversation.message_to_reopen(self, to: Str?) -> Message {
+  claim if succeeds {
+    @messages.has(result)
+      and result.kind is :customer
+      and not @waiting().has(result)
+      and (if to is some(address) { is_same_address(result.address, address) } else { true })
+  }
+
   theirs = @messages.filter(message => is_from_customer(message, to))
   if theirs.is_empty() { fail refuse("this conversation has no such customer") }
 
@@ -275,6 +297,29 @@ pub proof fn only_one_may_send(
 
 // No mail that's delivered, automatic or not, ends a customer's wait.
 pub proof fn no_delivery_answers(before: Conversation, after: Conversation, delivered: Message) {
-  require after.messages == before.messages + [delivered] and delivered.action() is none
+  require after.messages == before.messages + [delivered]
+    and delivered.kind is :customer | :automatic | :own
   claim every message in before.waiting() { after.waiting().has(message) }
+}
+
+// A close leaves every message that it doesn't name as it was, so nobody is dropped unread.
+pub proof fn a_close_ends_no_other_wait(before: Conversation, after: Conversation, close: Message) {
+  require after.messages == before.messages + [close] and close.kind is :close(_)
+  claim every message in before.waiting() {
+    after.waiting().has(message) or (close.kind is :close(action) and action.about.has(message.key))
+  }
+}
+
+// Whatever the times are, the last action that names a customer's message decides whether it waits.
+pub proof fn the_last_action_decides(conversation: Conversation, question: Message, last: Message) {
+  require conversation.messages.has(question) and question.kind is :customer
+  require conversation.messages.has(last)
+  require last.action() is some(action) and action.about.has(question.key)
+  require every other in conversation.messages {
+    if other != last and other.action() is some(earlier) and last.action() is some(action) {
+      earlier.place < action.place
+    }
+  }
+
+  claim conversation.waiting().has(question) == (last.kind is :reopen(_))
 }

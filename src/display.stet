@@ -91,6 +91,8 @@ fn indented(line: Str) -> Text {
 // Puts messages that are in order of time into the order to print them in. That's the same unless a
 // clock has been wrong: an action stays after the earlier ones, and a mark after what it followed.
 pub fn in_order(messages: [Message]) -> List<Message> {
+  claim result.size == messages.size and every mail in messages { result.has(mail) }
+
   var index_of = Map<Key, Int>()
   for at, mail in messages { index_of[mail.key] = at }
 
@@ -131,6 +133,9 @@ pub fn message(mail: Message, contents: Contents) -> Text {
 
 // A mark's contents are its reason, which isn't mail.
 fn lines_of(mail: Message, contents: Contents) -> List<Text> {
+  claim mail.kind is :close(_) | :reopen(_)
+    or result == readable.lines(contents.bytes, contents.path.display())
+
   if mail.is_mark() { return plain_lines(contents.bytes.trim_end()) }
   readable.lines(contents.bytes, contents.path.display())
 }

@@ -113,7 +113,7 @@ pub fn Folder.read(edit self, message: Message) -> Contents? {
     if message.kind is :reply(_) {
       found.path == @sent_file(message.key)
         and (io.read(found.path) returned found.bytes or io.read(found.path) failed _)
-    } else if message.action() is some(mark) {
+    } else if message.kind is :close(mark) | :reopen(mark) {
       found.bytes == mark.why.bytes
     } else {
       Inbox.read(key: message.key) returned result

@@ -92,6 +92,10 @@ pub fn Mark.as_message(self) -> Message {
 
 // Returns all that the founders have added to conversations.
 pub fn Ledger.messages(self) -> List<Message> {
+  claim result.size == @replies.size + @marks.size
+  claim every reply in @replies { result.has(reply.as_message()) }
+  claim every mark in @marks { result.has(mark.as_message()) }
+
   @replies.map(reply => reply.as_message()) + @marks.map(mark => mark.as_message())
 }
 
@@ -146,6 +150,17 @@ pub fn Ledger.record_queued(edit self, take queuing: Queuing) {
 
 // Records a close, which ends the claim that has this number and beats its rivals.
 pub fn Ledger.record_close(edit self, take mark: Mark, number: Int, rivals: [Int]) {
+  claim @marks == old @marks + [old mark] and @replies == old @replies
+
+  // Every draft survives, and the claims that it beat can't go through once its own has ended.
+  claim every draft in old @drafts {
+    draft.is_close or @drafts.any(kept => kept.number == draft.number and not kept.is_close)
+  }
+
+  claim every draft in @drafts {
+    if rivals.has(draft.number) { draft.lost_to is not none }
+  }
+
   @drop_close(number)
   @record_losses(rivals, mark.action.author)
   @marks.push(mark)
@@ -159,6 +174,13 @@ fn Ledger.record_losses(edit self, losers: [Int], winner: Str) {
 
 // Removes a close's claim. The last turn is given back, so that no draft's number is skipped.
 pub fn Ledger.drop_close(edit self, number: Int) {
+  // No draft is lost, and nor is another close's claim.
+  claim every draft in old @drafts {
+    (draft.is_close and draft.number == number) or @drafts.has(draft)
+  }
+
+  claim @marks == old @marks and @replies == old @replies and @queuing == old @queuing
+
   at = @drafts.find_where(draft => draft.is_close and draft.number == number) else return
   if @drafts.remove(at).turn == @last_turn { @last_turn -= 1 }
 }

@@ -7,6 +7,7 @@ import io
 import system
 import ./conversation
 import ./display
+import ./editor
 import ./inbox
 import ./ledger
 import ./folder { Folder, NotSetUp }
@@ -112,9 +113,11 @@ claim before folder.Folder.publish inside folder.Folder.try_to_queue { is_read_u
 
 // A claim is recorded only on a whole conversation, of the folder as it is now, that's free.
 claim before ledger.Ledger.add_claim(saved, draft) inside folder.Folder.start_draft,
-    folder.Folder.resume_draft {
+    folder.Folder.resume_draft,
+    folder.Folder.start_close {
   last folder.Folder.snapshot(_, _, saved) returned now
-    and last conversation.Conversation.check_claim(claimed, draft.to) returned _
+    and last conversation.Conversation.check_free(claimed) returned _
+    and (draft.is_close or conversation.Conversation.check_claim(claimed, draft.to) returned _)
     and now.is_whole(claimed)
     and claimed.holder() is none
     and draft.links == claimed.links()
@@ -122,7 +125,8 @@ claim before ledger.Ledger.add_claim(saved, draft) inside folder.Folder.start_dr
 
 // So no claim ever starts out sharing a name with one that another founder still holds.
 claim before ledger.Ledger.add_claim(saved, draft) inside folder.Folder.start_draft,
-    folder.Folder.resume_draft {
+    folder.Folder.resume_draft,
+    folder.Folder.start_close {
   last folder.Folder.snapshot returned now and every other in saved.drafts {
     if now.open_drafts.has(other.number) and other.lost_to is none {
       every name in draft.links { not other.links.has(name) }
@@ -131,8 +135,18 @@ claim before ledger.Ledger.add_claim(saved, draft) inside folder.Folder.start_dr
 }
 
 // The inbox is read again once the lock is held, so a join that came first isn't missed.
-claim before folder.Folder.take_turn inside folder.Folder.start_draft, folder.Folder.resume_draft {
+spec fn is_refreshed_under_lock() -> Bool {
   folder_lock.lock called and after folder_lock.lock returned _ { inbox.Inbox.refresh returned _ }
+}
+
+claim before ledger.Ledger.add_claim inside folder.Folder.start_draft,
+    folder.Folder.resume_draft,
+    folder.Folder.start_close {
+  is_refreshed_under_lock()
+}
+
+claim before folder.new_mark inside folder.Folder.try_to_close, folder.Folder.reopen {
+  is_refreshed_under_lock()
 }
 
 // Answers mail from a shared Maildir, so that no customer is answered twice.
@@ -208,12 +222,17 @@ fn resume(top: Path, number: Int, options: Resuming) {
 }
 
 fn close(top: Path, id: Str, options: Closing) {
+  claim never uses folder.Folder.publish
+  claim never uses editor.open
+
   var folder = Folder.open(top)
   held = folder.start_close(id, author(options.author))
   session.run_close(folder, held, options.why else "")
 }
 
 fn reopen(top: Path, id: Str, options: Reopening) {
+  claim never uses folder.Folder.publish
+
   var folder = Folder.open(top)
   question = folder.reopen(id, options.to, author(options.author), options.why else "")
   io.write_stdout(display.reopened(question.address))

@@ -6,6 +6,12 @@ part of folder
 fn Folder.closing_folder(self, number: Int) -> Path { "{@top}/one-reply/closing-{number}" }
 
 pub fn Folder.start_close(edit self, handle: Str, author: Str) -> Claim {
+  claim if succeeds {
+    result.conversation.messages.any(message => message.key.starts_with(handle))
+      and result.draft.is_close
+      and result.is_recorded()
+  }
+
   @inbox.refresh()
   locked = lock(@top)
   @inbox.refresh()
@@ -33,6 +39,31 @@ pub fn Folder.start_close(edit self, handle: Str, author: Str) -> Claim {
 }
 
 pub fn Folder.try_to_close(edit self, held: Claim, why: Str, seen: Seen) -> Attempt {
+  // It's the claim that's held which is judged, by the whole ledger and by what its author saw.
+  claim before Folder.judge(_, _, judged, at, shown) {
+    last Folder.settled_ledger returned saved
+      and judged == saved
+      and at < judged.drafts.size
+      and judged.drafts[at].number == held.draft.number
+      and identical(shown, seen)
+  }
+
+  // A close is made only once that's clear, and it names only messages that its author was shown.
+  claim before Ledger.record_close(_, mark, number, rivals) {
+    last Folder.judge returned attempt
+      and attempt.verdict is :clear
+      and mark.kind is :close
+      and mark.action.about.all(key => seen.keys.has(key))
+      and attempt.conversation.waiting().all(message => mark.action.about.has(message.key))
+      and number == held.draft.number
+      and rivals == attempt.conversation.rivals_of(number)
+  }
+
+  // The founder is told that it's closed only if that was saved.
+  claim if succeeds and result.verdict is :clear {
+    last new_mark returned mark and last save(_, saved) returned _ and saved.marks.has(mark)
+  }
+
   locked = lock(@top)
   var ledger = @settled_ledger(locked)
   number = held.draft.number
@@ -63,6 +94,25 @@ fn Folder.drop_close(self, locked: FolderLock, edit ledger: Ledger, number: Int)
 
 // Makes one customer's latest message waiting again, and returns that message.
 pub fn Folder.reopen(edit self, handle: Str, to: Str?, author: Str, why: Str) -> Message {
+  // It's made only in a whole conversation, the one that was asked for, that nobody holds.
+  claim before new_mark(_, saved, conversation) {
+    last Folder.snapshot(_, _, saved) returned now
+      and now.is_whole(conversation)
+      and conversation.messages.any(message => message.key.starts_with(handle))
+      and conversation.holder() is none
+  }
+
+  // All that changes is one new mark, which names this message and comes after every other action.
+  claim if succeeds {
+    last Folder.settled_ledger returned before
+      and last new_mark returned mark
+      and last save(_, saved) returned _
+      and saved == Ledger { ..before, marks: before.marks + [mark] }
+      and mark.kind is :reopen
+      and mark.action.about == [result.key]
+      and mark.action.place == before.next_place()
+  }
+
   @inbox.refresh()
   locked = lock(@top)
   @inbox.refresh()

@@ -97,8 +97,9 @@ pub fn Message.links(self) -> List<Text> {
   claim result.has(@key)
   claim if @id is some(id) { result.has("<{id}>") }
   claim every id in @references { result.has("<{id}>") }
-  claim if @action() is some(action) { action.about.all(key => result.has(key)) }
-  claim if @action()?.follows is some(key) { result.has(key) }
+  claim if @kind is :reply(action) | :close(action) | :reopen(action) {
+    action.about.all(key => result.has(key)) and if action.follows is some(key) { result.has(key) }
+  }
 
   var links: List<Text> = [@key]
   if @id is some(id) { links.push("<{id}>") }
