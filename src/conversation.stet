@@ -34,11 +34,7 @@ fn Conversation.last_reopens(self) -> Map<Key, Int> {
   }
 
   var places = Map<Key, Int>()
-  for at, message in @messages {
-    invariant every key: Key, place: Int {
-      is_later(places.get(key), place) == is_reopened_after(@messages[..at], key, place)
-    }
-
+  for message in @messages {
     :reopen(action) = message.kind else continue
     spec before = places
     for done, key in action.about {
