@@ -49,10 +49,11 @@ pub fn Folder.try_to_close(edit self, held: Claim, why: Str, seen: Seen) -> Atte
   }
 
   // A close is made only once that's clear, and it names only messages that its author was shown.
-  claim before Ledger.record_close(_, mark, number, rivals) {
+  claim before Ledger.record_close(saved, mark, number, rivals) {
     last Folder.judge returned attempt
       and attempt.verdict is :clear
       and mark.kind is :close
+      and mark.action.place == saved.next_place()
       and mark.action.about.all(key => seen.keys.has(key))
       and attempt.conversation.waiting().all(message => mark.action.about.has(message.key))
       and number == held.draft.number
@@ -110,6 +111,7 @@ pub fn Folder.reopen(edit self, handle: Str, to: Str?, author: Str, why: Str) ->
       and saved == Ledger { ..before, marks: before.marks + [mark] }
       and mark.kind is :reopen
       and mark.action.about == [result.key]
+      and Conversation.message_to_reopen returned result
       and mark.action.place == before.next_place()
   }
 
@@ -133,6 +135,9 @@ fn new_mark(
   author: Str,
   why: Str,
 ) -> Mark {
+  claim result.kind == kind and result.action.place == ledger.next_place()
+  claim result.action.about == about.map(question => question.key)
+
   var references = Set<Text>()
   for question in about {
     references.extend(question.references)

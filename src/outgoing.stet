@@ -24,6 +24,8 @@ pub fn compose(
   name: Str,
   now: Moment,
 ) -> Outgoing {
+  claim if succeeds { result.reply.place == ledger.next_place() }
+
   // The reply joins the conversation, so whoever writes next is shown it.
   claim if succeeds and not conversation.messages.is_empty() {
     conversation.messages.any(earlier => result.reply.follows == earlier.key)
