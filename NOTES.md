@@ -1,7 +1,7 @@
 # Notes
 
 ## Open questions
-- **Does a close that ends in `n` still beat a later reply?** The ticket keeps a losing reply as a draft "even once the close is over". Here that means a close that went through. One that ends in `n` or a kill leaves nothing behind, so like any abandoned claim it beats nobody afterward.
+- **Should a quote that's only partly from earlier mail be folded in part?** Folding a quote that has anything new in it, such as an answer typed between its lines, would break rules 1 and 8. So here it's printed whole. That includes one with lines cut from its middle, and one whose "On Monday, Cy wrote:" is inside it, where Apple Mail puts it.
 
 ## Rules that must always hold
 1. My reply is never queued, and my close is never made, until I've been shown every message in its conversation, including my cofounder's replies and every close and reopen.
@@ -11,9 +11,11 @@
 5. A customer is waiting until one of us has read their message, and has queued a reply to them or closed the conversation. An automatic reply never counts. After a reopen they're waiting until the next reply or close, whatever the clock does.
 6. Whatever crashes, a reply is queued whole and once, or else it's still a draft. A close or a reopen happens whole or not at all.
 7. A reply that's known to be cut off is never queued, and its text isn't lost. Once the editor has failed, nothing is queued until an edit ends well.
-8. Before my reply is queued, I've been shown every word of each message's plain and HTML text.
+8. Before my reply is queued, I've been shown every word of each message's plain and HTML text. A quote is folded only if I've been shown its words, in that order, in an earlier message.
 9. `deliver` exits 0 only if the message is stored, and never turns one away for good because a file failed.
 10. Closing and reopening never send anything or lose a draft, and the reason for one never reaches a customer.
+11. Folding changes only what's printed. Delivered mail, drafts and queued replies keep their quotes.
+12. Every line outside a quote is printed in its place, just as `show --full` prints it.
 
 ## Other rules
 - Only Message-ID, In-Reply-To and References tie delivered messages together. Subjects and dates don't. An ID needs angle brackets or an @, and a message whose header can't be read is a conversation by itself. A reply that's queued here stays with the message that it follows, even if that has no ID, and a close or a reopen stays with the messages that it's about and those that share their IDs.
@@ -23,13 +25,15 @@
 - The refusal to write to a closed customer names whoever closed their mail last. Once a reply has gone to them since, it names nobody.
 - A message is shown once its text and the names of its attachments have been printed. Its text is every plain version, and the HTML too if a plain part is blank or missing, or if the HTML has a word that no plain part has. HTML is printed without its formatting, even a strike-through, and is followed by its source if it breaks off. A forwarded message that's attached is only named. A malformed message, or one whose text is damaged Base64, is printed whole. If our copy of a reply has been removed, a line that says so is shown instead.
 - A word is a run of letters or digits, with their accents, compared without case. Link addresses and picture marks don't count, but a title does, and so does whatever follows the last whole tag of HTML that breaks off. HTML that's damaged Base64 is always shown.
+- A quote is folded if its words are one unbroken passage of one message that the same command has already printed, with the same case and punctuation. That message's own quotes and printed header fields count, and so does a malformed message. A draft or a reason doesn't. When I'm held back, all that I've been shown since my claim counts as earlier, whatever its time.
+- In comparing a quote, any run of spaces, line breaks and `>` is one gap. A gap makes no difference after a hyphen or a slash, or beside a character that needs no space around it, as in Chinese, Japanese, Korean or Thai. A quote with no words is folded in any message but the first.
 - A reply goes to one address, with no copies: the Reply-To, or else the From, of the customer who has waited longest. A join doesn't change that, and anyone else in the conversation goes on waiting.
 - Our own address is passed over, and mail that gives no other is ours. An address that mail can't be sent to is passed over too, even one with no @. If that leaves none, the message is waiting, even if its From is ours, and `reply` is refused.
 - An automatic reply is one that's marked `Auto-Submitted: auto-replied`, `Precedence: auto_reply`, `X-Autoreply` or `X-Autorespond`, or is a report (`multipart/report`), such as a bounce, a read receipt or an abuse report. In the two X- fields, a first word of `no`, `false`, `off` or `0`, in any case, isn't a mark. An automatic reply never needs an answer. Mail that's only marked as generated or bulk is a customer's.
 - Empty input makes `deliver` exit 1 even if the folder isn't set up. If a file fails after the message has reached new/, it still exits 75, so a retry may deliver that message twice.
 - A message whose file changes size is a new message.
 - If a file in new/ or cur/ can't be read, or is a link or a pipe, nothing is listed, claimed or queued until that's mended. Hidden files and folders are ignored.
-- Resuming a draft is a new claim, and comes after any that was made meanwhile. An abandoned claim doesn't beat anyone.
+- Resuming a draft is a new claim, and comes after any that was made meanwhile. An abandoned claim doesn't beat anyone, and nor does a close that's declined or killed.
 - A draft with no text is dropped when its author puts it down, unless the editor has left a file beside it.
 - If an editor fails or is interrupted, and leaves nothing or just the start of the text that it was given, `show` and the editor get that text back. A draft that ends in zero bytes counts as cut off too, though its text may be new, and then nothing is brought back. Other damage isn't noticed.
 - A draft with only spaces or invisible characters isn't queued.
