@@ -1,0 +1,70 @@
+// Folds the quotes that only repeat earlier mail. A line that begins with > may also be forwarded
+// mail, a pasted log or an answer that was typed inside a quote, and those have to be read.
+import unicode
+
+const min_quote_lines = 3
+
+// The mail of one conversation that has been printed so far.
+pub type EarlierMail { wordings: List<Text> = [] }
+
+pub fn EarlierMail.new() -> EarlierMail { EarlierMail {} }
+
+pub fn EarlierMail.add(edit self, lines: [Text]) { @wordings.push(wording(lines)) }
+
+// Returns a message's lines, with one line in place of each quote of the earlier mail.
+pub fn EarlierMail.fold(self, lines: [Text]) -> List<Text> {
+  var folded = List<Text>()
+  for run in lines.chunks_by(line => line.starts_with(">")) {
+    if is_quote(run) and @has(wording(run)) {
+      folded.push("[{run.size} quoted lines]")
+    } else {
+      folded.extend(run)
+    }
+  }
+
+  folded
+}
+
+fn is_quote(run: [Text]) -> Bool {
+  run.size >= min_quote_lines and run.all(line => line.starts_with(">"))
+}
+
+fn EarlierMail.has(self, passage: Str) -> Bool {
+  @wordings.last_where(earlier => earlier.contains(passage)) is not none
+}
+
+// Returns what stays the same when lines are quoted and wrapped afresh: their words, with one space
+// before and after each. Wrapping can move a > to or from the start of a line, so each is a gap.
+fn wording(lines: [Text]) -> Text {
+  var words = " "
+  for line in lines {
+    for c in line[line.skip(0, margin)..].chars {
+      if c == '>' or c.is_space() {
+        end_word(edit words)
+      } else if needs_no_spaces(c) {
+        end_word(edit words)
+        words.push_char(c)
+        end_word(edit words)
+      } else {
+        words.push_char(c)
+        if c is '-' | '/' { end_word(edit words) }
+      }
+    }
+
+    end_word(edit words)
+  }
+
+  words
+}
+
+const margin = ascii_set("> ")
+
+fn end_word(edit words: Text) {
+  if not words.ends_with(" ") { words.push(' ') }
+}
+
+// A line may be wrapped on either side of such a character.
+fn needs_no_spaces(c: Char) -> Bool {
+  Int(c) >= 0x80
+    and (unicode.char_width(c) == 2 or unicode.script(c) is :thai | :lao | :khmer | :myanmar)
+}
