@@ -7,7 +7,7 @@ import ./conversation { Conversation, last_ending }
 import ./inbox { Contents }
 import ./ledger { Draft }
 import ./message { Key, Message }
-import ./readable
+import ./readable { Readable }
 
 // What a founder types to name a message's conversation. It still works after a join.
 pub fn handle(message: Message) -> Text { message.key.first_bytes(8) }
@@ -111,11 +111,9 @@ pub fn in_order(messages: [Message]) -> List<Message> {
   indexes.sorted_by(at => ranks[at]).map(at => messages[at])
 }
 
-pub fn message(mail: Message, contents: Contents) -> Text {
+pub fn message(mail: Message, lines: [Text]) -> Text {
   // However long a message is, every line of it is there, to its end.
-  claim result.bytes.ends_with(
-    lines_of(mail, contents).flat_map(line => indented(line).bytes) + ['\n']
-  )
+  claim result.bytes.ends_with(lines.flat_map(line => indented(line).bytes) + ['\n'])
 
   title: Text = match mail.kind {
     :customer => "Customer's message"
@@ -128,16 +126,19 @@ pub fn message(mail: Message, contents: Contents) -> Text {
   }
 
   heading = "{title}, {minute(mail.arrived)} UTC, {handle(mail)}"
-  section(heading, lines_of(mail, contents))
+  section(heading, lines)
 }
 
 // A mark's contents are its reason, which isn't mail.
-fn lines_of(mail: Message, contents: Contents) -> List<Text> {
+pub fn body(mail: Message, contents: Contents) -> Readable {
   claim mail.kind is :close(_) | :reopen(_)
-    or result == readable.lines(contents.bytes, contents.path.display())
+    or result == readable.of(contents.bytes, contents.path.display())
 
-  if mail.is_mark() { return plain_lines(contents.bytes.trim_end()) }
-  readable.lines(contents.bytes, contents.path.display())
+  if mail.is_mark() {
+    return Readable { lines: plain_lines(contents.bytes.trim_end()) }
+  }
+
+  readable.of(contents.bytes, contents.path.display())
 }
 
 fn plain_lines(text: [u8]) -> List<Text> { text.utf8_lossy().lines().map(line => "{line}") }

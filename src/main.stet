@@ -14,7 +14,7 @@ import ./folder { Folder, NotSetUp }
 import ./folder_lock
 import ./outgoing
 import ./refusal { Refusal, refuse }
-import ./seen
+import ./seen { Seen }
 import ./session
 
 // A reply reaches the outbox only after a verdict has cleared it, and one verdict clears one reply.
@@ -79,7 +79,7 @@ claim before io.remove(path) {
 }
 
 // What's printed for a message is what was just read for that message.
-claim before seen.Seen.show(_, mail, contents) {
+claim before Seen.show(_, mail, contents) {
   last folder.Folder.read(_, mail) returned some(found) and identical(found, contents)
 }
 
@@ -158,7 +158,7 @@ type Command =
   | init(sender: Text)            // set the folder up, as in: init 'Shop <help@shop.example>'
   | deliver                       // add the message that's on standard input
   | list(Listing)                 // list who is waiting, and the drafts
-  | show(id: Text)                // print a conversation and its drafts
+  | show(id: Text, Showing)       // print a conversation and its drafts
   | reply(id: Text, Replying)     // claim a conversation, and start a draft
   | resume(draft: Int, Resuming)  // claim a conversation, and go on with a draft
   | discard(draft: Int)           // delete a draft
@@ -167,6 +167,10 @@ type Command =
 
 data Listing {
   all: Bool,  // list every conversation
+}
+
+data Showing {
+  full: Bool,  // print quotes of earlier mail, too
 }
 
 data Replying {
@@ -245,11 +249,17 @@ fn list(top: Path, listing: Listing) {
   io.write_stdout(display.list(conversations))
 }
 
-fn show(top: Path, id: Str) {
+fn show(top: Path, id: Str, options: Showing) {
   var folder = Folder.open(top)
   conversation = folder.look().find(id)
+  var shown = Seen.new()
   for message in display.in_order(conversation.messages) {
-    io.write_stdout(display.message(message, folder.read(message) else continue))
+    contents = folder.read(message) else continue
+    if options.full {
+      io.write_stdout(display.message(message, display.body(message, contents).lines))
+    } else {
+      shown.show(message, contents)
+    }
   }
 
   for draft in conversation.written_drafts() {
@@ -262,7 +272,7 @@ fn run(top: Path, command: Command) {
     :init(sender) => Folder.create(top, sender)
     :deliver => folder.deliver(top, io.read_stdin())
     :list(listing) => list(top, listing)
-    :show(id) => show(top, id)
+    :show(id, options) => show(top, id, options)
     :reply(id, options) => reply(top, id, options)
     :resume(number, options) => resume(top, number, options)
     :discard(number) => Folder.open(top).discard_draft(number)

@@ -1863,6 +1863,140 @@ test "a reply isn't queued if new mail can't be printed" with scenarios {
 
 // A model of the spec, which calls none of the program's rules. Mail is about one of a few topics,
 // and a message that names two topics makes them one conversation.
+// The key and the author of each reply in the threads below.
+const own_replies: List<(Text, Text)> = [
+  ("fde46a3d985f53a8a5007fad0ee64736", "ann"),
+  ("7289ce0398e65d0f09b3368357fab9e9", "bob"),
+  ("bb8cac5bdd9181ea0517fe54ad40244e", "ann"),
+]
+
+const own_header = "From: Shop <help@shop.test>\nTo: cy@a.test\nSubject: Re: Refund\n\n"
+
+// Makes a thread that has only our own replies left, with these texts.
+fn write_own_thread(texts: [Str], drafts: Str = "") {
+  var replies = List<Text>()
+  for at, text in texts {
+    (key, author) = own_replies[at]
+    write_file("mail/one-reply/sent/{key}.eml", "{own_header}{text}\n")
+    replies.push("""
+      \{"key":"{key}","author":"{author}","queued":"2027-01-05T10:0{at + 1}:00Z",
+      "id":"r{at + 1}@shop.test","references":["a@t"],"to":"cy@a.test","subject":"Re: Refund",
+      "answered":[],"place":{at + 1}}
+      """)
+  }
+
+  write_file(
+    "mail/one-reply/ledger.json",
+    """
+      \{"name":"Shop","address":"help@shop.test","last_turn":4,"drafts":[{drafts}],
+      "replies":[{replies.join(",")}]}
+      """,
+  )
+}
+
+fn indent(text: Str) -> Text {
+  text.lines().map(line => if line.is_empty() { "\n" } else { "    {line}\n" }).join("")
+}
+
+// Returns what's printed of that thread, if its replies are printed with these texts.
+fn own_thread(texts: [Str]) -> Text {
+  var printed = ""
+  for at, text in texts {
+    (key, author) = own_replies[at]
+    printed.add("--- Reply by {author}, 2027-01-05 10:0{at + 1} UTC, {key.first_bytes(8)}\n")
+    printed.add("{indent("{own_header}{text}")}\n")
+  }
+
+  printed
+}
+
+fn expect_shown(stdout: Str, options: Str = "") {
+  expect run_command("mail show fde46a3d {options}") == CommandResult { stdout }
+}
+
+const refund = "Hello Cy,\n\nYour refund is on its way.\nIt takes five days."
+const refund_quote = "> Hello Cy,\n>\n> Your refund is on its way.\n> It takes five days."
+const went_out = "It went out today.\n\nOn Tuesday, Shop wrote:\n"
+
+test "show folds a quote of earlier mail, unless it's given --full" with scenarios {
+  with_folder(() => {
+    write_own_thread([refund, "{went_out}{refund_quote}"])
+    expect_shown(own_thread([refund, "{went_out}[4 quoted lines]"]))
+    expect_shown(own_thread([refund, "{went_out}{refund_quote}"]), "--full")
+  })
+}
+
+test "a quote of a quote is folded with it" with scenarios {
+  with_folder(() => {
+    asking = "Has it arrived?\n\nOn Tuesday, Shop wrote:\n"
+    quote = """
+      > It went out today.
+      >
+      > On Tuesday, Shop wrote:
+      >> Hello Cy,
+      >>
+      >> Your refund is on its way.
+      >> It takes five days.
+      """
+    write_own_thread([refund, "{went_out}{refund_quote}", "{asking}{quote}\n\nAnn"])
+    expect_shown(own_thread([
+      refund,
+      "{went_out}[4 quoted lines]",
+      "{asking}[7 quoted lines]\n\nAnn",
+    ]))
+  })
+}
+
+test "each quote in a message gets its own line, and two quoted lines stay" with scenarios {
+  with_folder(() => {
+    first = "> Pack the kettle.\n> Print the label.\n> Post the parcel."
+    short = "> Keep the receipt.\n> Wait five days."
+    last = "> Check your card.\n> Write if it's late.\n> Quote your order number."
+    steps = "{first}\n{short}\n{last}".replace("> ", "")
+    between = "\nWe'll collect it instead.\n{short}\n\n"
+    write_own_thread([steps, "{first}{between}{last}\nIt's 1234."])
+    expect_shown(own_thread([steps, "[3 quoted lines]{between}[3 quoted lines]\nIt's 1234."]))
+  })
+}
+
+test "a quote that was wrapped afresh is folded" with scenarios {
+  with_folder(() => {
+    text = """
+      Your refund is on its way, and it will go to the card that you paid with.
+      It takes five days.
+      """
+    quote = """
+      > Your refund is on its way, and it will
+      > go to the card that you paid with. It
+      > takes five days.
+      """
+    write_own_thread([text, "{went_out}{quote}"])
+    expect_shown(own_thread([text, "{went_out}[3 quoted lines]"]))
+  })
+}
+
+test "a draft's quote isn't folded" with scenarios {
+  with_folder(() => {
+    draft = """
+      \{"number":4,"author":"ann","to":"cy@a.test","subject":"Re: Refund","links":["<a@t>"],
+      "turn":4,"lost_to":null}
+      """
+    text = "One more thing.\n{refund_quote}\n"
+    write_own_thread([refund, "{went_out}{refund_quote}"], draft)
+    write_file("mail/one-reply/drafts/4/reply.txt", text)
+    kept = "--- Draft 4 by ann to cy@a.test, not sent, kept\n{indent(text)}\n"
+    expect_shown(own_thread([refund, "{went_out}[4 quoted lines]"]) + kept)
+  })
+}
+
+test "a quote that has no > isn't folded" with scenarios {
+  with_folder(() => {
+    text = "It went out today.\n\n-----Original Message-----\n{refund}"
+    write_own_thread([refund, text])
+    expect_shown(own_thread([refund, text]))
+  })
+}
+
 type Topic = a | b | c
 type Founder = ann | bob
 type Sender = cy | di | robot

@@ -7,19 +7,21 @@ import ./message
 
 const shown_fields = ["From", "Reply-To", "To", "Cc", "Date", "Subject"]
 
+pub data Readable { lines: List<Text>, is_malformed: Bool = false }
+
 // Returns the main header fields, the text and the names of the attachments. `path` is where the
 // reader can find whatever couldn't be shown. The lines may still have control characters.
-pub fn lines(contents: [u8], path: Str) -> List<Text> {
+pub fn of(contents: [u8], path: Str) -> Readable {
   spec parsed = mime.parse(message.without_envelope(contents), mime.Limits {})
 
   // Nothing is left out: no line of the text, no attachment, and no line of a malformed message.
   claim every part in text_parts(parsed.0) {
-    every line in part_lines(part) { result.has(line) }
+    every line in part_lines(part) { result.lines.has(line) }
   }
 
-  claim every part in parsed.0.attachments() { result.has(attachment_line(part, path)) }
+  claim every part in parsed.0.attachments() { result.lines.has(attachment_line(part, path)) }
   claim if not parsed.1.is_empty() {
-    every line in contents.utf8_lossy().lines() { result.has(line) }
+    result.is_malformed and every line in contents.utf8_lossy().lines() { result.lines.has(line) }
   }
 
   (root, problems) = mime.parse(message.without_envelope(contents), mime.Limits {})
@@ -41,12 +43,13 @@ pub fn lines(contents: [u8], path: Str) -> List<Text> {
   lines.append(root.attachments().map(part => attachment_line(part, path)))
 
   // Nobody can say which parts of a malformed message matter, so none is left out.
-  if not problems.is_empty() or parts.any(part => is_garbled(part)) {
+  is_malformed = not problems.is_empty() or parts.any(part => is_garbled(part))
+  if is_malformed {
     lines.push("[This message is malformed, so here is all of {path}]")
     lines.append(contents.utf8_lossy().lines().map(line => "{line}"))
   }
 
-  lines
+  Readable { lines, is_malformed }
 }
 
 fn attachment_line(part: mime.Part, path: Str) -> Text {

@@ -1,3 +1,5 @@
+fn lines(contents: [u8], path: Str) -> List<Text> { of(contents, path).lines }
+
 test "text is decoded, and attachments are named" {
   contents = """
     From: Cy <cy@a.test>

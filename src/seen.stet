@@ -1,16 +1,17 @@
-// What one founder has been shown since they claimed a conversation. Nothing outside this module
+// What one founder has been shown of a conversation by one command. Nothing outside this module
 // can add to it, and it's never saved, so whoever resumes a draft is shown everything afresh.
 import io
 import ./display
 import ./inbox { Contents }
 import ./message { Key, Message }
+import ./quotes { EarlierMail }
 
-pub type Seen { pub readonly keys: Set<Key>, pub readonly transcript: Text }
+pub type Seen { pub readonly keys: Set<Key>, pub readonly transcript: Text, earlier: EarlierMail }
 
 pub fn Seen.new() -> Seen {
   claim result.keys.is_empty()
 
-  Seen { keys: Set(), transcript: "" }
+  Seen { keys: Set(), transcript: "", earlier: EarlierMail.new() }
 }
 
 pub fn Seen.show(edit self, mail: Message, contents: Contents) {
@@ -22,8 +23,11 @@ pub fn Seen.show(edit self, mail: Message, contents: Contents) {
     }
   }
 
-  text = display.message(mail, contents)
+  body = display.body(mail, contents)
+  is_kept_whole = mail.is_mark() or body.is_malformed
+  text = display.message(mail, if is_kept_whole { body.lines } else { @earlier.fold(body.lines) })
   io.write_stdout(text)
+  if not mail.is_mark() { @earlier.add(body.lines) }
   @transcript.add(text)
   _ = @keys.add(mail.key)
 }
