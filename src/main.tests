@@ -1997,6 +1997,106 @@ test "a quote that has no > isn't folded" with scenarios {
   })
 }
 
+// Delivers a message with this text, in the conversation of the message "refund".
+fn follow_up(name: Str, text: Str, fields: Str = "") -> Text {
+  deliver(name, ["refund"], fields: "{fields}\n{text}")
+}
+
+const folded_refund = "    Shop wrote:\n    [4 quoted lines]\n    The text of again.\n"
+
+test "reply, resume and close fold quotes, and so does the editor's copy" with scenarios {
+  with_folder(() => {
+    id = follow_up("refund", refund)
+    _ = follow_up("again", "Shop wrote:\n{refund_quote}")
+    _ = choose(begin("bob", "reply {id}", "On its way"), "k")
+    printed = begin("ann", each("reply {id}", "resume 1", "close {id}"), "").stdout()
+    expect printed.contains(folded_refund) and not printed.contains("> ")
+
+    file = read_file("mail/one-reply/drafts/1/reply.txt") else panic("the draft is kept")
+    expect file.contains("#|     [4 quoted lines]\n") and not file.contains("> ")
+  })
+}
+
+test "mail that holds me back is folded, except for a quote with something new in it"
+    with scenarios {
+  with_folder(() => {
+    turn = each(Turn.all)
+    ann = turn.begin("ann", follow_up("refund", refund))
+    _ = follow_up("again", "Shop wrote:\n{refund_quote}")
+    printed = turn.confirm(ann)
+    expect printed.contains(folded_refund) and printed.contains("Held back")
+
+    answered_inside = refund_quote.replace(">\n", "> No, cancel it.\n")
+    _ = follow_up("stop", answered_inside)
+    _ = follow_up("more", answered_inside)
+    printed_next = turn.confirm(ann)
+    expect printed_next.contains("{indent(answered_inside)}    The text of stop.\n")
+    expect printed_next.contains("    [4 quoted lines]\n    The text of more.\n")
+    expect turn.confirm(ann) == if turn is :reply { queued } else { "Closed.\n" }
+  })
+}
+
+test "a quote is printed if what it quotes hasn't been" with scenarios {
+  with_folder(() => {
+    id = deliver("refund")
+    match each("elsewhere", "moved out", "draft", "reason", "later") {
+      "elsewhere" => _ = deliver("other", fields: "\n{refund}")
+      "moved out" => {
+        _ = follow_up("source", refund)
+        remove_file("mail/new/source")
+      }
+      "draft" => _ = choose(begin("bob", "reply {id}", refund), "k")
+      "reason" => _ = choose(begin("bob", "close {id} --why '{refund}'", ""), "y")
+      else => {}
+    }
+
+    _ = follow_up("again", refund_quote)
+    _ = follow_up("last", refund)
+    expect run_command("mail show {id}").stdout.contains(indent(refund_quote))
+    expect begin("ann", "reply {id}", "").stdout().contains(indent(refund_quote))
+  })
+}
+
+test "a reason and a malformed message are printed with their quotes" with scenarios {
+  with_folder(() => {
+    id = follow_up("refund", refund)
+    _ = choose(begin("bob", "close {id} --why '{refund_quote}'", ""), "y")
+    expect run_command("mail reopen {id} --as bob --why '{refund_quote}'").exit_code == 0
+    _ = follow_up("cut", "--x\n\n{refund_quote}", "Content-Type: multipart/mixed; boundary=x\n")
+    _ = follow_up("garbled", refund_quote, "Content-Transfer-Encoding: base64\n")
+
+    shown = run_command("mail show {id}").stdout
+    expect shown == run_command("mail show {id} --full").stdout
+    expect shown.count(indent(refund_quote)) == 5
+  })
+}
+
+test "a quote is folded whatever its encoding, and whoever sent it" with scenarios {
+  with_folder(() => {
+    id = follow_up("refund", "Un café,\ndeux\nthés.")
+    fields =
+      "Content-Type: text/plain; charset=iso-8859-1\nContent-Transfer-Encoding: quoted-printable\n"
+    quote = "=3E Un caf=\r\n=E9,\r\n> deux\r\n> th=E9s.\r"
+    (sender, mark) = each(("cy@a.test", ""), ("help@shop.test", ""), ("cy@a.test", automatic))
+    _ = deliver("again", ["refund"], sender, "{mark}{fields}\n{quote}")
+    expect run_command("mail show {id}").stdout.contains("\n\n    [3 quoted lines]\n")
+  })
+}
+
+test "delivered mail, a draft and a queued reply keep their quotes" with scenarios {
+  with_folder(() => {
+    id = follow_up("refund", refund)
+    _ = follow_up("again", refund_quote)
+    (delivered, text) = (files_in("new"), "Yes.\n{refund_quote}")
+    _ = choose(begin("ann", "reply {id}", text), "k")
+    expect draft_text(1) == text
+    expect choose(begin("bob", "resume 1", ""), "s") == queued
+    expect run_command("mail show {id}").stdout.contains("    Yes.\n    [4 quoted lines]\n")
+    expect outbox() == ["cy@a.test: {text}"] and files_in("new") == delivered
+    expect files_in("one-reply/sent") == files_in("outbox", ".eml")
+  })
+}
+
 type Topic = a | b | c
 type Founder = ann | bob
 type Sender = cy | di | robot
