@@ -1,18 +1,28 @@
 // Folds the quotes that only repeat earlier mail. A line that begins with > may also be forwarded
 // mail, a pasted log or an answer that was typed inside a quote, and those have to be read.
 import unicode
+import ./word_index { WordIndex }
 
 const min_quote_lines = 3
 
 // The mail of one conversation that has been printed so far.
-pub type EarlierMail { wordings: List<Text> = [] }
+pub type EarlierMail {
+  wordings: List<Text> = [],
+  size: Int = 0,      // of all the wordings, in bytes
+  searched: Int = 0,  // the bytes that have been searched with no index
+  index: WordIndex = WordIndex.new(),
+}
 
 pub fn EarlierMail.new() -> EarlierMail { EarlierMail {} }
 
-pub fn EarlierMail.add(edit self, lines: [Text]) { @wordings.push(wording(lines)) }
+pub fn EarlierMail.add(edit self, lines: [Text]) {
+  words = wording(lines)
+  @size += words.size
+  @wordings.push(words)
+}
 
 // Returns a message's lines, with one line in place of each quote of the earlier mail.
-pub fn EarlierMail.fold(self, lines: [Text]) -> List<Text> {
+pub fn EarlierMail.fold(edit self, lines: [Text]) -> List<Text> {
   var folded = List<Text>()
   for run in lines.chunks_by(line => line.starts_with(">")) {
     if is_quote(run) and @has(wording(run)) {
@@ -29,8 +39,27 @@ fn is_quote(run: [Text]) -> Bool {
   run.size >= min_quote_lines and run.all(line => line.starts_with(">"))
 }
 
-fn EarlierMail.has(self, passage: Str) -> Bool {
-  @wordings.last_where(earlier => earlier.contains(passage)) is not none
+// Indexing the mail takes about as long as searching all of it this many times.
+const searches_per_index = 100
+
+// A quote is usually of the last message, where a plain search finds it at once. The index takes
+// much more memory, and is for mail with so many quotes that such searches would take minutes.
+fn EarlierMail.has(edit self, passage: Str) -> Bool {
+  if @searched > searches_per_index * @size { return @has_by_index(passage) }
+  for earlier in reverse @wordings {
+    @searched += earlier.size
+    if earlier.contains(passage) { return true }
+  }
+
+  false
+}
+
+fn EarlierMail.has_by_index(edit self, passage: Str) -> Bool {
+  for earlier in @wordings[@index.text_count..] { @index.add(earlier) }
+  place = @index.find(passage) else return false
+
+  // The index isn't proved, so nothing is hidden on its word alone.
+  @wordings[place.text].bytes[..place.end].ends_with(passage)
 }
 
 // Returns what stays the same when lines are quoted and wrapped afresh: their words, with one space

@@ -61,6 +61,19 @@ test "a quote is folded however its lines were wrapped" {
   expect folded(["Hi", earlier, "Bye"], quote) == "[3 quoted lines]"
 }
 
+test "the index is made only once there have been many searches, and it gives the same answers" {
+  var mail = EarlierMail.new()
+  mail.add(lines_in(offer))
+  quotes = "> We can't\n> refund\n> $10.50\n\n>\n>\n>\n\n> We can't\n> refund\n> $10"
+  for round in 0..searches_per_index {
+    expect mail.fold(lines_in(quotes)).join("\n")
+      == "[3 quoted lines]\n\n[3 quoted lines]\n\n> We can't\n> refund\n> $10"
+    if round == 0 { expect mail.index.text_count == 0 }
+  }
+
+  expect mail.index.text_count == 1
+}
+
 // There are few words, and one is the start of another, so that near misses are common.
 type Word = a | b | ab
 type Words = List<Word> where it.size <= 3
@@ -111,9 +124,13 @@ fn model_fold(earlier: [Letter], letter: Letter) -> List<Text> {
   printed
 }
 
-test "a thread is folded as a simple model folds it" (thread: Thread) {
+test "a thread is folded as a simple model folds it, with the index or without" (
+  thread: Thread,
+  indexed_from: u8,
+) {
   var mail = EarlierMail.new()
   for at, letter in thread {
+    if at > indexed_from % 6 { mail.searched = searches_per_index * mail.size + 1 }
     expect mail.fold(written(letter)) == model_fold(thread[..at], letter)
     mail.add(written(letter))
   }
