@@ -9,7 +9,7 @@ import ./quotes { EarlierMail }
 pub type Seen { pub readonly keys: Set<Key>, pub readonly transcript: Text, earlier: EarlierMail }
 
 pub fn Seen.new() -> Seen {
-  claim result.keys.is_empty()
+  claim result.keys.is_empty() and result.earlier.wordings.is_empty()
 
   Seen { keys: Set(), transcript: "", earlier: EarlierMail.new() }
 }
@@ -21,6 +21,26 @@ pub fn Seen.show(edit self, mail: Message, contents: Contents) {
     any display.message(shown, _) returned text {
       shown == mail and io.write_stdout(text.bytes) returned _
     }
+  }
+
+  // Every line of it is printed, unless it's in a quote that repeats what has been printed before.
+  claim before display.message(_, printed) {
+    last display.body(mail, contents) returned whole
+      and (every line in whole.lines {
+        printed.has(line) or any run in quotes.runs(whole.lines) {
+          run.has(line) and quotes.is_repeat(run, (old @earlier).wordings)
+        }
+      })
+      and if mail.is_mark() or whole.is_malformed { printed == whole.lines }
+  }
+
+  // Only mail that has been printed counts as earlier.
+  claim before EarlierMail.add(_, added) {
+    not mail.is_mark()
+      and last display.body(mail, contents) returned whole
+      and added == whole.lines
+      and last display.message returned text
+      and io.write_stdout(text.bytes) returned _
   }
 
   body = display.body(mail, contents)
