@@ -51,6 +51,9 @@ fn Session.converse(edit self) {
   @show_other_drafts(@held.conversation)
   @open_editor()
   loop {
+    // The flag stands for how the editor last ended.
+    invariant @editor_failed or last editor.open returned true
+
     match @ask() {
       :send => if @try_to_send() { return }
       :edit_again => @open_editor()
