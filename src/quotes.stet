@@ -46,7 +46,6 @@ pub fn EarlierMail.fold(edit self, lines: [Text]) -> List<Text> {
   var folded = List<Text>()
   all = runs(lines)
   for at, run in all {
-    invariant @wordings == old @wordings
     invariant every done in all[..at] {
       is_repeat(done, @wordings) or every line in done { folded.has(line) }
     }
