@@ -54,3 +54,34 @@ I saw each of these. Most are limits that README.md or NOTES.md gives, but each 
 - **Some mail is never seen before a send:** a message that's moved out meanwhile, and one that replaces a file of the same name and size.
 - **A draft's line `#| 1 | 2 |` is dropped** from the reply, with no warning.
 - **After `init` with a new address,** our own mail from the old one is listed as a waiting customer's.
+
+## 2027-01-07, second review, at dec6a62
+I looked where the review above didn't. I tried what a customer's text can do to the editor, vim's file formats and reflowing, mail that's archived before a send or a close or after a reopen, 40 malformed sender headers, 30 ways of writing IDs, 50 odd bodies, odd folder names, linked subfolders, and an editor left open for 11 minutes. Three founders ran 2,600 commands beside a delivery script and a sender, and 927 of those were killed at random: no text was lost or queued twice. A conversation of 10,000 customers opened in under a second, a ledger of 200,000 replies took 3 to 6 s, and 11 huge or hostile messages each took under 4 s. I didn't try two real users, a real power cut, or any editor but vim and scripts.
+
+The code is unchanged since the review above, and I didn't try its six bugs again. I found two more.
+
+### Bugs, worst first
+
+**7. A customer can make the reply carry the founders' private notes, if the editor is vim with modelines on.**
+- Input: close Cy's conversation with `--why 'Looks like fraud'`, and have Bob keep a draft there. Cy then writes again, and the last line of the message is `vim: ff=mac`. Ann runs `reply`, types `We are looking into it.`, saves with `:wq`, and answers `s`. Modelines are on by default in vim, but off in Debian's and for root, so I used `VISUAL='vim -u NONE -N --cmd "set modeline"'`. Cy's line has to be among the file's last five, which it is if that message is last and no more than a one-line draft follows it.
+- Right: only Ann's sentence is queued, or the send is refused. Rule 10 says that a reason never reaches a customer, and the file itself says "Lines that begin with #| aren't sent."
+- It did: print "Queued the reply to cy@a.test." with no warning. After Ann's sentence, the mail had the editor's whole copy, with `Looks like fraud` and Bob's unsent draft. In another run it had a second customer's message too.
+- The reason is also sent, with no modeline, if Ann reflows the whole file with `gggqG`, though she could see that on her screen.
+
+**8. If a message is archived while it's being answered, the reply is cut off from its conversation, and the other founder answers without seeing it.**
+- Input: Cy's only message has `Message-ID: <1@a>`. Ann starts a reply, the message is moved out of the folder, and she answers `s`. Before reading her reply, Cy writes again with `References: <1@a>`. Bob replies to that.
+- Right: Bob is shown Ann's reply first (rule 1). He is if the message is archived just after her send.
+- It did: queue Ann's reply with no In-Reply-To or References, and list it as a conversation of its own. Bob was shown only Cy's second message, and his reply was queued too. If the first message is moved back, it's waiting, and can be answered with no `--again` and no sign of Ann's reply.
+- A kept draft that's resumed after its mail was archived does the same. So does a close: it prints "Closed.", is listed alone with no customer, and the message is waiting once it's moved back. README.md's "if any is left" allows for this under "What's proved", but neither its limits nor rule 1 do.
+
+### For the owner to decide
+I saw each of these, and none is in the list above.
+- **Archiving one message cancels a reopen.** Cy asks for a refund and then writes "Thanks", is answered, and is reopened. If just the "Thanks" is archived, `list` says "Nobody is waiting", though the question is still in the folder.
+- **Everyone who answers one newsletter is one conversation.** With 10,000 customers waiting, `list` has one row that names one of them, and one `y` to `close` ends every wait.
+- **A follow-up with one stray line above its header holds nothing back.** With a blank line there, or `>From …` after the mbox line, the reply is queued without it. It's then listed with no customer or subject.
+- **Some customers can't be answered at all,** since no command takes an address by hand: `From: Cy cy@a.test`, `From: "cy young"@a.test`, and `From : cy@a.test` as the first line.
+- **Some text is hidden with no mark or path.** A form that leaves out the blank line before `Message: Please cancel` prints as an empty message. Also hidden are text before a multipart's first boundary or after its last, and in HTML, a picture's `alt`, a field's value and which box is ticked. `size <M, please cancel<br>Thanks` prints as `size Thanks`.
+- **Text that's wrongly marked as Base64 is noise if it happens to decode.** `Cancel my order now` prints as a few stray characters, and isn't called malformed.
+- **Direction marks in right-to-left mail print as `�`,** even the harmless U+200E and U+200F.
+- **`flock mail one-reply mail deliver` hangs while holding the folder's lock,** which every other command needs. README.md offers `flock` and `deliver` as alternatives, but doesn't warn against both. After 10 s it says that it's waiting for the lock.
+- **A subfolder can't be a link to somewhere else.** With outbox/ linked to a spool, every send fails, and the draft is kept. With tmp/ or new/ linked, `deliver` always exits 75. The message tells the founder to edit package.stet.
