@@ -1977,12 +1977,8 @@ test "a quote that was wrapped afresh is folded" with scenarios {
 
 test "a draft's quote isn't folded" with scenarios {
   with_folder(() => {
-    draft = """
-      \{"number":4,"author":"ann","to":"cy@a.test","subject":"Re: Refund","links":["<a@t>"],
-      "turn":4,"lost_to":null}
-      """
     text = "One more thing.\n{refund_quote}\n"
-    write_own_thread([refund, "{went_out}{refund_quote}"], draft)
+    write_own_thread([refund, "{went_out}{refund_quote}"], own_draft)
     write_file("mail/one-reply/drafts/4/reply.txt", text)
     kept = "--- Draft 4 by ann to cy@a.test, not sent, kept\n{indent(text)}\n"
     expect_shown(own_thread([refund, "{went_out}[4 quoted lines]"]) + kept)
@@ -2094,6 +2090,84 @@ test "delivered mail, a draft and a queued reply keep their quotes" with scenari
     expect run_command("mail show {id}").stdout.contains("    Yes.\n    [4 quoted lines]\n")
     expect outbox() == ["cy@a.test: {text}"] and files_in("new") == delivered
     expect files_in("one-reply/sent") == files_in("outbox", ".eml")
+  })
+}
+
+const own_draft = """
+  \{"number":4,"author":"ann","to":"cy@a.test","subject":"Re: Refund","links":["<a@t>"],
+  "turn":4,"lost_to":null}
+  """
+
+// Makes a thread of one reply and a kept draft, whose editor left this in its file.
+fn write_own_draft(file: Str) {
+  write_own_thread(["Hello Cy."], own_draft)
+  write_file("mail/one-reply/drafts/4/reply.txt", file)
+}
+
+// Returns what's printed of that thread, if the draft is printed with this text.
+fn own_thread_and_draft(text: Str) -> Text {
+  "{own_thread(["Hello Cy."])}--- Draft 4 by ann to cy@a.test, not sent, kept\n{indent(text)}\n"
+}
+
+const private_notes = """
+  #| Write to cy@a.test above. Lines that begin with #| aren't sent.
+  #|
+  #| --- Closed by ann, 2027-01-05 10:00 UTC, fbe8bfaf
+  #|     Looks like fraud
+  #|
+  """
+
+test "a draft whose lines end in CR is shown without the editor's copy" with scenarios {
+  with_folder(() => {
+    (above, below, text) = each(
+      ("We are looking into it.", "", "We are looking into it."),
+      (
+        "Hello Cy,\n\nWe are looking into it.",
+        "Ann\n",
+        "Hello Cy,\n\nWe are looking into it.\n\nAnn",
+      ),
+    )
+
+    write_own_draft("{above}\n\n{private_notes}\n{below}".replace("\n", "\r"))
+    expect_shown(own_thread_and_draft(text))
+  })
+}
+
+// Leaves Ann at her prompt with draft 2, whose file has a reason and Bob's draft. Returns her, and
+// what's in that file.
+fn begin_beside_private_notes() -> (HostProcess, Text) {
+  id = deliver("refund")
+  _ = choose(begin("bob", "reply {id}", "Bob would refuse"), "k")
+  _ = choose(begin("ann", "close {id} --why 'Looks like fraud'", ""), "y")
+  _ = follow_up("again", "vim: ff=mac")
+  ann = begin("ann", "reply {id}", "")
+  file = read_file(second_draft) else panic("the editor was given a file")
+  for text in ["Looks like fraud", "Bob would refuse", "vim: ff=mac"] { expect file.contains(text) }
+  (ann, "We are looking into it.{file}")
+}
+
+const second_draft = "mail/one-reply/drafts/2/reply.txt"
+
+test "only the founder's words are sent, however the editor ends its lines" with scenarios {
+  with_folder(() => {
+    (ann, file) = begin_beside_private_notes()
+    write_file(second_draft, "Hello Cy,\n{file}".replace("\n", each("\r", "\r\n", "\n")))
+    expect choose(ann, "s") == queued
+    expect outbox() == ["cy@a.test: Hello Cy,\nWe are looking into it."]
+  })
+}
+
+test "a file that was reflowed isn't sent, and its claim and draft are kept" with scenarios {
+  with_folder(() => {
+    (ann, file) = begin_beside_private_notes()
+    reflowed = file.words().list().chunks(12).map(line => line.join(" ")).join("\n")
+    write_file(second_draft, reflowed)
+    expect choose(ann, "s").contains("has #| after its first word") and outbox().is_empty()
+    expect states() == ["claimed by ann: again"] and read_file(second_draft) == reflowed
+
+    write_file(second_draft, "Use this:\n  #| echo: false\nor a#|b")
+    expect choose(ann, "s") == queued
+    expect outbox() == ["cy@a.test: Use this:\n  #| echo: false\nor a#|b"]
   })
 }
 
