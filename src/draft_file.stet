@@ -41,13 +41,14 @@ pub fn compose(reply: [u8], to: Str, reference: Str) -> List<u8> {
 expect reply_in("\n  Hi\n#| old\n\n# 1\n#|\nBye\n\n") == "  Hi\n\n# 1\nBye".bytes
 expect reply_in(" #| mine\n#| old\n\t#| too\n") == " #| mine\n\t#| too".bytes
 
-test "the reply comes back unchanged, with none of the reference" (
+test "the reply comes back unchanged, with none of the reference, however lines end" (
   typed: List<List<u8>>,
   to: Text,
   reference: List<Text>,
 ) {
   reply = reply_in(typed.join("\n"))
-  expect reply_in(compose(reply, to, reference.join("\n"))) == reply
+  file = compose(reply, to, reference.join(each("\n", "\r")))
+  expect reply_in(file.replace("\n", each("\n", "\r\n", "\r"))) == reply
 }
 
 test "the reply is recovered as it was, wherever its file is cut off" (

@@ -76,6 +76,11 @@ fn Session.try_to_send(edit self) -> Bool {
     last Folder.recovered_text(_, held.draft.number) returned whole and whole == words.bytes
   }
 
+  // No line of it has a mark that a reflow could have moved there, along with a private note.
+  claim before Folder.try_to_queue(_, _, words) {
+    every line in words.lines() { not line.trim_start().contains(" #|") }
+  }
+
   saved = @folder.draft_text(@held.draft.number)
   if saved != @folder.recovered_text(@held.draft.number) {
     say("The draft was cut off as it was saved. Edit it to get the whole text back.")
