@@ -16,6 +16,7 @@
 10. Closing and reopening never send anything or lose a draft, and the reason for one never reaches a customer.
 11. Folding changes only what's printed. Delivered mail, drafts and queued replies keep their quotes.
 12. Every line outside a quote is printed in its place, just as `show --full` prints it.
+13. Nothing that a customer writes can get our reasons or other drafts sent.
 
 ## Other rules
 - Only Message-ID, In-Reply-To and References tie delivered messages together. Subjects and dates don't. An ID needs angle brackets or an @, and a message whose header can't be read is a conversation by itself. A reply that's queued here stays with the message that it follows, even if that has no ID, and a close or a reopen stays with the messages that it's about and those that share their IDs.
@@ -36,6 +37,7 @@
 - Resuming a draft is a new claim, and comes after any that was made meanwhile. An abandoned claim doesn't beat anyone, and nor does a close that's declined or killed.
 - A draft with no text is dropped when its author puts it down, unless the editor has left a file beside it.
 - If an editor fails or is interrupted, and leaves nothing or just the start of the text that it was given, `show` and the editor get that text back. A draft that ends in zero bytes counts as cut off too, though its text may be new, and then nothing is brought back. Other damage isn't noticed.
+- A draft's lines may end in LF, CR LF or CR, and each is sent as a plain line break.
 - A draft with only spaces or invisible characters isn't queued.
 - If the ledger is removed or an older one is restored, the drafts that it lacks stay in one-reply/drafts, but aren't listed. The closes and reopens that it lacks are undone.
 - A reply that a crash interrupted is never queued later by itself. It's a draft again.

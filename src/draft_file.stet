@@ -5,11 +5,14 @@
 
 const mark = "#|"
 
+// An editor may end its lines with LF, CR LF or CR.
+fn with_line_feeds(file: [u8]) -> List<u8> { file.replace("\r\n", "\n").replace("\r", "\n") }
+
 // Returns what the founder wrote, without the blank lines around it. It stays as bytes, so that a
 // draft in another charset isn't damaged.
 pub fn reply_in(file: [u8]) -> List<u8> {
   var reply = List<u8>()
-  for line in file.split('\n') {
+  for line in with_line_feeds(file).split('\n') {
     if line.starts_with(mark) or (reply.is_empty() and line.trim().is_empty()) { continue }
     reply.extend(line)
     reply.push('\n')
@@ -18,20 +21,31 @@ pub fn reply_in(file: [u8]) -> List<u8> {
   copy reply.trim_end()
 }
 
+// Returns a line that has a mark after its first word. Reflowing the file leaves such lines, and
+// moves the words of the reference out from behind their marks.
+pub fn reflowed_line(reply: Str) -> Str? {
+  reply.lines().first_where(line => line.trim_start().contains(" {mark}"))
+}
+
 // Returns the reply in the file, or the backup if the file has no more than that. A save that's cut
 // off leaves such a file, perhaps with half a mark or zeros at its end, while a whole one of a
 // shorter text has the reference too.
 pub fn recover(file: [u8], backup: [u8]) -> List<u8> {
-  saved = file.trim_chars("\0")
+  saved = with_line_feeds(file.trim_chars("\0"))
   has_no_more = not backup.is_empty()
     and (backup.starts_with(saved) or reply_in(saved.strip_suffix("\n#") else saved) == backup)
   if has_no_more { copy backup } else { reply_in(file) }
 }
 
+// Vim takes settings from a file's last five lines, where a customer could have it re-encode or
+// reflow the marks. So those lines are ours, and the last stops a vim that would look further up.
+const footer = "\n\n\n\nvim: nomodeline"
+
 pub fn compose(reply: [u8], to: Str, reference: Str) -> List<u8> {
+  header = "Write to {to} above. Lines that begin with {mark} aren't sent.\n\n"
   var file = concat([reply, "\n\n"])
-  for line in "Write to {to} above. Lines that begin with {mark} aren't sent.\n\n{reference}".lines() {
-    file.extend("{mark} {line}".trim_end())
+  for line in with_line_feeds(concat([header, reference, footer])).split('\n') {
+    file.extend(concat([mark, " ", line]).trim_end())
     file.push('\n')
   }
 

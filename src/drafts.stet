@@ -151,7 +151,8 @@ pub fn Folder.draft_text(self, number: Int) -> List<u8> {
 // Like draft_text, but with whatever was lost by a save that was cut off. That's only for a founder
 // to look at, so it's sent only once it has been through the editor again.
 pub fn Folder.recovered_text(self, number: Int) -> List<u8> {
-  draft_file.recover(read_if_there(@draft_file(number)), read_if_there(@backup_file(number)))
+  backup = draft_file.reply_in(read_if_there(@backup_file(number)))
+  draft_file.recover(read_if_there(@draft_file(number)), backup)
 }
 
 fn read_if_there(path: Path) -> List<u8> {

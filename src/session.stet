@@ -4,6 +4,7 @@ import system
 import tasks
 import ./conversation { Conversation }
 import ./display
+import ./draft_file
 import ./editor
 import ./folder { Attempt, Claim, Folder }
 import ./message { Message }
@@ -105,6 +106,13 @@ fn Session.try_to_send(edit self) -> Bool {
 
   if text.is_blank() {
     say("The draft is empty.")
+    return false
+  }
+
+  if draft_file.reflowed_line(text) is some(line) {
+    say("This line has #| after its first word, so the draft may have private notes in it:")
+    say("    {line}")
+    say("Edit the draft, and take out all that came from the conversation below it.")
     return false
   }
 
