@@ -1326,6 +1326,47 @@ test "after a join the earlier claim wins, whether each is a close or a reply" w
   })
 }
 
+// These move a message out of the folder and back, which keeps its time.
+fn archive(name: Str) {
+  main_host().run_function(() => io.rename("mail/new/{name}", "mail/{name}"))
+}
+
+fn restore(name: Str) {
+  main_host().run_function(() => io.rename("mail/{name}", "mail/new/{name}"))
+}
+
+test "the earlier claim still wins once the mail that joined them has been shown and archived"
+    with scenarios {
+  with_folder(() => {
+    (earlier, later, bob_goes_first) = (each(Turn.all), each(Turn.all), each(true, false))
+    (ann, bob) = (earlier.begin("ann", deliver("refund")), later.begin("bob", deliver("login")))
+    _ = deliver("both", ["refund", "login"])
+    expect earlier.confirm(ann).contains("Held back")
+    archive("both")
+
+    if not bob_goes_first { _ = earlier.confirm(ann) }
+    expect later.confirm(bob).contains("one that ann claimed first")
+    if bob_goes_first { _ = earlier.confirm(ann) }
+
+    expect ann.exit_code() == 0 and bob.exit_code() == 1
+    expect outbox() == if earlier is :reply { ["cy@a.test: From ann"] } else { [] }
+    expect draft_text(2) == if later is :reply { "From bob" } else { none }
+  })
+}
+
+test "a draft that has lost stays with the mail that its author was shown" with scenarios {
+  with_folder(() => {
+    ann = begin("ann", "reply {deliver("refund")}", "From Ann")
+    bob = begin("bob", "reply {deliver("login")}", "From Bob")
+    _ = deliver("both", ["refund", "login"])
+    expect choose(bob, "s").contains("one that ann claimed first")
+    archive("both")
+    expect run_command("mail resume 2 --as bob")
+      == refused("ann is answering this conversation, in draft 1")
+    expect choose(ann, "s").contains("The text of login.")
+  })
+}
+
 test "a close that was given up beats nobody" with scenarios {
   with_folder(() => {
     later = each(Turn.all)
