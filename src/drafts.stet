@@ -11,6 +11,13 @@ spec fn Claim.is_recorded(self) -> Bool {
   Ledger.add_claim(draft: @draft) returned _ and @draft.links == @conversation.links()
 }
 
+// A ledger was saved in which this claim has every name of the conversation.
+spec fn has_saved_claim(number: Int, conversation: Conversation) -> Bool {
+  any save(_, saved) returned _ {
+    saved.drafts.any(draft => draft.number == number and draft.links == conversation.links())
+  }
+}
+
 fn Folder.draft_folder(self, number: Int) -> Path { "{@top}/one-reply/drafts/{number}" }
 fn Folder.draft_file(self, number: Int) -> Path { "{@draft_folder(number)}/reply.txt" }
 

@@ -2222,7 +2222,7 @@ type Step =
   | take_over(Founder, newest: Bool)
   | close(Founder, Topic)
   | reopen(Topic, Sender?)
-  | send(Founder)  // or say yes to a close
+  | send(Founder, archiving: u8)  // or say yes to a close, while some mail is moved out
   | kill(Founder)
 
 type Steps = List<Step> where it.size <= 30
@@ -2231,6 +2231,7 @@ type Steps = List<Step> where it.size <= 30
 data ModelMail {
   topic: Topic,
   text: Text,
+  file: Text? = none,
   customer: Text? = none,
   is_waiting: Bool = false,
   state: Text? = none,  // what list says if this was done last and nobody waits
@@ -2275,6 +2276,7 @@ fn Model.add_mail(edit self, topic: Topic, other: Topic, sender: Sender) -> Text
   @mail.push(ModelMail {
     topic,
     text: "The text of {name}.",
+    file: name,
     customer: if sender is :robot { none } else { address },
     is_waiting: sender is not :robot,
   })
@@ -2321,27 +2323,45 @@ fn Model.try_claim(
   true
 }
 
-fn Model.send(edit self, founder: Founder) {
+// Returns the files that these bits pick, of the mail that has been shown under an open claim. A
+// claim keeps that mail, so moving it out changes nothing but what can be printed.
+fn Model.shown_files(self, bits: u8) -> List<Text> {
+  var files = List<Text>()
+  for at, mail in @mail {
+    is_shown = @claims.any((_, held) => held.seen.has(mail.text))
+    if is_shown and mail.customer is none and ((bits >> (at % 8)) & 1) == 1 {
+      if mail.file is some(name) { files.push(name) }
+    }
+  }
+
+  files
+}
+
+fn Model.send(edit self, founder: Founder, archiving: u8) {
+  archived = @shown_files(archiving)
   var held = @claims.swap_remove(founder) else return
   topic = held.draft.topic
-  texts = @about(topic).map(mail => mail.text)
+  texts =
+    @about(topic).filter(mail => not archived.any(name => mail.file == name)).map(mail => mail.text)
   rivals =
     @claims.filter((_, other) => not other.is_beaten and @are_joined(other.draft.topic, topic))
+  for name in archived { archive(name) }
   _ = choose(held.process, if held.draft.to is none { "y" } else { "s" })
+  for name in archived { restore(name) }
   for text in texts { expect held.process.stdout().contains(text) }
 
   if held.is_beaten or rivals.any((_, other) => other.turn < held.turn) {
     expect held.process.exit_code() == 1
     if held.draft.to is not none { @kept.push(held.draft) }
-  } else if held.seen != texts {
+  } else if texts.any(text => not held.seen.has(text)) {
     expect held.process.exit_code() is none
-    held.seen = texts
+    held.seen.extend(texts)
     @claims[founder] = held
   } else {
     expect held.process.exit_code() == 0
     for other, _ in rivals { @claims[other].is_beaten = true }
     for at in 0..@mail.size {
-      if @are_joined(@mail[at].topic, topic) and held.draft.is_for(@mail[at]) {
+      if held.seen.has(@mail[at].text) and held.draft.is_for(@mail[at]) {
         @mail[at].is_waiting = false
       }
     }
@@ -2398,7 +2418,7 @@ fn Model.take_step(edit self, step: Step) {
       _ = @try_claim(founder, "close {@handles[Int(topic)]} --why '{close.text}'", close, "")
     }
     :reopen(topic, named) => @reopen(topic, named)
-    :send(founder) => @send(founder)
+    :send(founder, archiving) => @send(founder, archiving)
     :kill(founder) => if @claims.swap_remove(founder) is some(held) {
       held.process.signal(:kill)
       expect held.process.wait_for_exit(5s) is not none
@@ -2421,7 +2441,8 @@ test "two founders and a delivery script match a simple model" (first: (Turn, Tu
     if first is some((bob, ann)) { opening = [bob.step(:bob, :a), ann.step(:ann, :b)] }
 
     // The last steps bring any claims that are still open to a verdict.
-    for step in opening + steps + [:send(:bob), :send(:bob), :send(:ann), :send(:ann)] {
+    ending: List<Step> = [:send(:bob, 0), :send(:bob, 255), :send(:ann, 0), :send(:ann, 255)]
+    for step in opening + steps + ending {
       model.take_step(step)
       expect outbox() == model.outbox
       for draft in model.kept { expect draft_text(draft.number) == draft.text }

@@ -65,6 +65,11 @@ pub fn Folder.try_to_close(edit self, held: Claim, why: Str, seen: Seen) -> Atte
     last new_mark returned mark and last save(_, saved) returned _ and saved.marks.has(mark)
   }
 
+  // Otherwise they're shown the conversation, so the saved claim has all of it by then.
+  claim if succeeds and result.verdict is not :clear {
+    has_saved_claim(held.draft.number, result.conversation)
+  }
+
   locked = lock(@top)
   var ledger = @settled_ledger(locked)
   number = held.draft.number

@@ -47,6 +47,11 @@ pub fn Folder.try_to_queue(edit self, held: Claim, text: Str, seen: Seen) -> Att
   // The founder is told that the reply was queued only if it was.
   claim if succeeds and result.verdict is :clear { Folder.publish returned _ }
 
+  // Otherwise they're shown the conversation, so the saved claim has all of it by then.
+  claim if succeeds and result.verdict is not :clear {
+    has_saved_claim(held.draft.number, result.conversation)
+  }
+
   locked = lock(@top)
   var ledger = @settled_ledger(locked)
   number = held.draft.number
