@@ -17,6 +17,7 @@
 11. Folding changes only what's printed. Delivered mail, drafts and queued replies keep their quotes.
 12. Every line outside a quote is printed in its place, just as `show --full` prints it.
 13. Nothing that a customer writes can get our reasons or other drafts sent.
+14. Moving mail out never shrinks a claim. It keeps all the mail that its author has been shown under it.
 
 ## Other rules
 - Only Message-ID, In-Reply-To and References tie delivered messages together. Subjects and dates don't. An ID needs angle brackets or an @, and a message whose header can't be read is a conversation by itself. A reply that's queued here stays with the message that it follows, even if that has no ID, and a close or a reopen stays with the messages that it's about and those that share their IDs.
@@ -34,6 +35,7 @@
 - Empty input makes `deliver` exit 1 even if the folder isn't set up. If a file fails after the message has reached new/, it still exits 75, so a retry may deliver that message twice.
 - A message whose file changes size is a new message.
 - If a file in new/ or cur/ can't be read, or is a link or a pipe, nothing is listed, claimed or queued until that's mended. Hidden files and folders are ignored.
+- A kept draft holds together all the mail that was shown under its claims, even one that lost.
 - Resuming a draft is a new claim, and comes after any that was made meanwhile. An abandoned claim doesn't beat anyone, and nor does a close that's declined or killed.
 - A draft with no text is dropped when its author puts it down, unless the editor has left a file beside it.
 - If an editor fails or is interrupted, and leaves nothing or just the start of the text that it was given, `show` and the editor get that text back. A draft that ends in zero bytes counts as cut off too, though its text may be new, and then nothing is brought back. Other damage isn't noticed.

@@ -1,5 +1,5 @@
 import ./ledger { Ledger, Queuing, Reply }
-import ./message { Kind }
+import ./message { Action, Kind }
 
 fn mail(key: Str, kind: Kind = :customer, address: Str = "cy@a.test") -> Message {
   Message { key, kind, arrived: Moment.epoch(), id: none, references: [], address, subject: "" }
@@ -43,7 +43,8 @@ test "a reply to one customer doesn't answer another" {
 }
 
 test "any unseen message holds a draft back" {
-  late = each(mail("2"), mail("2", :automatic), reply(["1"]).as_message())
+  close = mail("2", :close(Action { author: "bob", place: 1, about: ["1"], follows: "1" }))
+  late = each(mail("2"), mail("2", :automatic), reply(["1"]).as_message(), close)
   conversation = of([mail("1"), late], [draft(1, "ann")], [1])
   expect conversation.verdict(draft(1, "ann"), Set.of(["1"])) == :unseen([late])
   expect conversation.verdict(draft(1, "ann"), Set.of(["1", late.key])) == :clear

@@ -150,6 +150,18 @@ fn Folder.take_turn(
   Claim { draft: claimed, conversation, lock: draft_lock }
 }
 
+// Adds the mail that has come since to a claim, which then keeps it whatever is moved out.
+fn Folder.extend_claim(
+  self,
+  locked: FolderLock,
+  take ledger: Ledger,
+  at: Size,
+  conversation: Conversation,
+) {
+  ledger.drafts[at].links = conversation.links()
+  save(locked, ledger)
+}
+
 // Returns what has been written, which is nothing if the editor hasn't been opened yet.
 pub fn Folder.draft_text(self, number: Int) -> List<u8> {
   draft_file.reply_in(read_if_there(@draft_file(number)))

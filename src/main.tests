@@ -1393,11 +1393,9 @@ test "a close or a reopen that I haven't been shown holds my reply or close back
       "Customer's message",
     ]
 
-    // They're apart for a while, so now the close is all that she hasn't been shown.
+    // Her claim now has all of that, so nobody can slip another close in.
     remove_file("mail/new/both")
-    expect run_command("mail close {other} --as bob", input: "y\n").exit_code == 0
-    _ = deliver("both", ["refund", "login"])
-    expect headings(turn.confirm(ann)) == ["Closed by bob"] and ann.exit_code() is none
+    expect run_command("mail close {other} --as bob", input: "y\n").stderr.contains("ann")
     _ = turn.confirm(ann)
     expect ann.exit_code() == 0
   })

@@ -76,7 +76,10 @@ pub fn Folder.try_to_close(edit self, held: Claim, why: Str, seen: Seen) -> Atte
   at = ledger.drafts.find_where(draft => draft.number == number and draft.is_close)
     else fail refuse("this close is no longer in the ledger")
   attempt = @judge(locked, ledger, at, seen)
-  if attempt.verdict is not :clear { return attempt }
+  if attempt.verdict is not :clear {
+    @extend_claim(locked, ledger, at, attempt.conversation)
+    return attempt
+  }
 
   conversation = attempt.conversation
   mark = new_mark(:close, ledger, conversation, conversation.waiting(), held.draft.author, why)

@@ -58,7 +58,10 @@ pub fn Folder.try_to_queue(edit self, held: Claim, text: Str, seen: Seen) -> Att
   at = ledger.drafts.find_where(draft => draft.number == number)
     else fail refuse("draft {number} is no longer in the ledger")
   first = @judge(locked, ledger, at, seen)
-  if first.verdict is not :clear { return first }
+  if first.verdict is not :clear {
+    @extend_claim(locked, ledger, at, first.conversation)
+    return first
+  }
 
   name = unique_name()
   mail = outgoing.compose(ledger, first.conversation, ledger.drafts[at], text, name, Clock.now())
@@ -74,7 +77,12 @@ pub fn Folder.try_to_queue(edit self, held: Claim, text: Str, seen: Seen) -> Att
 
   // Those saves take a while, and a delivery script needn't wait for the lock. So look once more.
   last = @judge(locked, ledger, at, seen)
-  if last.verdict is :clear { @publish(locked, name) }
+  if last.verdict is :clear {
+    @publish(locked, name)
+  } else {
+    @extend_claim(locked, ledger, at, last.conversation)
+  }
+
   _ = @settled_ledger(locked)
   last
 }
