@@ -1289,6 +1289,10 @@ fn Turn.begin(self, name: Str, id: Str) -> HostProcess {
   begin(name, "{@name} {id}", "From {name}")
 }
 
+fn Turn.state(self) -> Text {
+  if self is :close { "closed" } else { "answered" }
+}
+
 fn Turn.confirm(self, founder: HostProcess) -> Text {
   choose(founder, if self is :close { "y" } else { "s" })
 }
@@ -1306,12 +1310,7 @@ test "after a join the earlier claim wins, whether each is a close or a reply" w
     changes = earlier.confirm(ann)
     expect changes.contains("Held back") and changes.contains("--- Draft") == (later is :reply)
     _ = earlier.confirm(ann)
-    state: Text = if earlier is :close {
-      "closed by ann: refund"
-    } else {
-      "answered by ann: refund"
-    }
-
+    state = "{earlier.state()} by ann: refund"
     expect ann.exit_code() == 0 and states() == [state]
     expect states("").size == if later is :reply { 1 } else { 0 }
     if not bob_goes_first {
@@ -1364,6 +1363,98 @@ test "a draft that has lost stays with the mail that its author was shown" with 
     expect run_command("mail resume 2 --as bob")
       == refused("ann is answering this conversation, in draft 1")
     expect choose(ann, "s").contains("The text of login.")
+  })
+}
+
+// Returns the In-Reply-To and the References of the reply that was queued last.
+fn last_references() -> (Text?, Text?) {
+  headers = mime.Headers.parse(files_in("outbox", ".eml").last() else panic("a reply was queued"))
+  (headers.get_text("in-reply-to"), headers.get_text("references"))
+}
+
+test "a reply or a close stays with a message that was archived meanwhile, and ends its wait"
+    with scenarios {
+  with_folder(() => {
+    turn = each(Turn.all)
+    ann = turn.begin("ann", deliver("refund"))
+    archive("refund")
+    _ = turn.confirm(ann)
+    if turn is :reply {
+      expect last_references() == ("<refund@test>", "<refund@test>")
+    }
+
+    expect run_command("mail list --all").stdout.contains("  cy@a.test  ")
+
+    if each(false, true) {
+      restore("refund")
+      expect states() == ["{turn.state()} by ann: refund"]
+    } else {
+      bob = begin("bob", "reply {deliver("more", ["refund"])}", "")
+      ending = if turn is :close { "Closed by ann" } else { "Reply by ann" }
+      expect headings(bob.stdout()) == [ending, "Customer's message"]
+    }
+  })
+}
+
+test "a draft that's resumed after its mail was archived follows that mail, but doesn't answer it"
+    with scenarios {
+  with_folder(() => {
+    (id, comes_late) = (deliver("refund"), each(false, true))
+    if not comes_late { _ = deliver("more", ["refund"]) }
+    ann = begin("ann", "reply {id}", "On its way")
+    if comes_late {
+      _ = deliver("more", ["refund"])
+      expect choose(ann, "s").contains("Held back")
+    }
+
+    _ = choose(ann, "k")
+    archive("more")
+    if each(false, true) { archive("refund") }
+    expect choose(begin("bob", "resume 1 --again", ""), "s") == queued
+    expect last_references() == ("<more@test>", "<refund@test> <more@test>")
+    restore("more")
+    expect states() == ["waiting: more"]
+  })
+}
+
+test "mail that came and was archived before I was shown it is still waiting" with scenarios {
+  with_folder(() => {
+    turn = each(Turn.all)
+    ann = turn.begin("ann", deliver("refund"))
+    _ = deliver("more", ["refund"])
+    for name in ["refund", "more"] { archive(name) }
+    _ = turn.confirm(ann)
+    for name in ["refund", "more"] { restore(name) }
+    expect ann.exit_code() == 0 and states() == ["waiting: more"]
+  })
+}
+
+test "a reply stays with archived mail that its header can't name" with scenarios {
+  with_folder(() => {
+    _ = (deliver("café"), deliver("agreed", sender: "di@b.test"))
+    id = deliver("both", ["café", "agreed"], fields: automatic)
+    ann = begin("ann", "reply {id}", "On its way")
+    is_resumed = each(false, true)
+    if is_resumed { _ = choose(ann, "k") }
+    for name in ["café", "both"] { archive(name) }
+    founder = if is_resumed { begin("ann", "resume 1 --again", "") } else { ann }
+    expect choose(founder, "s") == queued and states() == ["waiting: agreed"]
+    expect begin("bob", "reply {deliver("more", ["café"])}", "").stdout().contains("On its way")
+  })
+}
+
+test "a draft from an older version stays with its archived mail, and follows it if it was alone"
+    with scenarios {
+  with_folder(() => {
+    (links, references) = each(
+      (`"c829d076","<b@test>","<a@test>"`, ("<b@test>", "<a@test> <b@test>")),
+      (`"c829d076","<a@test>","42b003a5","<b@test>"`, (none, none)),
+    )
+
+    write_own_thread([], own_draft.replace(`"<a@t>"`, links))
+    expect choose(begin("ann", "resume 4 --again", "On its way"), "s") == queued
+    expect last_references() == references
+    expect begin("bob", "reply {deliver("more", ["b"])}", "").stdout().contains("On its way")
   })
 }
 
