@@ -235,6 +235,13 @@ pub fn Conversation.links(self) -> List<Text> {
   links.keys()
 }
 
+// Once this message is added, no name of the conversation depends on a draft or a claim.
+pub spec fn Conversation.is_kept_whole_by(self, added: Message) -> Bool {
+  every name in @links() {
+    added.links().has(name) or @messages.any(message => message.links().has(name))
+  }
+}
+
 // Decides whether a draft may be queued, or a close made, given what its author has been shown.
 pub fn Conversation.verdict(self, draft: Draft, shown: Set<Key>) -> Verdict {
   claim (result is :clear)

@@ -2418,9 +2418,8 @@ fn Model.shown_files(self, bits: u8) -> List<Text> {
   var files = List<Text>()
   for at, mail in @mail {
     is_shown = @claims.any((_, held) => held.seen.has(mail.text))
-    if is_shown and mail.customer is none and ((bits >> (at % 8)) & 1) == 1 {
-      if mail.file is some(name) { files.push(name) }
-    }
+    is_picked = ((bits >> (at % 8)) & 1) == 1
+    if is_shown and is_picked and mail.file is some(name) { files.push(name) }
   }
 
   files
@@ -2457,7 +2456,10 @@ fn Model.send(edit self, founder: Founder, archiving: u8) {
 
     verb = if held.draft.to is none { "closed" } else { "answered" }
     @mail.push(ModelMail { topic, text: held.draft.text, state: "{verb} by {founder.name}" })
-    if held.draft.to is some(to) { @outbox.push("{to}: {held.draft.text}") }
+    to = held.draft.to else return
+    @outbox.push("{to}: {held.draft.text}")
+    latest = @mail.last_where(mail => mail.customer == to and held.seen.has(mail.text))
+    expect last_references().0 == latest?.file.map(name => "<{name}@test>")
   }
 }
 

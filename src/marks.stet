@@ -145,6 +145,7 @@ fn new_mark(
 ) -> Mark {
   claim result.kind == kind and result.action.place == ledger.next_place()
   claim result.action.about == about.map(question => question.key)
+  claim conversation.is_kept_whole_by(result.as_message())
 
   var references = Set<Text>()
   for question in about {

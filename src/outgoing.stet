@@ -31,6 +31,9 @@ pub fn compose(
     conversation.messages.any(earlier => result.reply.follows == earlier.key)
   }
 
+  // Nor does it lose touch with any mail that was moved out under its claim.
+  claim if succeeds { conversation.is_kept_whole_by(result.reply.as_message()) }
+
   // It follows the latest message of the customer that it goes to, and not someone else's.
   claim if succeeds {
     every at in 0..conversation.messages.size {
