@@ -21,6 +21,7 @@
 
 ## Other rules
 - Only Message-ID, In-Reply-To and References tie delivered messages together. Subjects and dates don't. An ID needs angle brackets or an @, and a message whose header can't be read is a conversation by itself. A reply that's queued here stays with the message that it follows, even if that has no ID, and a close or a reopen stays with the messages that it's about and those that share their IDs.
+- If mail is moved out from under a claim, the reply or the close still holds the whole conversation together, and the reply has the references that it would have had. A message that's moved back counts as answered or closed only if the author was shown it under that claim. Resuming a draft whose customer has no waiting mail left in the folder needs `--again`.
 - Every new message holds a reply back, even an automatic one. "Held back" counts a close or a reopen as a message.
 - Mail is in the order of its files' times, which also decides who wrote last. A close or a reopen is printed at its own time, but never before what its conversation had by then, nor after a later reply, close or reopen. So mail that comes later with an old file is printed above it.
 - To `reopen`, a customer is waiting if any message of theirs is, and all of a conversation's mail with no address is one customer's.

@@ -1,6 +1,6 @@
 // The rules: who is waiting, who holds a conversation, and whether a reply may be queued.
 import ./ledger { Draft }
-import ./message { Key, Message, is_same_address, is_usable }
+import ./message { Key, Message, is_same_address, is_usable, sort_by_time }
 import ./refusal { refuse }
 
 pub data Conversation {
@@ -235,11 +235,50 @@ pub fn Conversation.links(self) -> List<Text> {
   links.keys()
 }
 
-// Once this message is added, no name of the conversation depends on a draft or a claim.
-pub spec fn Conversation.is_kept_whole_by(self, added: Message) -> Bool {
-  every name in @links() {
-    added.links().has(name) or @messages.any(message => message.links().has(name))
+// Returns the names that would be left once the conversation's drafts and claims had gone.
+pub fn Conversation.links_of_messages(self) -> List<Text> {
+  claim every name: Text {
+    result.has(name) == @messages.any(message => message.links().has(name))
   }
+
+  Conversation { ..self, drafts: [] }.links()
+}
+
+// Returns the conversation as it would be if none of these customers' messages had been moved out.
+pub fn Conversation.including(self, known: [Message]) -> Conversation {
+  claim every message in @messages { result.messages.has(message) }
+  claim every message in result.messages {
+    @messages.has(message) or (known.has(message) and message.kind is :customer)
+  }
+
+  claim every message in known {
+    if message.kind is :customer { result.messages.any(same => same.key == message.key) }
+  }
+
+  present = Set.of(@messages.map(message => message.key))
+  var messages =
+    @messages + known.filter(message => message.kind is :customer and not present.has(message.key))
+  sort_by_time(edit messages)
+  Conversation { ..self, messages }
+}
+
+// Returns the latest message of the draft's customer, even if that has been moved out.
+pub fn Conversation.question_of(self, draft: Draft) -> Message? {
+  @including(draft.known_mail()).messages.last_where(message => is_from_customer(message, draft.to))
+}
+
+// Returns the draft with what it needs to keep this conversation, whatever is moved out.
+pub fn Conversation.kept_by(self, draft: Draft) -> Draft {
+  Draft { ..draft, links: @links(), question: @question_of(draft) }
+}
+
+// Returns the names that a reply or a close has to take over from its claim. They're needed only if
+// mail has been moved out, and saving them every time would swell the ledger.
+pub fn Conversation.links_to_keep(self) -> List<Text> {
+  claim every name in @links() { result.has(name) or @links_of_messages().has(name) }
+
+  all = @links()
+  if Set.of(@links_of_messages()).has_all(Set.of(all)) { [] } else { all }
 }
 
 // Decides whether a draft may be queued, or a close made, given what its author has been shown.

@@ -138,13 +138,7 @@ fn Folder.take_turn(
   conversation.check_claim(draft.to, again)
   io.make_folders(@draft_folder(draft.number))
   draft_lock = @lock_draft(locked, draft)
-  claimed = Draft {
-    ..draft,
-    links: conversation.links(),
-    turn: ledger.last_turn + 1,
-    lost_to: none,
-  }
-
+  claimed = Draft { ..conversation.kept_by(draft), turn: ledger.last_turn + 1, lost_to: none }
   ledger.add_claim(claimed)
   save(locked, ledger)
   Claim { draft: claimed, conversation, lock: draft_lock }
@@ -158,7 +152,7 @@ fn Folder.extend_claim(
   at: Size,
   conversation: Conversation,
 ) {
-  ledger.drafts[at].links = conversation.links()
+  ledger.drafts[at] = conversation.kept_by(ledger.drafts[at])
   save(locked, ledger)
 }
 

@@ -98,7 +98,7 @@ fn Folder.snapshot(self, locked: FolderLock, ledger: Ledger) -> Snapshot {
   }
 
   var messages = @inbox.messages() + ledger.messages()
-  messages.sort_by(message => (message.arrived, message.references.size, message.key[..]))
+  message.sort_by_time(edit messages)
   var open_drafts = Set<Int>()
   for draft in ledger.drafts {
     if @is_open(locked, draft) { _ = open_drafts.add(draft.number) }

@@ -13,6 +13,7 @@ pub data Draft {
   // A close that's waiting for its answer takes its turn as a draft does. But it has no text, it's
   // never shown as a draft, and it's dropped once its program has ended.
   is_close: Bool = false,
+  question: Message? = none,  // the customer's latest under its claims, which a reply will follow
 }
 
 pub data Reply {
@@ -26,7 +27,8 @@ pub data Reply {
   answered: List<Key>,
   // This keeps it in its conversation, even if it answers nothing and has no references.
   follows: Key? = none,
-  place: Int = 0,  // as in an Action, or 0 if it was queued before places were recorded
+  place: Int = 0,          // as in an Action, or 0 if it was queued before places were recorded
+  links: List<Text> = [],  // as in an Action
 }
 
 pub type MarkKind = close | reopen
@@ -57,16 +59,43 @@ pub data Ledger {
 
 pub Ledger is Json { is_saved = true }
 
+// Returns the mail that a draft can still follow once it has been moved out. An older version saved
+// only links, and if those name a single message, they're its key, its ID and its references.
+pub fn Draft.known_mail(self) -> List<Message> {
+  if @question is some(question) { return [question] }
+
+  ids = @links.filter_map(name => "{try name.strip_prefix("<")?.strip_suffix(">")}")
+  if ids.is_empty() or ids.size != @links.size - 1 { return [] }
+  [
+    Message {
+      key: @links[0],
+      kind: :customer,
+      arrived: Moment.epoch(),
+      id: ids[0],
+      references: ids[1..],
+      address: @to,
+      subject: @subject,
+    },
+  ]
+}
+
 pub fn Reply.as_message(self) -> Message {
   claim result.key == @key and result.id == @id and result.references == @references
   claim result.kind is :reply(answer)
     and answer.about == @answered
     and answer.follows == @follows
     and answer.place == @place
+    and answer.links == @links
 
   Message {
     key: @key,
-    kind: :reply(Action { author: @author, place: @place, about: @answered, follows: @follows }),
+    kind: :reply(Action {
+      author: @author,
+      place: @place,
+      about: @answered,
+      follows: @follows,
+      links: @links,
+    }),
     arrived: @queued,
     id: @id,
     references: @references,

@@ -82,7 +82,8 @@ pub fn Folder.try_to_close(edit self, held: Claim, why: Str, seen: Seen) -> Atte
   }
 
   conversation = attempt.conversation
-  mark = new_mark(:close, ledger, conversation, conversation.waiting(), held.draft.author, why)
+  waiting = conversation.including(seen.messages).waiting()
+  mark = new_mark(:close, ledger, conversation, waiting, held.draft.author, why)
   io.remove(@closing_folder(number))
   ledger.record_close(mark, number, conversation.rivals_of(number))
   save(locked, ledger)
@@ -145,7 +146,11 @@ fn new_mark(
 ) -> Mark {
   claim result.kind == kind and result.action.place == ledger.next_place()
   claim result.action.about == about.map(question => question.key)
-  claim conversation.is_kept_whole_by(result.as_message())
+
+  // It doesn't lose touch with any mail that was moved out under a claim.
+  claim every link in conversation.links() {
+    result.action.links.has(link) or conversation.links_of_messages().has(link)
+  }
 
   var references = Set<Text>()
   for question in about {
@@ -163,6 +168,7 @@ fn new_mark(
       about: about.map(question => question.key),
       follows: conversation.messages.last()?.key,
       why,
+      links: conversation.links_to_keep(),
     },
     references: references.keys(),
     address: about.first()?.address else "",

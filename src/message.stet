@@ -22,6 +22,7 @@ pub data Action {
   about: List<Key>,  // the customers' messages whose wait it ended, or began again
   follows: Key?,
   why: Text = "",
+  links: List<Text> = [],  // its conversation's, if mail had been moved out from under its claim
 }
 
 pub data Message {
@@ -43,6 +44,10 @@ pub fn Message.action(self) -> read Action? {
 }
 
 pub fn Message.is_mark(self) -> Bool { @kind is :close(_) | :reopen(_) }
+
+pub fn sort_by_time(edit messages: List<Message>) {
+  messages.sort_by(message => (message.arrived, message.references.size, message.key[..]))
+}
 
 // A file's key stays the same when a mail program moves it to cur/ or changes its flags. The size
 // is part of it, so that a file that was read while it was half written is new once it's whole.
@@ -98,7 +103,9 @@ pub fn Message.links(self) -> List<Text> {
   claim if @id is some(id) { result.has("<{id}>") }
   claim every id in @references { result.has("<{id}>") }
   claim if @kind is :reply(action) | :close(action) | :reopen(action) {
-    action.about.all(key => result.has(key)) and if action.follows is some(key) { result.has(key) }
+    action.about.all(key => result.has(key))
+      and action.links.all(name => result.has(name))
+      and if action.follows is some(key) { result.has(key) }
   }
 
   var links: List<Text> = [@key]
@@ -106,6 +113,7 @@ pub fn Message.links(self) -> List<Text> {
   for id in @references { links.push("<{id}>") }
   if @action() is some(action) {
     links.extend(action.about)
+    links.extend(action.links)
     if action.follows is some(key) { links.push(key) }
   }
 

@@ -64,7 +64,15 @@ pub fn Folder.try_to_queue(edit self, held: Claim, text: Str, seen: Seen) -> Att
   }
 
   name = unique_name()
-  mail = outgoing.compose(ledger, first.conversation, ledger.drafts[at], text, name, Clock.now())
+  mail = outgoing.compose(
+    ledger,
+    first.conversation,
+    ledger.drafts[at],
+    text,
+    seen.messages,
+    name,
+    Clock.now(),
+  )
   io.save(@staged_file(), mail.contents)
   ledger.queuing = Queuing {
     reply: mail.reply,

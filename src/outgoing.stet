@@ -15,12 +15,14 @@ spec fn is_latest_from(messages: [Message], at: Int, customer: Str) -> Bool {
   }
 }
 
-// `name` is one that no other reply has, made of letters, digits and hyphens.
+// `shown` is the mail that its author was shown under this claim. `name` is one that no other reply
+// has, made of letters, digits and hyphens.
 pub fn compose(
   ledger: Ledger,
   conversation: Conversation,
   draft: Draft,
   text: Str,
+  shown: [Message],
   name: Str,
   now: Moment,
 ) -> Outgoing {
@@ -32,23 +34,41 @@ pub fn compose(
   }
 
   // Nor does it lose touch with any mail that was moved out under its claim.
-  claim if succeeds { conversation.is_kept_whole_by(result.reply.as_message()) }
+  claim if succeeds {
+    every link in conversation.links() {
+      result.reply.links.has(link) or conversation.links_of_messages().has(link)
+    }
+  }
+
+  // It answers only mail that's there, or that its author was shown.
+  claim if succeeds {
+    every key in result.reply.answered {
+      conversation.messages.any(left => left.key == key) or shown.any(seen => seen.key == key)
+    }
+  }
 
   // It follows the latest message of the customer that it goes to, and not someone else's.
   claim if succeeds {
     every at in 0..conversation.messages.size {
       if is_latest_from(conversation.messages, at, draft.to) {
         result.reply.follows == conversation.messages[at].key
-          and result.reply.references == references_to(conversation.messages[at])
       }
     }
   }
 
-  question = conversation.messages.last_where(message => {
+  // Its references are to their latest, even if that has been moved out.
+  spec known = conversation.including(draft.known_mail()).messages
+  claim if succeeds {
+    every at in 0..known.size {
+      if is_latest_from(known, at, draft.to) { result.reply.references == references_to(known[at]) }
+    }
+  }
+
+  latest_left = conversation.messages.last_where(message => {
     message.kind is :customer and is_same_address(message.address, draft.to)
   })
 
-  references = references_to(question)
+  references = references_to(conversation.question_of(draft))
   var headers = List<smtp.Header>()
   if references.last() is some(parent) {
     headers.push(smtp.Header { name: "In-Reply-To", value: "<{parent}>" })
@@ -79,9 +99,10 @@ pub fn compose(
     references,
     to: draft.to,
     subject: mail.subject,
-    answered: conversation.answered_by_reply_to(draft.to),
-    follows: question?.key else conversation.messages.last()?.key,
+    answered: conversation.including(shown).answered_by_reply_to(draft.to),
+    follows: latest_left?.key else conversation.messages.last()?.key,
     place: ledger.next_place(),
+    links: conversation.links_to_keep(),
   }
 
   Outgoing { reply, contents }

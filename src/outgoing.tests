@@ -16,7 +16,7 @@ fn answer(question: [u8], text: Str) -> Outgoing {
 
   conversation = Conversation { messages: [asked], drafts: [draft], open_drafts: Set() }
   ledger = Ledger { name: "Shop", address: "help@shop.test" }
-  compose(ledger, conversation, draft, text, "reply-0001", Moment.epoch())
+  compose(ledger, conversation, draft, text, [asked], "reply-0001", Moment.epoch())
 }
 
 test "a reply follows the customer's message" {

@@ -6,12 +6,18 @@ import ./inbox { Contents }
 import ./message { Key, Message }
 import ./quotes { EarlierMail }
 
-pub type Seen { pub readonly keys: Set<Key>, pub readonly transcript: Text, earlier: EarlierMail }
+pub type Seen {
+  pub readonly keys: Set<Key>,
+  pub readonly messages: List<Message>,  // some of which may have been moved out since
+  pub readonly transcript: Text,
+  earlier: EarlierMail,
+}
+  claim every mail in @messages { @keys.has(mail.key) }
 
 pub fn Seen.new() -> Seen {
   claim result.keys.is_empty() and result.earlier.wordings.is_empty()
 
-  Seen { keys: Set(), transcript: "", earlier: EarlierMail.new() }
+  Seen { keys: Set(), messages: [], transcript: "", earlier: EarlierMail.new() }
 }
 
 pub fn Seen.show(edit self, mail: Message, contents: Contents) {
@@ -50,4 +56,5 @@ pub fn Seen.show(edit self, mail: Message, contents: Contents) {
   if not mail.is_mark() { @earlier.add(body.lines) }
   @transcript.add(text)
   _ = @keys.add(mail.key)
+  @messages.push(mail)
 }
