@@ -908,6 +908,44 @@ test "an edit that ended well doesn't excuse a later one that fails" with scenar
   })
 }
 
+test "a save that's cut off is a failure, even if the editor exits 0" with scenarios {
+  with_folder(() => {
+    _ = choose(begin("ann", "reply {deliver("refund")}", refund_terms), "k")
+    result = run_command("SAVES_ONLY={each(18, 0)} mail resume 1 --as bob", input: "s\nk\n")
+    expect outbox() == [] and result.stdout.contains("cut off")
+    expect result.stderr.contains("kept as draft 1") and kept_draft() == refund_terms
+  })
+}
+
+// Returns the older texts of draft 1 that `show` prints.
+fn older_texts(id: Str) -> List<Text> {
+  sections = run_command("mail show {id}").stdout.split_text("--- Older text of draft 1\n").list()
+  sections[1..].map(text => "{text.trim()}")
+}
+
+const first_draft = "mail/one-reply/drafts/1/reply.txt"
+
+test "the text from before a failed edit is shown until an edit ends well, and isn't sent"
+    with scenarios {
+  with_folder(() => {
+    id = deliver("refund")
+    _ = choose(begin("ann", "reply {id}", refund_terms), "k")
+    ann = begin_with_failing_editor("resume 1")
+    write_file(first_draft, "Hi. We")
+    for mends in [false, true] {
+      expect older_texts(id) == [refund_terms]
+      if mends { mend_editor() }
+      _ = choose(ann, "e")
+      expect read_file(first_draft)
+          ?.contains("#| --- Older text of draft 1\n#|     {refund_terms}\n")
+        == true
+    }
+
+    expect older_texts(id) == [] and choose(ann, "s") == queued
+    expect outbox() == ["cy@a.test: Hi. We"]
+  })
+}
+
 fn answer(name: Str, command: Str) {
   expect run_command("TYPED=Done mail {command} --as {name}", input: "s\n").exit_code == 0
 }
@@ -2260,6 +2298,22 @@ test "a draft whose lines end in CR is shown without the editor's copy" with sce
 
     write_own_draft("{above}\n\n{private_notes}\n{below}".replace("\n", "\r"))
     expect_shown(own_thread_and_draft(text))
+  })
+}
+
+test "show gives the text from before a failed edit, unless the draft has all of it"
+    with scenarios {
+  with_folder(() => {
+    older = "We will refund you unless the item was opened."
+    (file, text, rest) = each(
+      ("Hi. We", "Hi. We", "--- Older text of draft 4\n    {older}\n\n"),
+      ("Hi. {older}\nAnn\n\n{private_notes}\n", "Hi. {older}\nAnn", ""),
+      ("We will refund you", older, ""),
+    )
+
+    write_own_draft(file)
+    write_file("mail/one-reply/drafts/4/before-editing.txt", older)
+    expect_shown(own_thread_and_draft(text) + rest)
   })
 }
 
