@@ -920,7 +920,7 @@ test "a save that's cut off is a failure, even if the editor exits 0" with scena
 // Returns the older texts of draft 1 that `show` prints.
 fn older_texts(id: Str) -> List<Text> {
   sections = run_command("mail show {id}").stdout.split_text("--- Older text of draft 1\n").list()
-  sections[1..].map(text => "{text.trim()}")
+  sections[1..].map(text => text.trim().replace("\n    ", "\n"))
 }
 
 const first_draft = "mail/one-reply/drafts/1/reply.txt"
@@ -943,6 +943,64 @@ test "the text from before a failed edit is shown until an edit ends well, and i
 
     expect older_texts(id) == [] and choose(ann, "s") == queued
     expect outbox() == ["cy@a.test: Hi. We"]
+  })
+}
+
+// What an editor leaves in its file. Only `start` leaves out the conversation.
+type Save = start(size: u8) | unchanged | extended | rewritten | cleared
+type Ending = exits_0 | exits_1 | killed
+type Edits = List<(Save, Ending)> where it.size <= 6
+
+test "whatever editors do, no text is lost until an edit ends well, and no failed edit is sent" (
+  edits: Edits,
+) with scenarios {
+  with_folder(() => {
+    id = deliver("refund")
+    var text = "Hi Cy,\n\nYes,\nif new.", older = List<Text>()
+    _ = choose(begin("ann", "reply {id}", text), "k")
+    for round, (save, ending) in edits {
+      failing = if ending is :exits_1 { "EDITOR_FAILS=1" } else { "" }
+      bob = start_command("STAYS_OPEN=1 {failing} mail resume 1 --as bob")
+      wait(5s)
+      file = read_file(first_draft) else panic("the editor was given a file")
+      for lost in older.filter(earlier => not text.contains(earlier)) {
+        expect file.contains(lost.lines().map(line => "#|     {line}".trim_end() + "\n").join(""))
+      }
+
+      left: Text = match save {
+        :start(size) => text.first_bytes(size % (text.size + 1))
+        :unchanged => text
+        :extended => "{text}More {round}."
+        :rewritten => "New {round}.\nBye."
+        :cleared => ""
+      }
+
+      write_file(first_draft, if save is :start(_) { left } else { left + file[text.size..] })
+      is_whole_lines = "{text}\n".starts_with("{left}\n") or left.ends_with("\n")
+      is_cut_off = save is :start(_) and not text.is_empty() and not is_whole_lines
+      has_failed = is_cut_off or ending is not :exits_0
+
+      // The edit that's under way hasn't failed yet.
+      so_far = if save is :start(_) { text } else { left }
+      expect older_texts(id) == older.filter(earlier => not so_far.contains(earlier))
+
+      if has_failed { older.push_unique(text) } else { older = [] }
+      text = if has_failed { so_far } else { left.trim_end() }
+      expected = older.filter(earlier => not text.contains(earlier))
+      if ending is :killed {
+        bob.signal(:kill)
+      } else {
+        wait(1h)
+        expect older_texts(id) == expected
+        if has_failed { _ = choose(bob, "s") }
+        _ = choose(bob, "k")
+      }
+
+      expect bob.wait_for_exit(5s) is not none and outbox().is_empty()
+      if not has_failed and text.is_empty() { return }
+      expect run_command("mail show {id}").stdout.contains("not sent, kept\n{indent(text)}\n")
+      expect older_texts(id) == expected
+    }
   })
 }
 
