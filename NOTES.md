@@ -10,7 +10,7 @@
 4. A draft is never lost. It stays until it's queued or one of us discards it, and either of us can pick it up.
 5. A customer is waiting until one of us has read their message, and has queued a reply to them or closed the conversation. An automatic reply never counts. After a reopen they're waiting until the next reply or close, whatever the clock does.
 6. Whatever crashes, a reply is queued whole and once, or else it's still a draft. A close or a reopen happens whole or not at all.
-7. A reply that's known to be cut off is never queued, and its text isn't lost. Once the editor has failed, nothing is queued until an edit ends well.
+7. A reply that's known to be cut off is never queued, and its text isn't lost. An editor that was given some text has failed, whatever its exit code, if it leaves only the start of its file, either empty or stopping inside a line of that text. Once the editor has failed, nothing is queued until an edit ends well. Older text is never sent by itself.
 8. Before my reply is queued, I've been shown every word of each message's plain and HTML text. A quote is folded only if I've been shown its words, in that order, in an earlier message.
 9. `deliver` exits 0 only if the message is stored, and never turns one away for good because a file failed.
 10. Closing and reopening never send anything or lose a draft, and the reason for one never reaches a customer.
@@ -39,7 +39,8 @@
 - A kept draft holds together all the mail that was shown under its claims, even one that lost.
 - Resuming a draft is a new claim, and comes after any that was made meanwhile. An abandoned claim doesn't beat anyone, and nor does a close that's declined or killed.
 - A draft with no text is dropped when its author puts it down, unless the editor has left a file beside it.
-- If an editor fails or is interrupted, and leaves nothing or just the start of the text that it was given, `show` and the editor get that text back. A draft that ends in zero bytes counts as cut off too, though its text may be new, and then nothing is brought back. Other damage isn't noticed.
+- The text from before each failed or interrupted edit is kept until an edit ends well. Each is printed once, oldest first, wherever its draft is, and at the top of that draft's own editor's copy. It's left out if it's one unbroken passage of the draft. An edit that's still under way hasn't failed.
+- If an editor fails or is interrupted, and leaves nothing or just the start of the text that it was given, `show` and the editor get that text back. A save that stops just before a line break isn't inside a line, but one that has zeros for the rest of the text is cut off. A draft that ends in zero bytes counts as cut off too, though its text may be new, and then nothing is brought back. Other damage isn't noticed.
 - A draft's lines may end in LF, CR LF or CR, and each is sent as a plain line break.
 - A draft with only spaces or invisible characters isn't queued.
 - If the ledger is removed or an older one is restored, the drafts that it lacks stay in one-reply/drafts, but aren't listed. The closes and reopens that it lacks are undone.

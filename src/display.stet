@@ -148,3 +148,7 @@ pub fn draft(conversation: Conversation, draft: Draft, text: [u8]) -> Text {
   lines = plain_lines(text)
   section("Draft {draft.number} by {draft.author} to {draft.to}, not sent, {status}", lines)
 }
+
+pub fn older_texts(number: Int, texts: [List<u8>]) -> Text {
+  texts.map(text => section("Older text of draft {number}", plain_lines(text))).join("")
+}

@@ -27,14 +27,46 @@ pub fn reflowed_line(reply: Str) -> Str? {
   reply.lines().first_where(line => line.trim_start().contains(" {mark}"))
 }
 
-// Returns the reply in the file, or the backup if the file has no more than that. A save that's cut
-// off leaves such a file, perhaps with half a mark or zeros at its end, while a whole one of a
-// shorter text has the reference too.
+// A backup has each text that the editor has been given since an edit last ended well, oldest
+// first. This line is between them, since no reply has it.
+const separator = "\n{mark}\n"
+
+pub fn add_to_backup(backup: [u8], text: [u8]) -> List<u8> {
+  claim result.starts_with(backup) and result.ends_with(text)
+
+  if backup.is_empty() { copy text } else { concat([backup, separator, text]) }
+}
+
+fn texts_in(backup: [u8]) -> List<List<u8>> {
+  backup.split_bytes(separator).map(text => reply_in(text))
+}
+
+fn last_given(backup: [u8]) -> List<u8> { texts_in(backup).last() else [] }
+
+// Whether the editor was given some text, and has left nothing of it or stopped inside one of its
+// lines. Stopping between lines is an ordinary edit, unless zeros stand for the rest.
+pub fn is_cut_off(file: [u8], backup: [u8]) -> Bool {
+  (saved, given) = (with_line_feeds(file.trim_chars("\0")), last_given(backup))
+  rest = given.strip_prefix(saved) else return false
+  is_between_lines = saved.ends_with("\n") or rest.starts_with("\n")
+  not rest.is_empty() and (not is_between_lines or file.ends_with("\0"))
+}
+
+// Returns the reply in the file, or the text that the editor was given if the file has no more than
+// that. A save that's cut off leaves such a file, perhaps with half a mark or zeros at its end,
+// while a whole one of a shorter text has the reference too.
 pub fn recover(file: [u8], backup: [u8]) -> List<u8> {
-  saved = with_line_feeds(file.trim_chars("\0"))
-  has_no_more = not backup.is_empty()
-    and (backup.starts_with(saved) or reply_in(saved.strip_suffix("\n#") else saved) == backup)
-  if has_no_more { copy backup } else { reply_in(file) }
+  (saved, given) = (with_line_feeds(file.trim_chars("\0")), last_given(backup))
+  has_no_more = not given.is_empty()
+    and (given.starts_with(saved) or reply_in(saved.strip_suffix("\n#") else saved) == given)
+  if has_no_more { given } else { reply_in(file) }
+}
+
+// Returns the texts from before the edits that failed, apart from those that the reply has all of.
+pub fn older_texts(reply: [u8], backup: [u8], is_being_edited: Bool) -> List<List<u8>> {
+  var texts = texts_in(backup)
+  if is_being_edited { _ = texts.pop() }
+  Set.of(texts).keys().filter(text => not reply.contains(text))
 }
 
 // Vim takes settings from a file's last five lines, where a customer could have it re-encode or
@@ -77,4 +109,14 @@ test "the reply is recovered as it was, wherever its file is cut off" (
   for size in 0..=file.size {
     expect recover(concat([file[..size], zeros]), reply) == reply
   }
+}
+
+test "a save is cut off just if it's empty or stops inside a line, however lines end" {
+  (text, ending) = ("Hi,\n\nYes.\nAnn", each("\n", "\r\n", "\r"))
+  file = compose(text, "cy@a.test", "")
+  size = each(0..=file.size)
+  saved = file[..size].replace("\n", ending)
+  expect is_cut_off(saved, text) == (size is 0..=2 | 6..=8 | 11..=12)
+  expect is_cut_off(concat([saved, "\0"]), text) == (size < text.size)
+  expect not is_cut_off(saved, "")
 }

@@ -21,8 +21,11 @@ spec fn has_saved_claim(number: Int, conversation: Conversation) -> Bool {
 fn Folder.draft_folder(self, number: Int) -> Path { "{@top}/one-reply/drafts/{number}" }
 fn Folder.draft_file(self, number: Int) -> Path { "{@draft_folder(number)}/reply.txt" }
 
-// A copy of the draft's text, from when the editor opens until it has ended well.
+// A copy of the draft's text, from when the editor opens until an edit has ended well.
 fn Folder.backup_file(self, number: Int) -> Path { "{@draft_folder(number)}/before-editing.txt" }
+
+// This is there while the editor is open, so that a backup isn't yet taken for a sign of failure.
+fn Folder.editing_file(self, number: Int) -> Path { "{@draft_folder(number)}/editing" }
 
 // This needs the folder's lock, or another program could take this try for a claim.
 fn Folder.lock_draft(self, _locked: FolderLock, draft: Draft) -> io.Lock {
@@ -164,8 +167,21 @@ pub fn Folder.draft_text(self, number: Int) -> List<u8> {
 // Like draft_text, but with whatever was lost by a save that was cut off. That's only for a founder
 // to look at, so it's sent only once it has been through the editor again.
 pub fn Folder.recovered_text(self, number: Int) -> List<u8> {
-  backup = draft_file.reply_in(read_if_there(@backup_file(number)))
-  draft_file.recover(read_if_there(@draft_file(number)), backup)
+  draft_file.recover(read_if_there(@draft_file(number)), read_if_there(@backup_file(number)))
+}
+
+// Returns the texts that failed edits have replaced. They're only ever printed.
+pub fn Folder.older_texts(self, number: Int, is_open: Bool) -> List<List<u8>> {
+  is_being_edited = is_open and io.exists(@editing_file(number))
+  backup = read_if_there(@backup_file(number))
+  draft_file.older_texts(@recovered_text(number), backup, is_being_edited)
+}
+
+// Returns what's printed of a draft.
+pub fn Folder.printed_draft(self, conversation: Conversation, draft: Draft) -> Text {
+  older = @older_texts(draft.number, conversation.open_drafts.has(draft.number))
+  display.draft(conversation, draft, @recovered_text(draft.number))
+    + display.older_texts(draft.number, older)
 }
 
 fn read_if_there(path: Path) -> List<u8> {
@@ -174,28 +190,49 @@ fn read_if_there(path: Path) -> List<u8> {
 
 // Puts the reference below what has been written, and returns the file for the editor.
 pub fn Folder.prepare_draft(self, held: Claim, reference: Str) -> Path {
-  // The editor is never given the only copy of a draft's text.
+  // The editor is never given the only copy of a draft's text, and that copy replaces no older one.
   claim if succeeds {
     last Folder.recovered_text(_, held.draft.number) returned text
-      and (text.is_empty() or io.save(@backup_file(held.draft.number), text) returned _)
+      and last read_if_there(@backup_file(held.draft.number)) returned older
+      and (text.is_empty() or any io.save(path, saved) returned _ {
+        path == @backup_file(held.draft.number)
+          and saved.starts_with(older)
+          and saved.ends_with(text)
+      })
   }
 
   number = held.draft.number
   text = @recovered_text(number)
-  if not text.is_empty() { io.save(@backup_file(number), text) }
+  backup = draft_file.add_to_backup(read_if_there(@backup_file(number)), text)
+  if not backup.is_empty() {
+    io.save(@backup_file(number), backup)
+    io.save(@editing_file(number), "", durable: false)
+  }
+
   file = @draft_file(number)
   io.save(file, draft_file.compose(text, held.draft.to, reference))
   file
 }
 
 // Makes the editor's work durable, since it needn't sync what it saves, and may have used a rename.
-pub fn Folder.finish_editing(self, held: Claim, ended_well: Bool) {
-  claim before io.remove { ended_well and io.sync called and io.sync_parent returned _ }
+// Returns whether the edit ended well.
+pub fn Folder.finish_editing(self, held: Claim, exited_well: Bool) -> Bool {
+  claim if succeeds and result { exited_well and draft_file.is_cut_off returned false }
+  claim before io.remove(path) {
+    path == @editing_file(held.draft.number)
+      or (exited_well
+        and draft_file.is_cut_off returned false
+        and io.sync called
+        and io.sync_parent returned _)
+  }
 
-  file = @draft_file(held.draft.number)
+  (file, backup) = (@draft_file(held.draft.number), @backup_file(held.draft.number))
   io.sync(file) catch io.Error { reason: :missing, .. } {}
   io.sync_parent(file)
-  if ended_well { io.remove(@backup_file(held.draft.number)) }
+  ended_well = exited_well and not draft_file.is_cut_off(read_if_there(file), read_if_there(backup))
+  if ended_well { io.remove(backup) }
+  io.remove(@editing_file(held.draft.number), durable: false)
+  ended_well
 }
 
 // Removes a draft that has no text, and no swap file or backup in which an editor may have some.

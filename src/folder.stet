@@ -9,6 +9,7 @@ part drafts, marks, outbox
 
 import extra/mime
 import ./conversation { Conversation, Verdict }
+import ./display
 import ./draft_file
 import ./folder_lock { FolderLock, lock }
 import ./inbox { Contents, Inbox }

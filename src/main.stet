@@ -32,7 +32,7 @@ claim before folder.Folder.publish inside folder.Folder.try_to_queue {
 }
 
 // Nothing else reaches the outbox. A file is made only by a save or a rename, just two functions
-// rename, and a save goes to one of six places, none of which the sender looks in.
+// rename, and a save goes to one of seven places, none of which the sender looks in.
 claim never uses files except [
   files.read,
   io.save,
@@ -53,6 +53,7 @@ claim before io.save(path) {
     or folder.incoming_file returned path
     or folder.Folder.draft_file returned path
     or folder.Folder.backup_file returned path
+    or folder.Folder.editing_file returned path
     or folder.Folder.staged_file returned path
     or folder.Folder.sent_file returned path
 }
@@ -75,6 +76,7 @@ claim before io.remove(path) {
   folder.Folder.staged_file returned path
     or folder.Folder.sent_file returned path
     or folder.Folder.backup_file returned path
+    or folder.Folder.editing_file returned path
     or folder.Folder.closing_folder returned path
 }
 
@@ -263,7 +265,7 @@ fn show(top: Path, id: Str, options: Showing) {
   }
 
   for draft in conversation.written_drafts() {
-    io.write_stdout(display.draft(conversation, draft, folder.recovered_text(draft.number)))
+    io.write_stdout(folder.printed_draft(conversation, draft))
   }
 }
 

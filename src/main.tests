@@ -756,6 +756,15 @@ fn interrupt_editor(left: Str?) {
   expect bob.wait_for_exit(5s) is not none
 }
 
+// Resumes draft 1 with an editor that leaves this in its file and exits 0, and then keeps it.
+fn finish_editor(left: Str) -> Text {
+  bob = start_command("STAYS_OPEN=1 mail resume 1 --as bob")
+  wait(5s)
+  write_file(first_draft, left)
+  wait(1h)
+  choose(bob, "k")
+}
+
 test "wherever an editor's save is cut off, the draft can still be sent whole" with scenarios {
   with_folder(() => {
     keep_a_draft()
@@ -777,16 +786,13 @@ test "what an editor saved whole is the draft, even if it's shorter or empty" wi
   with_folder(() => {
     keep_a_draft()
     match each("interrupted", "closed", "emptied") {
-      "interrupted" => interrupt_editor("On\n\n#| Write to cy@a.test above.\n")
-      "closed" => _ = run_command("SAVES_ONLY=2 mail resume 1 --as bob")
-      else => {
-        expect run_command("SAVES_ONLY=0 mail resume 1 --as bob").stderr
-          .contains("nothing was written")
-        return
+      "interrupted" => {
+        interrupt_editor("On\n\n#| Write to cy@a.test above.\n")
+        expect kept_draft() == "On\n\n--- Older text of draft 1\n    On its way"
       }
+      "closed" => expect finish_editor("On\n").contains("kept as draft 1") and kept_draft() == "On"
+      else => expect finish_editor("\n").contains("nothing was written")
     }
-
-    expect kept_draft() == "On"
   })
 }
 

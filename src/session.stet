@@ -44,16 +44,20 @@ pub fn run_close(take folder: Folder, take held: Claim, why: Str) {
   fail refuse(session.put_down())
 }
 
+spec fn has_edit_ended_well() -> Bool {
+  last editor.open returned true and last Folder.finish_editing returned true
+}
+
 fn Session.converse(edit self) {
   // Once the editor has failed, nothing is queued until an edit ends well.
-  claim before Folder.try_to_queue { last editor.open returned true }
+  claim before Folder.try_to_queue { has_edit_ended_well() }
 
   @show(@held.conversation.messages)
   @show_other_drafts(@held.conversation)
   @open_editor()
   loop {
     // The flag stands for how the editor last ended.
-    invariant @editor_failed or last editor.open returned true
+    invariant @editor_failed or has_edit_ended_well()
 
     match @ask() {
       :send => if @try_to_send() { return }
@@ -161,17 +165,20 @@ fn Session.show(edit self, messages: [Message]) {
 fn Session.show_other_drafts(edit self, conversation: Conversation) {
   @other_drafts = conversation.written_drafts()
     .filter(draft => draft.number != @held.draft.number)
-    .map(draft => display.draft(conversation, draft, @folder.recovered_text(draft.number)))
+    .map(draft => @folder.printed_draft(conversation, draft))
     .join("")
   io.write_stdout(@other_drafts)
 }
 
 fn Session.open_editor(edit self) {
-  file = @folder.prepare_draft(@held, @seen.transcript + @other_drafts)
-  ended_well = editor.open(file)
-  @editor_failed = not ended_well
-  if not ended_well { say("The editor ended with an error.") }
-  @folder.finish_editing(@held, ended_well)
+  // The older text comes first, where it can't be missed, since a good edit is the end of it.
+  number = @held.draft.number
+  older = display.older_texts(number, @folder.older_texts(number, is_open: false))
+  file = @folder.prepare_draft(@held, older + @seen.transcript + @other_drafts)
+  exited_well = editor.open(file)
+  if not exited_well { say("The editor ended with an error.") }
+  @editor_failed = not @folder.finish_editing(@held, exited_well)
+  if exited_well and @editor_failed { say("The editor failed, since its save was cut off.") }
 }
 
 // There's no default, and the end of the input keeps the draft.
