@@ -2325,6 +2325,20 @@ test "delivered mail, a draft and a queued reply keep their quotes" with scenari
   })
 }
 
+test "plain text is printed as it stands, even if it looks uuencoded or really is" with scenarios {
+  with_folder(() => {
+    start = "We would like to\nbegin 2027 with the small plan.\n"
+    text: Text = each(
+      "{start}1. CANCEL A\n2. KEEP B\nend",
+      "{start}MY ORDER NUMBER IS 12345 AND I WANT IT CANCELLED RIGHT NOW OK",
+      "Here it is.\nbegin 644 cat.txt\n#0V%T\n`\nend\nAnn",
+    )
+
+    write_own_thread([text])
+    expect_shown(own_thread([text]), each("", "--full"))
+  })
+}
+
 const own_draft = """
   \{"number":4,"author":"ann","to":"cy@a.test","subject":"Re: Refund","links":["<a@t>"],
   "turn":4,"lost_to":null}

@@ -148,6 +148,15 @@ test "text that's wrongly marked as Base64 isn't lost" {
   expect lines(contents, "new/1").has(text)
 }
 
+const uuencoded = "begin 644 cat.txt\n#0V%T\n`\nend\n"
+
+test "text that's wrongly marked as uuencoded isn't lost" {
+  header = "Content-Transfer-Encoding: x-uuencode\n\n"
+  body = "{each("", uuencoded)}Please cancel my order\n{each("", uuencoded)}"
+  expect lines("{header}{body}", "new/1").has("Please cancel my order")
+  expect lines("{header}{uuencoded}", "new/1") == ["", "Cat"]
+}
+
 // No two of these are the same word, though some differ by little. Each has two spellings.
 table Word | plain: Str | markup: Str {
   cancel   | "cancel"   | "Can<b>CEL</b>"
