@@ -157,6 +157,41 @@ test "text that's wrongly marked as uuencoded isn't lost" {
   expect lines("{header}{uuencoded}", "new/1") == ["", "Cat"]
 }
 
+// Lines that a mail reader might take for something other than text.
+table Line  | text: Str {
+  words     | "Cancel my order"
+  capitals  | "MY ORDER NUMBER IS 12345 AND I WANT IT CANCELLED RIGHT NOW OK"
+  item      | "1. CANCEL A"
+  blank     | ""
+  sentence  | "begin 2027 with the small plan."
+  block     | "begin 644 cat.txt\n#0V%T\n`\nend"
+  begin     | "begin 644 cat.txt"
+  end       | "end"
+  base64    | "begin-base64 644 cat.txt\nQ2F0\n===="
+  yenc      | "=ybegin line=128 size=3 name=cat.txt\nabc\n=yend size=3"
+  binhex    | "(This file must be converted with BinHex 4.0)\n:$f*TEQKPH#jdCA0d,R0TG!:"
+  signature | "-----BEGIN PGP SIGNATURE-----"
+  field     | "Content-Type: image/png"
+}
+
+type Lines = List<Line> where it.size <= 8
+
+test "plain text is printed just as it stands, whatever its lines and wherever it is" (
+  drawn: Lines,
+) {
+  text = (drawn + [each(Line.words, Line.block)]).map(line => line.text).join("\n")
+  header = each("", "Content-Type: text/plain; charset=utf-8\nContent-Transfer-Encoding: 8bit\n")
+  part = "{header}\n{text}"
+  contents: Text = each(
+    part,
+    multipart("mixed", [part]),
+    multipart("alternative", [part, mime_part("text/html", "<p></p>")]),
+    multipart("mixed", [multipart("related", [part])]),
+  )
+
+  expect lines(contents.replace("\n", each("\n", "\r\n")), "new/1").join("\n") == "\n{text}"
+}
+
 // No two of these are the same word, though some differ by little. Each has two spellings.
 table Word | plain: Str | markup: Str {
   cancel   | "cancel"   | "Can<b>CEL</b>"
