@@ -26,7 +26,7 @@
 - Mail is in the order of its files' times, which also decides who wrote last. A close or a reopen is printed at its own time, but never before what its conversation had by then, nor after a later reply, close or reopen. So mail that comes later with an old file is printed above it.
 - To `reopen`, a customer is waiting if any message of theirs is, and all of a conversation's mail with no address is one customer's.
 - The refusal to write to a closed customer names whoever closed their mail last. Once a reply has gone to them since, it names nobody.
-- A message is shown once its text and the names of its attachments have been printed. Its text is every plain version, and the HTML too if a plain part is blank or missing, or if the HTML has a word that no plain part has. HTML is printed without its formatting, even a strike-through, and is followed by its source if it breaks off. A forwarded message that's attached is only named. A malformed message, or one whose text is damaged Base64, is printed whole. If our copy of a reply has been removed, a line that says so is shown instead.
+- A message is shown once its text and the names of its attachments have been printed. Its text is every plain version, and the HTML too if a plain part is blank or missing, or if the HTML has a word that no plain part has. HTML is printed without its formatting, even a strike-through, and is followed by its source if it breaks off. A forwarded message that's attached is only named. Plain text is printed as it stands, even a uuencoded block. A malformed message is printed whole, and so is one whose text is damaged Base64, or is marked as uuencoded and isn't just one sound block. If our copy of a reply has been removed, a line that says so is shown instead.
 - A word is a run of letters or digits, with their accents, compared without case. Link addresses and picture marks don't count, but a title does, and so does whatever follows the last whole tag of HTML that breaks off. HTML that's damaged Base64 is always shown.
 - A quote is folded if its words are one unbroken passage of one message that the same command has already printed, with the same case and punctuation. That message's own quotes and printed header fields count, and so does a malformed message. A draft or a reason doesn't. When I'm held back, all that I've been shown since my claim counts as earlier, whatever its time.
 - In comparing a quote, any run of spaces, line breaks and `>` is one gap. A gap makes no difference after a hyphen or a slash, or beside a character that needs no space around it, as in Chinese, Japanese, Korean or Thai. A quote with no words is folded in any message but the first.

@@ -13,13 +13,14 @@ pub data Readable { lines: List<Text>, is_malformed: Bool = false }
 // reader can find whatever couldn't be shown. The lines may still have control characters.
 pub fn of(contents: [u8], path: Str) -> Readable {
   spec parsed = mime.parse(message.without_envelope(contents), mime.Limits {})
+  spec whole = with_whole_text(parsed.0)
 
   // Nothing is left out: no line of the text, no attachment, and no line of a malformed message.
-  claim every part in text_parts(parsed.0) {
+  claim every part in text_parts(whole) {
     every line in part_lines(part) { result.lines.has(line) }
   }
 
-  claim every part in parsed.0.attachments() { result.lines.has(attachment_line(part, path)) }
+  claim every part in whole.attachments() { result.lines.has(attachment_line(part, path)) }
   claim if not parsed.1.is_empty() {
     result.is_malformed and every line in contents.utf8_lossy().lines() { result.lines.has(line) }
   }
@@ -30,7 +31,8 @@ pub fn of(contents: [u8], path: Str) -> Readable {
     if root.headers.get_text(field) is some(value) { lines.push("{field}: {value}") }
   }
 
-  parts = text_parts(root)
+  tree = with_whole_text(root)
+  parts = text_parts(tree)
   for at, part in parts {
     invariant every done in parts[..at] {
       every line in part_lines(done) { lines.has(line) }
@@ -40,7 +42,7 @@ pub fn of(contents: [u8], path: Str) -> Readable {
     lines.append(part_lines(part))
   }
 
-  lines.append(root.attachments().map(part => attachment_line(part, path)))
+  lines.append(tree.attachments().map(part => attachment_line(part, path)))
 
   // Nobody can say which parts of a malformed message matter, so none is left out.
   is_malformed = not problems.is_empty() or parts.any(part => is_garbled(part))
@@ -52,16 +54,36 @@ pub fn of(contents: [u8], path: Str) -> Readable {
   Readable { lines, is_malformed }
 }
 
+// The library cuts whatever looks uuencoded out of plain text, and calls it an attachment. It
+// leaves a part alone if it doesn't know its encoding, so that's what such a part is given.
+fn with_whole_text(part: mime.Part) -> mime.Part {
+  if part.is_multipart {
+    return mime.Part { ..part, parts: part.parts.map(inner => with_whole_text(inner)) }
+  }
+
+  is_cut_up = part.attachments().any(file => file.headers.raw != part.headers.raw)
+  if not is_cut_up { return part }
+  header = concat(["Content-Transfer-Encoding: as-it-stands\n", part.headers.raw])
+  mime.Part { ..part, headers: mime.Headers.parse(header) }
+}
+
 fn attachment_line(part: mime.Part, path: Str) -> Text {
   name = part.headers.file_name() else "with no name"
   "[attachment {name}, {part.headers.content_type()}, in {path}]"
 }
 
-// Base64 that's decoded in spite of its errors is noise, and may have been text all along.
+// Base64 or uuencode that's decoded in spite of its errors is noise, and may have been text all
+// along. The decoder also skips whatever is around a uuencoded block.
 fn is_garbled(part: mime.Part) -> Bool {
-  if part.headers.transfer_encoding() is not :base64 { return false }
+  encoding = part.headers.transfer_encoding()
+  if encoding is not :base64 | :uuencode { return false }
   _ = part.decoded_body_strict() catch _ { return true }
-  false
+  encoding is :uuencode and not is_one_block(part.body.utf8_lossy().trim().lines())
+}
+
+fn is_one_block(lines: [Str]) -> Bool {
+  lines.find_last_where(line => line.starts_with("begin ")) == 0
+    and lines.find_where(line => line.starts_with("end")) == lines.size - 1
 }
 
 // Returns the parts of every plain version, since a list or a virus scanner may add its footer as
