@@ -1,7 +1,7 @@
 # Notes
 
 ## Open questions
-- **Should a quote that's only partly from earlier mail be folded in part?** Folding a quote that has anything new in it, such as an answer typed between its lines, would break rules 1 and 8. So here it's printed whole. That includes one with lines cut from its middle, and one whose "On Monday, Cy wrote:" is inside it, where Apple Mail puts it.
+- **Should a message with no Message-ID that's finished after it was claimed hold the reply back?** That takes a script that writes straight into new/. The finished file is a new message, and nothing ties it to the claim, so it's listed as waiting by itself, and the reply goes out without its last words having been shown. Rule 8 holds for it only if it counts as another conversation. Tying files together by their names would mend that.
 
 ## Rules that must always hold
 1. My reply is never queued, and my close is never made, until I've been shown every message in its conversation, including my cofounder's replies and every close and reopen.
@@ -28,7 +28,7 @@
 - The refusal to write to a closed customer names whoever closed their mail last. Once a reply has gone to them since, it names nobody.
 - A message is shown once its text and the names of its attachments have been printed. Its text is every plain version, and the HTML too if a plain part is blank or missing, or if the HTML has a word that no plain part has. HTML is printed without its formatting, even a strike-through, and is followed by its source if it breaks off. A forwarded message that's attached is only named. Plain text is printed as it stands, even a uuencoded block. A malformed message is printed whole, and so is one whose text is damaged Base64, or is marked as uuencoded and isn't just one sound block. If our copy of a reply has been removed, a line that says so is shown instead.
 - A word is a run of letters or digits, with their accents, compared without case. Link addresses and picture marks don't count, but a title does, and so does whatever follows the last whole tag of HTML that breaks off. HTML that's damaged Base64 is always shown.
-- A quote is folded if its words are one unbroken passage of one message that the same command has already printed, with the same case and punctuation. That message's own quotes and printed header fields count, and so does a malformed message. A draft or a reason doesn't. When I'm held back, all that I've been shown since my claim counts as earlier, whatever its time.
+- A quote is folded if its words are one unbroken passage of one message that the same command has already printed, with the same case and punctuation. That message's own quotes and printed header fields count, and so does a malformed message. A draft or a reason doesn't. A quote that's only partly from earlier mail stays whole. When I'm held back, all that I've been shown since my claim counts as earlier, whatever its time.
 - In comparing a quote, any run of spaces, line breaks and `>` is one gap. A gap makes no difference after a hyphen or a slash, or beside a character that needs no space around it, as in Chinese, Japanese, Korean or Thai. A quote with no words is folded in any message but the first.
 - A reply goes to one address, with no copies: the Reply-To, or else the From, of the customer who has waited longest. A join doesn't change that, and anyone else in the conversation goes on waiting.
 - Our own address is passed over, and mail that gives no other is ours. An address that mail can't be sent to is passed over too, even one with no @. If that leaves none, the message is waiting, even if its From is ours, and `reply` is refused.
