@@ -5,13 +5,13 @@ conversations are closed."""
 import email, glob, hashlib, json, os, subprocess, textwrap, time
 
 MESSAGES, LONGEST, CLOSED = 50_000, 5_000, 8_000
-ENVIRONMENT = {**os.environ, "USER": "ann", "VISUAL": "echo Thanks >>"}
+ENVIRONMENT = {**os.environ, "USER": "ann"}
 
 
-def run(*words, text="", code=0):
+def run(*words, text="", code=0, editor="echo Thanks >>"):
     started = time.monotonic()
     done = subprocess.run([os.environ["PROGRAM"], "mail", *words], input=text, text=True,
-                          stdout=subprocess.PIPE, env=ENVIRONMENT, timeout=120)
+                          stdout=subprocess.PIPE, env={**ENVIRONMENT, "VISUAL": editor}, timeout=120)
     print(f"{words[0]}: {time.monotonic() - started:.1f} s")
     assert done.returncode == code, done.returncode
     return done.stdout
@@ -49,10 +49,27 @@ run("reply", longest, text="k\n", code=1)
 with open("mail/one-reply/drafts/1/reply.txt", "w") as file:
     file.write(log)
 
-assert textwrap.indent(log, "    ") in run("resume", "1", text="s\n")
+# One editor cuts the draft off, and the next fails after changing its last line.
+assert "cut off" in run("resume", "1", text="s\n", code=1, editor=f"truncate -s {len(log) - 5}")
+run("resume", "1", code=1, editor="""sh -c 'sed -i "s/^Line 199999 /Last /" "$0"; false'""")
+assert run("show", longest).endswith(f"--- Older text of draft 1\n{textwrap.indent(log, '    ')}\n")
+with open("mail/one-reply/drafts/1/reply.txt", "w") as file:
+    file.write(log)
+
+# This editor archives the whole conversation, which is then moved back.
+os.mkdir("archive")
+with open("archive.sh", "w") as file:
+    file.write(f"mv mail/new/* $(seq -f mail/cur/%g.host:2,S 0 {LONGEST - 1}) archive")
+
+assert textwrap.indent(log, "    ") in run("resume", "1", text="s\n", editor="sh archive.sh")
 [queued] = glob.glob("mail/outbox/*.eml")
 with open(queued) as file:
-    assert email.message_from_file(file).get_payload(decode=True).decode().startswith(log)
+    reply = email.message_from_file(file)
+    assert reply.get_payload(decode=True).decode().startswith(log) and reply["In-Reply-To"] == "<0@a>"
+
+assert len(os.listdir("archive")) == LONGEST + 4
+for name in os.listdir("archive"):
+    os.rename(f"archive/{name}", f"mail/cur/{name}")
 
 assert len(run("list").splitlines()[1:]) == len(rows) - 1
 
