@@ -167,6 +167,19 @@ test "a damaged ledger is reported and isn't replaced, and mail is still deliver
   })
 }
 
+test "a ledger whose count can't go any higher is reported as damaged" with scenarios {
+  with_folder(() => {
+    (file, id) = ("mail/one-reply/ledger.json", deliver("refund"))
+    answer("ann", "reply {id}")
+    expect run_command("mail reopen {id} --as ann").exit_code == 0
+    (count, value) = each((`"last_turn":`, 1), (`"place":`, 1), (`"place":`, 2))
+    damaged = (read_file(file) else "").replace("{count}{value}", "{count}{Int.max_value()}")
+    write_file(file, damaged)
+    result = run_command("TYPED=Hi mail reply {id} --as bob", input: "s\n")
+    expect result.stderr.contains("ledger.json is damaged") and read_file(file) == damaged
+  })
+}
+
 test "list has a line for each conversation" with scenarios {
   with_folder(() => {
     expect run_command("mail list") == CommandResult { stdout: "Nobody is waiting.\n" }
