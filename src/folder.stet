@@ -70,9 +70,15 @@ fn share_new_files(top: Path) {
 }
 
 fn load(top: Path) -> Ledger {
-  json.decode_saved<Ledger>(io.read(ledger_file(top))) catch json.Error(problem) {
+  ledger = json.decode_saved<Ledger>(io.read(ledger_file(top))) catch json.Error(problem) {
     fail refuse("{ledger_file(top).display()} is damaged: {problem}")
   }
+
+  if not ledger.has_sound_counts() {
+    fail refuse("{ledger_file(top).display()} is damaged: a count is out of range")
+  }
+
+  ledger
 }
 
 fn save(locked: FolderLock, ledger: Ledger) {

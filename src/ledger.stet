@@ -128,6 +128,15 @@ pub fn Ledger.messages(self) -> List<Message> {
   @replies.map(reply => reply.as_message()) + @marks.map(mark => mark.as_message())
 }
 
+// Only damage can take a count this far, where adding to it could overflow.
+const max_count = 1 << 62
+
+pub fn Ledger.has_sound_counts(self) -> Bool {
+  -max_count <= @last_turn <= max_count
+    and @replies.all(reply => reply.place <= max_count)
+    and @marks.all(mark => mark.action.place <= max_count)
+}
+
 // Returns the place of an action that comes after all the others.
 pub fn Ledger.next_place(self) -> Int {
   claim every reply in @replies { reply.place < result }
