@@ -1,8 +1,5 @@
 # Notes
 
-## Open questions
-- **Should a message with no Message-ID that's finished after it was claimed hold the reply back?** That takes a script that writes straight into new/. The finished file is a new message, and nothing ties it to the claim, so it's listed as waiting by itself, and the reply goes out without its last words having been shown. Rule 8 holds for it only if it counts as another conversation. Tying files together by their names would mend that.
-
 ## Rules that must always hold
 1. My reply is never queued, and my close is never made, until I've been shown every message in its conversation, including my cofounder's replies and every close and reopen.
 2. While I'm answering or closing a conversation, nobody else can start to or reopen it, and nobody answers it afterward by accident.
