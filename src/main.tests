@@ -90,8 +90,9 @@ fn prompts(founder: HostProcess) -> Int {
 }
 
 // Starts a command that opens the editor, types the text there, and leaves it at its prompt.
-fn begin(name: Str, command: Str, text: Str) -> HostProcess {
-  founder = start_command("USER={name} TYPED='{text}' mail {command}")
+// `settings` are more variables for fake_editor.
+fn begin(name: Str, command: Str, text: Str, settings: Str = "") -> HostProcess {
+  founder = start_command("USER={name} TYPED='{text}' {settings} mail {command}")
   expect becomes_true(5s, () => prompts(founder) == 1)
   founder
 }
@@ -104,8 +105,12 @@ fn choose(founder: HostProcess, choice: Str) -> Text {
   founder.stdout()[printed..] + founder.stderr()
 }
 
+const ledger_path = "mail/one-reply/ledger.json"
+
+fn draft_path(number: Int) -> Text { "mail/one-reply/drafts/{number}/reply.txt" }
+
 fn draft_text(number: Int) -> Text? {
-  draft_file.reply_in(try read_file("mail/one-reply/drafts/{number}/reply.txt")).utf8_lossy()
+  draft_file.reply_in(try read_file(draft_path(number))).utf8_lossy()
 }
 
 // Returns each queued reply's recipient and text.
@@ -160,23 +165,23 @@ test "a folder has to be set up, with one usable address" with scenarios {
 
 test "a damaged ledger is reported and isn't replaced, and mail is still delivered" with scenarios {
   with_folder(() => {
-    write_file("mail/one-reply/ledger.json", "[")
+    write_file(ledger_path, "[")
     expect run_command("mail init help@shop.test").stderr.contains("ledger.json is damaged")
-    expect read_file("mail/one-reply/ledger.json") == "["
+    expect read_file(ledger_path) == "["
     expect run_command("mail deliver", input: "Subject: Hi\n") == CommandResult {}
   })
 }
 
 test "a ledger whose count can't go any higher is reported as damaged" with scenarios {
   with_folder(() => {
-    (file, id) = ("mail/one-reply/ledger.json", deliver("refund"))
+    id = deliver("refund")
     answer("ann", "reply {id}")
     expect run_command("mail reopen {id} --as ann").exit_code == 0
     (count, value) = each((`"last_turn":`, 1), (`"place":`, 1), (`"place":`, 2))
-    damaged = (read_file(file) else "").replace("{count}{value}", "{count}{Int.max_value()}")
-    write_file(file, damaged)
+    damaged = (read_file(ledger_path) else "").replace("{count}{value}", "{count}{Int.max_value()}")
+    write_file(ledger_path, damaged)
     result = run_command("TYPED=Hi mail reply {id} --as bob", input: "s\n")
-    expect result.stderr.contains("ledger.json is damaged") and read_file(file) == damaged
+    expect result.stderr.contains("ledger.json is damaged") and read_file(ledger_path) == damaged
   })
 }
 
@@ -331,7 +336,7 @@ test "the conversation is on the screen and in the editor, and editing again kee
     expect choose(ann, "") == "Reply to cy@a.test: [s]end, [e]dit or [k]eep as a draft? "
     _ = choose(ann, "e")
     expect draft_text(1) == "Yes\n\nYes"
-    expect read_file("mail/one-reply/drafts/1/reply.txt")?.count("#|     The text of refund.") == 1
+    expect read_file(draft_path(1))?.count("#|     The text of refund.") == 1
   })
 }
 
@@ -591,7 +596,7 @@ test "a draft that's empty or isn't UTF-8 is left for its author to mend" with s
   with_folder(() => {
     ann = begin("ann", "reply {deliver("refund")}", "")
     expect choose(ann, "s").starts_with("The draft is empty.")
-    write_file("mail/one-reply/drafts/1/reply.txt", [0xe9])
+    write_file(draft_path(1), [0xe9])
     expect choose(ann, "s").starts_with("The draft isn't in UTF-8.") and outbox().is_empty()
   })
 }
@@ -599,7 +604,7 @@ test "a draft that's empty or isn't UTF-8 is left for its author to mend" with s
 test "a draft with only invisible characters isn't queued" with scenarios {
   with_folder(() => {
     ann = begin("ann", "reply {deliver("refund")}", "")
-    write_file("mail/one-reply/drafts/1/reply.txt", each("\u{feff}\n\n", "\u{a0}"))
+    write_file(draft_path(1), each("\u{feff}\n\n", "\u{a0}"))
     expect choose(ann, "s").starts_with("The draft is empty.") and outbox().is_empty()
   })
 }
@@ -643,8 +648,7 @@ test "a draft outlives another's answer, but only goes out with --again" with sc
 
 // Makes everything that the ledger records look as if a clock that was far ahead had dated it.
 fn date_ledger_ahead() {
-  file = "mail/one-reply/ledger.json"
-  write_file(file, (read_file(file) else "").replace(`"2027-03-`, `"2099-03-`))
+  write_file(ledger_path, (read_file(ledger_path) else "").replace(`"2027-03-`, `"2099-03-`))
 }
 
 test "a conversation is answered by whoever replied last, even if the clock has gone back"
@@ -729,7 +733,7 @@ test "a claim still covers a conversation whose linking message has been moved a
 test "a draft that the ledger has lost isn't sent to another customer" with scenarios {
   with_folder(() => {
     _ = choose(begin("ann", "reply {deliver("refund")}", "Cy, your code is 1234"), "k")
-    remove_file("mail/one-reply/ledger.json")
+    remove_file(ledger_path)
     expect run_command("mail init help@shop.test") == CommandResult {}
     _ = choose(begin("bob", "reply {deliver("login", sender: "di@b.test")}", "Try again"), "s")
     expect outbox() == ["di@b.test: Try again"] and draft_text(1) == "Cy, your code is 1234"
@@ -761,7 +765,7 @@ fn interrupt_editor(left: Str?) {
   bob = start_command("STAYS_OPEN=1 mail resume 1 --as bob")
   wait(5s)
   main_host().run_function(() => {
-    file: Path = "mail/one-reply/drafts/1/reply.txt"
+    file = system.any_path(draft_path(1))
     if left is some(contents) { io.save(file, contents) } else { io.remove(file) }
   })
 
@@ -773,7 +777,7 @@ fn interrupt_editor(left: Str?) {
 fn finish_editor(left: Str) -> Text {
   bob = start_command("STAYS_OPEN=1 mail resume 1 --as bob")
   wait(5s)
-  write_file(first_draft, left)
+  write_file(draft_path(1), left)
   wait(1h)
   choose(bob, "k")
 }
@@ -822,7 +826,7 @@ const refund_terms = "We will refund you only if the item is unused."
 test "half a reply isn't queued, and the draft is still kept whole" with scenarios {
   with_folder(() => {
     _ = choose(begin("ann", "reply {deliver("refund")}", refund_terms), "k")
-    ann = begin_with_failing_editor("resume 1", "SAVES_ONLY=18 ZEROS={each(0, 28)}")
+    ann = begin("ann", "resume 1", "", "EDITOR_FAILS=1 SAVES_ONLY=18 ZEROS={each(0, 28)}")
     printed = choose(ann, "s")
     expect outbox() == []
     expect printed.contains("cut off") and prompts(ann) == 2
@@ -835,7 +839,7 @@ test "whoever replies is shown the other drafts whole, even one that was cut off
   with_folder(() => {
     (id, joins_late) = (deliver("refund"), each(false, true))
     _ = choose(begin("ann", "reply {id}", refund_terms), "k")
-    _ = choose(begin_with_failing_editor("resume 1", "SAVES_ONLY=18"), "k")
+    _ = choose(begin("ann", "resume 1", "", "EDITOR_FAILS=1 SAVES_ONLY=18"), "k")
     expect draft_text(1) == "We will refund you"
 
     bob = begin("bob", "reply {if joins_late { deliver("login") } else { id }}", "From Bob")
@@ -846,25 +850,18 @@ test "whoever replies is shown the other drafts whole, even one that was cut off
     }
 
     expect bob.stdout().contains("not sent, kept\n    {refund_terms}\n")
-    expect read_file("mail/one-reply/drafts/3/reply.txt")?.contains(refund_terms) == true
+    expect read_file(draft_path(3))?.contains(refund_terms) == true
   })
-}
-
-// Starts a command whose editor fails, and leaves it at its prompt.
-fn begin_with_failing_editor(command: Str, settings: Str = "") -> HostProcess {
-  founder = start_command("USER=ann EDITOR_FAILS=1 {settings} mail {command}")
-  expect becomes_true(5s, () => prompts(founder) == 1)
-  founder
 }
 
 test "wherever a save is cut off, only the whole reply is ever queued" with scenarios {
   with_folder(() => {
     text = "Sí,\nif new."
     _ = choose(begin("ann", "reply {deliver("refund")}", text), "k")
-    ann = begin_with_failing_editor("resume 1")
+    ann = begin("ann", "resume 1", "", "EDITOR_FAILS=1")
 
     // The last of these cuts are in the conversation that's below the text.
-    (file, size) = ("mail/one-reply/drafts/1/reply.txt", each(0..text.size + 6))
+    (file, size) = (draft_path(1), each(0..text.size + 6))
     start = (read_file(file) else "").bytes[..size]
     write_file(file, concat([start, each("", "\0\0\0")]))
     printed = choose(ann, "s")
@@ -881,10 +878,10 @@ test "a save that ends in zeros isn't queued, even if its text is new" with scen
   with_folder(() => {
     keep_a_draft()
     command: Text = each("resume 1", "reply {deliver("login")}")
-    ann = begin_with_failing_editor(command)
+    ann = begin("ann", command, "", "EDITOR_FAILS=1")
     number = if command == "resume 1" { 1 } else { 2 }
     text = each("On its way, unless", "It's on", "\n\n#| Write\n")
-    write_file("mail/one-reply/drafts/{number}/reply.txt", "{text}\0\0\0")
+    write_file(draft_path(number), "{text}\0\0\0")
     expect choose(ann, "s").contains("cut off") and outbox() == []
   })
 }
@@ -892,8 +889,9 @@ test "a save that ends in zeros isn't queued, even if its text is new" with scen
 test "what a failed editor saved whole is queued only once an edit has ended well" with scenarios {
   with_folder(() => {
     keep_a_draft()
-    (ann, text) = (begin_with_failing_editor("resume 1"), each("On", "On its way", "Sent\n#"))
-    write_file("mail/one-reply/drafts/1/reply.txt", "{text}\n\n#| Write to cy@a.test above.\n")
+    (ann, text) =
+      (begin("ann", "resume 1", "", "EDITOR_FAILS=1"), each("On", "On its way", "Sent\n#"))
+    write_file(draft_path(1), "{text}\n\n#| Write to cy@a.test above.\n")
     for _ in 0..2 {
       expect choose(ann, "s").contains("edit again") and choose(ann, "s").contains("edit again")
       expect outbox() == [] and states() == ["claimed by ann: refund"]
@@ -909,8 +907,8 @@ test "what a failed editor saved whole is queued only once an edit has ended wel
 test "after the editor has failed on a new draft, whatever it left has to be edited again"
     with scenarios {
   with_folder(() => {
-    ann = begin_with_failing_editor("reply {deliver("refund")}")
-    write_file("mail/one-reply/drafts/1/reply.txt", "Sí, we will".bytes[..each(0, 2, 7)])
+    ann = begin("ann", "reply {deliver("refund")}", "", "EDITOR_FAILS=1")
+    write_file(draft_path(1), "Sí, we will".bytes[..each(0, 2, 7)])
     printed = choose(ann, "s")
     expect printed.contains("edit again") and not printed.contains("cut off")
     expect outbox() == [] and states() == ["claimed by ann: refund"]
@@ -920,7 +918,7 @@ test "after the editor has failed on a new draft, whatever it left has to be edi
 test "an edit that ended well doesn't excuse a later one that fails" with scenarios {
   with_folder(() => {
     mend_editor()
-    ann = begin_with_failing_editor("reply {deliver("refund")}", "TYPED=Yes")
+    ann = begin("ann", "reply {deliver("refund")}", "Yes", "EDITOR_FAILS=1")
     remove_file("mail/editor-is-mended")
     _ = choose(ann, "e")
     expect choose(ann, "s").contains("edit again") and outbox() == []
@@ -942,20 +940,18 @@ fn older_texts(id: Str) -> List<Text> {
   sections[1..].map(text => text.trim().replace("\n    ", "\n"))
 }
 
-const first_draft = "mail/one-reply/drafts/1/reply.txt"
-
 test "the text from before a failed edit is shown until an edit ends well, and isn't sent"
     with scenarios {
   with_folder(() => {
     id = deliver("refund")
     _ = choose(begin("ann", "reply {id}", refund_terms), "k")
-    ann = begin_with_failing_editor("resume 1")
-    write_file(first_draft, "Hi. We")
+    ann = begin("ann", "resume 1", "", "EDITOR_FAILS=1")
+    write_file(draft_path(1), "Hi. We")
     for mends in [false, true] {
       expect older_texts(id) == [refund_terms]
       if mends { mend_editor() }
       _ = choose(ann, "e")
-      expect read_file(first_draft)
+      expect read_file(draft_path(1))
           ?.contains("#| --- Older text of draft 1\n#|     {refund_terms}\n")
         == true
     }
@@ -981,7 +977,7 @@ test "whatever editors do, no text is lost until an edit ends well, and no faile
       failing = if ending is :exits_1 { "EDITOR_FAILS=1" } else { "" }
       bob = start_command("STAYS_OPEN=1 {failing} mail resume 1 --as bob")
       wait(5s)
-      file = read_file(first_draft) else panic("the editor was given a file")
+      file = read_file(draft_path(1)) else panic("the editor was given a file")
       for lost in older.filter(earlier => not text.contains(earlier)) {
         expect file.contains(lost.lines().map(line => "#|     {line}".trim_end() + "\n").join(""))
       }
@@ -994,7 +990,7 @@ test "whatever editors do, no text is lost until an edit ends well, and no faile
         :cleared => ""
       }
 
-      write_file(first_draft, if save is :start(_) { left } else { left + file[text.size..] })
+      write_file(draft_path(1), if save is :start(_) { left } else { left + file[text.size..] })
       is_whole_lines = "{text}\n".starts_with("{left}\n") or left.ends_with("\n")
       is_cut_off = save is :start(_) and not text.is_empty() and not is_whole_lines
       has_failed = is_cut_off or ending is not :exits_0
@@ -1034,37 +1030,53 @@ fn headings(printed: Str) -> List<Text> {
   printed.lines().filter_map(line => "{(try line.strip_prefix("--- ")).cut(',').0}")
 }
 
-// Returns a reply as the ledger recorded it before there were closes and reopens.
-fn old_reply(key: Str, number: Int, references: Str, to: Str, answered: Str) -> Text {
+// Returns the JSON of a folder's first, second or third reply. `fields` are those that depend on
+// the test, or on the version that saved it.
+fn saved_reply(
+  number: Int,
+  key: Str,
+  author: Str,
+  fields: Str,
+  to: Str = "cy@a.test",
+  references: Str = `"a@t"`,
+) -> Text {
   """
-    \{"key":"{key}","author":"bob","queued":"2027-01-05T10:0{number}:00Z",
+    \{"key":"{key}","author":"{author}","queued":"2027-01-05T10:0{number}:00Z",
     "id":"r{number}@shop.test","references":[{references}],"to":"{to}","subject":"Re: Refund",
-    "answered":["{answered}"],"follows":"{answered}"}
+    {fields}}
     """
 }
 
-// Makes a folder of that time, in which Bob has answered Cy, and perhaps Di.
+// The JSON is spelled out, so that it stays as it was saved even if the program's types change.
+fn write_ledger(last_turn: Int, drafts: Str, replies: [Text]) {
+  ledger = """
+    \{"name":"Shop","address":"help@shop.test","last_turn":{last_turn},"drafts":[{drafts}],
+    "replies":[{replies.join(",")}]}
+    """
+  write_file(ledger_path, ledger)
+}
+
+// The fields of a reply that answers just the message with this key.
+fn answering(key: Str) -> Text { "\"answered\":[\"{key}\"],\"follows\":\"{key}\"" }
+
+// Makes a folder from before there were closes and reopens, in which Bob has answered Cy, and
+// perhaps Di.
 fn write_old_folder(has_di: Bool) {
   (cy, di) = ("c829d0769f5e4cb8c9a73898d3052cd1", "42b003a574c0c2f6a89f72128db1ec8f")
   var replies: List<Text> = [
-    old_reply("82f3e9c695dc6b8d1b11818d5701919e", 1, `"a@t"`, "cy@a.test", cy),
+    saved_reply(1, "82f3e9c695dc6b8d1b11818d5701919e", "bob", answering(cy)),
   ]
   write_file("mail/new/1", question)
   if has_di {
-    replies.push(old_reply("db77fd01af957221a4989b64b3770a83", 2, `"a@t","b@t"`, "di@b.test", di))
+    key = "db77fd01af957221a4989b64b3770a83"
+    replies.push(saved_reply(2, key, "bob", answering(di), "di@b.test", `"a@t","b@t"`))
     write_file(
       "mail/new/2",
       "From: di@b.test\nSubject: Re: Refund\nMessage-ID: <b@t>\nReferences: <a@t>\n\nAnd can I?\n",
     )
   }
 
-  write_file(
-    "mail/one-reply/ledger.json",
-    """
-      \{"name":"Shop","address":"help@shop.test","last_turn":{replies.size},"drafts":[],
-      "replies":[{replies.join(",")}]}
-      """,
-  )
+  write_ledger(last_turn: replies.size, drafts: "", replies: replies)
 }
 
 const no_such_customer = refused("this conversation has no such customer")
@@ -1215,7 +1227,7 @@ fn own_files() -> (List<Text>, List<Text>) {
 
 fn no_close_is_left() -> Bool {
   not own_files().0.any(name => name.starts_with("closing"))
-    and json.decode_saved<Ledger>(read_file("mail/one-reply/ledger.json") else "").drafts
+    and json.decode_saved<Ledger>(read_file(ledger_path) else "").drafts
       .all(draft => not draft.is_close)
 }
 
@@ -1611,7 +1623,7 @@ test "a claim that the ledger has lost isn't taken for a new one" with scenarios
   with_folder(() => {
     (lost, new) = (each(Turn.all), each(Turn.all))
     ann = lost.begin("ann", deliver("refund"))
-    remove_file("mail/one-reply/ledger.json")
+    remove_file(ledger_path)
     expect run_command("mail init help@shop.test") == CommandResult {}
     _ = new.begin("bob", deliver("login", sender: "di@b.test"))
     expect lost.confirm(ann).contains("is no longer in the ledger") and outbox().is_empty()
@@ -1732,7 +1744,7 @@ test "the sender never sees a reply that the last check holds back, however long
   with_folder(() => {
     ann = begin("ann", "reply {deliver("refund")}", "")
     text = "On its way, with our apologies.\n".repeat(each(1, 2500)).trim_end()[..]
-    write_file("mail/one-reply/drafts/1/reply.txt", text)
+    write_file(draft_path(1), text)
     operation = each(1..=operations)
     (_, visible) = sim.pause_at_file_operation(
       operation,
@@ -1828,7 +1840,7 @@ fn expect_both_finished(ann: HostProcess, command: OtherCommand, other: HostProc
   shown = run_command("mail show {login_id}").stdout
   drafts = if command is :discard { 0 } else { 1 }
   expect shown.count("--- Draft") == drafts and shown.count("Try again") == drafts
-  expect read_file("mail/one-reply/ledger.json")?.contains("Our shop") == (command is :init)
+  expect read_file(ledger_path)?.contains("Our shop") == (command is :init)
 }
 
 test "whatever fails in another command, no draft is lost but the one that's discarded"
@@ -1862,7 +1874,7 @@ test "whatever fails in the recovery from a crash, a reply is queued once or is 
     ann = begin("ann", "resume 1", "")
     operation = 6 * each(1..=operations / 6)  // Points that are closer leave much the same files.
     _ = sim.pause_at_file_operation(operation, 1m, () => choose(ann, "s"), _ => ann.signal(:kill))
-    saved = json.decode_saved<Ledger>(read_file("mail/one-reply/ledger.json") else "")
+    saved = json.decode_saved<Ledger>(read_file(ledger_path) else "")
     if saved.queuing is none { return }
 
     // The ledger says that a reply is on its way, so the next command has to settle it.
@@ -1893,12 +1905,12 @@ test "whatever fails, a message is delivered whole or not at all" with scenarios
 test "every command waits for a script that holds the folder's lock" with scenarios {
   with_folder(() => {
     keep_two_drafts()
-    (command, ledger) = (each(OtherCommand.all), read_file("mail/one-reply/ledger.json"))
+    (command, ledger) = (each(OtherCommand.all), read_file(ledger_path))
     (other, delivery) = main_host().run_function(() => {
       _lock = io.lock("mail/")
       started = (command.start(), start_command("mail deliver", piped_input: late_mail.bytes))
       expect started.0.wait_for_exit(5s) is none and started.0.stdout() == ""
-      expect read_file("mail/one-reply/ledger.json") == ledger and files_in("new").size == 2
+      expect read_file(ledger_path) == ledger and files_in("new").size == 2
       started
     })
 
@@ -2000,7 +2012,7 @@ test "a kill at any point of a close or a reopen leaves all of it or nothing" wi
   set_time_limit(300s)
   with_folder(() => {
     (marking, operation) = (each(Marking.all), each(1..=operations))
-    (command, before) = (marking.prepare(), read_file("mail/one-reply/ledger.json"))
+    (command, before) = (marking.prepare(), read_file(ledger_path))
     bob = start_command("mail {command}", piped_input: "y\n".bytes)
     (_, killed) = sim.pause_at_file_operation(
       operation,
@@ -2011,7 +2023,7 @@ test "a kill at any point of a close or a reopen leaves all of it or nothing" wi
     if operation == operations { expect killed is none }
     if operation == 1 { expect killed is not none }
     if not marking.has_happened(command) {
-      expect killed is not none and read_file("mail/one-reply/ledger.json") == before
+      expect killed is not none and read_file(ledger_path) == before
     }
   })
 }
@@ -2106,8 +2118,6 @@ test "a reply isn't queued if new mail can't be printed" with scenarios {
   })
 }
 
-// A model of the spec, which calls none of the program's rules. Mail is about one of a few topics,
-// and a message that names two topics makes them one conversation.
 // The key and the author of each reply in the threads below.
 const own_replies: List<(Text, Text)> = [
   ("fde46a3d985f53a8a5007fad0ee64736", "ann"),
@@ -2123,20 +2133,10 @@ fn write_own_thread(texts: [Str], drafts: Str = "") {
   for at, text in texts {
     (key, author) = own_replies[at]
     write_file("mail/one-reply/sent/{key}.eml", "{own_header}{text}\n")
-    replies.push("""
-      \{"key":"{key}","author":"{author}","queued":"2027-01-05T10:0{at + 1}:00Z",
-      "id":"r{at + 1}@shop.test","references":["a@t"],"to":"cy@a.test","subject":"Re: Refund",
-      "answered":[],"place":{at + 1}}
-      """)
+    replies.push(saved_reply(at + 1, key, author, "\"answered\":[],\"place\":{at + 1}"))
   }
 
-  write_file(
-    "mail/one-reply/ledger.json",
-    """
-      \{"name":"Shop","address":"help@shop.test","last_turn":4,"drafts":[{drafts}],
-      "replies":[{replies.join(",")}]}
-      """,
-  )
+  write_ledger(4, drafts, replies)
 }
 
 fn indent(text: Str) -> Text {
@@ -2224,7 +2224,7 @@ test "a draft's quote isn't folded" with scenarios {
   with_folder(() => {
     text = "One more thing.\n{refund_quote}\n"
     write_own_thread([refund, "{went_out}{refund_quote}"], own_draft)
-    write_file("mail/one-reply/drafts/4/reply.txt", text)
+    write_file(draft_path(4), text)
     kept = "--- Draft 4 by ann to cy@a.test, not sent, kept\n{indent(text)}\n"
     expect_shown(own_thread([refund, "{went_out}[4 quoted lines]"]) + kept)
   })
@@ -2253,7 +2253,7 @@ test "reply, resume and close fold quotes, and so does the editor's copy" with s
     printed = begin("ann", each("reply {id}", "resume 1", "close {id}"), "").stdout()
     expect printed.contains(folded_refund) and not printed.contains("> ")
 
-    file = read_file("mail/one-reply/drafts/1/reply.txt") else panic("the draft is kept")
+    file = read_file(draft_path(1)) else panic("the draft is kept")
     expect file.contains("#|     [4 quoted lines]\n") and not file.contains("> ")
   })
 }
@@ -2360,7 +2360,7 @@ const own_draft = """
 // Makes a thread of one reply and a kept draft, whose editor left this in its file.
 fn write_own_draft(file: Str) {
   write_own_thread(["Hello Cy."], own_draft)
-  write_file("mail/one-reply/drafts/4/reply.txt", file)
+  write_file(draft_path(4), file)
 }
 
 // Returns what's printed of that thread, if the draft is printed with this text.
@@ -2416,17 +2416,15 @@ fn begin_beside_private_notes() -> (HostProcess, Text) {
   _ = choose(begin("ann", "close {id} --why 'Looks like fraud'", ""), "y")
   _ = follow_up("again", "vim: ff=mac")
   ann = begin("ann", "reply {id}", "")
-  file = read_file(second_draft) else panic("the editor was given a file")
+  file = read_file(draft_path(2)) else panic("the editor was given a file")
   for text in ["Looks like fraud", "Bob would refuse", "vim: ff=mac"] { expect file.contains(text) }
   (ann, "We are looking into it.{file}")
 }
 
-const second_draft = "mail/one-reply/drafts/2/reply.txt"
-
 test "only the founder's words are sent, however the editor ends its lines" with scenarios {
   with_folder(() => {
     (ann, file) = begin_beside_private_notes()
-    write_file(second_draft, "Hello Cy,\n{file}".replace("\n", each("\r", "\r\n", "\n")))
+    write_file(draft_path(2), "Hello Cy,\n{file}".replace("\n", each("\r", "\r\n", "\n")))
     expect choose(ann, "s") == queued
     expect outbox() == ["cy@a.test: Hello Cy,\nWe are looking into it."]
   })
@@ -2436,16 +2434,18 @@ test "a file that was reflowed isn't sent, and its claim and draft are kept" wit
   with_folder(() => {
     (ann, file) = begin_beside_private_notes()
     reflowed = file.words().list().chunks(12).map(line => line.join(" ")).join("\n")
-    write_file(second_draft, reflowed)
+    write_file(draft_path(2), reflowed)
     expect choose(ann, "s").contains("has #| after its first word") and outbox().is_empty()
-    expect states() == ["claimed by ann: again"] and read_file(second_draft) == reflowed
+    expect states() == ["claimed by ann: again"] and read_file(draft_path(2)) == reflowed
 
-    write_file(second_draft, "Use this:\n  #| echo: false\nor a#|b")
+    write_file(draft_path(2), "Use this:\n  #| echo: false\nor a#|b")
     expect choose(ann, "s") == queued
     expect outbox() == ["cy@a.test: Use this:\n  #| echo: false\nor a#|b"]
   })
 }
 
+// A model of the spec, which calls none of the program's rules. Mail is about one of a few topics,
+// and a message that names two topics makes them one conversation.
 type Topic = a | b | c
 type Founder = ann | bob
 type Sender = cy | di | robot
