@@ -6,12 +6,14 @@ import system
 import tasks
 import extra/mime
 import server/scenarios {
-  CommandResult, HostProcess, becomes_true, start_command, main_host, power_loss, read_file,
-  remove_file, run_command, wait, write_file,
+  CommandResult, HostProcess, becomes_true, main_host, power_loss, read_file, remove_file,
+  run_command, start_command, wait, write_file,
 }
 import ./draft_file
 import ./ledger { Ledger }
 import ./message
+
+// ---- The machine
 
 // Stands in for the editor. It adds the text in TYPED to the file, and fails if EDITOR_FAILS is
 // set and it hasn't been mended. With SAVES_ONLY, it leaves just that many bytes in the file, and
@@ -32,18 +34,12 @@ fn fake_editor() -> u8 {
   if Env.get("EDITOR_FAILS") is none or is_mended { 0 } else { 1 }
 }
 
-fn mend_editor() { write_file("mail/editor-is-mended", "") }
-
 // Runs a test on a machine where the folder "mail" has been set up.
 fn with_folder(scene: fn()) {
   scenarios.run(main, autostart: false, other_programs: _ => fake_editor(), () => {
     expect run_command("mail init 'Shop <help@shop.test>'") == CommandResult {}
     scene()
   })
-}
-
-fn refused(reason: Str) -> CommandResult {
-  CommandResult { exit_code: 1, stderr: "one-reply: {reason}\n" }
 }
 
 // Returns the contents of the files in one of the Maildir's folders, in order of name.
@@ -53,6 +49,25 @@ fn files_in(folder: Str, suffix: Str = "") -> List<Text> {
     .filter(path => path.starts_with("mail/{folder}/") and path.ends_with(suffix))
     .filter_map(path => read_file(path))
 }
+
+const ledger_path = "mail/one-reply/ledger.json"
+
+// Returns all that's in the program's own folder.
+fn own_files() -> (List<Text>, List<Text>) {
+  names = main_host().run_function(() => {
+    io.list_names("mail/one-reply") + io.list_names("mail/one-reply/drafts")
+  })
+
+  (names.sorted(), files_in("one-reply"))
+}
+
+fn no_close_is_left() -> Bool {
+  not own_files().0.any(name => name.starts_with("closing"))
+    and json.decode_saved<Ledger>(read_file(ledger_path) else "").drafts
+      .all(draft => not draft.is_close)
+}
+
+// ---- Mail
 
 // Delivers a message as a script would, with no lock, and returns its handle. Its name is also its
 // ID, its subject and part of its text. `parents` are the names of the messages that it follows.
@@ -73,15 +88,42 @@ fn deliver(name: Str, parents: [Str] = [], sender: Str = "cy@a.test", fields: St
 
 const automatic = "Auto-Submitted: auto-replied\n"
 
-// Returns each listed conversation's state and subject.
-fn states(options: Str = "--all") -> List<Text> {
-  listed = run_command("mail list {options}")
-  expect listed.exit_code == 0
-  listed.stdout.lines()[1..].map(line => {
-    cells = line.split_text("  ").map(cell => cell.trim()).filter(cell => not cell.is_empty())
-    "{cells[1]}: {cells[5]}"
-  })
+// Delivers a message with this text, in the conversation of the message "refund".
+fn follow_up(name: Str, text: Str, fields: Str = "") -> Text {
+  deliver(name, ["refund"], fields: "{fields}\n{text}")
 }
+
+const question = "From: cy@a.test\nSubject: Refund\nMessage-ID: <a@t>\n\nCan I have one?\n"
+const login = "From: di@b.test\nSubject: login\n\nI can't log in"
+const login_id = message.key_of_file("login", login.size)
+const late_mail = "From: cy@a.test\nSubject: stop\nReferences: <refund@test>\n\nCancel that"
+
+// Returns a long text in which every word is different, and the words.
+fn long_text(lines: Int, words_per_line: Int) -> (Text, List<Text>) {
+  words = List.filled_by(lines * words_per_line, n => "w{n}")
+  (words.chunks(words_per_line).map(line => line.join(" ")).join("\n"), words)
+}
+
+// Returns the words of a long text that were printed, in order.
+fn long_words_in(printed: Str) -> List<Text> {
+  printed.words().filter(word => word.strip_prefix("w")?.to_u64() is not none).map(word => "{word}")
+}
+
+// These move a message out of the folder and back, which keeps its time.
+fn archive(name: Str) {
+  main_host().run_function(() => io.rename("mail/new/{name}", "mail/{name}"))
+}
+
+fn restore(name: Str) {
+  main_host().run_function(() => io.rename("mail/{name}", "mail/new/{name}"))
+}
+
+// Makes everything that the ledger records look as if a clock that was far ahead had dated it.
+fn date_ledger_ahead() {
+  write_file(ledger_path, (read_file(ledger_path) else "").replace(`"2027-03-`, `"2099-03-`))
+}
+
+// ---- Founders
 
 const close_prompt = "Close this conversation? [y]es or [n]o: "
 
@@ -105,12 +147,83 @@ fn choose(founder: HostProcess, choice: Str) -> Text {
   founder.stdout()[printed..] + founder.stderr()
 }
 
-const ledger_path = "mail/one-reply/ledger.json"
+fn answer(name: Str, command: Str) {
+  expect run_command("TYPED=Done mail {command} --as {name}", input: "s\n").exit_code == 0
+}
+
+// Starts a close, and leaves it at its prompt.
+fn begin_close(name: Str, id: Str) -> HostProcess { begin(name, "close {id}", "") }
+
+fn close_as(name: Str, id: Str) { expect choose(begin_close(name, id), "y") == "Closed.\n" }
+
+// Leaves Ann's draft 1 kept, so that `resume` can be run from start to end with its input piped.
+fn keep_a_draft() {
+  _ = choose(begin("ann", "reply {deliver("refund")}", "On its way"), "k")
+}
+
+// Leaves Ann's draft 1 kept, and Bob's draft 2 in another conversation.
+fn keep_two_drafts() {
+  keep_a_draft()
+  write_file("mail/new/login", login)
+  _ = choose(begin("bob", "reply {login_id}", "Try again"), "k")
+}
+
+type Turn = reply | close
+
+fn Turn.begin(self, name: Str, id: Str) -> HostProcess {
+  begin(name, "{@name} {id}", "From {name}")
+}
+
+fn Turn.state(self) -> Text {
+  if self is :close { "closed" } else { "answered" }
+}
+
+fn Turn.confirm(self, founder: HostProcess) -> Text {
+  choose(founder, if self is :close { "y" } else { "s" })
+}
+
+// ---- What commands print and save
+
+fn refused(reason: Str) -> CommandResult {
+  CommandResult { exit_code: 1, stderr: "one-reply: {reason}\n" }
+}
+
+const queued = "Queued the reply to cy@a.test.\n"
+
+fn reopened(address: Str) -> CommandResult { CommandResult { stdout: "Reopened {address}.\n" } }
+
+const nobody_waiting = refused("nobody in this conversation is waiting")
+
+// Returns each listed conversation's state and subject.
+fn states(options: Str = "--all") -> List<Text> {
+  listed = run_command("mail list {options}")
+  expect listed.exit_code == 0
+  listed.stdout.lines()[1..].map(line => {
+    cells = line.split_text("  ").map(cell => cell.trim()).filter(cell => not cell.is_empty())
+    "{cells[1]}: {cells[5]}"
+  })
+}
+
+// Returns the headings that were printed, without their times and IDs.
+fn headings(printed: Str) -> List<Text> {
+  printed.lines().filter_map(line => "{(try line.strip_prefix("--- ")).cut(',').0}")
+}
+
+fn indent(text: Str) -> Text {
+  text.lines().map(line => if line.is_empty() { "\n" } else { "    {line}\n" }).join("")
+}
 
 fn draft_path(number: Int) -> Text { "mail/one-reply/drafts/{number}/reply.txt" }
 
 fn draft_text(number: Int) -> Text? {
   draft_file.reply_in(try read_file(draft_path(number))).utf8_lossy()
+}
+
+// Returns the kept draft that `show` prints for the only conversation.
+fn kept_draft() -> Text? {
+  row = try run_command("mail list").stdout.lines().get(1)
+  (_, text) = run_command("mail show {row.first_bytes(8)}").stdout.cut_text("not sent, kept\n")
+  "{(try text).trim()}"
 }
 
 // Returns each queued reply's recipient and text.
@@ -121,7 +234,172 @@ fn outbox() -> List<Text> {
   })
 }
 
-const queued = "Queued the reply to cy@a.test.\n"
+// Returns the In-Reply-To and the References of the reply that was queued last.
+fn last_references() -> (Text?, Text?) {
+  headers = mime.Headers.parse(files_in("outbox", ".eml").last() else panic("a reply was queued"))
+  (headers.get_text("in-reply-to"), headers.get_text("references"))
+}
+
+// ---- Commands to interrupt
+
+// More than the number of file operations that sending takes, or any other command.
+const operations = 150
+
+// The commands that read the ledger and may save it. None is about Ann's conversation.
+table OtherCommand | words: Text                        | exit_code: Int {
+  list             | "list"                             | 0
+  show             | "show {login_id}"                  | 0
+  reply            | "reply {login_id} --as bob"        | 1
+  resume           | "resume 2 --as bob"                | 1
+  discard          | "discard 2"                        | 0
+  close            | "close {login_id} --as bob"        | 1
+  init             | "init 'Our shop <help@shop.test>'" | 0
+}
+
+fn OtherCommand.start(self) -> HostProcess {
+  start_command("mail {@words}", piped_input: "k\n".bytes)
+}
+
+type Marking = close | reopen
+
+// Leaves a conversation of two customers and a draft ready for the command, and returns that.
+fn Marking.prepare(self) -> Text {
+  id = deliver("spam")
+  _ = deliver("agreed", ["spam"], "di@b.test")
+  _ = choose(begin("ann", "reply {id}", "No thanks"), "k")
+  if self is :reopen { close_as("ann", id) }
+  "{@name} {id} --why Because --as bob"
+}
+
+// Returns whether it has happened, and checks that it's then whole.
+fn Marking.has_happened(self, command: Str) -> Bool {
+  shown = run_command("mail show {command.words().get(1) else ""}").stdout
+  happened = shown.contains("Because")
+  expect shown.count(" by bob") == if happened { 1 } else { 0 }
+  expect states().first() == match (self, happened) {
+    (:close, false) => "waiting: spam"
+    (:close, true) => "closed by bob: spam"
+    (:reopen, false) => "closed by ann: spam"
+    (:reopen, true) => "waiting: agreed"
+  }
+
+  expect shown.contains("No thanks") and no_close_is_left()
+  happened
+}
+
+// ---- Folders that are written by hand
+
+// Returns the JSON of a folder's first, second or third reply. `fields` are those that depend on
+// the test, or on the version that saved it.
+fn saved_reply(
+  number: Int,
+  key: Str,
+  author: Str,
+  fields: Str,
+  to: Str = "cy@a.test",
+  references: Str = `"a@t"`,
+) -> Text {
+  """
+    \{"key":"{key}","author":"{author}","queued":"2027-01-05T10:0{number}:00Z",
+    "id":"r{number}@shop.test","references":[{references}],"to":"{to}","subject":"Re: Refund",
+    {fields}}
+    """
+}
+
+// The JSON is spelled out, so that it stays as it was saved even if the program's types change.
+fn write_ledger(last_turn: Int, drafts: Str, replies: [Text]) {
+  ledger = """
+    \{"name":"Shop","address":"help@shop.test","last_turn":{last_turn},"drafts":[{drafts}],
+    "replies":[{replies.join(",")}]}
+    """
+  write_file(ledger_path, ledger)
+}
+
+// The fields of a reply that answers just the message with this key.
+fn answering(key: Str) -> Text { "\"answered\":[\"{key}\"],\"follows\":\"{key}\"" }
+
+// Makes a folder from before there were closes and reopens, in which Bob has answered Cy, and
+// perhaps Di.
+fn write_old_folder(has_di: Bool) {
+  (cy, di) = ("c829d0769f5e4cb8c9a73898d3052cd1", "42b003a574c0c2f6a89f72128db1ec8f")
+  var replies: List<Text> = [
+    saved_reply(1, "82f3e9c695dc6b8d1b11818d5701919e", "bob", answering(cy)),
+  ]
+  write_file("mail/new/1", question)
+  if has_di {
+    key = "db77fd01af957221a4989b64b3770a83"
+    replies.push(saved_reply(2, key, "bob", answering(di), "di@b.test", `"a@t","b@t"`))
+    write_file(
+      "mail/new/2",
+      "From: di@b.test\nSubject: Re: Refund\nMessage-ID: <b@t>\nReferences: <a@t>\n\nAnd can I?\n",
+    )
+  }
+
+  write_ledger(last_turn: replies.size, drafts: "", replies: replies)
+}
+
+// The key and the author of each reply in the threads below.
+const own_replies: List<(Text, Text)> = [
+  ("fde46a3d985f53a8a5007fad0ee64736", "ann"),
+  ("7289ce0398e65d0f09b3368357fab9e9", "bob"),
+  ("bb8cac5bdd9181ea0517fe54ad40244e", "ann"),
+]
+
+const own_header = "From: Shop <help@shop.test>\nTo: cy@a.test\nSubject: Re: Refund\n\n"
+
+// Makes a thread that has only our own replies left, with these texts.
+fn write_own_thread(texts: [Str], drafts: Str = "") {
+  var replies = List<Text>()
+  for at, text in texts {
+    (key, author) = own_replies[at]
+    write_file("mail/one-reply/sent/{key}.eml", "{own_header}{text}\n")
+    replies.push(saved_reply(at + 1, key, author, "\"answered\":[],\"place\":{at + 1}"))
+  }
+
+  write_ledger(4, drafts, replies)
+}
+
+// Returns what's printed of that thread, if its replies are printed with these texts.
+fn own_thread(texts: [Str]) -> Text {
+  var printed = ""
+  for at, text in texts {
+    (key, author) = own_replies[at]
+    printed.add("--- Reply by {author}, 2027-01-05 10:0{at + 1} UTC, {key.first_bytes(8)}\n")
+    printed.add("{indent("{own_header}{text}")}\n")
+  }
+
+  printed
+}
+
+fn expect_shown(stdout: Str, options: Str = "") {
+  expect run_command("mail show fde46a3d {options}") == CommandResult { stdout }
+}
+
+const own_draft = """
+  \{"number":4,"author":"ann","to":"cy@a.test","subject":"Re: Refund","links":["<a@t>"],
+  "turn":4,"lost_to":null}
+  """
+
+// Makes a thread of one reply and a kept draft, whose editor left this in its file.
+fn write_own_draft(file: Str) {
+  write_own_thread(["Hello Cy."], own_draft)
+  write_file(draft_path(4), file)
+}
+
+// Returns what's printed of that thread, if the draft is printed with this text.
+fn own_thread_and_draft(text: Str) -> Text {
+  "{own_thread(["Hello Cy."])}--- Draft 4 by ann to cy@a.test, not sent, kept\n{indent(text)}\n"
+}
+
+const private_notes = """
+  #| Write to cy@a.test above. Lines that begin with #| aren't sent.
+  #|
+  #| --- Closed by ann, 2027-01-05 10:00 UTC, fbe8bfaf
+  #|     Looks like fraud
+  #|
+  """
+
+// ---- Tests
 
 test "a delivered message is in new/, byte for byte" with scenarios {
   with_folder(() => {
@@ -131,8 +409,6 @@ test "a delivered message is in new/, byte for byte" with scenarios {
       == refused("there's no message on standard input")
   })
 }
-
-const question = "From: cy@a.test\nSubject: Refund\nMessage-ID: <a@t>\n\nCan I have one?\n"
 
 // Puts a file in the place of one of the Maildir's empty folders.
 fn spoil_folder(name: Str) {
@@ -470,17 +746,6 @@ test "HTML that says more than its plain version is printed before a reply is qu
   })
 }
 
-// Returns a long text in which every word is different, and the words.
-fn long_text(lines: Int, words_per_line: Int) -> (Text, List<Text>) {
-  words = List.filled_by(lines * words_per_line, n => "w{n}")
-  (words.chunks(words_per_line).map(line => line.join(" ")).join("\n"), words)
-}
-
-// Returns the words of a long text that were printed, in order.
-fn long_words_in(printed: Str) -> List<Text> {
-  printed.words().filter(word => word.strip_prefix("w")?.to_u64() is not none).map(word => "{word}")
-}
-
 test "a long message is printed to its end before a reply can be queued" with scenarios {
   with_folder(() => {
     (text, words) = each(long_text(5000, 1), long_text(1, 20_000))
@@ -646,11 +911,6 @@ test "a draft outlives another's answer, but only goes out with --again" with sc
   })
 }
 
-// Makes everything that the ledger records look as if a clock that was far ahead had dated it.
-fn date_ledger_ahead() {
-  write_file(ledger_path, (read_file(ledger_path) else "").replace(`"2027-03-`, `"2099-03-`))
-}
-
 test "a conversation is answered by whoever replied last, even if the clock has gone back"
     with scenarios {
   with_folder(() => {
@@ -740,18 +1000,6 @@ test "a draft that the ledger has lost isn't sent to another customer" with scen
   })
 }
 
-// Leaves Ann's draft 1 kept, so that `resume` can be run from start to end with its input piped.
-fn keep_a_draft() {
-  _ = choose(begin("ann", "reply {deliver("refund")}", "On its way"), "k")
-}
-
-// Returns the kept draft that `show` prints for the only conversation.
-fn kept_draft() -> Text? {
-  row = try run_command("mail list").stdout.lines().get(1)
-  (_, text) = run_command("mail show {row.first_bytes(8)}").stdout.cut_text("not sent, kept\n")
-  "{(try text).trim()}"
-}
-
 test "an editor that fails as it saves doesn't lose what had been kept" with scenarios {
   with_folder(() => {
     keep_a_draft()
@@ -773,15 +1021,6 @@ fn interrupt_editor(left: Str?) {
   expect bob.wait_for_exit(5s) is not none
 }
 
-// Resumes draft 1 with an editor that leaves this in its file and exits 0, and then keeps it.
-fn finish_editor(left: Str) -> Text {
-  bob = start_command("STAYS_OPEN=1 mail resume 1 --as bob")
-  wait(5s)
-  write_file(draft_path(1), left)
-  wait(1h)
-  choose(bob, "k")
-}
-
 test "wherever an editor's save is cut off, the draft can still be sent whole" with scenarios {
   with_folder(() => {
     keep_a_draft()
@@ -797,6 +1036,15 @@ test "wherever an editor's save is cut off, the draft can still be sent whole" w
     expect run_command("mail resume 1 --as ann", input: "s\n").exit_code == 0
     expect outbox() == ["cy@a.test: On its way"]
   })
+}
+
+// Resumes draft 1 with an editor that leaves this in its file and exits 0, and then keeps it.
+fn finish_editor(left: Str) -> Text {
+  bob = start_command("STAYS_OPEN=1 mail resume 1 --as bob")
+  wait(5s)
+  write_file(draft_path(1), left)
+  wait(1h)
+  choose(bob, "k")
 }
 
 test "what an editor saved whole is the draft, even if it's shorter or empty" with scenarios {
@@ -853,6 +1101,8 @@ test "whoever replies is shown the other drafts whole, even one that was cut off
     expect read_file(draft_path(3))?.contains(refund_terms) == true
   })
 }
+
+fn mend_editor() { write_file("mail/editor-is-mended", "") }
 
 test "wherever a save is cut off, only the whole reply is ever queued" with scenarios {
   with_folder(() => {
@@ -1019,68 +1269,7 @@ test "whatever editors do, no text is lost until an edit ends well, and no faile
   })
 }
 
-fn answer(name: Str, command: Str) {
-  expect run_command("TYPED=Done mail {command} --as {name}", input: "s\n").exit_code == 0
-}
-
-fn reopened(address: Str) -> CommandResult { CommandResult { stdout: "Reopened {address}.\n" } }
-
-// Returns the headings that were printed, without their times and IDs.
-fn headings(printed: Str) -> List<Text> {
-  printed.lines().filter_map(line => "{(try line.strip_prefix("--- ")).cut(',').0}")
-}
-
-// Returns the JSON of a folder's first, second or third reply. `fields` are those that depend on
-// the test, or on the version that saved it.
-fn saved_reply(
-  number: Int,
-  key: Str,
-  author: Str,
-  fields: Str,
-  to: Str = "cy@a.test",
-  references: Str = `"a@t"`,
-) -> Text {
-  """
-    \{"key":"{key}","author":"{author}","queued":"2027-01-05T10:0{number}:00Z",
-    "id":"r{number}@shop.test","references":[{references}],"to":"{to}","subject":"Re: Refund",
-    {fields}}
-    """
-}
-
-// The JSON is spelled out, so that it stays as it was saved even if the program's types change.
-fn write_ledger(last_turn: Int, drafts: Str, replies: [Text]) {
-  ledger = """
-    \{"name":"Shop","address":"help@shop.test","last_turn":{last_turn},"drafts":[{drafts}],
-    "replies":[{replies.join(",")}]}
-    """
-  write_file(ledger_path, ledger)
-}
-
-// The fields of a reply that answers just the message with this key.
-fn answering(key: Str) -> Text { "\"answered\":[\"{key}\"],\"follows\":\"{key}\"" }
-
-// Makes a folder from before there were closes and reopens, in which Bob has answered Cy, and
-// perhaps Di.
-fn write_old_folder(has_di: Bool) {
-  (cy, di) = ("c829d0769f5e4cb8c9a73898d3052cd1", "42b003a574c0c2f6a89f72128db1ec8f")
-  var replies: List<Text> = [
-    saved_reply(1, "82f3e9c695dc6b8d1b11818d5701919e", "bob", answering(cy)),
-  ]
-  write_file("mail/new/1", question)
-  if has_di {
-    key = "db77fd01af957221a4989b64b3770a83"
-    replies.push(saved_reply(2, key, "bob", answering(di), "di@b.test", `"a@t","b@t"`))
-    write_file(
-      "mail/new/2",
-      "From: di@b.test\nSubject: Re: Refund\nMessage-ID: <b@t>\nReferences: <a@t>\n\nAnd can I?\n",
-    )
-  }
-
-  write_ledger(last_turn: replies.size, drafts: "", replies: replies)
-}
-
 const no_such_customer = refused("this conversation has no such customer")
-const nobody_waiting = refused("nobody in this conversation is waiting")
 const all_waiting = refused("everyone in this conversation is already waiting")
 
 test "in an old folder, a customer can be reopened once, and an automatic reply can't"
@@ -1209,26 +1398,6 @@ test "a reopen that a join brings holds a reply back" with scenarios {
     expect headings(choose(ann, "s")).has("Reopened by bob for cy@a.test")
     expect choose(ann, "s") == queued and states() == ["answered by ann: login"]
   })
-}
-
-// Starts a close, and leaves it at its prompt.
-fn begin_close(name: Str, id: Str) -> HostProcess { begin(name, "close {id}", "") }
-
-fn close_as(name: Str, id: Str) { expect choose(begin_close(name, id), "y") == "Closed.\n" }
-
-// Returns all that's in the program's own folder.
-fn own_files() -> (List<Text>, List<Text>) {
-  names = main_host().run_function(() => {
-    io.list_names("mail/one-reply") + io.list_names("mail/one-reply/drafts")
-  })
-
-  (names.sorted(), files_in("one-reply"))
-}
-
-fn no_close_is_left() -> Bool {
-  not own_files().0.any(name => name.starts_with("closing"))
-    and json.decode_saved<Ledger>(read_file(ledger_path) else "").drafts
-      .all(draft => not draft.is_close)
 }
 
 test "a close shows the conversation and its drafts, and ends every customer's wait"
@@ -1410,20 +1579,6 @@ test "closed mail is reopened whatever its address, which is printed as list giv
   })
 }
 
-type Turn = reply | close
-
-fn Turn.begin(self, name: Str, id: Str) -> HostProcess {
-  begin(name, "{@name} {id}", "From {name}")
-}
-
-fn Turn.state(self) -> Text {
-  if self is :close { "closed" } else { "answered" }
-}
-
-fn Turn.confirm(self, founder: HostProcess) -> Text {
-  choose(founder, if self is :close { "y" } else { "s" })
-}
-
 test "after a join the earlier claim wins, whether each is a close or a reply" with scenarios {
   with_folder(() => {
     (earlier, later, bob_goes_first) = (each(Turn.all), each(Turn.all), each(true, false))
@@ -1450,15 +1605,6 @@ test "after a join the earlier claim wins, whether each is a close or a reply" w
     expect not run_command("mail show {id}").stdout.contains("Closed by bob")
     expect no_close_is_left()
   })
-}
-
-// These move a message out of the folder and back, which keeps its time.
-fn archive(name: Str) {
-  main_host().run_function(() => io.rename("mail/new/{name}", "mail/{name}"))
-}
-
-fn restore(name: Str) {
-  main_host().run_function(() => io.rename("mail/{name}", "mail/new/{name}"))
 }
 
 test "the earlier claim still wins once the mail that joined them has been shown and archived"
@@ -1491,12 +1637,6 @@ test "a draft that has lost stays with the mail that its author was shown" with 
       == refused("ann is answering this conversation, in draft 1")
     expect choose(ann, "s").contains("The text of login.")
   })
-}
-
-// Returns the In-Reply-To and the References of the reply that was queued last.
-fn last_references() -> (Text?, Text?) {
-  headers = mime.Headers.parse(files_in("outbox", ".eml").last() else panic("a reply was queued"))
-  (headers.get_text("in-reply-to"), headers.get_text("references"))
 }
 
 test "a reply or a close stays with a message that was archived meanwhile, and ends its wait"
@@ -1665,9 +1805,6 @@ test "whatever fails, a reply is queued once or is still a draft" with scenarios
   })
 }
 
-// More than the number of file operations that sending takes, or any other command.
-const operations = 150
-
 test "a kill at any point, and then a power cut, leaves a reply or a draft" with scenarios {
   set_time_limit(300s)
   with_folder(() => {
@@ -1686,8 +1823,6 @@ test "a kill at any point, and then a power cut, leaves a reply or a draft" with
     expect draft_text(1) == if is_queued { none } else { "On its way" }
   })
 }
-
-const late_mail = "From: cy@a.test\nSubject: stop\nReferences: <refund@test>\n\nCancel that"
 
 // Either the late mail held the reply back, or it came afterward and its sender is still waiting.
 fn expect_late_mail_handled(printed: Str, came_first: Bool) {
@@ -1806,43 +1941,6 @@ test "of three founders who reply at once, just one answers" with scenarios {
   })
 }
 
-const login = "From: di@b.test\nSubject: login\n\nI can't log in"
-const login_id = message.key_of_file("login", login.size)
-
-// Leaves Ann's draft 1 kept, and Bob's draft 2 in another conversation.
-fn keep_two_drafts() {
-  keep_a_draft()
-  write_file("mail/new/login", login)
-  _ = choose(begin("bob", "reply {login_id}", "Try again"), "k")
-}
-
-// The commands that read the ledger and may save it. None is about Ann's conversation.
-table OtherCommand | words: Text                        | exit_code: Int {
-  list             | "list"                             | 0
-  show             | "show {login_id}"                  | 0
-  reply            | "reply {login_id} --as bob"        | 1
-  resume           | "resume 2 --as bob"                | 1
-  discard          | "discard 2"                        | 0
-  close            | "close {login_id} --as bob"        | 1
-  init             | "init 'Our shop <help@shop.test>'" | 0
-}
-
-fn OtherCommand.start(self) -> HostProcess {
-  start_command("mail {@words}", piped_input: "k\n".bytes)
-}
-
-// Both Ann's reply and the other command have done all that they would have done alone.
-fn expect_both_finished(ann: HostProcess, command: OtherCommand, other: HostProcess) {
-  expect ann.wait_for_exit(5s) == 0 and other.wait_for_exit(5s) == command.exit_code
-  expect outbox() == ["cy@a.test: On its way"] and draft_text(1) is none
-  expect states() == ["answered by ann: refund", "waiting: login"]
-
-  shown = run_command("mail show {login_id}").stdout
-  drafts = if command is :discard { 0 } else { 1 }
-  expect shown.count("--- Draft") == drafts and shown.count("Try again") == drafts
-  expect read_file(ledger_path)?.contains("Our shop") == (command is :init)
-}
-
 test "whatever fails in another command, no draft is lost but the one that's discarded"
     with scenarios {
   set_time_limit(300s)
@@ -1918,6 +2016,18 @@ test "every command waits for a script that holds the folder's lock" with scenar
   })
 }
 
+// Both Ann's reply and the other command have done all that they would have done alone.
+fn expect_both_finished(ann: HostProcess, command: OtherCommand, other: HostProcess) {
+  expect ann.wait_for_exit(5s) == 0 and other.wait_for_exit(5s) == command.exit_code
+  expect outbox() == ["cy@a.test: On its way"] and draft_text(1) is none
+  expect states() == ["answered by ann: refund", "waiting: login"]
+
+  shown = run_command("mail show {login_id}").stdout
+  drafts = if command is :discard { 0 } else { 1 }
+  expect shown.count("--- Draft") == drafts and shown.count("Try again") == drafts
+  expect read_file(ledger_path)?.contains("Our shop") == (command is :init)
+}
+
 test "another command can't upset a reply that's being sent" with scenarios {
   set_time_limit(300s)
   with_folder(() => {
@@ -1963,33 +2073,6 @@ test "a reply that's sent in the middle of another command isn't forgotten" with
     if operation == operations { expect ann is none }
     expect_both_finished(ann else return, command, other)
   })
-}
-
-type Marking = close | reopen
-
-// Leaves a conversation of two customers and a draft ready for the command, and returns that.
-fn Marking.prepare(self) -> Text {
-  id = deliver("spam")
-  _ = deliver("agreed", ["spam"], "di@b.test")
-  _ = choose(begin("ann", "reply {id}", "No thanks"), "k")
-  if self is :reopen { close_as("ann", id) }
-  "{@name} {id} --why Because --as bob"
-}
-
-// Returns whether it has happened, and checks that it's then whole.
-fn Marking.has_happened(self, command: Str) -> Bool {
-  shown = run_command("mail show {command.words().get(1) else ""}").stdout
-  happened = shown.contains("Because")
-  expect shown.count(" by bob") == if happened { 1 } else { 0 }
-  expect states().first() == match (self, happened) {
-    (:close, false) => "waiting: spam"
-    (:close, true) => "closed by bob: spam"
-    (:reopen, false) => "closed by ann: spam"
-    (:reopen, true) => "waiting: agreed"
-  }
-
-  expect shown.contains("No thanks") and no_close_is_left()
-  happened
 }
 
 test "whatever fails, a close or a reopen happens whole or not at all" with scenarios {
@@ -2118,47 +2201,6 @@ test "a reply isn't queued if new mail can't be printed" with scenarios {
   })
 }
 
-// The key and the author of each reply in the threads below.
-const own_replies: List<(Text, Text)> = [
-  ("fde46a3d985f53a8a5007fad0ee64736", "ann"),
-  ("7289ce0398e65d0f09b3368357fab9e9", "bob"),
-  ("bb8cac5bdd9181ea0517fe54ad40244e", "ann"),
-]
-
-const own_header = "From: Shop <help@shop.test>\nTo: cy@a.test\nSubject: Re: Refund\n\n"
-
-// Makes a thread that has only our own replies left, with these texts.
-fn write_own_thread(texts: [Str], drafts: Str = "") {
-  var replies = List<Text>()
-  for at, text in texts {
-    (key, author) = own_replies[at]
-    write_file("mail/one-reply/sent/{key}.eml", "{own_header}{text}\n")
-    replies.push(saved_reply(at + 1, key, author, "\"answered\":[],\"place\":{at + 1}"))
-  }
-
-  write_ledger(4, drafts, replies)
-}
-
-fn indent(text: Str) -> Text {
-  text.lines().map(line => if line.is_empty() { "\n" } else { "    {line}\n" }).join("")
-}
-
-// Returns what's printed of that thread, if its replies are printed with these texts.
-fn own_thread(texts: [Str]) -> Text {
-  var printed = ""
-  for at, text in texts {
-    (key, author) = own_replies[at]
-    printed.add("--- Reply by {author}, 2027-01-05 10:0{at + 1} UTC, {key.first_bytes(8)}\n")
-    printed.add("{indent("{own_header}{text}")}\n")
-  }
-
-  printed
-}
-
-fn expect_shown(stdout: Str, options: Str = "") {
-  expect run_command("mail show fde46a3d {options}") == CommandResult { stdout }
-}
-
 const refund = "Hello Cy,\n\nYour refund is on its way.\nIt takes five days."
 const refund_quote = "> Hello Cy,\n>\n> Your refund is on its way.\n> It takes five days."
 const went_out = "It went out today.\n\nOn Tuesday, Shop wrote:\n"
@@ -2236,11 +2278,6 @@ test "a quote that has no > isn't folded" with scenarios {
     write_own_thread([refund, text])
     expect_shown(own_thread([refund, text]))
   })
-}
-
-// Delivers a message with this text, in the conversation of the message "refund".
-fn follow_up(name: Str, text: Str, fields: Str = "") -> Text {
-  deliver(name, ["refund"], fields: "{fields}\n{text}")
 }
 
 const folded_refund = "    Shop wrote:\n    [4 quoted lines]\n    The text of again.\n"
@@ -2352,30 +2389,6 @@ test "plain text is printed as it stands, even if it looks uuencoded or really i
   })
 }
 
-const own_draft = """
-  \{"number":4,"author":"ann","to":"cy@a.test","subject":"Re: Refund","links":["<a@t>"],
-  "turn":4,"lost_to":null}
-  """
-
-// Makes a thread of one reply and a kept draft, whose editor left this in its file.
-fn write_own_draft(file: Str) {
-  write_own_thread(["Hello Cy."], own_draft)
-  write_file(draft_path(4), file)
-}
-
-// Returns what's printed of that thread, if the draft is printed with this text.
-fn own_thread_and_draft(text: Str) -> Text {
-  "{own_thread(["Hello Cy."])}--- Draft 4 by ann to cy@a.test, not sent, kept\n{indent(text)}\n"
-}
-
-const private_notes = """
-  #| Write to cy@a.test above. Lines that begin with #| aren't sent.
-  #|
-  #| --- Closed by ann, 2027-01-05 10:00 UTC, fbe8bfaf
-  #|     Looks like fraud
-  #|
-  """
-
 test "a draft whose lines end in CR is shown without the editor's copy" with scenarios {
   with_folder(() => {
     (above, below, text) = each(
@@ -2478,6 +2491,10 @@ fn ModelMail.waiting(self) -> Text? {
 // A close has no number and no customer, and its text is its reason.
 data ModelDraft { number: Int, topic: Topic, to: Text?, text: Text }
 
+fn ModelDraft.is_for(self, mail: ModelMail) -> Bool {
+  mail.is_waiting and (@to is none or mail.customer == @to)
+}
+
 data ModelClaim {
   process: HostProcess,
   draft: ModelDraft,
@@ -2522,10 +2539,6 @@ fn Model.add_mail(edit self, topic: Topic, other: Topic, sender: Sender) -> Text
 
 fn Model.is_taken(self, topic: Topic) -> Bool {
   @claims.any((_, held) => not held.is_beaten and @are_joined(held.draft.topic, topic))
-}
-
-fn ModelDraft.is_for(self, mail: ModelMail) -> Bool {
-  mail.is_waiting and (@to is none or mail.customer == @to)
 }
 
 // Runs a command that should claim the draft's conversation if that's free and its customer waits.
