@@ -12,6 +12,10 @@ import server/scenarios {
 import ./draft_file
 import ./ledger { Ledger }
 import ./message
+import ./scenarios/hand_written {
+  expect_shown, own_draft, own_thread, own_thread_and_draft, private_notes, write_old_folder,
+  write_own_draft, write_own_thread,
+}
 
 // ---- The machine
 
@@ -35,7 +39,7 @@ fn fake_editor() -> u8 {
 }
 
 // Runs a test on a machine where the folder "mail" has been set up.
-fn with_folder(scene: fn()) {
+pub fn with_folder(scene: fn()) {
   scenarios.run(main, autostart: false, other_programs: _ => fake_editor(), () => {
     expect run_command("mail init 'Shop <help@shop.test>'") == CommandResult {}
     scene()
@@ -43,14 +47,14 @@ fn with_folder(scene: fn()) {
 }
 
 // Returns the contents of the files in one of the Maildir's folders, in order of name.
-fn files_in(folder: Str, suffix: Str = "") -> List<Text> {
+pub fn files_in(folder: Str, suffix: Str = "") -> List<Text> {
   paths = main_host().edit_disk(disk => disk.files.keys()).sorted()
   paths
     .filter(path => path.starts_with("mail/{folder}/") and path.ends_with(suffix))
     .filter_map(path => read_file(path))
 }
 
-const ledger_path = "mail/one-reply/ledger.json"
+pub const ledger_path = "mail/one-reply/ledger.json"
 
 // Returns all that's in the program's own folder.
 fn own_files() -> (List<Text>, List<Text>) {
@@ -71,7 +75,12 @@ fn no_close_is_left() -> Bool {
 
 // Delivers a message as a script would, with no lock, and returns its handle. Its name is also its
 // ID, its subject and part of its text. `parents` are the names of the messages that it follows.
-fn deliver(name: Str, parents: [Str] = [], sender: Str = "cy@a.test", fields: Str = "") -> Text {
+pub fn deliver(
+  name: Str,
+  parents: [Str] = [],
+  sender: Str = "cy@a.test",
+  fields: Str = "",
+) -> Text {
   references = parents.map(parent => "<{parent}@test>").join(" ")
   contents = """
     From: {sender}
@@ -86,14 +95,14 @@ fn deliver(name: Str, parents: [Str] = [], sender: Str = "cy@a.test", fields: St
   message.key_of_file(name, contents.size).first_bytes(8)
 }
 
-const automatic = "Auto-Submitted: auto-replied\n"
+pub const automatic = "Auto-Submitted: auto-replied\n"
 
 // Delivers a message with this text, in the conversation of the message "refund".
-fn follow_up(name: Str, text: Str, fields: Str = "") -> Text {
+pub fn follow_up(name: Str, text: Str, fields: Str = "") -> Text {
   deliver(name, ["refund"], fields: "{fields}\n{text}")
 }
 
-const question = "From: cy@a.test\nSubject: Refund\nMessage-ID: <a@t>\n\nCan I have one?\n"
+pub const question = "From: cy@a.test\nSubject: Refund\nMessage-ID: <a@t>\n\nCan I have one?\n"
 const login = "From: di@b.test\nSubject: login\n\nI can't log in"
 const login_id = message.key_of_file("login", login.size)
 const late_mail = "From: cy@a.test\nSubject: stop\nReferences: <refund@test>\n\nCancel that"
@@ -133,14 +142,14 @@ fn prompts(founder: HostProcess) -> Int {
 
 // Starts a command that opens the editor, types the text there, and leaves it at its prompt.
 // `settings` are more variables for fake_editor.
-fn begin(name: Str, command: Str, text: Str, settings: Str = "") -> HostProcess {
+pub fn begin(name: Str, command: Str, text: Str, settings: Str = "") -> HostProcess {
   founder = start_command("USER={name} TYPED='{text}' {settings} mail {command}")
   expect becomes_true(5s, () => prompts(founder) == 1)
   founder
 }
 
 // Answers the prompt, and returns what's printed until the next one or the end.
-fn choose(founder: HostProcess, choice: Str) -> Text {
+pub fn choose(founder: HostProcess, choice: Str) -> Text {
   (printed, asked) = (founder.stdout().size, prompts(founder))
   founder.type_text("{choice}\n")
   expect becomes_true(5s, () => prompts(founder) > asked or founder.exit_code() is not none)
@@ -168,17 +177,17 @@ fn keep_two_drafts() {
   _ = choose(begin("bob", "reply {login_id}", "Try again"), "k")
 }
 
-type Turn = reply | close
+pub type Turn = reply | close
 
-fn Turn.begin(self, name: Str, id: Str) -> HostProcess {
+pub fn Turn.begin(self, name: Str, id: Str) -> HostProcess {
   begin(name, "{@name} {id}", "From {name}")
 }
 
-fn Turn.state(self) -> Text {
+pub fn Turn.state(self) -> Text {
   if self is :close { "closed" } else { "answered" }
 }
 
-fn Turn.confirm(self, founder: HostProcess) -> Text {
+pub fn Turn.confirm(self, founder: HostProcess) -> Text {
   choose(founder, if self is :close { "y" } else { "s" })
 }
 
@@ -188,7 +197,7 @@ fn refused(reason: Str) -> CommandResult {
   CommandResult { exit_code: 1, stderr: "one-reply: {reason}\n" }
 }
 
-const queued = "Queued the reply to cy@a.test.\n"
+pub const queued = "Queued the reply to cy@a.test.\n"
 
 fn reopened(address: Str) -> CommandResult { CommandResult { stdout: "Reopened {address}.\n" } }
 
@@ -209,13 +218,13 @@ fn headings(printed: Str) -> List<Text> {
   printed.lines().filter_map(line => "{(try line.strip_prefix("--- ")).cut(',').0}")
 }
 
-fn indent(text: Str) -> Text {
+pub fn indent(text: Str) -> Text {
   text.lines().map(line => if line.is_empty() { "\n" } else { "    {line}\n" }).join("")
 }
 
-fn draft_path(number: Int) -> Text { "mail/one-reply/drafts/{number}/reply.txt" }
+pub fn draft_path(number: Int) -> Text { "mail/one-reply/drafts/{number}/reply.txt" }
 
-fn draft_text(number: Int) -> Text? {
+pub fn draft_text(number: Int) -> Text? {
   draft_file.reply_in(try read_file(draft_path(number))).utf8_lossy()
 }
 
@@ -227,7 +236,7 @@ fn kept_draft() -> Text? {
 }
 
 // Returns each queued reply's recipient and text.
-fn outbox() -> List<Text> {
+pub fn outbox() -> List<Text> {
   files_in("outbox", ".eml").map(contents => {
     (root, _) = mime.parse(contents, mime.Limits {})
     "{root.headers.get_text("to") else ""}: {root.text_lossy().trim_end()}"
@@ -286,118 +295,6 @@ fn Marking.has_happened(self, command: Str) -> Bool {
   expect shown.contains("No thanks") and no_close_is_left()
   happened
 }
-
-// ---- Folders that are written by hand
-
-// Returns the JSON of a folder's first, second or third reply. `fields` are those that depend on
-// the test, or on the version that saved it.
-fn saved_reply(
-  number: Int,
-  key: Str,
-  author: Str,
-  fields: Str,
-  to: Str = "cy@a.test",
-  references: Str = `"a@t"`,
-) -> Text {
-  """
-    \{"key":"{key}","author":"{author}","queued":"2027-01-05T10:0{number}:00Z",
-    "id":"r{number}@shop.test","references":[{references}],"to":"{to}","subject":"Re: Refund",
-    {fields}}
-    """
-}
-
-// The JSON is spelled out, so that it stays as it was saved even if the program's types change.
-fn write_ledger(last_turn: Int, drafts: Str, replies: [Text]) {
-  ledger = """
-    \{"name":"Shop","address":"help@shop.test","last_turn":{last_turn},"drafts":[{drafts}],
-    "replies":[{replies.join(",")}]}
-    """
-  write_file(ledger_path, ledger)
-}
-
-// The fields of a reply that answers just the message with this key.
-fn answering(key: Str) -> Text { "\"answered\":[\"{key}\"],\"follows\":\"{key}\"" }
-
-// Makes a folder from before there were closes and reopens, in which Bob has answered Cy, and
-// perhaps Di.
-fn write_old_folder(has_di: Bool) {
-  (cy, di) = ("c829d0769f5e4cb8c9a73898d3052cd1", "42b003a574c0c2f6a89f72128db1ec8f")
-  var replies: List<Text> = [
-    saved_reply(1, "82f3e9c695dc6b8d1b11818d5701919e", "bob", answering(cy)),
-  ]
-  write_file("mail/new/1", question)
-  if has_di {
-    key = "db77fd01af957221a4989b64b3770a83"
-    replies.push(saved_reply(2, key, "bob", answering(di), "di@b.test", `"a@t","b@t"`))
-    write_file(
-      "mail/new/2",
-      "From: di@b.test\nSubject: Re: Refund\nMessage-ID: <b@t>\nReferences: <a@t>\n\nAnd can I?\n",
-    )
-  }
-
-  write_ledger(last_turn: replies.size, drafts: "", replies: replies)
-}
-
-// The key and the author of each reply in the threads below.
-const own_replies: List<(Text, Text)> = [
-  ("fde46a3d985f53a8a5007fad0ee64736", "ann"),
-  ("7289ce0398e65d0f09b3368357fab9e9", "bob"),
-  ("bb8cac5bdd9181ea0517fe54ad40244e", "ann"),
-]
-
-const own_header = "From: Shop <help@shop.test>\nTo: cy@a.test\nSubject: Re: Refund\n\n"
-
-// Makes a thread that has only our own replies left, with these texts.
-fn write_own_thread(texts: [Str], drafts: Str = "") {
-  var replies = List<Text>()
-  for at, text in texts {
-    (key, author) = own_replies[at]
-    write_file("mail/one-reply/sent/{key}.eml", "{own_header}{text}\n")
-    replies.push(saved_reply(at + 1, key, author, "\"answered\":[],\"place\":{at + 1}"))
-  }
-
-  write_ledger(4, drafts, replies)
-}
-
-// Returns what's printed of that thread, if its replies are printed with these texts.
-fn own_thread(texts: [Str]) -> Text {
-  var printed = ""
-  for at, text in texts {
-    (key, author) = own_replies[at]
-    printed.add("--- Reply by {author}, 2027-01-05 10:0{at + 1} UTC, {key.first_bytes(8)}\n")
-    printed.add("{indent("{own_header}{text}")}\n")
-  }
-
-  printed
-}
-
-fn expect_shown(stdout: Str, options: Str = "") {
-  expect run_command("mail show fde46a3d {options}") == CommandResult { stdout }
-}
-
-const own_draft = """
-  \{"number":4,"author":"ann","to":"cy@a.test","subject":"Re: Refund","links":["<a@t>"],
-  "turn":4,"lost_to":null}
-  """
-
-// Makes a thread of one reply and a kept draft, whose editor left this in its file.
-fn write_own_draft(file: Str) {
-  write_own_thread(["Hello Cy."], own_draft)
-  write_file(draft_path(4), file)
-}
-
-// Returns what's printed of that thread, if the draft is printed with this text.
-fn own_thread_and_draft(text: Str) -> Text {
-  "{own_thread(["Hello Cy."])}--- Draft 4 by ann to cy@a.test, not sent, kept\n{indent(text)}\n"
-}
-
-const private_notes = """
-  #| Write to cy@a.test above. Lines that begin with #| aren't sent.
-  #|
-  #| --- Closed by ann, 2027-01-05 10:00 UTC, fbe8bfaf
-  #|     Looks like fraud
-  #|
-  """
 
 // ---- Tests
 
@@ -2198,180 +2095,6 @@ test "a reply isn't queued if new mail can't be printed" with scenarios {
     ann.close_output()
     ann.type_text("s\ns\n")
     expect ann.wait_for_exit(5s) == 3 and outbox().is_empty() and draft_text(1) == "On its way"
-  })
-}
-
-const refund = "Hello Cy,\n\nYour refund is on its way.\nIt takes five days."
-const refund_quote = "> Hello Cy,\n>\n> Your refund is on its way.\n> It takes five days."
-const went_out = "It went out today.\n\nOn Tuesday, Shop wrote:\n"
-
-test "show folds a quote of earlier mail, unless it's given --full" with scenarios {
-  with_folder(() => {
-    write_own_thread([refund, "{went_out}{refund_quote}"])
-    expect_shown(own_thread([refund, "{went_out}[4 quoted lines]"]))
-    expect_shown(own_thread([refund, "{went_out}{refund_quote}"]), "--full")
-  })
-}
-
-test "a quote of a quote is folded with it" with scenarios {
-  with_folder(() => {
-    asking = "Has it arrived?\n\nOn Tuesday, Shop wrote:\n"
-    quote = """
-      > It went out today.
-      >
-      > On Tuesday, Shop wrote:
-      >> Hello Cy,
-      >>
-      >> Your refund is on its way.
-      >> It takes five days.
-      """
-    write_own_thread([refund, "{went_out}{refund_quote}", "{asking}{quote}\n\nAnn"])
-    expect_shown(own_thread([
-      refund,
-      "{went_out}[4 quoted lines]",
-      "{asking}[7 quoted lines]\n\nAnn",
-    ]))
-  })
-}
-
-test "each quote in a message gets its own line, and two quoted lines stay" with scenarios {
-  with_folder(() => {
-    first = "> Pack the kettle.\n> Print the label.\n> Post the parcel."
-    short = "> Keep the receipt.\n> Wait five days."
-    last = "> Check your card.\n> Write if it's late.\n> Quote your order number."
-    steps = "{first}\n{short}\n{last}".replace("> ", "")
-    between = "\nWe'll collect it instead.\n{short}\n\n"
-    write_own_thread([steps, "{first}{between}{last}\nIt's 1234."])
-    expect_shown(own_thread([steps, "[3 quoted lines]{between}[3 quoted lines]\nIt's 1234."]))
-  })
-}
-
-test "a quote that was wrapped afresh is folded" with scenarios {
-  with_folder(() => {
-    text = """
-      Your refund is on its way, and it will go to the card that you paid with.
-      It takes five days.
-      """
-    quote = """
-      > Your refund is on its way, and it will
-      > go to the card that you paid with. It
-      > takes five days.
-      """
-    write_own_thread([text, "{went_out}{quote}"])
-    expect_shown(own_thread([text, "{went_out}[3 quoted lines]"]))
-  })
-}
-
-test "a draft's quote isn't folded" with scenarios {
-  with_folder(() => {
-    text = "One more thing.\n{refund_quote}\n"
-    write_own_thread([refund, "{went_out}{refund_quote}"], own_draft)
-    write_file(draft_path(4), text)
-    kept = "--- Draft 4 by ann to cy@a.test, not sent, kept\n{indent(text)}\n"
-    expect_shown(own_thread([refund, "{went_out}[4 quoted lines]"]) + kept)
-  })
-}
-
-test "a quote that has no > isn't folded" with scenarios {
-  with_folder(() => {
-    text = "It went out today.\n\n-----Original Message-----\n{refund}"
-    write_own_thread([refund, text])
-    expect_shown(own_thread([refund, text]))
-  })
-}
-
-const folded_refund = "    Shop wrote:\n    [4 quoted lines]\n    The text of again.\n"
-
-test "reply, resume and close fold quotes, and so does the editor's copy" with scenarios {
-  with_folder(() => {
-    id = follow_up("refund", refund)
-    _ = follow_up("again", "Shop wrote:\n{refund_quote}")
-    _ = choose(begin("bob", "reply {id}", "On its way"), "k")
-    printed = begin("ann", each("reply {id}", "resume 1", "close {id}"), "").stdout()
-    expect printed.contains(folded_refund) and not printed.contains("> ")
-
-    file = read_file(draft_path(1)) else panic("the draft is kept")
-    expect file.contains("#|     [4 quoted lines]\n") and not file.contains("> ")
-  })
-}
-
-test "mail that holds me back is folded, except for a quote with something new in it"
-    with scenarios {
-  with_folder(() => {
-    turn = each(Turn.all)
-    ann = turn.begin("ann", follow_up("refund", refund))
-    _ = follow_up("again", "Shop wrote:\n{refund_quote}")
-    printed = turn.confirm(ann)
-    expect printed.contains(folded_refund) and printed.contains("Held back")
-
-    answered_inside = refund_quote.replace(">\n", "> No, cancel it.\n")
-    _ = follow_up("stop", answered_inside)
-    _ = follow_up("more", answered_inside)
-    printed_next = turn.confirm(ann)
-    expect printed_next.contains("{indent(answered_inside)}    The text of stop.\n")
-    expect printed_next.contains("    [4 quoted lines]\n    The text of more.\n")
-    expect turn.confirm(ann) == if turn is :reply { queued } else { "Closed.\n" }
-  })
-}
-
-test "a quote is printed if what it quotes hasn't been" with scenarios {
-  with_folder(() => {
-    id = deliver("refund")
-    match each("elsewhere", "moved out", "draft", "reason", "later") {
-      "elsewhere" => _ = deliver("other", fields: "\n{refund}")
-      "moved out" => {
-        _ = follow_up("source", refund)
-        remove_file("mail/new/source")
-      }
-      "draft" => _ = choose(begin("bob", "reply {id}", refund), "k")
-      "reason" => _ = choose(begin("bob", "close {id} --why '{refund}'", ""), "y")
-      else => {}
-    }
-
-    _ = follow_up("again", refund_quote)
-    _ = follow_up("last", refund)
-    expect run_command("mail show {id}").stdout.contains(indent(refund_quote))
-    expect begin("ann", "reply {id}", "").stdout().contains(indent(refund_quote))
-  })
-}
-
-test "a reason and a malformed message are printed with their quotes" with scenarios {
-  with_folder(() => {
-    id = follow_up("refund", refund)
-    _ = choose(begin("bob", "close {id} --why '{refund_quote}'", ""), "y")
-    expect run_command("mail reopen {id} --as bob --why '{refund_quote}'").exit_code == 0
-    _ = follow_up("cut", "--x\n\n{refund_quote}", "Content-Type: multipart/mixed; boundary=x\n")
-    _ = follow_up("garbled", refund_quote, "Content-Transfer-Encoding: base64\n")
-
-    shown = run_command("mail show {id}").stdout
-    expect shown == run_command("mail show {id} --full").stdout
-    expect shown.count(indent(refund_quote)) == 5
-  })
-}
-
-test "a quote is folded whatever its encoding, and whoever sent it" with scenarios {
-  with_folder(() => {
-    id = follow_up("refund", "Un café,\ndeux\nthés.")
-    fields =
-      "Content-Type: text/plain; charset=iso-8859-1\nContent-Transfer-Encoding: quoted-printable\n"
-    quote = "=3E Un caf=\r\n=E9,\r\n> deux\r\n> th=E9s.\r"
-    (sender, mark) = each(("cy@a.test", ""), ("help@shop.test", ""), ("cy@a.test", automatic))
-    _ = deliver("again", ["refund"], sender, "{mark}{fields}\n{quote}")
-    expect run_command("mail show {id}").stdout.contains("\n\n    [3 quoted lines]\n")
-  })
-}
-
-test "delivered mail, a draft and a queued reply keep their quotes" with scenarios {
-  with_folder(() => {
-    id = follow_up("refund", refund)
-    _ = follow_up("again", refund_quote)
-    (delivered, text) = (files_in("new"), "Yes.\n{refund_quote}")
-    _ = choose(begin("ann", "reply {id}", text), "k")
-    expect draft_text(1) == text
-    expect choose(begin("bob", "resume 1", ""), "s") == queued
-    expect run_command("mail show {id}").stdout.contains("    Yes.\n    [4 quoted lines]\n")
-    expect outbox() == ["cy@a.test: {text}"] and files_in("new") == delivered
-    expect files_in("one-reply/sent") == files_in("outbox", ".eml")
   })
 }
 
