@@ -13,8 +13,8 @@ import ./draft_file
 import ./ledger { Ledger }
 import ./message
 import ./scenarios/hand_written {
-  expect_shown, own_draft, own_thread, own_thread_and_draft, private_notes, write_old_folder,
-  write_own_draft, write_own_thread,
+  expect_shown, own_draft, own_thread_and_draft, private_notes, write_old_folder, write_own_draft,
+  write_own_thread,
 }
 
 // ---- The machine
@@ -105,16 +105,16 @@ pub fn follow_up(name: Str, text: Str, fields: Str = "") -> Text {
 pub const question = "From: cy@a.test\nSubject: Refund\nMessage-ID: <a@t>\n\nCan I have one?\n"
 const login = "From: di@b.test\nSubject: login\n\nI can't log in"
 const login_id = message.key_of_file("login", login.size)
-const late_mail = "From: cy@a.test\nSubject: stop\nReferences: <refund@test>\n\nCancel that"
+pub const late_mail = "From: cy@a.test\nSubject: stop\nReferences: <refund@test>\n\nCancel that"
 
 // Returns a long text in which every word is different, and the words.
-fn long_text(lines: Int, words_per_line: Int) -> (Text, List<Text>) {
+pub fn long_text(lines: Int, words_per_line: Int) -> (Text, List<Text>) {
   words = List.filled_by(lines * words_per_line, n => "w{n}")
   (words.chunks(words_per_line).map(line => line.join(" ")).join("\n"), words)
 }
 
 // Returns the words of a long text that were printed, in order.
-fn long_words_in(printed: Str) -> List<Text> {
+pub fn long_words_in(printed: Str) -> List<Text> {
   printed.words().filter(word => word.strip_prefix("w")?.to_u64() is not none).map(word => "{word}")
 }
 
@@ -156,7 +156,7 @@ pub fn choose(founder: HostProcess, choice: Str) -> Text {
   founder.stdout()[printed..] + founder.stderr()
 }
 
-fn answer(name: Str, command: Str) {
+pub fn answer(name: Str, command: Str) {
   expect run_command("TYPED=Done mail {command} --as {name}", input: "s\n").exit_code == 0
 }
 
@@ -193,7 +193,7 @@ pub fn Turn.confirm(self, founder: HostProcess) -> Text {
 
 // ---- What commands print and save
 
-fn refused(reason: Str) -> CommandResult {
+pub fn refused(reason: Str) -> CommandResult {
   CommandResult { exit_code: 1, stderr: "one-reply: {reason}\n" }
 }
 
@@ -204,7 +204,7 @@ fn reopened(address: Str) -> CommandResult { CommandResult { stdout: "Reopened {
 const nobody_waiting = refused("nobody in this conversation is waiting")
 
 // Returns each listed conversation's state and subject.
-fn states(options: Str = "--all") -> List<Text> {
+pub fn states(options: Str = "--all") -> List<Text> {
   listed = run_command("mail list {options}")
   expect listed.exit_code == 0
   listed.stdout.lines()[1..].map(line => {
@@ -298,116 +298,6 @@ fn Marking.has_happened(self, command: Str) -> Bool {
 
 // ---- Tests
 
-test "a delivered message is in new/, byte for byte" with scenarios {
-  with_folder(() => {
-    expect run_command("mail deliver", input: "Subject: Hi\r\n\r\nHello") == CommandResult {}
-    expect files_in("new") == ["Subject: Hi\r\n\r\nHello"] and files_in("tmp").is_empty()
-    expect run_command("{each("mail", "other")} deliver")
-      == refused("there's no message on standard input")
-  })
-}
-
-// Puts a file in the place of one of the Maildir's empty folders.
-fn spoil_folder(name: Str) {
-  main_host().run_function(() => io.remove("mail/{name}"))
-  write_file("mail/{name}", "not a folder\n")
-}
-
-test "a file that fails makes deliver say to try again later, and other commands exit 3"
-    with scenarios {
-  with_folder(() => {
-    (folder, command, code) =
-      each(("tmp", "deliver", 75), ("new", "deliver", 75), ("new", "list", 3))
-    spoil_folder(folder)
-    result = run_command("mail {command}", input: question)
-    expect result.exit_code == code and result.stdout == ""
-    expect result.stderr.contains("mail/{folder}")
-  })
-}
-
-test "a folder has to be set up, with one usable address" with scenarios {
-  with_folder(() => {
-    not_set_up = refused("other isn't set up yet, so run init first")
-    expect run_command("other list") == not_set_up
-    expect run_command("other deliver", input: question)
-      == CommandResult { ..not_set_up, exit_code: 75 }
-    expect run_command("other init nobody") == refused("mail can't be sent from nobody")
-    expect run_command("other init a@b.test,c@d.test") == refused("give one address to send from")
-  })
-}
-
-test "a damaged ledger is reported and isn't replaced, and mail is still delivered" with scenarios {
-  with_folder(() => {
-    write_file(ledger_path, "[")
-    expect run_command("mail init help@shop.test").stderr.contains("ledger.json is damaged")
-    expect read_file(ledger_path) == "["
-    expect run_command("mail deliver", input: "Subject: Hi\n") == CommandResult {}
-  })
-}
-
-test "a ledger whose count can't go any higher is reported as damaged" with scenarios {
-  with_folder(() => {
-    id = deliver("refund")
-    answer("ann", "reply {id}")
-    expect run_command("mail reopen {id} --as ann").exit_code == 0
-    (count, value) = each((`"last_turn":`, 1), (`"place":`, 1), (`"place":`, 2))
-    damaged = (read_file(ledger_path) else "").replace("{count}{value}", "{count}{Int.max_value()}")
-    write_file(ledger_path, damaged)
-    result = run_command("TYPED=Hi mail reply {id} --as bob", input: "s\n")
-    expect result.stderr.contains("ledger.json is damaged") and read_file(ledger_path) == damaged
-  })
-}
-
-test "list has a line for each conversation" with scenarios {
-  with_folder(() => {
-    expect run_command("mail list") == CommandResult { stdout: "Nobody is waiting.\n" }
-    first = deliver("refund")
-    _ = deliver("more", ["refund"])
-    second = deliver("login", sender: "di@b.test")
-    expect run_command("mail list").stdout.lines() == [
-      "ID        STATE    SINCE (UTC)       CUSTOMER   DRAFTS  SUBJECT",
-      "{first}  waiting  2027-03-01 09:00  cy@a.test  -       refund",
-      "{second}  waiting  2027-03-01 09:00  di@b.test  -       login",
-    ]
-  })
-}
-
-test "one huge address doesn't pad every row of the list" with scenarios {
-  with_folder(() => {
-    _ = (deliver("refund"), deliver("spam", sender: "{"x".repeat(100_000)}@b.test"))
-    expect run_command("mail list").stdout.lines()[1].size < 400
-    expect states() == ["waiting: refund", "waiting: spam"]
-  })
-}
-
-test "however long a field of one message is, the other rows stay short" with scenarios {
-  with_folder(() => {
-    field = each("From", "Reply-To", "To", "Subject", "Date", "Message-ID", "References")
-    value = "{each("x", "語", "x y", "\u{301}").repeat(5000)}@b.test"
-    _ = deliver("refund")
-    write_file("mail/new/spam", "{field}: {value}\n\nBuy now")
-    rows = run_command("mail list").stdout.lines().map(row => row.size)
-    expect rows.size == 3 and rows.count(size => size >= 400) <= 1
-  })
-}
-
-test "the longest address that mail can have is listed whole" with scenarios {
-  with_folder(() => {
-    address = "{"x".repeat(247)}@b.test"
-    _ = deliver("refund", sender: address)
-    expect run_command("mail list").stdout.contains(address)
-  })
-}
-
-test "conversations join through a later message, or a parent that never arrived" with scenarios {
-  with_folder(() => {
-    _ = (deliver("a"), deliver("b"), deliver("c", ["lost"]), deliver("d", ["lost"]))
-    expect states() == ["waiting: a", "waiting: b", "waiting: c"]
-    _ = deliver("both", ["b", "a"])
-    expect states() == ["waiting: a", "waiting: c"]
-  })
-}
-
 test "an acknowledgment doesn't answer a customer, even if it isn't marked" with scenarios {
   with_folder(() => {
     _ = deliver("refund")
@@ -429,53 +319,6 @@ test "a customer whose mail says that it isn't an automatic reply is waiting" wi
     expect choose(begin("ann", "reply {id}", "On its way"), "s") == queued
     expect run_command("mail reply {id} --as bob")
       == refused("cy@a.test isn't waiting for an answer. To write anyway, add --again")
-  })
-}
-
-test "show prints a conversation, by the ID of any of its messages" with scenarios {
-  with_folder(() => {
-    (first, _, ack) =
-      (deliver("refund"), deliver("other"), deliver("ack", ["refund"], fields: automatic))
-    expect run_command("mail show {each(first, ack, first.first_bytes(5))}").stdout == """
-      --- Customer's message, 2027-03-01 09:00 UTC, {first}
-          From: cy@a.test
-          Subject: refund
-
-          The text of refund.
-
-      --- Automatic reply, 2027-03-01 09:00 UTC, {ack}
-          From: cy@a.test
-          Subject: ack
-
-          The text of ack.
-
-
-      """
-    expect run_command("mail show xyz") == refused("there's no conversation xyz")
-  })
-}
-
-test "an ID that fits two conversations is refused" with scenarios {
-  with_folder(() => {
-    var starts = Set<Text>(), start = ""
-    for n in 0..17 {
-      start = deliver("m{n}").first_bytes(1)
-      if not starts.add(start) { break }
-    }
-
-    expect run_command("mail show {start}").stderr.contains("could be any of these")
-  })
-}
-
-test "mail can't control the terminal, or forge a heading" with scenarios {
-  with_folder(() => {
-    id = deliver(
-      "a",
-      fields: "To: =?utf-8?Q?=1B[2J=0A---_Reply?=\n\n\u{1b}[2J\r--- Reply\n--- Reply\n",
-    )
-    shown = run_command("mail show {id}").stdout
-    expect not shown.has(0x1b) and not shown.has('\r') and not shown.contains("\n--- Reply")
-    expect shown.count("--- Reply") == 3
   })
 }
 
@@ -610,60 +453,6 @@ test "new mail holds a reply back even if its references are in encoded words" w
     ann = begin("ann", "reply {deliver("refund")}", "On its way")
     _ = deliver("stop", fields: "In-Reply-To: =?utf-8?q?=3Crefund=40?=\n =?utf-8?q?test=3E?=\n")
     expect choose(ann, "s").contains("The text of stop.") and outbox().is_empty()
-  })
-}
-
-test "HTML that says more than its plain version is printed before a reply is queued"
-    with scenarios {
-  with_folder(() => {
-    contents = """
-      References: <refund@test>
-      Content-Type: multipart/alternative; boundary=x
-
-      --x
-
-      Please view this message as HTML.
-      --x
-      Content-Type: text/html
-
-      <p>Cancel my order.</p>
-      --x--
-      """
-    (id, comes_late) = (deliver("refund"), each(false, true))
-    if not comes_late { write_file("mail/new/cancel", contents) }
-    ann = begin("ann", "reply {id}", "On its way")
-    if comes_late {
-      write_file("mail/new/cancel", contents)
-      expect choose(ann, "s").contains("Held back")
-    }
-
-    both = "    Please view this message as HTML.\n\n    Cancel my order.\n"
-    expect ann.stdout().contains(both) and run_command("mail show {id}").stdout.contains(both)
-    expect choose(ann, "s") == queued
-  })
-}
-
-test "a long message is printed to its end before a reply can be queued" with scenarios {
-  with_folder(() => {
-    (text, words) = each(long_text(5000, 1), long_text(1, 20_000))
-    contents = "References: <refund@test>\n" + each(
-      "\n{text}",
-      "Content-Type: text/html\n\n{text.replace("\n", "<br>")}",
-      "Content-Type: multipart/mixed; boundary=x\n\n--x\n\n{text.replace("\n", "\n--x\n\n")}\n--x--\n",
-      "Content-Type: multipart/mixed; boundary=missing\n\n{text}",
-    )
-
-    (id, comes_late) = (deliver("refund"), each(false, true))
-    if not comes_late { write_file("mail/new/long", contents) }
-    ann = begin("ann", "reply {id}", "On its way")
-    if comes_late {
-      write_file("mail/new/long", contents)
-      expect choose(ann, "s").contains("Held back")
-    }
-
-    expect long_words_in(ann.stdout()) == words
-    expect long_words_in(run_command("mail show {id}").stdout) == words
-    expect choose(ann, "s") == queued
   })
 }
 
@@ -884,16 +673,6 @@ test "a claim still covers a conversation whose linking message has been moved a
     _ = begin("ann", "reply {first}", "From Ann")
     remove_file("mail/new/both")
     expect run_command("mail reply {second} --as bob").stderr.contains("ann is answering")
-  })
-}
-
-test "a draft that the ledger has lost isn't sent to another customer" with scenarios {
-  with_folder(() => {
-    _ = choose(begin("ann", "reply {deliver("refund")}", "Cy, your code is 1234"), "k")
-    remove_file(ledger_path)
-    expect run_command("mail init help@shop.test") == CommandResult {}
-    _ = choose(begin("bob", "reply {deliver("login", sender: "di@b.test")}", "Try again"), "s")
-    expect outbox() == ["di@b.test: Try again"] and draft_text(1) == "Cy, your code is 1234"
   })
 }
 
@@ -1656,18 +1435,6 @@ test "a close or a reopen that I haven't been shown holds my reply or close back
   })
 }
 
-test "a claim that the ledger has lost isn't taken for a new one" with scenarios {
-  with_folder(() => {
-    (lost, new) = (each(Turn.all), each(Turn.all))
-    ann = lost.begin("ann", deliver("refund"))
-    remove_file(ledger_path)
-    expect run_command("mail init help@shop.test") == CommandResult {}
-    _ = new.begin("bob", deliver("login", sender: "di@b.test"))
-    expect lost.confirm(ann).contains("is no longer in the ledger") and outbox().is_empty()
-    expect states() == ["waiting: refund", "claimed by bob: login"]
-  })
-}
-
 // Plays the sender, which may empty the outbox before anyone has recovered from a crash.
 fn send_outbox() -> List<Text> {
   sent = outbox()
@@ -1885,18 +1652,6 @@ test "whatever fails in the recovery from a crash, a reply is queued once or is 
   })
 }
 
-test "whatever fails, a message is delivered whole or not at all" with scenarios {
-  set_time_limit(300s)
-  with_folder(() => {
-    result = simulate(() => run_command("mail deliver", input: late_mail))
-    power_loss()
-    expect files_in("new") == [late_mail] or (files_in("new").is_empty() and result.exit_code != 0)
-
-    // If it ends by itself, with a complaint, then the mail server is told to try again.
-    expect (result.exit_code == 75) == result.stderr.starts_with("one-reply: ")
-  })
-}
-
 test "every command waits for a script that holds the folder's lock" with scenarios {
   with_folder(() => {
     keep_two_drafts()
@@ -2095,20 +1850,6 @@ test "a reply isn't queued if new mail can't be printed" with scenarios {
     ann.close_output()
     ann.type_text("s\ns\n")
     expect ann.wait_for_exit(5s) == 3 and outbox().is_empty() and draft_text(1) == "On its way"
-  })
-}
-
-test "plain text is printed as it stands, even if it looks uuencoded or really is" with scenarios {
-  with_folder(() => {
-    start = "We would like to\nbegin 2027 with the small plan.\n"
-    text: Text = each(
-      "{start}1. CANCEL A\n2. KEEP B\nend",
-      "{start}MY ORDER NUMBER IS 12345 AND I WANT IT CANCELLED RIGHT NOW OK",
-      "Here it is.\nbegin 644 cat.txt\n#0V%T\n`\nend\nAnn",
-    )
-
-    write_own_thread([text])
-    expect_shown(own_thread([text]), each("", "--full"))
   })
 }
 
