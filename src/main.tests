@@ -103,8 +103,8 @@ pub fn follow_up(name: Str, text: Str, fields: Str = "") -> Text {
 }
 
 pub const question = "From: cy@a.test\nSubject: Refund\nMessage-ID: <a@t>\n\nCan I have one?\n"
-const login = "From: di@b.test\nSubject: login\n\nI can't log in"
-const login_id = message.key_of_file("login", login.size)
+pub const login = "From: di@b.test\nSubject: login\n\nI can't log in"
+pub const login_id = message.key_of_file("login", login.size)
 pub const late_mail = "From: cy@a.test\nSubject: stop\nReferences: <refund@test>\n\nCancel that"
 
 // Returns a long text in which every word is different, and the words.
@@ -128,7 +128,7 @@ fn restore(name: Str) {
 }
 
 // Makes everything that the ledger records look as if a clock that was far ahead had dated it.
-fn date_ledger_ahead() {
+pub fn date_ledger_ahead() {
   write_file(ledger_path, (read_file(ledger_path) else "").replace(`"2027-03-`, `"2099-03-`))
 }
 
@@ -163,7 +163,7 @@ pub fn answer(name: Str, command: Str) {
 // Starts a close, and leaves it at its prompt.
 fn begin_close(name: Str, id: Str) -> HostProcess { begin(name, "close {id}", "") }
 
-fn close_as(name: Str, id: Str) { expect choose(begin_close(name, id), "y") == "Closed.\n" }
+pub fn close_as(name: Str, id: Str) { expect choose(begin_close(name, id), "y") == "Closed.\n" }
 
 // Leaves Ann's draft 1 kept, so that `resume` can be run from start to end with its input piped.
 fn keep_a_draft() {
@@ -298,30 +298,6 @@ fn Marking.has_happened(self, command: Str) -> Bool {
 
 // ---- Tests
 
-test "an acknowledgment doesn't answer a customer, even if it isn't marked" with scenarios {
-  with_folder(() => {
-    _ = deliver("refund")
-    _ = deliver("ack", ["refund"], "help@shop.test", each(automatic, ""))
-    _ = deliver("away", fields: automatic)
-    expect states("") == ["waiting: refund"]
-    expect states() == ["waiting: refund", "no customer: away"]
-  })
-}
-
-test "a customer whose mail says that it isn't an automatic reply is waiting" with scenarios {
-  with_folder(() => {
-    _ = deliver("away", fields: "X-Autoreply: true\n")
-    _ = deliver("gone", fields: "X-Autoreply: off\n{automatic}")
-    expect run_command("mail list") == CommandResult { stdout: "Nobody is waiting.\n" }
-
-    id = deliver("refund", fields: "X-Autoreply: {each("false", "False")}\n")
-    expect states("") == ["waiting: refund"]
-    expect choose(begin("ann", "reply {id}", "On its way"), "s") == queued
-    expect run_command("mail reply {id} --as bob")
-      == refused("cy@a.test isn't waiting for an answer. To write anyway, add --again")
-  })
-}
-
 test "a reply claims the whole conversation, until its program ends" with scenarios {
   with_folder(() => {
     (first, other) = (deliver("refund"), deliver("login"))
@@ -344,92 +320,10 @@ test "a reply claims the whole conversation, until its program ends" with scenar
   })
 }
 
-test "the conversation is on the screen and in the editor, and editing again keeps the text"
-    with scenarios {
-  with_folder(() => {
-    ann = begin("ann", "reply {deliver("refund")}", "Yes")
-    expect ann.stdout().contains("The text of refund.")
-    expect choose(ann, "") == "Reply to cy@a.test: [s]end, [e]dit or [k]eep as a draft? "
-    _ = choose(ann, "e")
-    expect draft_text(1) == "Yes\n\nYes"
-    expect read_file(draft_path(1))?.count("#|     The text of refund.") == 1
-  })
-}
-
-test "a draft survives a power cut once the editor has closed" with scenarios {
-  with_folder(() => {
-    _ = begin("ann", "reply {deliver("refund")}", "On its way")
-    power_loss()
-    expect draft_text(1) == "On its way" and states() == ["waiting: refund"]
-  })
-}
-
 test "a draft is kept if the editor fails" with scenarios {
   with_folder(() => {
     result = run_command("EDITOR_FAILS=1 TYPED=Yes mail reply {deliver("refund")} --as ann")
     expect result.stdout.contains("The editor ended with an error.") and draft_text(1) == "Yes"
-  })
-}
-
-test "an empty draft is dropped, unless the editor has left a file beside it" with scenarios {
-  with_folder(() => {
-    id = deliver("refund")
-    expect choose(begin("ann", "reply {id}", ""), "k").contains("nothing is queued or kept")
-    expect draft_text(1) is none
-
-    ann = begin("ann", "reply {id}", "")
-    write_file("mail/one-reply/drafts/2/.reply.txt.swp", "Unsaved")
-    expect choose(ann, "k").contains("kept as draft 2")
-  })
-}
-
-test "a reply needs an author, and a customer who can be reached" with scenarios {
-  with_folder(() => {
-    expect run_command("USER= mail reply {deliver("a")}").stderr.contains("--as NAME")
-    for id in [deliver("b", fields: automatic), deliver("c", sender: "nobody")] {
-      expect run_command("mail reply {id} --as ann")
-        == refused("this conversation has no such customer, or none with a usable address")
-    }
-  })
-}
-
-test "a customer whose Reply-To is mistyped is listed and answered by their From" with scenarios {
-  with_folder(() => {
-    id = deliver("refund", fields: "Reply-To: {each("cy@", "cy@a..test")}\n")
-    expect run_command("mail list").stdout.contains("  cy@a.test  ")
-    expect choose(begin("ann", "reply {id}", "On its way"), "s") == queued
-    expect outbox() == ["cy@a.test: On its way"] and states() == ["answered by ann: refund"]
-    expect run_command("mail reply {id} --as bob")
-      == refused("cy@a.test isn't waiting for an answer. To write anyway, add --again")
-  })
-}
-
-test "mail that gives no usable address is still waiting, even if its From is ours" with scenarios {
-  with_folder(() => {
-    id = deliver("refund", [], each("help@shop.test", "cy@"), "Reply-To: cy@a..test\n")
-    expect states("") == ["waiting: refund"]
-    expect run_command("mail reply {id} --as ann")
-      == refused("this conversation has no such customer, or none with a usable address")
-  })
-}
-
-test "a queued reply answers the customer, until they write again" with scenarios {
-  with_folder(() => {
-    id = deliver("refund")
-    ann = begin("ann", "reply {id}", "On its way")
-    _ = deliver("unrelated")
-    expect choose(ann, "s") == queued and ann.exit_code() == 0
-    expect outbox() == ["cy@a.test: On its way"] and draft_text(1) is none
-    expect run_command("mail show {id}").stdout.contains("--- Reply by ann")
-    expect run_command("mail reply {id} --as bob")
-      == refused("cy@a.test isn't waiting for an answer. To write anyway, add --again")
-
-    // These name only our reply, and not the customer's first message.
-    sent_id = mime.Headers.parse(files_in("outbox", ".eml")[0]).get_text("message-id") else ""
-    _ = deliver("away", fields: "In-Reply-To: {sent_id}\n{automatic}")
-    expect states() == ["answered by ann: refund", "waiting: unrelated"]
-    _ = deliver("where", fields: "In-Reply-To: {sent_id}\n")
-    expect states() == ["waiting: where", "waiting: unrelated"]
   })
 }
 
@@ -453,17 +347,6 @@ test "new mail holds a reply back even if its references are in encoded words" w
     ann = begin("ann", "reply {deliver("refund")}", "On its way")
     _ = deliver("stop", fields: "In-Reply-To: =?utf-8?q?=3Crefund=40?=\n =?utf-8?q?test=3E?=\n")
     expect choose(ann, "s").contains("The text of stop.") and outbox().is_empty()
-  })
-}
-
-test "a long reply is queued whole, and is printed to its end for the other founder"
-    with scenarios {
-  with_folder(() => {
-    (text, words) = each(long_text(5000, 1), long_text(1, 20_000))
-    id = deliver("refund")
-    expect choose(begin("ann", "reply {id}", text), "s") == queued
-    expect outbox() == ["cy@a.test: {text}"]
-    expect long_words_in(begin("bob", "reply {id} --again", "").stdout()) == words
   })
 }
 
@@ -516,110 +399,6 @@ test "when claimed conversations join, the earlier claim wins and both drafts su
   })
 }
 
-test "two customers in one conversation each get their own reply" with scenarios {
-  with_folder(() => {
-    id = deliver("first", ["newsletter"], "di@b.test")
-    _ = deliver("second", ["newsletter"])
-    expect choose(begin("ann", "reply {id} --to CY@a.test", "Hi Cy"), "s") == queued
-    expect states() == ["waiting: first"]
-    _ = choose(begin("bob", "reply {id}", "Hi Di"), "s")
-    expect outbox() == ["cy@a.test: Hi Cy", "di@b.test: Hi Di"]
-    expect states() == ["answered by bob: first"]
-  })
-}
-
-test "a reply follows the latest message of the customer that it goes to" with scenarios {
-  with_folder(() => {
-    id = deliver("a")
-    wrote_again = each(false, true)
-    if wrote_again { _ = deliver("more", ["a"], "CY@a.test") }
-    _ = (deliver("b", ["a"], "di@b.test"), deliver("away", ["a"], fields: automatic))
-    expect choose(begin("ann", "reply {id}", "Hi Cy"), "s") == queued
-
-    [sent] = files_in("outbox", ".eml") else panic("one reply was queued")
-    headers = mime.Headers.parse(sent)
-    expect headers.get_text("in-reply-to") == if wrote_again { "<more@test>" } else { "<a@test>" }
-    expect not sent.contains("<b@test>") and not sent.contains("<away@test>")
-  })
-}
-
-test "a draft that's empty or isn't UTF-8 is left for its author to mend" with scenarios {
-  with_folder(() => {
-    ann = begin("ann", "reply {deliver("refund")}", "")
-    expect choose(ann, "s").starts_with("The draft is empty.")
-    write_file(draft_path(1), [0xe9])
-    expect choose(ann, "s").starts_with("The draft isn't in UTF-8.") and outbox().is_empty()
-  })
-}
-
-test "a draft with only invisible characters isn't queued" with scenarios {
-  with_folder(() => {
-    ann = begin("ann", "reply {deliver("refund")}", "")
-    write_file(draft_path(1), each("\u{feff}\n\n", "\u{a0}"))
-    expect choose(ann, "s").starts_with("The draft is empty.") and outbox().is_empty()
-  })
-}
-
-test "either founder can resume a draft, and is shown the whole conversation" with scenarios {
-  with_folder(() => {
-    id = deliver("refund")
-    ann = begin("ann", "reply {id}", "Dear Cy,")
-    expect run_command("mail resume 1 --as bob") == refused("ann has draft 1 open")
-    expect run_command("mail discard 1") == refused("ann has draft 1 open")
-    ann.signal(:kill)
-    _ = deliver("more", ["refund"])
-    expect run_command("mail show {id}").stdout
-      .ends_with("--- Draft 1 by ann to cy@a.test, not sent, kept\n    Dear Cy,\n\n")
-
-    name = each("ann", "bob")
-    founder = begin(name, "resume 1", "Done.")
-    expect founder.stdout().count("The text of") == 2 and choose(founder, "s") == queued
-    expect outbox() == ["cy@a.test: Dear Cy,\n\nDone."]
-      and states() == ["answered by {name}: refund"]
-    expect run_command("mail resume 1 --as ann") == refused("there's no draft 1")
-  })
-}
-
-test "a draft outlives another's answer, but only goes out with --again" with scenarios {
-  with_folder(() => {
-    id = deliver("refund")
-    _ = choose(begin("ann", "reply {id}", "From Ann"), "k")
-    bob = begin("bob", "reply {id}", "From Bob")
-    expect bob.stdout().contains("From Ann")
-    expect run_command("mail resume 1 --as ann")
-      == refused("bob is answering this conversation, in draft 2")
-    expect choose(bob, "s") == queued and states("") == ["answered by bob: refund"]
-    expect run_command("mail resume 1 --as ann").stderr.contains("add --again")
-
-    ann = begin("ann", "resume 1 --again", "")
-    expect ann.stdout().contains("From Bob") and choose(ann, "s") == queued
-    expect outbox() == ["cy@a.test: From Bob", "cy@a.test: From Ann"]
-  })
-}
-
-test "a conversation is answered by whoever replied last, even if the clock has gone back"
-    with scenarios {
-  with_folder(() => {
-    id = deliver("refund")
-    expect choose(begin("ann", "reply {id}", "On its way"), "s") == queued
-    date_ledger_ahead()
-    expect choose(begin("bob", "reply {id} --again", "It has left"), "s") == queued
-    expect run_command("mail show {id}").stdout.contains("Reply by ann, 2099-")
-    expect states() == ["answered by bob: refund"]
-  })
-}
-
-test "a second reply stays with a message that has no ID, and is shown before a third"
-    with scenarios {
-  with_folder(() => {
-    write_file("mail/new/login", login)
-    _ = choose(begin("ann", "reply {login_id}", "Try again"), "s")
-    _ = choose(begin("bob", "reply {login_id} --again", "Mended now"), "s")
-    expect states() == ["answered by bob: login"]
-    expect begin("ann", "reply {login_id} --again", "").stdout().contains("Mended now")
-  })
-}
-
 test "a reply is queued and shown even if its customer's mail has been moved away" with scenarios {
   with_folder(() => {
     (id, other) = (deliver("refund"), deliver("agreed", ["refund"], "di@b.test"))
@@ -627,21 +406,6 @@ test "a reply is queued and shown even if its customer's mail has been moved awa
     remove_file("mail/new/refund")
     expect choose(ann, "s") == queued and states() == ["waiting: agreed"]
     expect begin("bob", "reply {other}", "").stdout().contains("On its way")
-  })
-}
-
-test "a reply whose copy has been removed still counts, and is shown as removed" with scenarios {
-  with_folder(() => {
-    id = deliver("refund")
-    _ = choose(begin("ann", "reply {id}", "On its way"), "s")
-    main_host().run_function(
-      () => for name in io.list_names("mail/one-reply/sent") {
-        io.remove("mail/one-reply/sent/{name}")
-      }
-    )
-
-    bob = begin("bob", "reply {id} --again", "Any news?")
-    expect bob.stdout().contains("[Its copy has been removed.]") and choose(bob, "s") == queued
   })
 }
 
@@ -1185,24 +949,6 @@ test "a conversation isn't closed if new mail can't be printed" with scenarios {
     ann.close_output()
     ann.type_text("y\ny\n")
     expect ann.wait_for_exit(5s) == 3 and states() == ["waiting: refund"]
-  })
-}
-
-test "after a close, a customer's later message is waiting, and an automatic one isn't"
-    with scenarios {
-  with_folder(() => {
-    // This file is older than the closed one, but it's moved into place afterward.
-    write_file("mail/tmp/0", "Date: 1 Jan 1999 00:00 +0000\n{late_mail}")
-    id = deliver("refund")
-    close_as("ann", id)
-    _ = deliver("away", ["refund"], fields: automatic)
-    expect states() == ["closed by ann: refund"]
-
-    if each(false, true) { date_ledger_ahead() }
-    main_host().run_function(() => io.rename("mail/tmp/0", "mail/new/0"))
-    expect states("") == ["waiting: stop"]
-    answer("bob", "reply {id}")
-    expect states() == ["answered by bob: stop"]
   })
 }
 
