@@ -65,7 +65,7 @@ fn own_files() -> (List<Text>, List<Text>) {
   (names.sorted(), files_in("one-reply"))
 }
 
-fn no_close_is_left() -> Bool {
+pub fn no_close_is_left() -> Bool {
   not own_files().0.any(name => name.starts_with("closing"))
     and json.decode_saved<Ledger>(read_file(ledger_path) else "").drafts
       .all(draft => not draft.is_close)
@@ -171,7 +171,7 @@ fn keep_a_draft() {
 }
 
 // Leaves Ann's draft 1 kept, and Bob's draft 2 in another conversation.
-fn keep_two_drafts() {
+pub fn keep_two_drafts() {
   keep_a_draft()
   write_file("mail/new/login", login)
   _ = choose(begin("bob", "reply {login_id}", "Try again"), "k")
@@ -255,24 +255,24 @@ fn last_references() -> (Text?, Text?) {
 pub const operations = 150
 
 // The commands that read the ledger and may save it. None is about Ann's conversation.
-table OtherCommand | words: Text                        | exit_code: Int {
-  list             | "list"                             | 0
-  show             | "show {login_id}"                  | 0
-  reply            | "reply {login_id} --as bob"        | 1
-  resume           | "resume 2 --as bob"                | 1
-  discard          | "discard 2"                        | 0
-  close            | "close {login_id} --as bob"        | 1
-  init             | "init 'Our shop <help@shop.test>'" | 0
+pub table OtherCommand | words: Text                        | exit_code: Int {
+  list                 | "list"                             | 0
+  show                 | "show {login_id}"                  | 0
+  reply                | "reply {login_id} --as bob"        | 1
+  resume               | "resume 2 --as bob"                | 1
+  discard              | "discard 2"                        | 0
+  close                | "close {login_id} --as bob"        | 1
+  init                 | "init 'Our shop <help@shop.test>'" | 0
 }
 
-fn OtherCommand.start(self) -> HostProcess {
+pub fn OtherCommand.start(self) -> HostProcess {
   start_command("mail {@words}", piped_input: "k\n".bytes)
 }
 
-type Marking = close | reopen
+pub type Marking = close | reopen
 
 // Leaves a conversation of two customers and a draft ready for the command, and returns that.
-fn Marking.prepare(self) -> Text {
+pub fn Marking.prepare(self) -> Text {
   id = deliver("spam")
   _ = deliver("agreed", ["spam"], "di@b.test")
   _ = choose(begin("ann", "reply {id}", "No thanks"), "k")
@@ -281,7 +281,7 @@ fn Marking.prepare(self) -> Text {
 }
 
 // Returns whether it has happened, and checks that it's then whole.
-fn Marking.has_happened(self, command: Str) -> Bool {
+pub fn Marking.has_happened(self, command: Str) -> Bool {
   shown = run_command("mail show {command.words().get(1) else ""}").stdout
   happened = shown.contains("Because")
   expect shown.count(" by bob") == if happened { 1 } else { 0 }
@@ -298,60 +298,10 @@ fn Marking.has_happened(self, command: Str) -> Bool {
 
 // ---- Tests
 
-test "a reply claims the whole conversation, until its program ends" with scenarios {
-  with_folder(() => {
-    (first, other) = (deliver("refund"), deliver("login"))
-    ann = begin("ann", "reply {first}", "On its way")
-    later = deliver("more", ["refund"])
-    expect states() == ["claimed by ann: refund", "waiting: login"]
-    expect run_command("mail reply {each(first, later)} --as bob")
-      == refused("ann is answering this conversation, in draft 1")
-    _ = begin("bob", "reply {other}", "Try again")
-
-    match each("keep", "kill", "hang up") {
-      "keep" => expect choose(ann, "k") == "one-reply: not queued, but kept as draft 1\n"
-      "kill" => ann.signal(:kill)
-      else => ann.close_input()
-    }
-
-    expect ann.wait_for_exit(5s) is not none
-    expect states() == ["waiting: refund", "claimed by bob: login"]
-    expect draft_text(1) == "On its way"
-  })
-}
-
 test "a draft is kept if the editor fails" with scenarios {
   with_folder(() => {
     result = run_command("EDITOR_FAILS=1 TYPED=Yes mail reply {deliver("refund")} --as ann")
     expect result.stdout.contains("The editor ended with an error.") and draft_text(1) == "Yes"
-  })
-}
-
-test "when claimed conversations join, the earlier claim wins and both drafts survive"
-    with scenarios {
-  with_folder(() => {
-    (first, second) = (deliver("refund"), deliver("login"))
-    ann = begin("ann", "reply {each(first, second)}", "From Ann")
-    free = if ann.stdout().contains("refund") { second } else { first }
-    bob = begin("bob", "reply {free}", "From Bob")
-    _ = deliver("both", ["refund", "login"])
-    bob_goes_first = each(true, false)
-    if bob_goes_first {
-      expect choose(bob, "s").contains("one that ann claimed first")
-    }
-
-    changes = choose(ann, "s")
-    expect changes.contains("Held back, because of the 2 messages above.")
-      and changes.contains("From Bob")
-    expect draft_text(1) == "From Ann" and draft_text(2) == "From Bob"
-    expect choose(ann, "s") == queued
-    if not bob_goes_first {
-      printed = choose(bob, "s")
-      expect printed.contains("From Ann") and printed.contains("one that ann claimed first")
-    }
-
-    expect bob.exit_code() == 1 and draft_text(2) == "From Bob"
-    expect outbox() == ["cy@a.test: From Ann"] and states() == ["answered by ann: refund"]
   })
 }
 
@@ -362,16 +312,6 @@ test "a reply is queued and shown even if its customer's mail has been moved awa
     remove_file("mail/new/refund")
     expect choose(ann, "s") == queued and states() == ["waiting: agreed"]
     expect begin("bob", "reply {other}", "").stdout().contains("On its way")
-  })
-}
-
-test "a resumed draft's claim is later than one that was made meanwhile" with scenarios {
-  with_folder(() => {
-    _ = choose(begin("ann", "reply {deliver("refund")}", "From Ann"), "k")
-    _ = begin("bob", "reply {deliver("login")}", "From Bob")
-    ann = begin("ann", "resume 1", "")
-    _ = deliver("both", ["refund", "login"])
-    expect choose(ann, "s").contains("one that bob claimed first")
   })
 }
 
@@ -770,20 +710,6 @@ test "replies and reopens are printed in the order that they were made, whatever
   })
 }
 
-test "a claimed conversation can't be reopened, but one with a kept draft can" with scenarios {
-  with_folder(() => {
-    id = deliver("refund")
-    answer("ann", "reply {id}")
-    ann = begin("ann", "reply {id} --again", "Also")
-    expect run_command("mail reopen {id} --as bob")
-      == refused("ann is answering this conversation, in draft 2")
-    _ = choose(ann, "k")
-    expect run_command("mail reopen {id} --as bob") == reopened("cy@a.test")
-    expect draft_text(2) == "Also"
-    answer("ann", "resume 2")
-  })
-}
-
 test "a close shows the conversation and its drafts, and ends every customer's wait"
     with scenarios {
   with_folder(() => {
@@ -803,35 +729,6 @@ test "a close shows the conversation and its drafts, and ends every customer's w
     expect run_command("mail close {id} --as bob", input: "y\n") == nobody_waiting
     expect run_command("mail discard 1") == CommandResult {}
     expect run_command("mail list").stdout == "Nobody is waiting.\n"
-  })
-}
-
-test "a close holds the conversation while it asks, and isn't a draft" with scenarios {
-  with_folder(() => {
-    id = deliver("refund")
-    _ = choose(begin("bob", "reply {id}", "From Bob"), "k")
-    shown = run_command("mail show {id}")
-    ann = begin_close("ann", id)
-    expect choose(ann, each("", "s", "yes please")) == close_prompt
-    expect states("") == ["claimed by ann: refund"] and run_command("mail show {id}") == shown
-    expect run_command("mail list").stdout.ends_with("  1       refund\n")
-    for command in ["reply {id}", "resume 1", "close {id}", "reopen {id}"] {
-      expect run_command("mail {command} --as bob", input: "y\n")
-        == refused("this conversation is claimed by ann, to close it")
-    }
-
-    for command in ["resume 2 --as bob", "discard 2"] {
-      expect run_command("mail {command}") == refused("there's no draft 2")
-    }
-  })
-}
-
-test "a conversation that's being answered can't be closed" with scenarios {
-  with_folder(() => {
-    id = deliver("refund")
-    _ = begin("ann", "reply {id}", "On its way")
-    expect run_command("mail close {id} --as bob", input: "y\n")
-      == refused("ann is answering this conversation, in draft 1")
   })
 }
 
@@ -918,34 +815,6 @@ test "closed mail is reopened whatever its address, which is printed as list giv
       == if listed.is_empty() { "Reopened.\n" } else { "Reopened {listed}.\n" }
     row = run_command("mail list").stdout.lines()[1]
     expect row.contains("  waiting  ") and row.contains("  {listed}  ")
-  })
-}
-
-test "after a join the earlier claim wins, whether each is a close or a reply" with scenarios {
-  with_folder(() => {
-    (earlier, later, bob_goes_first) = (each(Turn.all), each(Turn.all), each(true, false))
-    (ann, bob) = (earlier.begin("ann", deliver("refund")), later.begin("bob", deliver("login")))
-    id = deliver("both", ["refund", "login"])
-    if bob_goes_first {
-      expect later.confirm(bob).contains("one that ann claimed first")
-      expect states() == ["claimed by ann: refund"]
-    }
-
-    changes = earlier.confirm(ann)
-    expect changes.contains("Held back") and changes.contains("--- Draft") == (later is :reply)
-    _ = earlier.confirm(ann)
-    state = "{earlier.state()} by ann: refund"
-    expect ann.exit_code() == 0 and states() == [state]
-    expect states("").size == if later is :reply { 1 } else { 0 }
-    if not bob_goes_first {
-      expect later.confirm(bob).contains("one that ann claimed first")
-    }
-
-    expect bob.exit_code() == 1 and states() == [state]
-    expect outbox().size == if earlier is :reply { 1 } else { 0 }
-    expect draft_text(2) == if later is :reply { "From bob" } else { none }
-    expect not run_command("mail show {id}").stdout.contains("Closed by bob")
-    expect no_close_is_left()
   })
 }
 
@@ -1067,18 +936,6 @@ test "a draft from an older version stays with its archived mail, and follows it
   })
 }
 
-test "a close that was given up beats nobody" with scenarios {
-  with_folder(() => {
-    later = each(Turn.all)
-    (ann, bob) = (begin_close("ann", deliver("refund")), later.begin("bob", deliver("login")))
-    _ = deliver("both", ["refund", "login"])
-    if each("n", "kill") == "n" { _ = choose(ann, "n") } else { ann.signal(:kill) }
-    expect ann.wait_for_exit(5s) is not none and later.confirm(bob).contains("Held back")
-    _ = later.confirm(bob)
-    expect bob.exit_code() == 0
-  })
-}
-
 // Plays the sender, which may empty the outbox before anyone has recovered from a crash.
 fn send_outbox() -> List<Text> {
   sent = outbox()
@@ -1132,19 +989,6 @@ test "a kill at any point, and then a power cut, leaves a reply or a draft" with
   })
 }
 
-test "of three founders who reply at once, just one answers" with scenarios {
-  set_time_limit(300s)
-  with_folder(() => {
-    id = deliver("refund")
-    results = simulate(only: [], () => tasks.map_index(3, n => {
-      run_command("TYPED=Hi mail reply {id} --as founder{n}", input: "s\n")
-    }))
-
-    expect results.map(result => result.exit_code).sorted() == [0, 1, 1]
-    expect outbox() == ["cy@a.test: Hi"]
-  })
-}
-
 test "whatever fails in another command, no draft is lost but the one that's discarded"
     with scenarios {
   set_time_limit(300s)
@@ -1189,81 +1033,6 @@ test "whatever fails in the recovery from a crash, a reply is queued once or is 
     } else {
       expect states() == ["answered by ann: refund"] and draft_text(1) is none
     }
-  })
-}
-
-test "every command waits for a script that holds the folder's lock" with scenarios {
-  with_folder(() => {
-    keep_two_drafts()
-    (command, ledger) = (each(OtherCommand.all), read_file(ledger_path))
-    (other, delivery) = main_host().run_function(() => {
-      _lock = io.lock("mail/")
-      started = (command.start(), start_command("mail deliver", piped_input: late_mail.bytes))
-      expect started.0.wait_for_exit(5s) is none and started.0.stdout() == ""
-      expect read_file(ledger_path) == ledger and files_in("new").size == 2
-      started
-    })
-
-    expect other.wait_for_exit(5s) == command.exit_code and delivery.wait_for_exit(5s) == 0
-  })
-}
-
-// Both Ann's reply and the other command have done all that they would have done alone.
-fn expect_both_finished(ann: HostProcess, command: OtherCommand, other: HostProcess) {
-  expect ann.wait_for_exit(5s) == 0 and other.wait_for_exit(5s) == command.exit_code
-  expect outbox() == ["cy@a.test: On its way"] and draft_text(1) is none
-  expect states() == ["answered by ann: refund", "waiting: login"]
-
-  shown = run_command("mail show {login_id}").stdout
-  drafts = if command is :discard { 0 } else { 1 }
-  expect shown.count("--- Draft") == drafts and shown.count("Try again") == drafts
-  expect read_file(ledger_path)?.contains("Our shop") == (command is :init)
-}
-
-test "another command can't upset a reply that's being sent" with scenarios {
-  set_time_limit(300s)
-  with_folder(() => {
-    keep_two_drafts()
-    ann = begin("ann", "resume 1", "")
-    (command, operation) = (each(OtherCommand.all), each(1..=operations))
-    (_, other) = sim.pause_at_file_operation(
-      operation,
-      1m,
-      () => choose(ann, "s"),
-      _ => {
-        process = command.start()
-        _ = process.wait_for_exit(1s)
-        process
-      },
-    )
-
-    if operation == operations { expect other is none }
-    expect_both_finished(ann, command, other else return)
-  })
-}
-
-test "a reply that's sent in the middle of another command isn't forgotten" with scenarios {
-  set_time_limit(300s)
-  with_folder(() => {
-    keep_two_drafts()
-    (command, operation) = (each(OtherCommand.all), each(1..=operations))
-    (other, ann) = sim.pause_at_file_operation(
-      operation,
-      1m,
-      () => {
-        process = command.start()
-        _ = process.wait_for_exit(5s)
-        process
-      },
-      _ => {
-        process = start_command("mail resume 1 --as ann", piped_input: "s\n".bytes)
-        _ = process.wait_for_exit(1s)
-        process
-      },
-    )
-
-    if operation == operations { expect ann is none }
-    expect_both_finished(ann else return, command, other)
   })
 }
 
@@ -1319,49 +1088,6 @@ test "a close that's killed at any point beats a later reply just if it went thr
     has_lost = choose(bob, "s").contains("one that ann claimed first")
     expect states() == [if has_lost { "closed by ann: refund" } else { "claimed by bob: refund" }]
     expect draft_text(2) == "From Bob" and outbox().is_empty()
-  })
-}
-
-test "a close or a reopen and a reply that's sent in the middle of it both go through"
-    with scenarios {
-  set_time_limit(300s)
-  with_folder(() => {
-    (marking, operation) = (each(Marking.all), each(1..=operations))
-    command = marking.prepare()
-    ann = begin("ann", "reply {deliver("refund")}", "On its way")
-    (bob, sent) = sim.pause_at_file_operation(
-      operation,
-      1m,
-      () => {
-        process = start_command("mail {command}", piped_input: "y\n".bytes)
-        _ = process.wait_for_exit(5s)
-        process
-      },
-      _ => {
-        ann.type_text("s\n")
-        _ = ann.wait_for_exit(1s)
-      },
-    )
-
-    if sent is none { return }
-    expect operation < operations and ann.wait_for_exit(5s) == 0 and bob.wait_for_exit(5s) == 0
-    expect marking.has_happened(command) and states().last() == "answered by ann: refund"
-    expect outbox() == ["cy@a.test: On its way"]
-  })
-}
-
-test "of three founders who close or reply at once, just one does, and so with reopening"
-    with scenarios {
-  set_time_limit(300s)
-  with_folder(() => {
-    (id, commands) = (deliver("refund"), each(["close", "close", "reply"], ["reopen"; 3]))
-    if commands[0] == "reopen" { close_as("ann", id) }
-    results = simulate(only: [], () => tasks.map_index(3, n => {
-      run_command("TYPED=Hi mail {commands[n]} {id} --as founder{n}", input: "y\ns\n")
-    }))
-
-    expect results.map(result => result.exit_code).sorted() == [0, 1, 1]
-    expect run_command("mail show {id}").stdout.count(" by founder") == 1
   })
 }
 
