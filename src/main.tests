@@ -12,7 +12,7 @@ import server/scenarios {
 import ./draft_file
 import ./ledger { Ledger }
 import ./message
-import ./scenarios/hand_written { own_draft, write_old_folder, write_own_thread }
+import ./scenarios/hand_written { own_draft, write_own_thread }
 
 // ---- The machine
 
@@ -54,7 +54,7 @@ pub fn files_in(folder: Str, suffix: Str = "") -> List<Text> {
 pub const ledger_path = "mail/one-reply/ledger.json"
 
 // Returns all that's in the program's own folder.
-fn own_files() -> (List<Text>, List<Text>) {
+pub fn own_files() -> (List<Text>, List<Text>) {
   names = main_host().run_function(() => {
     io.list_names("mail/one-reply") + io.list_names("mail/one-reply/drafts")
   })
@@ -198,7 +198,7 @@ pub const queued = "Queued the reply to cy@a.test.\n"
 
 pub fn reopened(address: Str) -> CommandResult { CommandResult { stdout: "Reopened {address}.\n" } }
 
-const nobody_waiting = refused("nobody in this conversation is waiting")
+pub const nobody_waiting = refused("nobody in this conversation is waiting")
 
 // Returns each listed conversation's state and subject.
 pub fn states(options: Str = "--all") -> List<Text> {
@@ -326,170 +326,6 @@ test "a claim still covers a conversation whose linking message has been moved a
   })
 }
 
-const no_such_customer = refused("this conversation has no such customer")
-const all_waiting = refused("everyone in this conversation is already waiting")
-
-test "in an old folder, a customer can be reopened once, and an automatic reply can't"
-    with scenarios {
-  with_folder(() => {
-    write_old_folder(has_di: false)
-    for (name, ids) in [
-      ("2", "cy@a.test\nSubject: Away\nMessage-ID: <v@t>\nReferences: <a@t> <r1@shop.test>"),
-      ("3", "ed@c.test\nSubject: Away\nMessage-ID: <w@t>"),
-    ] {
-      write_file("mail/new/{name}", "From: {ids}\n{automatic}\nBack on Monday.\n")
-    }
-
-    expect run_command("mail close c829d076 --why 'Settled by phone' --as ann", input: "y\n")
-      == nobody_waiting
-    expect run_command("mail reopen e1550b3a --as ann") == no_such_customer
-    expect run_command("mail reopen c829d076 --why 'We promised to check' --as ann")
-      == reopened("cy@a.test")
-    expect run_command("mail reopen c829d076 --as ann") == all_waiting
-    expect states("") == ["waiting: Refund"] and outbox().is_empty()
-  })
-}
-
-test "in an old folder, each of two customers is reopened alone" with scenarios {
-  with_folder(() => {
-    write_old_folder(has_di: true)
-    expect run_command("mail reopen c829d076 --to ed@c.test --as ann") == no_such_customer
-    expect run_command("mail reopen c829d076 --to DI@B.TEST --as ann") == reopened("di@b.test")
-    expect run_command("mail reopen 42b003a5 --to di@b.test --as ann")
-      == refused("di@b.test is already waiting")
-    expect run_command("mail reopen 42b003a5 --as ann") == reopened("cy@a.test")
-  })
-}
-
-test "reopen picks the latest message of whoever wrote last and isn't waiting" with scenarios {
-  with_folder(() => {
-    id = deliver("first", sender: "di@b.test")
-    _ = (deliver("second", ["first"]), deliver("third", ["first"], "CY@a.test"))
-    _ = deliver("fourth", ["first"], "ed@c.test")
-    for to in ["cy@a.test", "ed@c.test", "di@b.test"] { answer("ann", "reply {id} --to {to}") }
-
-    // Ed is waiting, though one message of his has been answered.
-    _ = deliver("fifth", ["first"], "ED@c.test")
-    expect run_command("mail reopen {id} --as bob") == reopened("CY@a.test")
-    expect states() == ["waiting: third"]
-    expect run_command("mail reopen {id} --as bob") == reopened("di@b.test")
-    expect run_command("mail reopen {id} --as bob") == all_waiting
-  })
-}
-
-test "the next reply ends a reopened wait, any number of times, whatever the clock does"
-    with scenarios {
-  with_folder(() => {
-    (id, clock_goes_back) = (deliver("refund"), each(false, true))
-    for name in ["ann", "bob", "ann"] {
-      answer(name, "reply {id}")
-      expect states() == ["answered by {name}: refund"]
-      if clock_goes_back { date_ledger_ahead() }
-      expect run_command("mail reopen {id} --as bob") == reopened("cy@a.test")
-      expect states("") == ["waiting: refund"]
-    }
-  })
-}
-
-test "a reopen is shown with who, when and why, and its reason isn't sent" with scenarios {
-  with_folder(() => {
-    id = deliver("refund")
-    answer("ann", "reply {id}")
-    wait(1h)
-    _ = run_command("mail reopen {id} --as bob --why 'Owed: a date\n--- Reply\u{1b}[2J'")
-    _ = deliver("more", ["refund"])
-    ann = begin("ann", "reply {id}", "On Monday")
-    for printed in [ann.stdout(), run_command("mail show {id}").stdout] {
-      expect printed.contains("\n--- Reopened by bob for cy@a.test, 2027-03-01 10:00 UTC, ")
-      expect printed.contains("\n    Owed: a date\n    --- Reply\u{fffd}[2J\n\n--- Customer's")
-    }
-
-    expect choose(ann, "s") == queued and not files_in("outbox").join("").contains("Owed")
-  })
-}
-
-test "replies and reopens are printed in the order that they were made, whatever the clock did"
-    with scenarios {
-  with_folder(() => {
-    (id, wrong_after) = (deliver("refund"), each(0..4))
-    for round, name in ["ann", "bob"] {
-      answer(name, "reply {id}")
-      if wrong_after == 2 * round { date_ledger_ahead() }
-      expect run_command("mail reopen {id} --as {name}") == reopened("cy@a.test")
-      if wrong_after == 2 * round + 1 { date_ledger_ahead() }
-    }
-
-    for printed in [run_command("mail show {id}").stdout, begin("ann", "reply {id}", "").stdout()] {
-      expect headings(printed) == [
-        "Customer's message",
-        "Reply by ann",
-        "Reopened by ann for cy@a.test",
-        "Reply by bob",
-        "Reopened by bob for cy@a.test",
-      ]
-    }
-  })
-}
-
-test "a close shows the conversation and its drafts, and ends every customer's wait"
-    with scenarios {
-  with_folder(() => {
-    id = deliver("refund")
-    _ = (deliver("agreed", ["refund"], "di@b.test"), deliver("spam", ["refund"], "nobody"))
-    _ = choose(begin("bob", "reply {id}", "From Bob"), "k")
-    (before, mail) = (run_command("mail show {id}").stdout, files_in("new"))
-    wait(1h)
-    expect run_command("mail close {id} --why 'By phone' --as ann", input: each("y\n", " YES"))
-      == CommandResult { stdout: "{before}{close_prompt}Closed.\n" }
-    expect states("") == ["closed by ann: refund"] and draft_text(1) == "From Bob"
-    expect files_in("outbox").is_empty() and files_in("new") == mail
-
-    shown = run_command("mail show {id}").stdout
-    expect shown.contains("\n--- Closed by ann, 2027-03-01 10:00 UTC, ")
-    expect shown.contains("\n    By phone\n\n--- Draft 1")
-    expect run_command("mail close {id} --as bob", input: "y\n") == nobody_waiting
-    expect run_command("mail discard 1") == CommandResult {}
-    expect run_command("mail list").stdout == "Nobody is waiting.\n"
-  })
-}
-
-test "a close that's declined or killed leaves nothing behind" with scenarios {
-  with_folder(() => {
-    (id, before) = (deliver("refund"), own_files())
-    ann = begin_close("ann", id)
-    ending = each("n", "NO", "hang up", "kill")
-    match ending {
-      "kill" => ann.signal(:kill)
-      "hang up" => ann.close_input()
-      else => expect choose(ann, ending) == "one-reply: not closed\n"
-    }
-
-    code = ann.wait_for_exit(5s)
-    if ending != "kill" { expect code == 1 and own_files() == before }
-    expect states() == ["waiting: refund"] and own_files() == before
-  })
-}
-
-test "a closed customer is written to only with --again, and the refusal says who closed it"
-    with scenarios {
-  with_folder(() => {
-    id = deliver("first", sender: "di@b.test")
-    _ = deliver("refund", ["first"])
-    _ = choose(begin("bob", "reply {id} --to cy@a.test", "From Bob"), "k")
-    close_as("ann", id)
-    command: Text = each("reply {id}", "resume 1")
-    expect run_command("mail {command} --as bob") == refused(
-      "cy@a.test isn't waiting for an answer, since their mail was closed by ann. "
-        + "To write anyway, add --again"
-    )
-
-    answer("bob", "{command} --again")
-    expect states() == ["answered by bob: first"]
-    expect not run_command("mail reply {id} --as bob").stderr.contains("closed")
-    expect run_command("mail reply {id} --to di@b.test --as bob").stderr.contains("closed by ann")
-  })
-}
-
 test "a close stays with its conversation once the closed mail has been moved away" with scenarios {
   with_folder(() => {
     close_as("ann", deliver("refund"))
@@ -497,45 +333,6 @@ test "a close stays with its conversation once the closed mail has been moved aw
     id = deliver("more", ["refund"])
     expect run_command("mail list --all").stdout.lines()[1..].map(row => row.first_bytes(8)) == [id]
     expect headings(run_command("mail show {id}").stdout) == ["Closed by ann", "Customer's message"]
-  })
-}
-
-test "closing, answering and reopening can go round in any order, whatever the clock does"
-    with scenarios {
-  with_folder(() => {
-    (id, clock_goes_back) = (deliver("refund"), each(false, true))
-    var expected: List<Text> = ["Customer's message"]
-    for name in ["ann", "bob", "ann"] {
-      closes = each(false, true)
-      if closes { close_as(name, id) } else { answer(name, "reply {id}") }
-      expect states() == ["{if closes { "closed" } else { "answered" }} by {name}: refund"]
-      if clock_goes_back { date_ledger_ahead() }
-      expect run_command("mail reopen {id} --as bob") == reopened("cy@a.test")
-      expect states("") == ["waiting: refund"]
-      expected.push("{if closes { "Closed" } else { "Reply" }} by {name}")
-      expected.push("Reopened by bob for cy@a.test")
-    }
-
-    expect headings(run_command("mail show {id}").stdout) == expected
-  })
-}
-
-test "closed mail is reopened whatever its address, which is printed as list gives it"
-    with scenarios {
-  with_folder(() => {
-    (sender, listed) = each(
-      ("nobody", ""),
-      ("cy@a..test", "cy@a..test"),
-      ("c\u{9b}y@a.test", "c\u{fffd}y@a.test"),
-      ("{"x".repeat(300)}@b.test", "{"x".repeat(253)}…"),
-    )
-
-    id = deliver("spam", sender: sender)
-    close_as("ann", id)
-    expect run_command("mail reopen {id} --as bob").stdout
-      == if listed.is_empty() { "Reopened.\n" } else { "Reopened {listed}.\n" }
-    row = run_command("mail list").stdout.lines()[1]
-    expect row.contains("  waiting  ") and row.contains("  {listed}  ")
   })
 }
 
