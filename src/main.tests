@@ -1,18 +1,16 @@
 // These tests run the real main on a simulated machine.
 import io
 import json
-import sim
 import system
 import tasks
 import extra/mime
 import server/scenarios {
-  CommandResult, HostProcess, becomes_true, main_host, power_loss, read_file, remove_file,
-  run_command, start_command, wait, write_file,
+  CommandResult, HostProcess, becomes_true, main_host, read_file, run_command, start_command, wait,
+  write_file,
 }
 import ./draft_file
 import ./ledger { Ledger }
 import ./message
-import ./scenarios/hand_written { own_draft, write_own_thread }
 
 // ---- The machine
 
@@ -116,11 +114,11 @@ pub fn long_words_in(printed: Str) -> List<Text> {
 }
 
 // These move a message out of the folder and back, which keeps its time.
-fn archive(name: Str) {
+pub fn archive(name: Str) {
   main_host().run_function(() => io.rename("mail/new/{name}", "mail/{name}"))
 }
 
-fn restore(name: Str) {
+pub fn restore(name: Str) {
   main_host().run_function(() => io.rename("mail/{name}", "mail/new/{name}"))
 }
 
@@ -241,7 +239,7 @@ pub fn outbox() -> List<Text> {
 }
 
 // Returns the In-Reply-To and the References of the reply that was queued last.
-fn last_references() -> (Text?, Text?) {
+pub fn last_references() -> (Text?, Text?) {
   headers = mime.Headers.parse(files_in("outbox", ".eml").last() else panic("a reply was queued"))
   (headers.get_text("in-reply-to"), headers.get_text("references"))
 }
@@ -294,320 +292,6 @@ pub fn Marking.has_happened(self, command: Str) -> Bool {
 }
 
 // ---- Tests
-
-test "a reply is queued and shown even if its customer's mail has been moved away" with scenarios {
-  with_folder(() => {
-    (id, other) = (deliver("refund"), deliver("agreed", ["refund"], "di@b.test"))
-    ann = begin("ann", "reply {id}", "On its way")
-    remove_file("mail/new/refund")
-    expect choose(ann, "s") == queued and states() == ["waiting: agreed"]
-    expect begin("bob", "reply {other}", "").stdout().contains("On its way")
-  })
-}
-
-test "a draft is listed until it's discarded, even if its mail has been moved away" with scenarios {
-  with_folder(() => {
-    _ = choose(begin("ann", "reply {deliver("refund")}", "From Ann"), "k")
-    remove_file("mail/new/refund")
-    expect states("") == ["no customer: refund"]
-    expect run_command("mail discard 1") == CommandResult {} and draft_text(1) is none
-    expect run_command("mail list").stdout == "Nobody is waiting.\n"
-  })
-}
-
-test "a claim still covers a conversation whose linking message has been moved away"
-    with scenarios {
-  with_folder(() => {
-    (first, second) = (deliver("refund"), deliver("login"))
-    _ = deliver("both", ["refund", "login"])
-    _ = begin("ann", "reply {first}", "From Ann")
-    remove_file("mail/new/both")
-    expect run_command("mail reply {second} --as bob").stderr.contains("ann is answering")
-  })
-}
-
-test "a close stays with its conversation once the closed mail has been moved away" with scenarios {
-  with_folder(() => {
-    close_as("ann", deliver("refund"))
-    remove_file("mail/new/refund")
-    id = deliver("more", ["refund"])
-    expect run_command("mail list --all").stdout.lines()[1..].map(row => row.first_bytes(8)) == [id]
-    expect headings(run_command("mail show {id}").stdout) == ["Closed by ann", "Customer's message"]
-  })
-}
-
-test "the earlier claim still wins once the mail that joined them has been shown and archived"
-    with scenarios {
-  with_folder(() => {
-    (earlier, later, bob_goes_first) = (each(Turn.all), each(Turn.all), each(true, false))
-    (ann, bob) = (earlier.begin("ann", deliver("refund")), later.begin("bob", deliver("login")))
-    _ = deliver("both", ["refund", "login"])
-    expect earlier.confirm(ann).contains("Held back")
-    archive("both")
-
-    if not bob_goes_first { _ = earlier.confirm(ann) }
-    expect later.confirm(bob).contains("one that ann claimed first")
-    if bob_goes_first { _ = earlier.confirm(ann) }
-
-    expect ann.exit_code() == 0 and bob.exit_code() == 1
-    expect outbox() == if earlier is :reply { ["cy@a.test: From ann"] } else { [] }
-    expect draft_text(2) == if later is :reply { "From bob" } else { none }
-  })
-}
-
-test "a draft that has lost stays with the mail that its author was shown" with scenarios {
-  with_folder(() => {
-    ann = begin("ann", "reply {deliver("refund")}", "From Ann")
-    bob = begin("bob", "reply {deliver("login")}", "From Bob")
-    _ = deliver("both", ["refund", "login"])
-    expect choose(bob, "s").contains("one that ann claimed first")
-    archive("both")
-    expect run_command("mail resume 2 --as bob")
-      == refused("ann is answering this conversation, in draft 1")
-    expect choose(ann, "s").contains("The text of login.")
-  })
-}
-
-test "a reply or a close stays with a message that was archived meanwhile, and ends its wait"
-    with scenarios {
-  with_folder(() => {
-    turn = each(Turn.all)
-    ann = turn.begin("ann", deliver("refund"))
-    archive("refund")
-    _ = turn.confirm(ann)
-    if turn is :reply {
-      expect last_references() == ("<refund@test>", "<refund@test>")
-    }
-
-    expect run_command("mail list --all").stdout.contains("  cy@a.test  ")
-
-    if each(false, true) {
-      restore("refund")
-      expect states() == ["{turn.state()} by ann: refund"]
-    } else {
-      bob = begin("bob", "reply {deliver("more", ["refund"])}", "")
-      ending = if turn is :close { "Closed by ann" } else { "Reply by ann" }
-      expect headings(bob.stdout()) == [ending, "Customer's message"]
-    }
-  })
-}
-
-test "a draft that's resumed after its mail was archived follows that mail, but doesn't answer it"
-    with scenarios {
-  with_folder(() => {
-    (id, comes_late) = (deliver("refund"), each(false, true))
-    if not comes_late { _ = deliver("more", ["refund"]) }
-    ann = begin("ann", "reply {id}", "On its way")
-    if comes_late {
-      _ = deliver("more", ["refund"])
-      expect choose(ann, "s").contains("Held back")
-    }
-
-    _ = choose(ann, "k")
-    archive("more")
-    if each(false, true) { archive("refund") }
-    expect choose(begin("bob", "resume 1 --again", ""), "s") == queued
-    expect last_references() == ("<more@test>", "<refund@test> <more@test>")
-    restore("more")
-    expect states() == ["waiting: more"]
-  })
-}
-
-test "mail that came and was archived before I was shown it is still waiting" with scenarios {
-  with_folder(() => {
-    turn = each(Turn.all)
-    ann = turn.begin("ann", deliver("refund"))
-    _ = deliver("more", ["refund"])
-    for name in ["refund", "more"] { archive(name) }
-    _ = turn.confirm(ann)
-    for name in ["refund", "more"] { restore(name) }
-    expect ann.exit_code() == 0 and states() == ["waiting: more"]
-  })
-}
-
-test "a reply stays with archived mail that its header can't name" with scenarios {
-  with_folder(() => {
-    _ = (deliver("café"), deliver("agreed", sender: "di@b.test"))
-    id = deliver("both", ["café", "agreed"], fields: automatic)
-    ann = begin("ann", "reply {id}", "On its way")
-    is_resumed = each(false, true)
-    if is_resumed { _ = choose(ann, "k") }
-    for name in ["café", "both"] { archive(name) }
-    founder = if is_resumed { begin("ann", "resume 1 --again", "") } else { ann }
-    expect choose(founder, "s") == queued and states() == ["waiting: agreed"]
-    expect begin("bob", "reply {deliver("more", ["café"])}", "").stdout().contains("On its way")
-  })
-}
-
-test "a draft from an older version stays with its archived mail, and follows it if it was alone"
-    with scenarios {
-  with_folder(() => {
-    (links, references) = each(
-      (`"c829d076","<b@test>","<a@test>"`, ("<b@test>", "<a@test> <b@test>")),
-      (`"c829d076","<a@test>","42b003a5","<b@test>"`, (none, none)),
-    )
-
-    write_own_thread([], own_draft.replace(`"<a@t>"`, links))
-    expect choose(begin("ann", "resume 4 --again", "On its way"), "s") == queued
-    expect last_references() == references
-    expect begin("bob", "reply {deliver("more", ["b"])}", "").stdout().contains("On its way")
-  })
-}
-
-// Plays the sender, which may empty the outbox before anyone has recovered from a crash.
-fn send_outbox() -> List<Text> {
-  sent = outbox()
-  main_host().run_function(() => {
-    for name in io.list_names("mail/outbox") {
-      if name.ends_with(".eml") { io.remove("mail/outbox/{name}") }
-    }
-  })
-
-  sent
-}
-
-test "whatever fails, a reply is queued once or is still a draft" with scenarios {
-  set_time_limit(300s)
-  with_folder(() => {
-    keep_a_draft()
-    result = simulate(() => run_command("mail resume 1 --as ann", input: "s\n"))
-    sent = send_outbox()
-    if result.exit_code == 0 { expect sent.size == 1 }
-
-    if sent.is_empty() {
-      expect states() == ["waiting: refund"] and kept_draft() == "On its way"
-      expect outbox().is_empty()
-      expect run_command("mail resume 1 --as bob", input: "s\n").exit_code == 0
-    } else {
-      expect run_command("mail resume 1 --as bob", input: "s\n") == refused("there's no draft 1")
-    }
-
-    power_loss()
-    expect sent + outbox() == ["cy@a.test: On its way"]
-    expect states() == ["answered by {if sent.is_empty() { "bob" } else { "ann" }}: refund"]
-  })
-}
-
-test "a kill at any point, and then a power cut, leaves a reply or a draft" with scenarios {
-  set_time_limit(300s)
-  with_folder(() => {
-    keep_a_draft()
-    ann = begin("ann", "resume 1", "")
-    operation = each(1..=operations)
-    (_, killed) =
-      sim.pause_at_file_operation(operation, 1m, () => choose(ann, "s"), _ => ann.signal(:kill))
-    if operation == operations { expect killed is none }
-
-    is_queued = not outbox().is_empty()
-    expected = if is_queued { "answered by ann: refund" } else { "waiting: refund" }
-    expect states() == [expected]
-    power_loss()
-    expect states() == [expected] and outbox().is_empty() != is_queued
-    expect draft_text(1) == if is_queued { none } else { "On its way" }
-  })
-}
-
-test "whatever fails in another command, no draft is lost but the one that's discarded"
-    with scenarios {
-  set_time_limit(300s)
-  with_folder(() => {
-    keep_two_drafts()
-    command = each(OtherCommand.all)
-    result = simulate(() => run_command("mail {command.words}", input: "k\n"))
-    power_loss()
-    expect states() == ["waiting: refund", "waiting: login"] and outbox().is_empty()
-    expect draft_text(1) == "On its way"
-
-    // A discard that was interrupted leaves the whole draft or none of it.
-    shown = run_command("mail show {login_id}").stdout
-    is_kept = shown.contains("--- Draft 2")
-    expect shown.contains("Try again") == is_kept
-    if command is not :discard {
-      expect is_kept
-    } else if result.exit_code == 0 {
-      expect not is_kept
-    }
-  })
-}
-
-test "whatever fails in the recovery from a crash, a reply is queued once or is still a draft"
-    with scenarios {
-  set_time_limit(300s)
-  with_folder(() => {
-    keep_a_draft()
-    ann = begin("ann", "resume 1", "")
-    operation = 6 * each(1..=operations / 6)  // Points that are closer leave much the same files.
-    _ = sim.pause_at_file_operation(operation, 1m, () => choose(ann, "s"), _ => ann.signal(:kill))
-    saved = json.decode_saved<Ledger>(read_file(ledger_path) else "")
-    if saved.queuing is none { return }
-
-    // The ledger says that a reply is on its way, so the next command has to settle it.
-    sent = send_outbox()
-    _ = simulate(() => run_command("mail list"))
-    power_loss()
-    expect outbox().is_empty()
-    if sent.is_empty() {
-      expect states() == ["waiting: refund"] and draft_text(1) == "On its way"
-    } else {
-      expect states() == ["answered by ann: refund"] and draft_text(1) is none
-    }
-  })
-}
-
-test "whatever fails, a close or a reopen happens whole or not at all" with scenarios {
-  set_time_limit(300s)
-  with_folder(() => {
-    marking = each(Marking.all)
-    command = marking.prepare()
-    result = simulate(() => run_command("mail {command}", input: "y\n"))
-    power_loss()
-    if not marking.has_happened(command) {
-      expect result.exit_code != 0 and result.stdout.count("Closed.") == 0
-      expect run_command("mail {command}", input: "y\n").exit_code == 0
-    }
-
-    expect marking.has_happened(command) and files_in("outbox").is_empty()
-  })
-}
-
-test "a kill at any point of a close or a reopen leaves all of it or nothing" with scenarios {
-  set_time_limit(300s)
-  with_folder(() => {
-    (marking, operation) = (each(Marking.all), each(1..=operations))
-    (command, before) = (marking.prepare(), read_file(ledger_path))
-    bob = start_command("mail {command}", piped_input: "y\n".bytes)
-    (_, killed) = sim.pause_at_file_operation(
-      operation,
-      1m,
-      () => bob.wait_for_exit(5s),
-      _ => bob.signal(:kill),
-    )
-    if operation == operations { expect killed is none }
-    if operation == 1 { expect killed is not none }
-    if not marking.has_happened(command) {
-      expect killed is not none and read_file(ledger_path) == before
-    }
-  })
-}
-
-test "a close that's killed at any point beats a later reply just if it went through"
-    with scenarios {
-  set_time_limit(300s)
-  with_folder(() => {
-    ann = begin_close("ann", deliver("refund"))
-    bob = begin("bob", "reply {deliver("login")}", "From Bob")
-    _ = deliver("both", ["refund", "login"])
-    _ = choose(ann, "y")
-    operation = each(1..=operations / 2)
-    (_, killed) =
-      sim.pause_at_file_operation(operation, 1m, () => choose(ann, "y"), _ => ann.signal(:kill))
-    if operation == operations / 2 { expect killed is none }
-
-    has_lost = choose(bob, "s").contains("one that ann claimed first")
-    expect states() == [if has_lost { "closed by ann: refund" } else { "claimed by bob: refund" }]
-    expect draft_text(2) == "From Bob" and outbox().is_empty()
-  })
-}
 
 // A model of the spec, which calls none of the program's rules. Mail is about one of a few topics,
 // and a message that names two topics makes them one conversation.
