@@ -2,20 +2,11 @@
 """Runs each command of $PROGRAM on a folder of 50,000 messages, with a conversation of 5,000, a
 25 MB attachment and texts of 200,000 lines, plain and HTML, among them. Then 8,000 of its
 conversations are closed."""
-import email, glob, hashlib, json, os, subprocess, textwrap, time
+import email, functools, glob, hashlib, json, os, textwrap
+import program
 
 MESSAGES, LONGEST, CLOSED = 50_000, 5_000, 8_000
-ENVIRONMENT = {**os.environ, "USER": "ann"}
-
-
-def run(*words, text="", code=0, editor="echo Thanks >>"):
-    started = time.monotonic()
-    done = subprocess.run([os.environ["PROGRAM"], "mail", *words], input=text, text=True,
-                          stdout=subprocess.PIPE, env={**ENVIRONMENT, "VISUAL": editor}, timeout=120)
-    print(f"{words[0]}: {time.monotonic() - started:.1f} s")
-    assert done.returncode == code, done.returncode
-    return done.stdout
-
+run = functools.partial(program.run, timeout=120)
 
 run("init", "help@shop.test")
 for n in range(MESSAGES):

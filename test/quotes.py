@@ -1,31 +1,23 @@
 #!/usr/bin/env python3
 """Runs $PROGRAM on threads of 200 messages that each quote all before them, and on a message with
-50,000 quotes that follows one of 200,000 lines."""
-import os, random, subprocess, textwrap, time
+50,000 quotes that follows one of 200,000 lines. run's time limit is far above what any of these
+takes, and below what a search for each quote would."""
+import os, random, textwrap
+from program import first_id, run
 
-ENVIRONMENT = {**os.environ, "USER": "ann", "VISUAL": "echo Thanks >>"}
 random.seed(1)
 WORDS = ["".join(random.choices("abcdefgh", k=random.randint(2, 8))) for _ in range(3000)]
 
 
-# The time limit is far above what any of these takes, and below what a search for each quote would.
-def run(*words, text=""):
-    started = time.monotonic()
-    done = subprocess.run([os.environ["PROGRAM"], *words], input=text, text=True, check=True,
-                          stdout=subprocess.PIPE, env=ENVIRONMENT, timeout=30)
-    print(f"{words[0]} {words[1]}: {time.monotonic() - started:.1f} s")
-    return done.stdout
-
-
 def write_thread(folder, texts):
     """Returns the thread's ID."""
-    run(folder, "init", "help@shop.test")
+    run("init", "help@shop.test", folder=folder)
     for n, text in enumerate(texts):
         with open(f"{folder}/cur/{n}", "w") as file:
             file.write(f"From: cy@a.test\nMessage-ID: <{n}@a>\nReferences: <0@a>\n\n{text}\n")
         os.utime(f"{folder}/cur/{n}", (n, n))
 
-    return run(folder, "list").splitlines()[1].split()[0]
+    return first_id(folder)
 
 
 def expect_texts(printed, texts):
@@ -57,15 +49,15 @@ for folder in ["nested", "wrapped"]:
         folded.append(f"{own}[{len(quoted)} quoted lines]")
 
     thread = write_thread(folder, texts)
-    expect_texts(run(folder, "show", thread), folded)
-    expect_texts(run(folder, "show", thread, "--full"), texts)
-    expect_texts(run(folder, "reply", thread, text="s\n"), folded)
-    run(folder, "reopen", thread)
-    expect_texts(run(folder, "close", thread, text="y\n"), folded)
+    expect_texts(run("show", thread, folder=folder), folded)
+    expect_texts(run("show", thread, "--full", folder=folder), texts)
+    expect_texts(run("reply", thread, text="s\n", folder=folder), folded)
+    run("reopen", thread, folder=folder)
+    expect_texts(run("close", thread, text="y\n", folder=folder), folded)
 
 # A text of just two words is the slowest to search. Every other quote has a new word at its end.
 log = lines(200_000, ["0", "1"])
 quotes = [quote(log[4 * n:4 * n + 3] + ["2"] * (n % 2)) for n in range(50_000)]
 folded = [text if n % 2 else "[3 quoted lines]" for n, text in enumerate(quotes)]
 thread = write_thread("many", ["\n".join(log), "\n\n".join(quotes)])
-expect_texts(run("many", "show", thread), ["\n".join(log), "\n\n".join(folded)])
+expect_texts(run("show", thread, folder="many"), ["\n".join(log), "\n\n".join(folded)])

@@ -1,13 +1,7 @@
 #!/usr/bin/env python3
 """Runs the built program, $PROGRAM, on a real terminal, where keys can be typed too early."""
-import glob, itertools, os, pty, select, subprocess, termios
-
-PROGRAM = os.environ["PROGRAM"]
-
-
-def run(*words, text=""):
-    command = [PROGRAM, "mail", *words]
-    return subprocess.run(command, input=text, text=True, check=True, stdout=subprocess.PIPE).stdout
+import glob, itertools, os, pty, select, termios
+from program import PROGRAM, first_id, run
 
 
 def expect(text):
@@ -19,7 +13,7 @@ def expect(text):
 
 run("init", "help@shop.test")
 run("deliver", text="From: cy@a.test\nMessage-ID: <1@a>\n\nRefund me\n")
-conversation = run("list").splitlines()[1].split()[0]
+conversation = first_id()
 
 # This editor outlives Ctrl-C, as a real one does, and saves one line from the terminal.
 with open("editor", "w") as editor:

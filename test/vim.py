@@ -1,7 +1,8 @@
 #!/usr/bin/env python3
 """Runs the built program, $PROGRAM, with real vim, which obeys a modeline in the file that it opens.
 Whatever a customer asks of it, just the founder's words are queued."""
-import email, glob, os, shutil, subprocess, sys
+import email, glob, shutil, sys
+from program import first_id, run
 
 if not shutil.which("vim"):
     print("skipped, since there's no vim")
@@ -17,24 +18,19 @@ MODELINES = [
 ]
 
 
-def run(*words, text="", editor="true"):
-    return subprocess.run([os.environ["PROGRAM"], "mail", *words], input=text, text=True, timeout=30,
-                          capture_output=True, env={**os.environ, "USER": "ann", "VISUAL": editor})
-
-
-def reply(last_lines, keys):
+def reply(last_lines, keys, code=0):
     """Answers a message that ends with these lines, below a private reason. Returns what was
     printed, and the texts that were queued."""
     shutil.rmtree("mail", ignore_errors=True)
     run("init", "help@shop.test")
     run("deliver", text="From: cy@a.test\nMessage-ID: <1@a>\n\nRefund me\n")
-    conversation = run("list").stdout.splitlines()[1].split()[0]
-    assert run("close", conversation, "--why", "Looks like fraud", text="y\n").returncode == 0
+    conversation = first_id()
+    run("close", conversation, "--why", "Looks like fraud", text="y\n")
     run("deliver", text=f"From: cy@a.test\nReferences: <1@a>\n\nWell?\n{last_lines}\n")
     with open("typing.vim", "w") as script:
         script.write(f'execute "normal! {keys}"\nwq\n')
 
-    printed = run("reply", conversation, text="s\n", editor=VIM).stdout
+    printed = run("reply", conversation, text="s\n", editor=VIM, code=code)
     queued = []
     for path in glob.glob("mail/outbox/*.eml"):
         with open(path) as file:
@@ -51,5 +47,5 @@ failed = [
 ]
 assert not failed, failed
 
-printed, queued = reply("Cy", rf"i{SENTENCE}\<Esc>gggqG")
+printed, queued = reply("Cy", rf"i{SENTENCE}\<Esc>gggqG", code=1)
 assert "has #| after its first word" in printed and not queued

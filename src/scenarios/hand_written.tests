@@ -4,7 +4,7 @@ import /src/main { draft_path, indent, ledger_path, question }
 
 // Returns the JSON of a folder's first, second or third reply. `fields` are those that depend on
 // the test, or on the version that saved it.
-fn saved_reply(
+pub fn saved_reply(
   number: Int,
   key: Str,
   author: Str,
@@ -20,16 +20,17 @@ fn saved_reply(
 }
 
 // The JSON is spelled out, so that it stays as it was saved even if the program's types change.
-fn write_ledger(last_turn: Int, drafts: Str, replies: [Text]) {
+// `more` is any other fields, each after a comma.
+pub fn write_ledger(last_turn: Int, drafts: Str, replies: [Text], more: Str = "") {
   ledger = """
     \{"name":"Shop","address":"help@shop.test","last_turn":{last_turn},"drafts":[{drafts}],
-    "replies":[{replies.join(",")}]}
+    "replies":[{replies.join(",")}]{more}}
     """
   write_file(ledger_path, ledger)
 }
 
 // The fields of a reply that answers just the message with this key.
-fn answering(key: Str) -> Text { "\"answered\":[\"{key}\"],\"follows\":\"{key}\"" }
+pub fn answering(key: Str) -> Text { "\"answered\":[\"{key}\"],\"follows\":\"{key}\"" }
 
 // Makes a folder from before there were closes and reopens, in which Bob has answered Cy, and
 // perhaps Di.
@@ -52,13 +53,13 @@ pub fn write_old_folder(has_di: Bool) {
 }
 
 // The key and the author of each reply in the threads below.
-const own_replies: List<(Text, Text)> = [
+pub const own_replies: List<(Text, Text)> = [
   ("fde46a3d985f53a8a5007fad0ee64736", "ann"),
   ("7289ce0398e65d0f09b3368357fab9e9", "bob"),
   ("bb8cac5bdd9181ea0517fe54ad40244e", "ann"),
 ]
 
-const own_header = "From: Shop <help@shop.test>\nTo: cy@a.test\nSubject: Re: Refund\n\n"
+pub const own_header = "From: Shop <help@shop.test>\nTo: cy@a.test\nSubject: Re: Refund\n\n"
 
 // Makes a thread that has only our own replies left, with these texts.
 pub fn write_own_thread(texts: [Str], drafts: Str = "") {
