@@ -1,12 +1,12 @@
 // The rules: who is waiting, who holds a conversation, and whether a reply may be queued.
-import ./ledger { Draft }
+import ./ledger { Draft, Job }
 import ./message { Key, Message, is_same_address, is_usable, sort_by_time }
 import ./refusal { refuse }
 
 pub data Conversation {
   messages: List<Message>,  // oldest first, with the replies and marks that were made here
-  drafts: List<Draft>,      // with any closes that are waiting for an answer
-  open_drafts: Set<Int>,    // the numbers of the drafts that a running program has locked
+  jobs: List<Job>,
+  open_jobs: Set<Int>,  // the numbers of the jobs that a running program has locked
 }
 
 pub type Verdict = clear | lost(to: Text) | unseen(List<Message>)
@@ -76,12 +76,10 @@ pub fn Conversation.waiting(self) -> List<Message> {
 fn is_later(place: Int?, than: Int) -> Bool { place is some(known) and known > than }
 
 pub fn Conversation.needs_attention(self) -> Bool {
-  not @waiting().is_empty() or not @written_drafts().is_empty() or @holder() is not none
+  not @waiting().is_empty() or not @drafts().is_empty() or @holder() is not none
 }
 
-pub fn Conversation.written_drafts(self) -> List<Draft> {
-  @drafts.filter(draft => not draft.is_close)
-}
+pub fn Conversation.drafts(self) -> List<Draft> { @jobs.filter_map(job => Draft.of(job)) }
 
 // Returns the reply or the close that was made last.
 pub fn last_ending(messages: [Message]) -> Message? {
@@ -118,31 +116,29 @@ pub fn Conversation.answered_by_reply_to(self, address: Str) -> List<Key> {
 }
 
 // A claim lasts until its program ends, or an earlier claim has been used to answer or close.
-pub fn Conversation.is_claimed_by(self, draft: Draft) -> Bool {
-  @open_drafts.has(draft.number) and draft.lost_to is none
+pub fn Conversation.is_claimed_by(self, job: Job) -> Bool {
+  @open_jobs.has(job.number) and job.lost_to is none
 }
 
-// Returns the draft with the earliest claim, or none if the conversation is free.
-pub fn Conversation.holder(self) -> Draft? {
-  claim (result is none) == @drafts.all(draft => not @is_claimed_by(draft))
+// Returns the job with the earliest claim, or none if the conversation is free.
+pub fn Conversation.holder(self) -> Job? {
+  claim (result is none) == @jobs.all(job => not @is_claimed_by(job))
   claim if result is some(first) {
-    @drafts.has(first) and @is_claimed_by(first) and every draft in @drafts {
-      if @is_claimed_by(draft) { first.turn <= draft.turn }
+    @jobs.has(first) and @is_claimed_by(first) and every job in @jobs {
+      if @is_claimed_by(job) { first.turn <= job.turn }
     }
   }
 
-  @drafts.filter(draft => @is_claimed_by(draft)).min_by(draft => draft.turn)
+  @jobs.filter(job => @is_claimed_by(job)).min_by(job => job.turn)
 }
 
-// Returns the numbers of the other drafts that have a claim on this conversation.
+// Returns the numbers of the other jobs that have a claim on this conversation.
 pub fn Conversation.rivals_of(self, number: Int) -> List<Int> {
-  claim every draft in @drafts {
-    if draft.number != number and @is_claimed_by(draft) { result.has(draft.number) }
+  claim every job in @jobs {
+    if job.number != number and @is_claimed_by(job) { result.has(job.number) }
   }
 
-  @drafts
-    .filter(draft => draft.number != number and @is_claimed_by(draft))
-    .map(draft => draft.number)
+  @jobs.filter(job => job.number != number and @is_claimed_by(job)).map(job => job.number)
 }
 
 // Returns the message that a new draft should answer: that of the customer who has waited longest,
@@ -183,20 +179,19 @@ pub fn Conversation.message_to_reopen(self, to: Str?) -> Message {
 }
 
 pub fn Conversation.check_free(self) {
-  claim succeeds == @drafts.all(draft => not @is_claimed_by(draft))
+  claim succeeds == @jobs.all(job => not @is_claimed_by(job))
 
-  draft = @holder() else return
-  if draft.is_close {
-    fail refuse("this conversation is claimed by {draft.author}, to close it")
+  job = @holder() else return
+  match job.kind {
+    :draft => fail refuse("{job.author} is answering this conversation, in draft {job.number}")
+    :close => fail refuse("this conversation is claimed by {job.author}, to close it")
   }
-
-  fail refuse("{draft.author} is answering this conversation, in draft {draft.number}")
 }
 
 // Fails unless a founder may now start or resume a draft to this customer.
 pub fn Conversation.check_claim(self, to: Str, again: Bool) {
   claim succeeds
-    == (@drafts.all(draft => not @is_claimed_by(draft))
+    == (@jobs.all(job => not @is_claimed_by(job))
       and (again or @waiting().any(message => is_same_address(message.address, to))))
 
   @check_free()
@@ -211,7 +206,7 @@ pub fn Conversation.links(self) -> List<Text> {
   claim every name: Text {
     result.has(name)
       == (@messages.any(message => message.links().has(name))
-        or @drafts.any(draft => draft.links.has(name)))
+        or @jobs.any(job => job.links.has(name)))
   }
 
   var links = Set<Text>()
@@ -224,24 +219,24 @@ pub fn Conversation.links(self) -> List<Text> {
   }
 
   spec of_messages = links
-  for at, draft in @drafts {
+  for at, job in @jobs {
     invariant every name: Text {
-      links.has(name) == (of_messages.has(name) or @drafts[..at].any(done => done.links.has(name)))
+      links.has(name) == (of_messages.has(name) or @jobs[..at].any(done => done.links.has(name)))
     }
 
-    links.extend(draft.links)
+    links.extend(job.links)
   }
 
   links.keys()
 }
 
-// Returns the names that would be left once the conversation's drafts and claims had gone.
+// Returns the names that would be left once the conversation's jobs had gone.
 pub fn Conversation.links_of_messages(self) -> List<Text> {
   claim every name: Text {
     result.has(name) == @messages.any(message => message.links().has(name))
   }
 
-  Conversation { ..self, drafts: [] }.links()
+  Conversation { ..self, jobs: [] }.links()
 }
 
 // Returns the conversation as it would be if none of these customers' messages had been moved out.
@@ -262,14 +257,14 @@ pub fn Conversation.including(self, known: [Message]) -> Conversation {
   Conversation { ..self, messages }
 }
 
-// Returns the latest message of the draft's customer, even if that has been moved out.
-pub fn Conversation.question_of(self, draft: Draft) -> Message? {
-  @including(draft.known_mail()).messages.last_where(message => is_from_customer(message, draft.to))
+// Returns the latest message of the job's customer, even if that has been moved out.
+pub fn Conversation.question_of(self, job: Job) -> Message? {
+  @including(job.known_mail()).messages.last_where(message => is_from_customer(message, job.to))
 }
 
-// Returns the draft with what it needs to keep this conversation, whatever is moved out.
-pub fn Conversation.kept_by(self, draft: Draft) -> Draft {
-  Draft { ..draft, links: @links(), question: @question_of(draft) }
+// Returns the job with what it needs to keep this conversation, whatever is moved out.
+pub fn Conversation.kept_by(self, job: Job) -> Job {
+  Job { ..job, links: @links(), question: @question_of(job) }
 }
 
 // Returns the names that a reply or a close has to take over from its claim. They're needed only if
@@ -282,19 +277,19 @@ pub fn Conversation.links_to_keep(self) -> List<Text> {
 }
 
 // Decides whether a draft may be queued, or a close made, given what its author has been shown.
-pub fn Conversation.verdict(self, draft: Draft, shown: Set<Key>) -> Verdict {
+pub fn Conversation.verdict(self, job: Job, shown: Set<Key>) -> Verdict {
   claim (result is :clear)
-    == (draft.lost_to is none
+    == (job.lost_to is none
       and @messages.all(message => shown.has(message.key))
-      and @drafts.all(other => not @beats(other, draft)))
+      and @jobs.all(other => not @beats(other, job)))
 
   // What the author is then shown is just what they've missed.
   claim if result is :unseen(missed) {
     missed == @messages.filter(message => not shown.has(message.key))
   }
 
-  if draft.lost_to is some(winner) { return :lost(to: winner) }
-  if @drafts.filter(other => @beats(other, draft)).min_by(other => other.turn) is some(winner) {
+  if job.lost_to is some(winner) { return :lost(to: winner) }
+  if @jobs.filter(other => @beats(other, job)).min_by(other => other.turn) is some(winner) {
     return :lost(to: winner.author)
   }
 
@@ -302,36 +297,36 @@ pub fn Conversation.verdict(self, draft: Draft, shown: Set<Key>) -> Verdict {
   if missed.is_empty() { :clear } else { :unseen(missed) }
 }
 
-// Turns are never equal, unless the ledger has been edited. Then neither draft may send.
-fn Conversation.beats(self, rival: Draft, draft: Draft) -> Bool {
-  rival.number != draft.number and @is_claimed_by(rival) and rival.turn <= draft.turn
+// Turns are never equal, unless the ledger has been edited. Then neither job may go through.
+fn Conversation.beats(self, rival: Job, job: Job) -> Bool {
+  rival.number != job.number and @is_claimed_by(rival) and rival.turn <= job.turn
 }
 
-// Of two founders who have drafts open in one conversation, the later can't send, whatever they've
+// Of two founders who have jobs open in one conversation, the later can't send, whatever they've
 // seen, and the earlier isn't held up by the later.
 pub proof fn the_earlier_claim_wins(
   conversation: Conversation,
-  earlier: Draft,
-  later: Draft,
+  earlier: Job,
+  later: Job,
   shown: Set<Key>,
 ) {
-  require conversation.drafts == [earlier, later] or conversation.drafts == [later, earlier]
+  require conversation.jobs == [earlier, later] or conversation.jobs == [later, earlier]
   require earlier.number != later.number and earlier.turn < later.turn
-  require conversation.open_drafts.has(earlier.number) and earlier.lost_to is none
+  require conversation.open_jobs.has(earlier.number) and earlier.lost_to is none
   claim conversation.verdict(later, shown) is :lost(_)
   claim conversation.verdict(earlier, shown) is not :lost(_)
 }
 
-// However many drafts are open in a conversation, no two of them may both send.
+// However many jobs are open in a conversation, no two of them may both send.
 pub proof fn only_one_may_send(
   conversation: Conversation,
-  a: Draft,
-  b: Draft,
+  a: Job,
+  b: Job,
   shown_a: Set<Key>,
   shown_b: Set<Key>,
 ) {
-  require conversation.drafts.has(a) and conversation.open_drafts.has(a.number)
-  require conversation.drafts.has(b) and conversation.open_drafts.has(b.number)
+  require conversation.jobs.has(a) and conversation.open_jobs.has(a.number)
+  require conversation.jobs.has(b) and conversation.open_jobs.has(b.number)
   claim a.number == b.number
     or conversation.verdict(a, shown_a) is not :clear
     or conversation.verdict(b, shown_b) is not :clear

@@ -18,12 +18,12 @@ fn reply(answered: [Key]) -> Reply {
   }
 }
 
-fn draft(number: Int, author: Str) -> Draft {
-  Draft { number, author, to: "cy@a.test", subject: "", links: [], turn: number, lost_to: none }
+fn draft(number: Int, author: Str) -> Job {
+  Job { number, author, to: "cy@a.test", subject: "", links: [], turn: number, lost_to: none }
 }
 
-fn of(messages: [Message], drafts: [Draft] = [], open: [Int] = []) -> Conversation {
-  Conversation { messages, drafts, open_drafts: Set.of(open) }
+fn of(messages: [Message], drafts: [Job] = [], open: [Int] = []) -> Conversation {
+  Conversation { messages, jobs: drafts, open_jobs: Set.of(open) }
 }
 
 test "a reply answers only the messages that it names, whichever came last" {
@@ -62,9 +62,9 @@ test "the later claim has still lost once the earlier one has sent, and its draf
   ledger.add_claim(draft(1, "ann"))
   ledger.add_claim(draft(2, "bob"))
   ledger.record_queued(Queuing { reply: reply([]), draft: 1, rivals: [2] })
-  expect ledger.drafts == [Draft { ..draft(2, "bob"), lost_to: "ann" }]
+  expect ledger.jobs == [Job { ..draft(2, "bob"), lost_to: "ann" }]
 
-  conversation = of([], ledger.drafts, [2])
-  expect conversation.verdict(ledger.drafts[0], Set()) == :lost(to: "ann")
+  conversation = of([], ledger.jobs, [2])
+  expect conversation.verdict(ledger.jobs[0], Set()) == :lost(to: "ann")
   expect conversation.holder() is none
 }

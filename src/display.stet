@@ -15,7 +15,7 @@ pub fn handle(message: Message) -> Text { message.key.first_bytes(8) }
 fn minute(moment: Moment) -> Text { time.format(moment).first_bytes(16).replace("T", " ") }
 
 fn state(conversation: Conversation) -> Text {
-  if conversation.holder() is some(draft) { return "claimed by {draft.author}" }
+  if conversation.holder() is some(job) { return "claimed by {job.author}" }
   if not conversation.waiting().is_empty() { return "waiting" }
   match last_ending(conversation.messages)?.kind {
     some(:reply(action)) => "answered by {action.author}"
@@ -33,12 +33,12 @@ pub fn list(conversations: [Conversation]) -> Text {
 
 // A row describes the message that has waited longest, or else the first.
 fn row(conversation: Conversation) -> List<Text> {
-  numbers = conversation.written_drafts().map(draft => "{draft.number}").join(",")
+  numbers = conversation.drafts().map(draft => "{draft.number}").join(",")
   drafts: Str = if numbers.is_empty() { "-" } else { numbers }
   first_mail = conversation.messages.first_where(message => not message.is_mark())
   first = first_mail else conversation.messages.first() else {
-    draft = conversation.drafts.first() else panic("a conversation has a message or a draft")
-    return ["-", state(conversation), "-", customer(draft.to), drafts, draft.subject]
+    job = conversation.jobs.first() else panic("a conversation has a message or a job")
+    return ["-", state(conversation), "-", customer(job.to), drafts, job.subject]
   }
 
   waiting = conversation.waiting()
@@ -144,7 +144,7 @@ pub fn body(mail: Message, contents: Contents) -> Readable {
 fn plain_lines(text: [u8]) -> List<Text> { text.utf8_lossy().lines().map(line => "{line}") }
 
 pub fn draft(conversation: Conversation, draft: Draft, text: [u8]) -> Text {
-  status = if conversation.open_drafts.has(draft.number) { "open now" } else { "kept" }
+  status = if conversation.open_jobs.has(draft.number) { "open now" } else { "kept" }
   lines = plain_lines(text)
   section("Draft {draft.number} by {draft.author} to {draft.to}, not sent, {status}", lines)
 }

@@ -3,18 +3,18 @@
 // limit.
 part of folder
 
-// A draft that this program has locked, and its conversation as that was at the time.
-pub type Claim { pub readonly draft: Draft, pub readonly conversation: Conversation, lock: io.Lock }
+// A job that this program has locked, and its conversation as that was at the time.
+pub type Claim { pub readonly job: Job, pub readonly conversation: Conversation, lock: io.Lock }
 
 // This is the claim that was added to the ledger, and it covers this conversation.
 spec fn Claim.is_recorded(self) -> Bool {
-  Ledger.add_claim(draft: @draft) returned _ and @draft.links == @conversation.links()
+  Ledger.add_claim(job: @job) returned _ and @job.links == @conversation.links()
 }
 
 // A ledger was saved in which this claim has every name of the conversation.
 spec fn has_saved_claim(number: Int, conversation: Conversation) -> Bool {
   any save(_, saved) returned _ {
-    saved.drafts.any(draft => draft.number == number and draft.links == conversation.links())
+    saved.jobs.any(job => job.number == number and job.links == conversation.links())
   }
 }
 
@@ -28,13 +28,17 @@ fn Folder.backup_file(self, number: Int) -> Path { "{@draft_folder(number)}/befo
 fn Folder.editing_file(self, number: Int) -> Path { "{@draft_folder(number)}/editing" }
 
 // This needs the folder's lock, or another program could take this try for a claim.
-fn Folder.lock_draft(self, _locked: FolderLock, draft: Draft) -> io.Lock {
-  own = if draft.is_close { @closing_folder(draft.number) } else { @draft_folder(draft.number) }
+fn Folder.lock_job(self, _locked: FolderLock, job: Job) -> io.Lock {
+  own = match job.kind {
+    :draft => @draft_folder(job.number)
+    :close => @closing_folder(job.number)
+  }
+
   io.lock("{own}/", 0s)
 }
 
-fn Folder.is_open(self, locked: FolderLock, draft: Draft) -> Bool {
-  _lock = @lock_draft(locked, draft) catch e {
+fn Folder.is_open(self, locked: FolderLock, job: Job) -> Bool {
+  _lock = @lock_job(locked, job) catch e {
     if e.reason is :busy | :missing { return e.reason is :busy }
     fail e
   }
@@ -61,7 +65,7 @@ pub fn Folder.start_draft(edit self, handle: Str, to: Str?, author: Str, again: 
   ledger.last_turn = @free_number(ledger.last_turn + 1) - 1
   conversation = @snapshot(locked, ledger).find(handle)
   question = conversation.message_to_answer(to)
-  draft = Draft {
+  draft = Job {
     number: ledger.last_turn + 1,
     author,
     to: question.address,
@@ -83,18 +87,16 @@ fn Folder.free_number(self, least: Int) -> Int {
 
 // Claims a kept draft's conversation. This is a new claim, so it comes after any that's been made.
 pub fn Folder.resume_draft(edit self, number: Int, author: Str, again: Bool) -> Claim {
-  claim if succeeds { result.draft.number == number and result.is_recorded() }
-  claim if succeeds {
-    result.conversation.drafts.any(draft => draft.number == number)
-  }
+  claim if succeeds { result.job.number == number and result.is_recorded() }
+  claim if succeeds { result.conversation.jobs.any(job => job.number == number) }
 
   @inbox.refresh()
   locked = lock(@top)
   @inbox.refresh()
   ledger = @settled_ledger(locked)
   at = @find_kept_draft(locked, ledger, number)
-  draft = Draft { ..ledger.drafts[at], author }
-  @take_turn(locked, ledger, @snapshot(locked, ledger).conversation_of_draft(at), draft, again)
+  draft = Job { ..ledger.jobs[at], author }
+  @take_turn(locked, ledger, @snapshot(locked, ledger).conversation_of_job(at), draft, again)
 }
 
 pub fn Folder.discard_draft(self, number: Int) {
@@ -103,7 +105,7 @@ pub fn Folder.discard_draft(self, number: Int) {
     removed == number
       and last Folder.is_open(_, _, checked) returned false
       and checked.number == number
-      and not checked.is_close
+      and checked.kind is :draft
   }
 
   locked = lock(@top)
@@ -115,13 +117,12 @@ pub fn Folder.discard_draft(self, number: Int) {
 // Returns the draft's index in the ledger, and fails if someone has it open.
 fn Folder.find_kept_draft(self, locked: FolderLock, ledger: Ledger, number: Int) -> Size {
   claim if succeeds {
-    result < ledger.drafts.size and ledger.drafts[result].number == number
+    result < ledger.jobs.size and ledger.jobs[result].number == number
   }
 
-  at = ledger.drafts.find_where(draft => draft.number == number and not draft.is_close)
-    else fail refuse("there's no draft {number}")
-  if @is_open(locked, ledger.drafts[at]) {
-    fail refuse("{ledger.drafts[at].author} has draft {number} open")
+  at = ledger.find_job(:draft, number) else fail refuse("there's no draft {number}")
+  if @is_open(locked, ledger.jobs[at]) {
+    fail refuse("{ledger.jobs[at].author} has draft {number} open")
   }
 
   at
@@ -132,19 +133,19 @@ fn Folder.take_turn(
   locked: FolderLock,
   take ledger: Ledger,
   take conversation: Conversation,
-  draft: Draft,
+  draft: Job,
   again: Bool,
 ) -> Claim {
-  claim if succeeds { result.draft.number == draft.number and result.is_recorded() }
+  claim if succeeds { result.job.number == draft.number and result.is_recorded() }
   claim if succeeds { identical(result.conversation, old conversation) }
 
   conversation.check_claim(draft.to, again)
   io.make_folders(@draft_folder(draft.number))
-  draft_lock = @lock_draft(locked, draft)
-  claimed = Draft { ..conversation.kept_by(draft), turn: ledger.last_turn + 1, lost_to: none }
+  draft_lock = @lock_job(locked, draft)
+  claimed = Job { ..conversation.kept_by(draft), turn: ledger.last_turn + 1, lost_to: none }
   ledger.add_claim(claimed)
   save(locked, ledger)
-  Claim { draft: claimed, conversation, lock: draft_lock }
+  Claim { job: claimed, conversation, lock: draft_lock }
 }
 
 // Adds the mail that has come since to a claim, which then keeps it whatever is moved out.
@@ -155,7 +156,7 @@ fn Folder.extend_claim(
   at: Size,
   conversation: Conversation,
 ) {
-  ledger.drafts[at] = conversation.kept_by(ledger.drafts[at])
+  ledger.jobs[at] = conversation.kept_by(ledger.jobs[at])
   save(locked, ledger)
 }
 
@@ -179,7 +180,7 @@ pub fn Folder.older_texts(self, number: Int, is_open: Bool) -> List<List<u8>> {
 
 // Returns what's printed of a draft.
 pub fn Folder.printed_draft(self, conversation: Conversation, draft: Draft) -> Text {
-  older = @older_texts(draft.number, conversation.open_drafts.has(draft.number))
+  older = @older_texts(draft.number, conversation.open_jobs.has(draft.number))
   display.draft(conversation, draft, @recovered_text(draft.number))
     + display.older_texts(draft.number, older)
 }
@@ -192,16 +193,14 @@ fn read_if_there(path: Path) -> List<u8> {
 pub fn Folder.prepare_draft(self, held: Claim, reference: Str) -> Path {
   // The editor is never given the only copy of a draft's text, and that copy replaces no older one.
   claim if succeeds {
-    last Folder.recovered_text(_, held.draft.number) returned text
-      and last read_if_there(@backup_file(held.draft.number)) returned older
+    last Folder.recovered_text(_, held.job.number) returned text
+      and last read_if_there(@backup_file(held.job.number)) returned older
       and (text.is_empty() or any io.save(path, saved) returned _ {
-        path == @backup_file(held.draft.number)
-          and saved.starts_with(older)
-          and saved.ends_with(text)
+        path == @backup_file(held.job.number) and saved.starts_with(older) and saved.ends_with(text)
       })
   }
 
-  number = held.draft.number
+  number = held.job.number
   text = @recovered_text(number)
   backup = draft_file.add_to_backup(read_if_there(@backup_file(number)), text)
   if not backup.is_empty() {
@@ -210,7 +209,7 @@ pub fn Folder.prepare_draft(self, held: Claim, reference: Str) -> Path {
   }
 
   file = @draft_file(number)
-  io.save(file, draft_file.compose(text, held.draft.to, reference))
+  io.save(file, draft_file.compose(text, held.job.to, reference))
   file
 }
 
@@ -219,31 +218,31 @@ pub fn Folder.prepare_draft(self, held: Claim, reference: Str) -> Path {
 pub fn Folder.finish_editing(self, held: Claim, exited_well: Bool) -> Bool {
   claim if succeeds and result { exited_well and draft_file.is_cut_off returned false }
   claim before io.remove(path) {
-    path == @editing_file(held.draft.number)
+    path == @editing_file(held.job.number)
       or (exited_well
         and draft_file.is_cut_off returned false
         and io.sync called
         and io.sync_parent returned _)
   }
 
-  (file, backup) = (@draft_file(held.draft.number), @backup_file(held.draft.number))
+  (file, backup) = (@draft_file(held.job.number), @backup_file(held.job.number))
   io.sync(file) catch io.Error { reason: :missing, .. } {}
   io.sync_parent(file)
   ended_well = exited_well and not draft_file.is_cut_off(read_if_there(file), read_if_there(backup))
   if ended_well { io.remove(backup) }
-  io.remove(@editing_file(held.draft.number), durable: false)
+  io.remove(@editing_file(held.job.number), durable: false)
   ended_well
 }
 
 // Removes a draft that has no text, and no swap file or backup in which an editor may have some.
 pub fn Folder.discard_if_untouched(self, held: Claim) -> Bool {
   claim before Folder.remove_draft(_, _, _, removed) {
-    removed == held.draft.number
+    removed == held.job.number
       and last Folder.draft_text(_, removed) returned text
       and text.is_empty()
   }
 
-  number = held.draft.number
+  number = held.job.number
   has_other_files = io.list_names(@draft_folder(number)).any(name => name != "reply.txt")
   if has_other_files or not @draft_text(number).is_empty() { return false }
   locked = lock(@top)

@@ -13,7 +13,7 @@ import ./display
 import ./draft_file
 import ./folder_lock { FolderLock, lock }
 import ./inbox { Contents, Inbox }
-import ./ledger { Draft, Ledger, Mark, MarkKind, Queuing }
+import ./ledger { Draft, Job, JobKind, Ledger, Mark, MarkKind, Queuing }
 import ./message { Action, Message }
 import ./outgoing
 import ./refusal { refuse }
@@ -97,21 +97,21 @@ fn Folder.snapshot(self, locked: FolderLock, ledger: Ledger) -> Snapshot {
     is_permutation(result.messages, @inbox.messages() + ledger.messages())
   }
 
-  // It has every draft, and a draft is free only if its lock was found to be.
+  // It has every job, and a job is free only if its lock was found to be.
   claim if succeeds {
-    result.drafts == ledger.drafts and every draft in ledger.drafts {
-      result.open_drafts.has(draft.number) or Folder.is_open(draft: draft) returned false
+    result.jobs == ledger.jobs and every job in ledger.jobs {
+      result.open_jobs.has(job.number) or Folder.is_open(job: job) returned false
     }
   }
 
   var messages = @inbox.messages() + ledger.messages()
   message.sort_by_time(edit messages)
   var open_drafts = Set<Int>()
-  for draft in ledger.drafts {
-    if @is_open(locked, draft) { _ = open_drafts.add(draft.number) }
+  for job in ledger.jobs {
+    if @is_open(locked, job) { _ = open_drafts.add(job.number) }
   }
 
-  Snapshot { messages, drafts: ledger.drafts, open_drafts }
+  Snapshot { messages, jobs: ledger.jobs, open_jobs: open_drafts }
 }
 
 // Returns none if the message is no longer in the folder.

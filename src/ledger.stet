@@ -2,18 +2,35 @@
 import json { Json }
 import ./message { Action, Key, Message }
 
-pub data Draft {
+// Something that a founder has begun in a conversation, and hasn't finished. It has a claim on the
+// conversation while its program runs.
+pub data Job {
   number: Int,
   author: Text,  // who claimed it last
-  to: Text,      // the customer whom it's written to, which a join doesn't change
+  to: Text,      // the customer whom it's for, which a join doesn't change
   subject: Text,
   links: List<Text>,  // its conversation's, which hold it together even if mail is moved away
   turn: Int,          // the place of its latest claim among all claims, which no clock can upset
   lost_to: Text?,     // who has answered or closed under an earlier claim since this one was made
-  // A close that's waiting for its answer takes its turn as a draft does. But it has no text, it's
-  // never shown as a draft, and it's dropped once its program has ended.
-  is_close: Bool = false,
+  kind: JobKind = :draft,
   question: Message? = none,  // the customer's latest under its claims, which a reply will follow
+}
+
+pub type JobKind =
+  | draft  // This has a text, and is kept after its program has ended.
+  | close  // This is a close that's waiting for its answer, and is dropped once its program ends.
+
+pub type Draft = Job where it.kind is :draft
+
+// The ledger's file still has the names that it had when every job was a draft.
+pub Job is Json { kind as "is_close" }
+
+pub JobKind is StandIn {
+  fn stand_in(self) -> Bool { self is :close }
+
+  fn from_stand_in(take is_close: Bool) -> JobKind? {
+    if is_close { :close } else { :draft }
+  }
 }
 
 pub data Reply {
@@ -44,24 +61,27 @@ pub data Mark {
   subject: Text,
 }
 
-// A reply on its way to the outbox, with the draft that it replaces and the drafts that it beats.
+// A reply on its way to the outbox, with the draft that it replaces and the jobs that it beats.
 pub data Queuing { reply: Reply, draft: Int, rivals: List<Int> }
 
 pub data Ledger {
   name: Text,  // the name and the address that replies come from
   address: Text,
   last_turn: Int = 0,
-  drafts: List<Draft> = [],
+  jobs: List<Job> = [],
   replies: List<Reply> = [],
   marks: List<Mark> = [],
   queuing: Queuing? = none,
 }
 
-pub Ledger is Json { is_saved = true }
+pub Ledger is Json {
+  is_saved = true
+  jobs as "drafts"
+}
 
 // Returns the mail that a draft can still follow once it has been moved out. An older version saved
 // only links, and if those name a single message, they're its key, its ID and its references.
-pub fn Draft.known_mail(self) -> List<Message> {
+pub fn Job.known_mail(self) -> List<Message> {
   if @question is some(question) { return [question] }
 
   ids = @links.filter_map(name => "{try name.strip_prefix("<")?.strip_suffix(">")}")
@@ -147,22 +167,31 @@ pub fn Ledger.next_place(self) -> Int {
   max(last_reply, last_mark) + 1
 }
 
+// Returns the index of a job.
+pub fn Ledger.find_job(self, kind: JobKind, number: Int) -> Size? {
+  claim if result is some(at) {
+    at < @jobs.size and @jobs[at].kind == kind and @jobs[at].number == number
+  }
+
+  @jobs.find_where(job => job.kind == kind and job.number == number)
+}
+
 // Records a claim that comes after all the others. A draft that's resumed keeps its number.
-pub fn Ledger.add_claim(edit self, take draft: Draft) {
-  proved require draft.turn > @last_turn
-  claim @last_turn == old draft.turn and @drafts.has(old draft)
-  claim every other in old @drafts { other.number == old draft.number or @drafts.has(other) }
+pub fn Ledger.add_claim(edit self, take job: Job) {
+  proved require job.turn > @last_turn
+  claim @last_turn == old job.turn and @jobs.has(old job)
+  claim every other in old @jobs { other.number == old job.number or @jobs.has(other) }
   claim @replies == old @replies and @marks == old @marks
 
-  @last_turn = draft.turn
-  @remove_draft(draft.number)
-  @drafts.push(draft)
+  @last_turn = job.turn
+  @remove_draft(job.number)
+  @jobs.push(job)
 }
 
 pub fn Ledger.remove_draft(edit self, number: Int) {
-  claim self == Ledger { ..old self, drafts: (old @drafts).filter(draft => draft.number != number) }
+  claim self == Ledger { ..old self, jobs: (old @jobs).filter(job => job.number != number) }
 
-  @drafts.retain(draft => draft.number != number)
+  @jobs.retain(job => job.number != number)
 }
 
 // Records that a reply has reached the outbox.
@@ -170,14 +199,14 @@ pub fn Ledger.record_queued(edit self, take queuing: Queuing) {
   claim @replies == old @replies + [old queuing.reply] and @queuing is none
 
   // The draft that was sent is gone, and every other one survives.
-  claim every draft in @drafts { draft.number != old queuing.draft }
-  claim every draft in old @drafts {
-    draft.number == old queuing.draft or @drafts.any(kept => kept.number == draft.number)
+  claim every job in @jobs { job.number != old queuing.draft }
+  claim every job in old @jobs {
+    job.number == old queuing.draft or @jobs.any(kept => kept.number == job.number)
   }
 
   // The claims that it beat can't send once its own has ended.
-  claim every draft in @drafts {
-    if (old queuing.rivals).has(draft.number) { draft.lost_to is not none }
+  claim every job in @jobs {
+    if (old queuing.rivals).has(job.number) { job.lost_to is not none }
   }
 
   @remove_draft(queuing.draft)
@@ -191,12 +220,12 @@ pub fn Ledger.record_close(edit self, take mark: Mark, number: Int, rivals: [Int
   claim @marks == old @marks + [old mark] and @replies == old @replies
 
   // Every draft survives, and the claims that it beat can't go through once its own has ended.
-  claim every draft in old @drafts {
-    draft.is_close or @drafts.any(kept => kept.number == draft.number and not kept.is_close)
+  claim every job in old @jobs {
+    job.kind is :close or @jobs.any(kept => kept.number == job.number and kept.kind is :draft)
   }
 
-  claim every draft in @drafts {
-    if rivals.has(draft.number) { draft.lost_to is not none }
+  claim every job in @jobs {
+    if rivals.has(job.number) { job.lost_to is not none }
   }
 
   @drop_close(number)
@@ -205,20 +234,20 @@ pub fn Ledger.record_close(edit self, take mark: Mark, number: Int, rivals: [Int
 }
 
 fn Ledger.record_losses(edit self, losers: [Int], winner: Str) {
-  for edit draft in @drafts {
-    if losers.has(draft.number) { draft.lost_to = winner }
+  for edit job in @jobs {
+    if losers.has(job.number) { job.lost_to = winner }
   }
 }
 
 // Removes a close's claim. The last turn is given back, so that no draft's number is skipped.
 pub fn Ledger.drop_close(edit self, number: Int) {
   // No draft is lost, and nor is another close's claim.
-  claim every draft in old @drafts {
-    (draft.is_close and draft.number == number) or @drafts.has(draft)
+  claim every job in old @jobs {
+    (job.kind is :close and job.number == number) or @jobs.has(job)
   }
 
   claim @marks == old @marks and @replies == old @replies and @queuing == old @queuing
 
-  at = @drafts.find_where(draft => draft.is_close and draft.number == number) else return
-  if @drafts.remove(at).turn == @last_turn { @last_turn -= 1 }
+  at = @find_job(:close, number) else return
+  if @jobs.remove(at).turn == @last_turn { @last_turn -= 1 }
 }

@@ -43,7 +43,7 @@ claim never uses files except [
   io.sync_parent,
   exec.run,  // the founder's editor
   folder_lock.lock,
-  folder.Folder.lock_draft,
+  folder.Folder.lock_job,
   folder.Folder.publish,
   folder.move_to_new,
 ]
@@ -114,24 +114,24 @@ claim before folder.save inside folder.Folder.create,
 claim before folder.Folder.publish inside folder.Folder.try_to_queue { is_read_under_one_lock() }
 
 // A claim is recorded only on a whole conversation, of the folder as it is now, that's free.
-claim before ledger.Ledger.add_claim(saved, draft) inside folder.Folder.start_draft,
+claim before ledger.Ledger.add_claim(saved, job) inside folder.Folder.start_draft,
     folder.Folder.resume_draft,
     folder.Folder.start_close {
   last folder.Folder.snapshot(_, _, saved) returned now
     and last conversation.Conversation.check_free(claimed) returned _
-    and (draft.is_close or conversation.Conversation.check_claim(claimed, draft.to) returned _)
+    and (job.kind is :close or conversation.Conversation.check_claim(claimed, job.to) returned _)
     and now.is_whole(claimed)
     and claimed.holder() is none
-    and draft.links == claimed.links()
+    and job.links == claimed.links()
 }
 
 // So no claim ever starts out sharing a name with one that another founder still holds.
-claim before ledger.Ledger.add_claim(saved, draft) inside folder.Folder.start_draft,
+claim before ledger.Ledger.add_claim(saved, job) inside folder.Folder.start_draft,
     folder.Folder.resume_draft,
     folder.Folder.start_close {
-  last folder.Folder.snapshot returned now and every other in saved.drafts {
-    if now.open_drafts.has(other.number) and other.lost_to is none {
-      every name in draft.links { not other.links.has(name) }
+  last folder.Folder.snapshot returned now and every other in saved.jobs {
+    if now.open_jobs.has(other.number) and other.lost_to is none {
+      every name in job.links { not other.links.has(name) }
     }
   }
 }
@@ -264,9 +264,7 @@ fn show(top: Path, id: Str, options: Showing) {
     }
   }
 
-  for draft in conversation.written_drafts() {
-    io.write_stdout(folder.printed_draft(conversation, draft))
-  }
+  for draft in conversation.drafts() { io.write_stdout(folder.printed_draft(conversation, draft)) }
 }
 
 fn run(top: Path, command: Command) {

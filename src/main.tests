@@ -63,8 +63,8 @@ pub fn own_files() -> (List<Text>, List<Text>) {
 
 pub fn no_close_is_left() -> Bool {
   not own_files().0.any(name => name.starts_with("closing"))
-    and json.decode_saved<Ledger>(read_file(ledger_path) else "").drafts
-      .all(draft => not draft.is_close)
+    and json.decode_saved<Ledger>(read_file(ledger_path) else "").jobs
+      .all(job => job.kind is :draft)
 }
 
 // ---- Mail

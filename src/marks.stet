@@ -8,7 +8,7 @@ fn Folder.closing_folder(self, number: Int) -> Path { "{@top}/one-reply/closing-
 pub fn Folder.start_close(edit self, handle: Str, author: Str) -> Claim {
   claim if succeeds {
     result.conversation.messages.any(message => message.key.starts_with(handle))
-      and result.draft.is_close
+      and result.job.kind is :close
       and result.is_recorded()
   }
 
@@ -21,7 +21,7 @@ pub fn Folder.start_close(edit self, handle: Str, author: Str) -> Claim {
   question =
     conversation.waiting().first() else fail refuse("nobody in this conversation is waiting")
   number = @free_number(ledger.last_turn + 1)
-  draft = Draft {
+  job = Job {
     number,
     author,
     to: question.address,
@@ -29,13 +29,13 @@ pub fn Folder.start_close(edit self, handle: Str, author: Str) -> Claim {
     links: conversation.links(),
     turn: number,
     lost_to: none,
-    is_close: true,
+    kind: :close,
   }
 
-  ledger.add_claim(draft)
+  ledger.add_claim(job)
   save(locked, ledger)
   io.make_folders(@closing_folder(number))
-  Claim { draft, conversation, lock: @lock_draft(locked, draft) }
+  Claim { job, conversation, lock: @lock_job(locked, job) }
 }
 
 pub fn Folder.try_to_close(edit self, held: Claim, why: Str, seen: Seen) -> Attempt {
@@ -43,8 +43,8 @@ pub fn Folder.try_to_close(edit self, held: Claim, why: Str, seen: Seen) -> Atte
   claim before Folder.judge(_, _, judged, at, shown) {
     last Folder.settled_ledger returned saved
       and judged == saved
-      and at < judged.drafts.size
-      and judged.drafts[at].number == held.draft.number
+      and at < judged.jobs.size
+      and judged.jobs[at].number == held.job.number
       and identical(shown, seen)
   }
 
@@ -56,7 +56,7 @@ pub fn Folder.try_to_close(edit self, held: Claim, why: Str, seen: Seen) -> Atte
       and mark.action.place == saved.next_place()
       and mark.action.about.all(key => seen.keys.has(key))
       and attempt.conversation.waiting().all(message => mark.action.about.has(message.key))
-      and number == held.draft.number
+      and number == held.job.number
       and rivals == attempt.conversation.rivals_of(number)
   }
 
@@ -67,14 +67,13 @@ pub fn Folder.try_to_close(edit self, held: Claim, why: Str, seen: Seen) -> Atte
 
   // Otherwise they're shown the conversation, so the saved claim has all of it by then.
   claim if succeeds and result.verdict is not :clear {
-    has_saved_claim(held.draft.number, result.conversation)
+    has_saved_claim(held.job.number, result.conversation)
   }
 
   locked = lock(@top)
   var ledger = @settled_ledger(locked)
-  number = held.draft.number
-  at = ledger.drafts.find_where(draft => draft.number == number and draft.is_close)
-    else fail refuse("this close is no longer in the ledger")
+  number = held.job.number
+  at = ledger.find_job(:close, number) else fail refuse("this close is no longer in the ledger")
   attempt = @judge(locked, ledger, at, seen)
   if attempt.verdict is not :clear {
     @extend_claim(locked, ledger, at, attempt.conversation)
@@ -83,7 +82,7 @@ pub fn Folder.try_to_close(edit self, held: Claim, why: Str, seen: Seen) -> Atte
 
   conversation = attempt.conversation
   waiting = conversation.including(seen.messages).waiting()
-  mark = new_mark(:close, ledger, conversation, waiting, held.draft.author, why)
+  mark = new_mark(:close, ledger, conversation, waiting, held.job.author, why)
   io.remove(@closing_folder(number))
   ledger.record_close(mark, number, conversation.rivals_of(number))
   save(locked, ledger)
@@ -93,7 +92,7 @@ pub fn Folder.try_to_close(edit self, held: Claim, why: Str, seen: Seen) -> Atte
 pub fn Folder.give_up_close(self, held: Claim) {
   locked = lock(@top)
   var ledger = @settled_ledger(locked)
-  @drop_close(locked, edit ledger, held.draft.number)
+  @drop_close(locked, edit ledger, held.job.number)
 }
 
 fn Folder.drop_close(self, locked: FolderLock, edit ledger: Ledger, number: Int) {

@@ -16,17 +16,17 @@ fn Folder.sent_file(self, key: Str) -> Path { "{@top}/one-reply/sent/{key}.eml" 
 pub fn Folder.try_to_queue(edit self, held: Claim, text: Str, seen: Seen) -> Attempt {
   // The reply has the text that was given, and is for the draft that's held.
   claim before outgoing.compose(_, _, draft, words) {
-    draft.number == held.draft.number and words == text
+    draft.number == held.job.number and words == text
   }
 
   // It's that draft which is judged, by all that the ledger records and by what its author saw.
   claim before Folder.judge(_, _, judged, at, shown) {
     last Folder.settled_ledger returned saved
-      and judged.drafts == saved.drafts
+      and judged.jobs == saved.jobs
       and judged.replies == saved.replies
       and judged.marks == saved.marks
-      and at < judged.drafts.size
-      and judged.drafts[at].number == held.draft.number
+      and at < judged.jobs.size
+      and judged.jobs[at].number == held.job.number
       and identical(shown, seen)
   }
 
@@ -41,7 +41,7 @@ pub fn Folder.try_to_queue(edit self, held: Claim, text: Str, seen: Seen) -> Att
       and last save(_, saved) returned _
       and saved.queuing is some(queuing)
       and queuing.reply == mail.reply
-      and queuing.draft == held.draft.number
+      and queuing.draft == held.job.number
   }
 
   // The founder is told that the reply was queued only if it was.
@@ -49,14 +49,13 @@ pub fn Folder.try_to_queue(edit self, held: Claim, text: Str, seen: Seen) -> Att
 
   // Otherwise they're shown the conversation, so the saved claim has all of it by then.
   claim if succeeds and result.verdict is not :clear {
-    has_saved_claim(held.draft.number, result.conversation)
+    has_saved_claim(held.job.number, result.conversation)
   }
 
   locked = lock(@top)
   var ledger = @settled_ledger(locked)
-  number = held.draft.number
-  at = ledger.drafts.find_where(draft => draft.number == number)
-    else fail refuse("draft {number} is no longer in the ledger")
+  number = held.job.number
+  at = ledger.find_job(:draft, number) else fail refuse("draft {number} is no longer in the ledger")
   first = @judge(locked, ledger, at, seen)
   if first.verdict is not :clear {
     @extend_claim(locked, ledger, at, first.conversation)
@@ -67,7 +66,7 @@ pub fn Folder.try_to_queue(edit self, held: Claim, text: Str, seen: Seen) -> Att
   mail = outgoing.compose(
     ledger,
     first.conversation,
-    ledger.drafts[at],
+    ledger.jobs[at],
     text,
     seen.messages,
     name,
@@ -95,16 +94,16 @@ pub fn Folder.try_to_queue(edit self, held: Claim, text: Str, seen: Seen) -> Att
   last
 }
 
-// Looks at the folder as it is now, and judges the draft that's at this index in the ledger.
+// Looks at the folder as it is now, and judges the job that's at this index in the ledger.
 fn Folder.judge(edit self, locked: FolderLock, ledger: Ledger, at: Size, seen: Seen) -> Attempt {
   claim before Folder.snapshot { Inbox.refresh returned _ }
   claim if succeeds {
     last Folder.snapshot(_, _, ledger) returned now
-      and identical(result.conversation, now.conversation_of_draft(at))
+      and identical(result.conversation, now.conversation_of_job(at))
   }
 
   claim if succeeds {
-    result.verdict == result.conversation.verdict(ledger.drafts[at], seen.keys)
+    result.verdict == result.conversation.verdict(ledger.jobs[at], seen.keys)
   }
 
   claim if succeeds and result.verdict is :clear {
@@ -112,8 +111,8 @@ fn Folder.judge(edit self, locked: FolderLock, ledger: Ledger, at: Size, seen: S
   }
 
   @inbox.refresh()
-  conversation = @snapshot(locked, ledger).conversation_of_draft(at)
-  Attempt { verdict: conversation.verdict(ledger.drafts[at], seen.keys), conversation }
+  conversation = @snapshot(locked, ledger).conversation_of_job(at)
+  Attempt { verdict: conversation.verdict(ledger.jobs[at], seen.keys), conversation }
 }
 
 fn Folder.publish(self, _locked: FolderLock, name: Str) {
@@ -143,7 +142,7 @@ fn Folder.settled_ledger(self, locked: FolderLock) -> Ledger {
     }
   }
 
-  for close in ledger.drafts.filter(draft => draft.is_close) {
+  for close in ledger.jobs.filter(job => job.kind is :close) {
     if not @is_open(locked, close) { @drop_close(locked, edit ledger, close.number) }
   }
 

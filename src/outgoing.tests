@@ -1,10 +1,11 @@
 import codec
 import extra/mime
+import ./ledger { Job }
 
 fn answer(question: [u8], text: Str) -> Outgoing {
   asked =
     message.parse("key", Moment.epoch(), concat(["From: cy@a.test\n", question]), "help@shop.test")
-  draft = Draft {
+  draft = Job {
     number: 1,
     author: "ann",
     to: "cy@a.test",
@@ -14,7 +15,7 @@ fn answer(question: [u8], text: Str) -> Outgoing {
     lost_to: none,
   }
 
-  conversation = Conversation { messages: [asked], drafts: [draft], open_drafts: Set() }
+  conversation = Conversation { messages: [asked], jobs: [draft], open_jobs: Set() }
   ledger = Ledger { name: "Shop", address: "help@shop.test" }
   compose(ledger, conversation, draft, text, [asked], "reply-0001", Moment.epoch())
 }

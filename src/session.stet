@@ -25,7 +25,7 @@ type Choice = send | edit_again | keep
 pub fn run(take folder: Folder, take held: Claim) {
   var session = Session { folder, held, seen: Seen.new() }
   session.converse() catch io.Error(problem) {
-    number = session.held.draft.number
+    number = session.held.job.number
     io.print_error("one-reply: draft {number} is kept, unless list shows that it was queued")
     fail problem
   }
@@ -38,10 +38,16 @@ pub fn run_close(take folder: Folder, take held: Claim, why: Str) {
   session.show_other_drafts(session.held.conversation)
   while ask_to_close() {
     attempt = session.folder.try_to_close(session.held, why, session.seen)
-    if session.report(attempt, "Closed.") { return }
+    session.report(attempt, "Closed.")
+    match attempt.verdict {
+      :clear => return
+      :unseen(_) => {}
+      :lost(_) => break
+    }
   }
 
-  fail refuse(session.put_down())
+  session.folder.give_up_close(session.held)
+  fail refuse("not closed")
 }
 
 spec fn has_edit_ended_well() -> Bool {
@@ -69,16 +75,17 @@ fn Session.converse(edit self) {
 
 const advice_after_failure = "The editor failed, so edit again and check that the draft is whole."
 
-// Returns whether the reply was queued. If not, the author keeps the claim and is asked again.
+// Returns whether the reply was queued. If not, the author keeps the claim and is asked again. It
+// fails if an earlier claim has won.
 fn Session.try_to_send(edit self) -> Bool {
   // What's sent is all of the draft's text, as it was just read.
   claim before Folder.try_to_queue(_, held, words) {
-    last Folder.draft_text(_, held.draft.number) returned written and written == words.bytes
+    last Folder.draft_text(_, held.job.number) returned written and written == words.bytes
   }
 
   // It's also all that `show` would print of the draft, so nothing that a save lost is left out.
   claim before Folder.try_to_queue(_, held, words) {
-    last Folder.recovered_text(_, held.draft.number) returned whole and whole == words.bytes
+    last Folder.recovered_text(_, held.job.number) returned whole and whole == words.bytes
   }
 
   // No line of it has a mark that a reflow could have moved there, along with a private note.
@@ -86,8 +93,8 @@ fn Session.try_to_send(edit self) -> Bool {
     every line in words.lines() { not line.trim_start().contains(" #|") }
   }
 
-  saved = @folder.draft_text(@held.draft.number)
-  if saved != @folder.recovered_text(@held.draft.number) {
+  saved = @folder.draft_text(@held.job.number)
+  if saved != @folder.recovered_text(@held.job.number) {
     say("The draft was cut off as it was saved. Edit it to get the whole text back.")
     return false
   }
@@ -121,11 +128,13 @@ fn Session.try_to_send(edit self) -> Bool {
   }
 
   attempt = @folder.try_to_queue(@held, text, @seen)
-  @report(attempt, "Queued the reply to {@held.draft.to}.")
+  @report(attempt, "Queued the reply to {@held.job.to}.")
+  if attempt.verdict is :lost(_) { fail refuse(@put_down()) }
+  attempt.verdict is :clear
 }
 
-// Returns whether the attempt went through, and fails if an earlier claim has won.
-fn Session.report(edit self, attempt: Attempt, success: Str) -> Bool {
+// Tells the founder how the attempt went, and shows them what they've missed.
+fn Session.report(edit self, attempt: Attempt, success: Str) {
   match attempt.verdict {
     :clear => say(success)
     :unseen(missed) => {
@@ -139,11 +148,8 @@ fn Session.report(edit self, attempt: Attempt, success: Str) -> Bool {
       say("")
       @show(attempt.conversation.messages.filter(message => not @seen.keys.has(message.key)))
       say("This conversation has turned out to be part of one that {winner} claimed first.")
-      fail refuse(@put_down())
     }
   }
-
-  attempt.verdict is :clear
 }
 
 // A second "s" or "y" that was typed before the new mail appeared isn't a decision about that mail.
@@ -163,8 +169,8 @@ fn Session.show(edit self, messages: [Message]) {
 }
 
 fn Session.show_other_drafts(edit self, conversation: Conversation) {
-  @other_drafts = conversation.written_drafts()
-    .filter(draft => draft.number != @held.draft.number)
+  @other_drafts = conversation.drafts()
+    .filter(draft => draft.number != @held.job.number)
     .map(draft => @folder.printed_draft(conversation, draft))
     .join("")
   io.write_stdout(@other_drafts)
@@ -172,7 +178,7 @@ fn Session.show_other_drafts(edit self, conversation: Conversation) {
 
 fn Session.open_editor(edit self) {
   // The older text comes first, where it can't be missed, since a good edit is the end of it.
-  number = @held.draft.number
+  number = @held.job.number
   older = display.older_texts(number, @folder.older_texts(number, is_open: false))
   file = @folder.prepare_draft(@held, older + @seen.transcript + @other_drafts)
   exited_well = editor.open(file)
@@ -184,7 +190,7 @@ fn Session.open_editor(edit self) {
 // There's no default, and the end of the input keeps the draft.
 fn Session.ask(self) -> Choice {
   loop {
-    question = "Reply to {display.safe(@held.draft.to)}: [s]end, [e]dit or [k]eep as a draft? "
+    question = "Reply to {display.safe(@held.job.to)}: [s]end, [e]dit or [k]eep as a draft? "
     match read_answer(question) else "keep" {
       "s" | "send" => return :send
       "e" | "edit" => return :edit_again
@@ -215,18 +221,13 @@ fn read_answer(question: Str) -> Text? {
   answer.trim().lower_ascii().utf8_lossy()
 }
 
-// Returns what became of the draft or the close.
+// Returns what became of the draft.
 fn Session.put_down(self) -> Text {
-  if @held.draft.is_close {
-    @folder.give_up_close(@held)
-    return "not closed"
-  }
-
   if @folder.discard_if_untouched(@held) {
     return "nothing was written, so nothing is queued or kept"
   }
 
-  "not queued, but kept as draft {@held.draft.number}"
+  "not queued, but kept as draft {@held.job.number}"
 }
 
 fn say(line: Str) { io.write_stdout("{display.safe(line)}\n") }

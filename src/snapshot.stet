@@ -1,55 +1,53 @@
-// All the mail and all the drafts at one moment, sorted into conversations.
+// All the mail and all the jobs at one moment, sorted into conversations.
 import ./conversation { Conversation }
-import ./ledger { Draft }
+import ./ledger { Job }
 import ./message { Message }
 import ./refusal { refuse }
 import ./threads
 
-pub data Snapshot { messages: List<Message>, drafts: List<Draft>, open_drafts: Set<Int> }
+pub data Snapshot { messages: List<Message>, jobs: List<Job>, open_jobs: Set<Int> }
 
 spec fn shares_a_name(a: [Text], b: [Text]) -> Bool {
   any name in a { b.has(name) }
 }
 
-// One of these names is also a name of one of the conversation's messages or drafts.
+// One of these names is also a name of one of the conversation's messages or jobs.
 pub spec fn touches(links: [Text], conversation: Conversation) -> Bool {
   (any message in conversation.messages { shares_a_name(links, message.links()) })
-    or any draft in conversation.drafts { shares_a_name(links, draft.links) }
+    or any job in conversation.jobs { shares_a_name(links, job.links) }
 }
 
-// No message or draft that touches the conversation is left out of it, and nor is any claim.
+// No message or job that touches the conversation is left out of it, and nor is any claim.
 pub spec fn Snapshot.is_whole(self, conversation: Conversation) -> Bool {
-  identical(conversation.open_drafts, @open_drafts)
+  identical(conversation.open_jobs, @open_jobs)
     and (every message in @messages {
       if touches(message.links(), conversation) { conversation.messages.has(message) }
     })
-    and every draft in @drafts {
-      if touches(draft.links, conversation) { conversation.drafts.has(draft) }
+    and every job in @jobs {
+      if touches(job.links, conversation) { conversation.jobs.has(job) }
     }
 }
 
-// Returns a label for each message, and then for each draft.
+// Returns a label for each message, and then for each job.
 fn Snapshot.labels(self) -> List<Size> {
   claim @keeps_together(result)
 
-  threads.label(@messages.map(message => message.links()) + @drafts.map(draft => draft.links))
+  threads.label(@messages.map(message => message.links()) + @jobs.map(job => job.links))
 }
 
-// Messages and drafts that share a name have the same label.
+// Messages and jobs that share a name have the same label.
 spec fn Snapshot.keeps_together(self, labels: [Size]) -> Bool {
-  first_draft = @messages.size
-  labels.size == @messages.size + @drafts.size
+  first_job = @messages.size
+  labels.size == @messages.size + @jobs.size
     and (every a in 0..@messages.size, b in 0..@messages.size {
       if shares_a_name(@messages[a].links(), @messages[b].links()) { labels[a] == labels[b] }
     })
-    and (every m in 0..@messages.size, d in 0..@drafts.size {
-      if shares_a_name(@messages[m].links(), @drafts[d].links) {
-        labels[m] == labels[first_draft + d]
-      }
+    and (every m in 0..@messages.size, d in 0..@jobs.size {
+      if shares_a_name(@messages[m].links(), @jobs[d].links) { labels[m] == labels[first_job + d] }
     })
-    and every a in 0..@drafts.size, b in 0..@drafts.size {
-      if shares_a_name(@drafts[a].links, @drafts[b].links) {
-        labels[first_draft + a] == labels[first_draft + b]
+    and every a in 0..@jobs.size, b in 0..@jobs.size {
+      if shares_a_name(@jobs[a].links, @jobs[b].links) {
+        labels[first_job + a] == labels[first_job + b]
       }
     }
 }
@@ -72,14 +70,14 @@ proof fn a_group_is_whole(
   own: Size,
   conversation: Conversation,
 ) {
-  require snapshot.keeps_together(labels), identical(conversation.open_drafts, snapshot.open_drafts)
+  require snapshot.keeps_together(labels), identical(conversation.open_jobs, snapshot.open_jobs)
   require is_group(conversation.messages, snapshot.messages, labels, own, snapshot.messages.size)
   require is_group(
-    conversation.drafts,
-    snapshot.drafts,
+    conversation.jobs,
+    snapshot.jobs,
     labels[snapshot.messages.size..],
     own,
-    snapshot.drafts.size,
+    snapshot.jobs.size,
   )
   claim snapshot.is_whole(conversation)
 }
@@ -91,35 +89,35 @@ pub fn Snapshot.conversations(self) -> List<Conversation> {
     any conversation in result { conversation.messages.has(message) }
   }
 
-  claim every draft in @drafts {
-    any conversation in result { conversation.drafts.has(draft) }
+  claim every job in @jobs {
+    any conversation in result { conversation.jobs.has(job) }
   }
 
   labels = @labels()
-  draft_labels = labels[@messages.size..]
-  empty = Conversation { messages: [], drafts: [], open_drafts: @open_drafts }
+  job_labels = labels[@messages.size..]
+  empty = Conversation { messages: [], jobs: [], open_jobs: @open_jobs }
   var by_label = Map<Size, Conversation>()
   for at, message in @messages {
     invariant every done in 0..at { by_label.has(labels[done]) }
     invariant every own, group in by_label {
       is_group(group.messages, @messages, labels, own, at)
-        and group.drafts.is_empty()
-        and identical(group.open_drafts, @open_drafts)
+        and group.jobs.is_empty()
+        and identical(group.open_jobs, @open_jobs)
     }
 
     by_label.get_or_insert(labels[at], empty).messages.push(message)
   }
 
-  for at, draft in @drafts {
+  for at, job in @jobs {
     invariant every done in 0..@messages.size { by_label.has(labels[done]) }
-    invariant every done in 0..at { by_label.has(draft_labels[done]) }
+    invariant every done in 0..at { by_label.has(job_labels[done]) }
     invariant every own, group in by_label {
       is_group(group.messages, @messages, labels, own, @messages.size)
-        and is_group(group.drafts, @drafts, draft_labels, own, at)
-        and identical(group.open_drafts, @open_drafts)
+        and is_group(group.jobs, @jobs, job_labels, own, at)
+        and identical(group.open_jobs, @open_jobs)
     }
 
-    by_label.get_or_insert(draft_labels[at], empty).drafts.push(draft)
+    by_label.get_or_insert(job_labels[at], empty).jobs.push(job)
   }
 
   prove every own, group in by_label { @is_whole(group) } by {
@@ -129,27 +127,27 @@ pub fn Snapshot.conversations(self) -> List<Conversation> {
   by_label.values()
 }
 
-pub fn Snapshot.conversation_of_draft(self, index: Size) -> Conversation {
-  require index < @drafts.size
-  claim result.drafts.has(@drafts[index]) and @is_whole(result)
+pub fn Snapshot.conversation_of_job(self, index: Size) -> Conversation {
+  require index < @jobs.size
+  claim result.jobs.has(@jobs[index]) and @is_whole(result)
 
   labels = @labels()
-  draft_labels = labels[@messages.size..]
-  own = draft_labels[index]
-  var messages = List<Message>(), drafts = List<Draft>()
+  job_labels = labels[@messages.size..]
+  own = job_labels[index]
+  var messages = List<Message>(), jobs = List<Job>()
   for at, message in @messages {
     invariant is_group(messages, @messages, labels, own, at)
 
     if labels[at] == own { messages.push(message) }
   }
 
-  for at, draft in @drafts {
-    invariant is_group(drafts, @drafts, draft_labels, own, at)
+  for at, job in @jobs {
+    invariant is_group(jobs, @jobs, job_labels, own, at)
 
-    if draft_labels[at] == own { drafts.push(draft) }
+    if job_labels[at] == own { jobs.push(job) }
   }
 
-  Conversation { messages, drafts, open_drafts: @open_drafts }
+  Conversation { messages, jobs: jobs, open_jobs: @open_jobs }
 }
 
 // Returns the conversation that has a message whose key begins with `handle`.

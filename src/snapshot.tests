@@ -4,11 +4,11 @@ type Items = List<Item> where it.size <= 8
 
 // A message's key is its place among the items, and so is a draft's number.
 fn snapshot_of(items: Items) -> Snapshot {
-  var snapshot = Snapshot { messages: [], drafts: [], open_drafts: Set() }
+  var snapshot = Snapshot { messages: [], jobs: [], open_jobs: Set() }
   for at, item in items {
     if item.is_draft {
       links: List<Text> = ["<{item.first.name}>", "<{item.second.name}>"]
-      snapshot.drafts.push(Draft {
+      snapshot.jobs.push(Job {
         number: at,
         author: "ann",
         to: "",
@@ -35,7 +35,7 @@ fn snapshot_of(items: Items) -> Snapshot {
 
 fn places_in(conversation: Conversation) -> List<Int> {
   messages = conversation.messages.filter_map(message => message.key.to_int())
-  (messages + conversation.drafts.map(draft => draft.number)).sorted()
+  (messages + conversation.jobs.map(draft => draft.number)).sorted()
 }
 
 // Returns the places of the items that a chain of shared names leads to from this one.
@@ -58,8 +58,8 @@ test "list, reply and the last check all find the same conversation, and no more
   listed = snapshot.conversations().map(conversation => places_in(conversation))
   expect listed.sum(places => places.size) == items.size
   for at, item in items {
-    found = if snapshot.drafts.find_where(draft => draft.number == at) is some(index) {
-      snapshot.conversation_of_draft(index)
+    found = if snapshot.jobs.find_where(draft => draft.number == at) is some(index) {
+      snapshot.conversation_of_job(index)
     } else {
       snapshot.find("{at}")
     }
