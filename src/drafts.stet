@@ -1,15 +1,5 @@
-// Drafts and the claims on them. Each draft has a folder, which its program keeps locked. The
-// system lets go of that lock however the program ends, so a claim is never stale and needs no time
-// limit.
+// Starting, resuming and discarding drafts, and the files that each one has in its folder.
 part of folder
-
-// A job that this program has locked, and its conversation as that was at the time.
-pub type Claim { pub readonly job: Job, pub readonly conversation: Conversation, lock: io.Lock }
-
-// This is the claim that was added to the ledger, and it covers this conversation.
-spec fn Claim.is_recorded(self) -> Bool {
-  Ledger.add_claim(job: @job) returned _ and @job.links == @conversation.links()
-}
 
 // A ledger was saved in which this claim has every name of the conversation.
 spec fn has_saved_claim(number: Int, conversation: Conversation) -> Bool {
@@ -27,25 +17,6 @@ fn Folder.backup_file(self, number: Int) -> Path { "{@draft_folder(number)}/befo
 // This is there while the editor is open, so that a backup isn't yet taken for a sign of failure.
 fn Folder.editing_file(self, number: Int) -> Path { "{@draft_folder(number)}/editing" }
 
-// This needs the folder's lock, or another program could take this try for a claim.
-fn Folder.lock_job(self, _locked: FolderLock, job: Job) -> io.Lock {
-  own = match job.kind {
-    :draft => @draft_folder(job.number)
-    :close => @closing_folder(job.number)
-  }
-
-  io.lock("{own}/", 0s)
-}
-
-fn Folder.is_open(self, locked: FolderLock, job: Job) -> Bool {
-  _lock = @lock_job(locked, job) catch e {
-    if e.reason is :busy | :missing { return e.reason is :busy }
-    fail e
-  }
-
-  false
-}
-
 pub fn Folder.start_draft(edit self, handle: Str, to: Str?, author: Str, again: Bool) -> Claim {
   // What's claimed is the conversation that was asked for.
   claim if succeeds {
@@ -54,35 +25,16 @@ pub fn Folder.start_draft(edit self, handle: Str, to: Str?, author: Str, again: 
   }
 
   // A new draft never takes over a folder, which may hold what was written to someone else.
-  claim before Folder.take_turn(_, _, _, _, fresh) {
+  claim before Folder.claim_draft(_, _, _, _, fresh) {
     io.exists((old self).draft_folder(fresh.number)) returned false
   }
 
-  @inbox.refresh()  // The first look is the slow one, so it's made without the lock.
-  locked = lock(@top)
-  @inbox.refresh()
-  var ledger = @settled_ledger(locked)
-  ledger.last_turn = @free_number(ledger.last_turn + 1) - 1
+  locked = @lock_and_refresh()
+  ledger = @settled_ledger(locked)
+  number = @free_number(ledger)
   conversation = @snapshot(locked, ledger).find(handle)
-  question = conversation.message_to_answer(to)
-  draft = Job {
-    number: ledger.last_turn + 1,
-    author,
-    to: question.address,
-    subject: question.subject,
-    links: [],
-    turn: 0,
-    lost_to: none,
-  }
-
-  @take_turn(locked, ledger, conversation, draft, again)
-}
-
-// A ledger that has been restored, or begun again, is behind the claims' folders.
-fn Folder.free_number(self, least: Int) -> Int {
-  var number = least
-  while io.exists(@draft_folder(number)) or io.exists(@closing_folder(number)) { number += 1 }
-  number
+  draft = Job(:draft, number, author, conversation.message_to_answer(to))
+  @claim_draft(locked, ledger, conversation, draft, again)
 }
 
 // Claims a kept draft's conversation. This is a new claim, so it comes after any that's been made.
@@ -90,13 +42,11 @@ pub fn Folder.resume_draft(edit self, number: Int, author: Str, again: Bool) -> 
   claim if succeeds { result.job.number == number and result.is_recorded() }
   claim if succeeds { result.conversation.jobs.any(job => job.number == number) }
 
-  @inbox.refresh()
-  locked = lock(@top)
-  @inbox.refresh()
+  locked = @lock_and_refresh()
   ledger = @settled_ledger(locked)
   at = @find_kept_draft(locked, ledger, number)
-  draft = Job { ..ledger.jobs[at], author }
-  @take_turn(locked, ledger, @snapshot(locked, ledger).conversation_of_job(at), draft, again)
+  draft = Job { ..ledger.jobs[at], author, turn: ledger.last_turn + 1, lost_to: none }
+  @claim_draft(locked, ledger, @snapshot(locked, ledger).conversation_of_job(at), draft, again)
 }
 
 pub fn Folder.discard_draft(self, number: Int) {
@@ -128,24 +78,22 @@ fn Folder.find_kept_draft(self, locked: FolderLock, ledger: Ledger, number: Int)
   at
 }
 
-fn Folder.take_turn(
+fn Folder.claim_draft(
   self,
   locked: FolderLock,
   take ledger: Ledger,
   take conversation: Conversation,
-  draft: Job,
+  draft: Draft,
   again: Bool,
 ) -> Claim {
+  proved require draft.turn > ledger.last_turn
   claim if succeeds { result.job.number == draft.number and result.is_recorded() }
   claim if succeeds { identical(result.conversation, old conversation) }
 
   conversation.check_claim(draft.to, again)
   io.make_folders(@draft_folder(draft.number))
   draft_lock = @lock_job(locked, draft)
-  claimed = Job { ..conversation.kept_by(draft), turn: ledger.last_turn + 1, lost_to: none }
-  ledger.add_claim(claimed)
-  save(locked, ledger)
-  Claim { job: claimed, conversation, lock: draft_lock }
+  Claim { job: take_turn(locked, ledger, conversation, draft), conversation, lock: draft_lock }
 }
 
 // Adds the mail that has come since to a claim, which then keeps it whatever is moved out.

@@ -5,7 +5,7 @@ import json
 import smtp
 import uuid
 
-part drafts, marks, outbox
+part claims, drafts, marks, outbox
 
 import extra/mime
 import ./conversation { Conversation, Verdict }
@@ -13,7 +13,7 @@ import ./display
 import ./draft_file
 import ./folder_lock { FolderLock, lock }
 import ./inbox { Contents, Inbox }
-import ./ledger { Draft, Job, JobKind, Ledger, Mark, MarkKind, Queuing }
+import ./ledger { Draft, Job, Ledger, Mark, MarkKind, Queuing }
 import ./message { Action, Message }
 import ./outgoing
 import ./refusal { refuse }
@@ -89,6 +89,15 @@ pub fn Folder.look(edit self) -> Snapshot {
   @inbox.refresh()
   locked = lock(@top)
   @snapshot(locked, @settled_ledger(locked))
+}
+
+// Takes the folder's lock, and catches up with the mail. The first look is the slow one, so it's
+// made without the lock. The second finds what came meanwhile, which may join two conversations.
+fn Folder.lock_and_refresh(edit self) -> FolderLock {
+  @inbox.refresh()
+  locked = lock(@top)
+  @inbox.refresh()
+  locked
 }
 
 fn Folder.snapshot(self, locked: FolderLock, ledger: Ledger) -> Snapshot {

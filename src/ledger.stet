@@ -22,6 +22,20 @@ pub type JobKind =
 
 pub type Draft = Job where it.kind is :draft
 
+// A new job's number is also its first turn. Its claim fills in what it keeps of the conversation.
+pub fn Job.new(kind: JobKind, number: Int, author: Str, question: Message) -> Job {
+  Job {
+    number,
+    author,
+    to: question.address,
+    subject: question.subject,
+    links: [],
+    turn: number,
+    lost_to: none,
+    kind,
+  }
+}
+
 // The ledger's file still has the names that it had when every job was a draft.
 pub Job is Json { kind as "is_close" }
 

@@ -12,29 +12,15 @@ pub fn Folder.start_close(edit self, handle: Str, author: Str) -> Claim {
       and result.is_recorded()
   }
 
-  @inbox.refresh()
-  locked = lock(@top)
-  @inbox.refresh()
-  var ledger = @settled_ledger(locked)
+  locked = @lock_and_refresh()
+  ledger = @settled_ledger(locked)
   conversation = @snapshot(locked, ledger).find(handle)
   conversation.check_free()
   question =
     conversation.waiting().first() else fail refuse("nobody in this conversation is waiting")
-  number = @free_number(ledger.last_turn + 1)
-  job = Job {
-    number,
-    author,
-    to: question.address,
-    subject: question.subject,
-    links: conversation.links(),
-    turn: number,
-    lost_to: none,
-    kind: :close,
-  }
-
-  ledger.add_claim(job)
-  save(locked, ledger)
-  io.make_folders(@closing_folder(number))
+  close = Job(:close, @free_number(ledger), author, question)
+  job = take_turn(locked, ledger, conversation, close)
+  io.make_folders(@closing_folder(job.number))  // Any sooner, and a crash could leave it for good.
   Claim { job, conversation, lock: @lock_job(locked, job) }
 }
 
@@ -123,9 +109,7 @@ pub fn Folder.reopen(edit self, handle: Str, to: Str?, author: Str, why: Str) ->
       and mark.action.place == before.next_place()
   }
 
-  @inbox.refresh()
-  locked = lock(@top)
-  @inbox.refresh()
+  locked = @lock_and_refresh()
   var ledger = @settled_ledger(locked)
   conversation = @snapshot(locked, ledger).find(handle)
   conversation.check_free()
