@@ -250,11 +250,15 @@ pub fn Conversation.including(self, known: [Message]) -> Conversation {
     if message.kind is :customer { result.messages.any(same => same.key == message.key) }
   }
 
+  claim every message in @waiting() { result.waiting().has(message) }
+
   present = Set.of(@messages.map(message => message.key))
   var messages =
     @messages + known.filter(message => message.kind is :customer and not present.has(message.key))
   sort_by_time(edit messages)
-  Conversation { ..self, messages }
+  whole = Conversation { ..self, messages }
+  proof no_customer_mail_answers(self, whole)
+  whole
 }
 
 // Returns the latest message of the job's customer, even if that has been moved out.
@@ -336,6 +340,16 @@ pub proof fn only_one_may_send(
 pub proof fn no_delivery_answers(before: Conversation, after: Conversation, delivered: Message) {
   require after.messages == before.messages + [delivered]
     and delivered.kind is :customer | :automatic | :own
+  claim every message in before.waiting() { after.waiting().has(message) }
+}
+
+// Nor does any amount of customers' mail, wherever it's put among the rest.
+pub proof fn no_customer_mail_answers(before: Conversation, after: Conversation) {
+  require every message in before.messages { after.messages.has(message) }
+  require every message in after.messages {
+    before.messages.has(message) or message.kind is :customer
+  }
+
   claim every message in before.waiting() { after.waiting().has(message) }
 }
 

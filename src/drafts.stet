@@ -1,13 +1,6 @@
 // Starting, resuming and discarding drafts, and the files that each one has in its folder.
 part of folder
 
-// A ledger was saved in which this claim has every name of the conversation.
-spec fn has_saved_claim(number: Int, conversation: Conversation) -> Bool {
-  any save(_, saved) returned _ {
-    saved.jobs.any(job => job.number == number and job.links == conversation.links())
-  }
-}
-
 fn Folder.draft_folder(self, number: Int) -> Path { "{@top}/one-reply/drafts/{number}" }
 fn Folder.draft_file(self, number: Int) -> Path { "{@draft_folder(number)}/reply.txt" }
 
@@ -94,18 +87,6 @@ fn Folder.claim_draft(
   io.make_folders(@draft_folder(draft.number))
   draft_lock = @lock_job(locked, draft)
   Claim { job: take_turn(locked, ledger, conversation, draft), conversation, lock: draft_lock }
-}
-
-// Adds the mail that has come since to a claim, which then keeps it whatever is moved out.
-fn Folder.extend_claim(
-  self,
-  locked: FolderLock,
-  take ledger: Ledger,
-  at: Size,
-  conversation: Conversation,
-) {
-  ledger.jobs[at] = conversation.kept_by(ledger.jobs[at])
-  save(locked, ledger)
 }
 
 // Returns what has been written, which is nothing if the editor hasn't been opened yet.

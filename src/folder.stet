@@ -5,7 +5,7 @@ import json
 import smtp
 import uuid
 
-part claims, drafts, marks, outbox
+part check, claims, drafts, marks, outbox
 
 import extra/mime
 import ./conversation { Conversation, Verdict }

@@ -58,15 +58,10 @@ pub fn Folder.try_to_close(edit self, held: Claim, why: Str, seen: Seen) -> Atte
 
   locked = lock(@top)
   var ledger = @settled_ledger(locked)
-  number = held.job.number
-  at = ledger.find_job(:close, number) else fail refuse("this close is no longer in the ledger")
-  attempt = @judge(locked, ledger, at, seen)
-  if attempt.verdict is not :clear {
-    @extend_claim(locked, ledger, at, attempt.conversation)
-    return attempt
-  }
+  attempt = @check(locked, edit ledger, held, seen)
+  if attempt.verdict is not :clear { return attempt }
 
-  conversation = attempt.conversation
+  (number, conversation) = (held.job.number, attempt.conversation)
   waiting = conversation.including(seen.messages).waiting()
   mark = new_mark(:close, ledger, conversation, waiting, held.job.author, why)
   io.remove(@closing_folder(number))

@@ -5,9 +5,6 @@
 // after a crash it's the staged file that tells what happened: if it's gone, the reply was queued.
 part of folder
 
-// `verdict` is clear if the reply was queued, or the close was made.
-pub data Attempt { verdict: Verdict, conversation: Conversation }
-
 // It's in outbox/ already, because a power cut can leave a move between folders half done.
 fn Folder.staged_file(self) -> Path { "{@top}/outbox/.staged" }
 
@@ -54,65 +51,27 @@ pub fn Folder.try_to_queue(edit self, held: Claim, text: Str, seen: Seen) -> Att
 
   locked = lock(@top)
   var ledger = @settled_ledger(locked)
-  number = held.job.number
-  at = ledger.find_job(:draft, number) else fail refuse("draft {number} is no longer in the ledger")
-  first = @judge(locked, ledger, at, seen)
-  if first.verdict is not :clear {
-    @extend_claim(locked, ledger, at, first.conversation)
-    return first
-  }
+  first = @check(locked, edit ledger, held, seen)
+  if first.verdict is not :clear { return first }
 
   name = unique_name()
-  mail = outgoing.compose(
-    ledger,
-    first.conversation,
-    ledger.jobs[at],
-    text,
-    seen.messages,
-    name,
-    Clock.now(),
-  )
+  mail =
+    outgoing.compose(ledger, first.conversation, first.job, text, seen.messages, name, Clock.now())
   io.save(@staged_file(), mail.contents)
   ledger.queuing = Queuing {
     reply: mail.reply,
-    draft: number,
-    rivals: first.conversation.rivals_of(number),
+    draft: held.job.number,
+    rivals: first.conversation.rivals_of(held.job.number),
   }
 
   save(locked, ledger)
   io.save(@sent_file(mail.reply.key), mail.contents)
 
   // Those saves take a while, and a delivery script needn't wait for the lock. So look once more.
-  last = @judge(locked, ledger, at, seen)
-  if last.verdict is :clear {
-    @publish(locked, name)
-  } else {
-    @extend_claim(locked, ledger, at, last.conversation)
-  }
-
+  last = @check(locked, edit ledger, held, seen)
+  if last.verdict is :clear { @publish(locked, name) }
   _ = @settled_ledger(locked)
   last
-}
-
-// Looks at the folder as it is now, and judges the job that's at this index in the ledger.
-fn Folder.judge(edit self, locked: FolderLock, ledger: Ledger, at: Size, seen: Seen) -> Attempt {
-  claim before Folder.snapshot { Inbox.refresh returned _ }
-  claim if succeeds {
-    last Folder.snapshot(_, _, ledger) returned now
-      and identical(result.conversation, now.conversation_of_job(at))
-  }
-
-  claim if succeeds {
-    result.verdict == result.conversation.verdict(ledger.jobs[at], seen.keys)
-  }
-
-  claim if succeeds and result.verdict is :clear {
-    result.conversation.messages.all(message => seen.keys.has(message.key))
-  }
-
-  @inbox.refresh()
-  conversation = @snapshot(locked, ledger).conversation_of_job(at)
-  Attempt { verdict: conversation.verdict(ledger.jobs[at], seen.keys), conversation }
 }
 
 fn Folder.publish(self, _locked: FolderLock, name: Str) {
