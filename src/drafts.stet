@@ -23,7 +23,7 @@ pub fn Folder.start_draft(edit self, handle: Str, to: Str?, author: Str, again: 
   }
 
   locked = @lock_and_refresh()
-  ledger = @settled_ledger(locked)
+  ledger = @load_and_recover(locked)
   number = @free_number(ledger)
   conversation = @snapshot(locked, ledger).find(handle)
   draft = Job(:draft, number, author, conversation.message_to_answer(to))
@@ -36,7 +36,7 @@ pub fn Folder.resume_draft(edit self, number: Int, author: Str, again: Bool) -> 
   claim if succeeds { result.conversation.jobs.any(job => job.number == number) }
 
   locked = @lock_and_refresh()
-  ledger = @settled_ledger(locked)
+  ledger = @load_and_recover(locked)
   at = @find_kept_draft(locked, ledger, number)
   draft = Job { ..ledger.jobs[at], author, turn: ledger.last_turn + 1, lost_to: none }
   @claim_draft(locked, ledger, @snapshot(locked, ledger).conversation_of_job(at), draft, again)
@@ -52,7 +52,7 @@ pub fn Folder.discard_draft(self, number: Int) {
   }
 
   locked = lock(@top)
-  ledger = @settled_ledger(locked)
+  ledger = @load_and_recover(locked)
   _ = @find_kept_draft(locked, ledger, number)
   @remove_draft(locked, ledger, number)
 }
@@ -175,7 +175,7 @@ pub fn Folder.discard_if_untouched(self, held: Claim) -> Bool {
   has_other_files = io.list_names(@draft_folder(number)).any(name => name != "reply.txt")
   if has_other_files or not @draft_text(number).is_empty() { return false }
   locked = lock(@top)
-  @remove_draft(locked, @settled_ledger(locked), number)
+  @remove_draft(locked, @load_and_recover(locked), number)
   true
 }
 

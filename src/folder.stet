@@ -27,6 +27,7 @@ pub data NotSetUp { reason: Text }
 
 fn ledger_file(top: Path) -> Path { "{top}/one-reply/ledger.json" }
 fn incoming_file(top: Path, name: Str) -> Path { "{top}/tmp/{name}" }
+fn Folder.sent_file(self, key: Str) -> Path { "{@top}/one-reply/sent/{key}.eml" }
 
 pub fn Folder.open(top: Path) -> Folder {
   enter(top)
@@ -81,6 +82,17 @@ fn load(top: Path) -> Ledger {
   ledger
 }
 
+// Loads the ledger, and finishes or undoes what a program left half done when it ended. So this may
+// save the ledger and remove files, even in a command that only prints.
+fn Folder.load_and_recover(self, locked: FolderLock) -> Ledger {
+  claim if succeeds { result.queuing is none }
+
+  var ledger = load(@top)
+  @settle_queuing(locked, edit ledger)
+  @drop_dead_closes(locked, edit ledger)
+  ledger
+}
+
 fn save(locked: FolderLock, ledger: Ledger) {
   io.save(ledger_file(locked.top), json.encode(ledger))
 }
@@ -88,7 +100,7 @@ fn save(locked: FolderLock, ledger: Ledger) {
 pub fn Folder.look(edit self) -> Snapshot {
   @inbox.refresh()
   locked = lock(@top)
-  @snapshot(locked, @settled_ledger(locked))
+  @snapshot(locked, @load_and_recover(locked))
 }
 
 // Takes the folder's lock, and catches up with the mail. The first look is the slow one, so it's
@@ -141,6 +153,15 @@ pub fn Folder.read(edit self, message: Message) -> Contents? {
     :close(mark) | :reopen(mark) => Contents { path: ledger_file(@top), bytes: copy mark.why.bytes }
     :customer | :automatic | :own => @inbox.read(message.key)
   }
+}
+
+fn Folder.read_reply(self, key: Str) -> Contents {
+  path = @sent_file(key)
+  bytes = io.read(path) catch io.Error { reason: :missing, .. } {
+    "\n[Its copy has been removed.]".bytes
+  }
+
+  Contents { path, bytes }
 }
 
 // Adds a message. It takes the lock, so it can't come between a reply's last check and its queuing.

@@ -59,11 +59,11 @@ claim before io.save(path) {
 }
 
 // A draft is removed only by discard, or because it's empty or its reply has been queued.
-claim never uses io.remove_tree except [folder.Folder.remove_draft, folder.Folder.settled_ledger]
+claim never uses io.remove_tree except [folder.Folder.remove_draft, folder.Folder.settle_queuing]
 
 claim never uses ledger.Ledger.remove_draft except [
   folder.Folder.remove_draft,
-  folder.Folder.settled_ledger,
+  folder.Folder.settle_queuing,
   ledger.Ledger.add_claim,
 ]
 

@@ -13,7 +13,7 @@ pub fn Folder.start_close(edit self, handle: Str, author: Str) -> Claim {
   }
 
   locked = @lock_and_refresh()
-  ledger = @settled_ledger(locked)
+  ledger = @load_and_recover(locked)
   conversation = @snapshot(locked, ledger).find(handle)
   conversation.check_free()
   question =
@@ -27,7 +27,7 @@ pub fn Folder.start_close(edit self, handle: Str, author: Str) -> Claim {
 pub fn Folder.try_to_close(edit self, held: Claim, why: Str, seen: Seen) -> Attempt {
   // It's the claim that's held which is judged, by the whole ledger and by what its author saw.
   claim before Folder.judge(_, _, judged, at, shown) {
-    last Folder.settled_ledger returned saved
+    last Folder.load_and_recover returned saved
       and judged == saved
       and at < judged.jobs.size
       and judged.jobs[at].number == held.job.number
@@ -57,7 +57,7 @@ pub fn Folder.try_to_close(edit self, held: Claim, why: Str, seen: Seen) -> Atte
   }
 
   locked = lock(@top)
-  var ledger = @settled_ledger(locked)
+  var ledger = @load_and_recover(locked)
   attempt = @check(locked, edit ledger, held, seen)
   if attempt.verdict is not :clear { return attempt }
 
@@ -72,8 +72,15 @@ pub fn Folder.try_to_close(edit self, held: Claim, why: Str, seen: Seen) -> Atte
 
 pub fn Folder.give_up_close(self, held: Claim) {
   locked = lock(@top)
-  var ledger = @settled_ledger(locked)
+  var ledger = @load_and_recover(locked)
   @drop_close(locked, edit ledger, held.job.number)
+}
+
+// Drops each close whose program has ended without an answer.
+fn Folder.drop_dead_closes(self, locked: FolderLock, edit ledger: Ledger) {
+  for close in ledger.jobs.filter(job => job.kind is :close) {
+    if not @is_open(locked, close) { @drop_close(locked, edit ledger, close.number) }
+  }
 }
 
 fn Folder.drop_close(self, locked: FolderLock, edit ledger: Ledger, number: Int) {
@@ -94,7 +101,7 @@ pub fn Folder.reopen(edit self, handle: Str, to: Str?, author: Str, why: Str) ->
 
   // All that changes is one new mark, which names this message and comes after every other action.
   claim if succeeds {
-    last Folder.settled_ledger returned before
+    last Folder.load_and_recover returned before
       and last new_mark returned mark
       and last save(_, saved) returned _
       and saved == Ledger { ..before, marks: before.marks + [mark] }
@@ -105,7 +112,7 @@ pub fn Folder.reopen(edit self, handle: Str, to: Str?, author: Str, why: Str) ->
   }
 
   locked = @lock_and_refresh()
-  var ledger = @settled_ledger(locked)
+  var ledger = @load_and_recover(locked)
   conversation = @snapshot(locked, ledger).find(handle)
   conversation.check_free()
   question = conversation.message_to_reopen(to)

@@ -8,8 +8,6 @@ part of folder
 // It's in outbox/ already, because a power cut can leave a move between folders half done.
 fn Folder.staged_file(self) -> Path { "{@top}/outbox/.staged" }
 
-fn Folder.sent_file(self, key: Str) -> Path { "{@top}/one-reply/sent/{key}.eml" }
-
 pub fn Folder.try_to_queue(edit self, held: Claim, text: Str, seen: Seen) -> Attempt {
   // The reply has the text that was given, and is for the draft that's held.
   claim before outgoing.compose(_, _, draft, words) {
@@ -18,7 +16,7 @@ pub fn Folder.try_to_queue(edit self, held: Claim, text: Str, seen: Seen) -> Att
 
   // It's that draft which is judged, by all that the ledger records and by what its author saw.
   claim before Folder.judge(_, _, judged, at, shown) {
-    last Folder.settled_ledger returned saved
+    last Folder.load_and_recover returned saved
       and judged.jobs == saved.jobs
       and judged.replies == saved.replies
       and judged.marks == saved.marks
@@ -50,7 +48,7 @@ pub fn Folder.try_to_queue(edit self, held: Claim, text: Str, seen: Seen) -> Att
   }
 
   locked = lock(@top)
-  var ledger = @settled_ledger(locked)
+  var ledger = @load_and_recover(locked)
   first = @check(locked, edit ledger, held, seen)
   if first.verdict is not :clear { return first }
 
@@ -70,7 +68,9 @@ pub fn Folder.try_to_queue(edit self, held: Claim, text: Str, seen: Seen) -> Att
   // Those saves take a while, and a delivery script needn't wait for the lock. So look once more.
   last = @check(locked, edit ledger, held, seen)
   if last.verdict is :clear { @publish(locked, name) }
-  _ = @settled_ledger(locked)
+
+  // The reply is recorded, or taken back, in just the way that it would be after a crash.
+  _ = @load_and_recover(locked)
   last
 }
 
@@ -78,41 +78,22 @@ fn Folder.publish(self, _locked: FolderLock, name: Str) {
   io.rename(@staged_file(), "{@top}/outbox/{name}.eml")
 }
 
-// Reads the ledger, and settles a reply that was on its way. One that's still staged goes back to
-// being a draft, and is never queued from here, since mail may have come that its author hasn't
-// seen. It also drops the claim of any close whose program has ended.
-fn Folder.settled_ledger(self, locked: FolderLock) -> Ledger {
+// Settles a reply that the ledger says is on its way. One that's still staged goes back to being a
+// draft, and is never queued from here, since mail may have come that its author hasn't seen.
+fn Folder.settle_queuing(self, locked: FolderLock, edit ledger: Ledger) {
   // A draft is removed, and its reply recorded, only if the staged file has gone.
   claim before io.remove_tree { io.exists(@staged_file()) returned false }
   claim before Ledger.record_queued { io.exists(@staged_file()) returned false }
-  claim if succeeds { result.queuing is none }
 
-  var ledger = load(@top)
-  if ledger.queuing.take() is some(queuing) {
-    if io.exists(@staged_file()) {
-      io.remove(@sent_file(queuing.reply.key))
-      save(locked, ledger)
-      io.remove(@staged_file())  // Any sooner, and a crash would make the reply look queued.
-    } else {
-      io.sync("{@top}/outbox")  // A crash may have come before the rename was synced.
-      io.remove_tree(@draft_folder(queuing.draft))
-      ledger.record_queued(queuing)
-      save(locked, ledger)
-    }
+  queuing = ledger.queuing.take() else return
+  if io.exists(@staged_file()) {
+    io.remove(@sent_file(queuing.reply.key))
+    save(locked, ledger)
+    io.remove(@staged_file())  // Any sooner, and a crash would make the reply look queued.
+  } else {
+    io.sync("{@top}/outbox")  // A crash may have come before the rename was synced.
+    io.remove_tree(@draft_folder(queuing.draft))
+    ledger.record_queued(queuing)
+    save(locked, ledger)
   }
-
-  for close in ledger.jobs.filter(job => job.kind is :close) {
-    if not @is_open(locked, close) { @drop_close(locked, edit ledger, close.number) }
-  }
-
-  ledger
-}
-
-fn Folder.read_reply(self, key: Str) -> Contents {
-  path = @sent_file(key)
-  bytes = io.read(path) catch io.Error { reason: :missing, .. } {
-    "\n[Its copy has been removed.]".bytes
-  }
-
-  Contents { path, bytes }
 }
