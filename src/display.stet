@@ -4,6 +4,7 @@ import printf
 import time
 import unicode
 import ./conversation { Conversation, last_ending }
+import ./failed_edit { SavedDraft }
 import ./inbox { Contents }
 import ./ledger { Draft }
 import ./message { Key, Message }
@@ -143,12 +144,18 @@ pub fn body(mail: Message, contents: Contents) -> Readable {
 
 fn plain_lines(text: [u8]) -> List<Text> { text.utf8_lossy().lines().map(line => "{line}") }
 
-pub fn draft(conversation: Conversation, draft: Draft, text: [u8]) -> Text {
+pub fn draft(conversation: Conversation, draft: Draft, saved: SavedDraft) -> Text {
+  draft_section(conversation, draft, saved.recovered_text()) + older_sections(draft.number, saved)
+}
+
+fn draft_section(conversation: Conversation, draft: Draft, text: [u8]) -> Text {
   status = if conversation.open_jobs.has(draft.number) { "open now" } else { "kept" }
   lines = plain_lines(text)
   section("Draft {draft.number} by {draft.author} to {draft.to}, not sent, {status}", lines)
 }
 
-pub fn older_texts(number: Int, texts: [List<u8>]) -> Text {
-  texts.map(text => section("Older text of draft {number}", plain_lines(text))).join("")
+pub fn older_sections(number: Int, saved: SavedDraft) -> Text {
+  saved.older_texts()
+    .map(text => section("Older text of draft {number}", plain_lines(text)))
+    .join("")
 }

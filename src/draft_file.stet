@@ -3,10 +3,10 @@
 // Each line of reference is marked, and there's no dividing line. So text that's typed at the
 // bottom isn't lost, and deleting one line can't send the whole conversation to the customer.
 
-const mark = "#|"
+pub const mark = "#|"
 
 // An editor may end its lines with LF, CR LF or CR.
-fn with_line_feeds(file: [u8]) -> List<u8> { file.replace("\r\n", "\n").replace("\r", "\n") }
+pub fn with_line_feeds(file: [u8]) -> List<u8> { file.replace("\r\n", "\n").replace("\r", "\n") }
 
 // Returns what the founder wrote, without the blank lines around it. It stays as bytes, so that a
 // draft in another charset isn't damaged.
@@ -21,52 +21,21 @@ pub fn reply_in(file: [u8]) -> List<u8> {
   copy reply.trim_end()
 }
 
+// What a founder has to mend before their reply can be sent.
+pub type Flaw = not_utf8 | empty | reflowed(line: Text)
+
+// Returns the reply as text, or fails with its flaw.
+pub fn text_to_send(take reply: List<u8>) -> Text {
+  text = reply.into_text() else fail Flaw.not_utf8
+  if text.is_blank() { fail Flaw.empty }
+  if reflowed_line(text) is some(line) { fail Flaw.reflowed(line) }
+  text
+}
+
 // Returns a line that has a mark after its first word. Reflowing the file leaves such lines, and
 // moves the words of the reference out from behind their marks.
-pub fn reflowed_line(reply: Str) -> Str? {
+fn reflowed_line(reply: Str) -> Str? {
   reply.lines().first_where(line => line.trim_start().contains(" {mark}"))
-}
-
-// A backup has each text that the editor has been given since an edit last ended well, oldest
-// first. This line is between them, since no reply has it.
-const separator = "\n{mark}\n"
-
-pub fn add_to_backup(backup: [u8], text: [u8]) -> List<u8> {
-  claim result.starts_with(backup) and result.ends_with(text)
-
-  if backup.is_empty() { copy text } else { concat([backup, separator, text]) }
-}
-
-fn texts_in(backup: [u8]) -> List<List<u8>> {
-  backup.split_bytes(separator).map(text => reply_in(text))
-}
-
-fn last_given(backup: [u8]) -> List<u8> { texts_in(backup).last() else [] }
-
-// Whether the editor was given some text, and has left nothing of it or stopped inside one of its
-// lines. Stopping between lines is an ordinary edit, unless zeros stand for the rest.
-pub fn is_cut_off(file: [u8], backup: [u8]) -> Bool {
-  (saved, given) = (with_line_feeds(file.trim_chars("\0")), last_given(backup))
-  rest = given.strip_prefix(saved) else return false
-  is_between_lines = saved.ends_with("\n") or rest.starts_with("\n")
-  not rest.is_empty() and (not is_between_lines or file.ends_with("\0"))
-}
-
-// Returns the reply in the file, or the text that the editor was given if the file has no more than
-// that. A save that's cut off leaves such a file, perhaps with half a mark or zeros at its end,
-// while a whole one of a shorter text has the reference too.
-pub fn recover(file: [u8], backup: [u8]) -> List<u8> {
-  (saved, given) = (with_line_feeds(file.trim_chars("\0")), last_given(backup))
-  has_no_more = not given.is_empty()
-    and (given.starts_with(saved) or reply_in(saved.strip_suffix("\n#") else saved) == given)
-  if has_no_more { given } else { reply_in(file) }
-}
-
-// Returns the texts from before the edits that failed, apart from those that the reply has all of.
-pub fn older_texts(reply: [u8], backup: [u8], is_being_edited: Bool) -> List<List<u8>> {
-  var texts = texts_in(backup)
-  if is_being_edited { _ = texts.pop() }
-  Set.of(texts).keys().filter(text => not reply.contains(text))
 }
 
 // Vim takes settings from a file's last five lines, where a customer could have it re-encode or
@@ -95,28 +64,4 @@ test "the reply comes back unchanged, with none of the reference, however lines 
   reply = reply_in(typed.join("\n"))
   file = compose(reply, to, reference.join(each("\n", "\r")))
   expect reply_in(file.replace("\n", each("\n", "\r\n", "\r"))) == reply
-}
-
-test "the reply is recovered as it was, wherever its file is cut off" (
-  typed: List<List<u8>>,
-  reference: List<Text>,
-  has_zeros: Bool,
-) {
-  set_time_limit(120s)
-  reply = reply_in(concat(["Hi", typed.join("\n")]))
-  file = compose(reply, "cy@a.test", reference.join("\n"))
-  zeros: Str = if has_zeros { "\0\0" } else { "" }
-  for size in 0..=file.size {
-    expect recover(concat([file[..size], zeros]), reply) == reply
-  }
-}
-
-test "a save is cut off just if it's empty or stops inside a line, however lines end" {
-  (text, ending) = ("Hi,\n\nYes.\nAnn", each("\n", "\r\n", "\r"))
-  file = compose(text, "cy@a.test", "")
-  size = each(0..=file.size)
-  saved = file[..size].replace("\n", ending)
-  expect is_cut_off(saved, text) == (size is 0..=2 | 6..=8 | 11..=12)
-  expect is_cut_off(concat([saved, "\0"]), text) == (size < text.size)
-  expect not is_cut_off(saved, "")
 }

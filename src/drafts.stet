@@ -1,14 +1,7 @@
-// Starting, resuming and discarding drafts, and the files that each one has in its folder.
+// Starting, resuming and discarding drafts. Each has a folder of its own.
 part of folder
 
 fn Folder.draft_folder(self, number: Int) -> Path { "{@top}/one-reply/drafts/{number}" }
-fn Folder.draft_file(self, number: Int) -> Path { "{@draft_folder(number)}/reply.txt" }
-
-// A copy of the draft's text, from when the editor opens until an edit has ended well.
-fn Folder.backup_file(self, number: Int) -> Path { "{@draft_folder(number)}/before-editing.txt" }
-
-// This is there while the editor is open, so that a backup isn't yet taken for a sign of failure.
-fn Folder.editing_file(self, number: Int) -> Path { "{@draft_folder(number)}/editing" }
 
 pub fn Folder.start_draft(edit self, handle: Str, to: Str?, author: Str, again: Bool) -> Claim {
   // What's claimed is the conversation that was asked for.
@@ -89,91 +82,20 @@ fn Folder.claim_draft(
   Claim { job: take_turn(locked, ledger, conversation, draft), conversation, lock: draft_lock }
 }
 
-// Returns what has been written, which is nothing if the editor hasn't been opened yet.
-pub fn Folder.draft_text(self, number: Int) -> List<u8> {
-  draft_file.reply_in(read_if_there(@draft_file(number)))
-}
-
-// Like draft_text, but with whatever was lost by a save that was cut off. That's only for a founder
-// to look at, so it's sent only once it has been through the editor again.
-pub fn Folder.recovered_text(self, number: Int) -> List<u8> {
-  draft_file.recover(read_if_there(@draft_file(number)), read_if_there(@backup_file(number)))
-}
-
-// Returns the texts that failed edits have replaced. They're only ever printed.
-pub fn Folder.older_texts(self, number: Int, is_open: Bool) -> List<List<u8>> {
-  is_being_edited = is_open and io.exists(@editing_file(number))
-  backup = read_if_there(@backup_file(number))
-  draft_file.older_texts(@recovered_text(number), backup, is_being_edited)
-}
-
-// Returns what's printed of a draft.
-pub fn Folder.printed_draft(self, conversation: Conversation, draft: Draft) -> Text {
-  older = @older_texts(draft.number, conversation.open_jobs.has(draft.number))
-  display.draft(conversation, draft, @recovered_text(draft.number))
-    + display.older_texts(draft.number, older)
-}
-
-fn read_if_there(path: Path) -> List<u8> {
-  io.read(path) catch io.Error { reason: :missing, .. } { [] }
-}
-
-// Puts the reference below what has been written, and returns the file for the editor.
-pub fn Folder.prepare_draft(self, held: Claim, reference: Str) -> Path {
-  // The editor is never given the only copy of a draft's text, and that copy replaces no older one.
-  claim if succeeds {
-    last Folder.recovered_text(_, held.job.number) returned text
-      and last read_if_there(@backup_file(held.job.number)) returned older
-      and (text.is_empty() or any io.save(path, saved) returned _ {
-        path == @backup_file(held.job.number) and saved.starts_with(older) and saved.ends_with(text)
-      })
-  }
-
-  number = held.job.number
-  text = @recovered_text(number)
-  backup = draft_file.add_to_backup(read_if_there(@backup_file(number)), text)
-  if not backup.is_empty() {
-    io.save(@backup_file(number), backup)
-    io.save(@editing_file(number), "", durable: false)
-  }
-
-  file = @draft_file(number)
-  io.save(file, draft_file.compose(text, held.job.to, reference))
-  file
-}
-
-// Makes the editor's work durable, since it needn't sync what it saves, and may have used a rename.
-// Returns whether the edit ended well.
-pub fn Folder.finish_editing(self, held: Claim, exited_well: Bool) -> Bool {
-  claim if succeeds and result { exited_well and draft_file.is_cut_off returned false }
-  claim before io.remove(path) {
-    path == @editing_file(held.job.number)
-      or (exited_well
-        and draft_file.is_cut_off returned false
-        and io.sync called
-        and io.sync_parent returned _)
-  }
-
-  (file, backup) = (@draft_file(held.job.number), @backup_file(held.job.number))
-  io.sync(file) catch io.Error { reason: :missing, .. } {}
-  io.sync_parent(file)
-  ended_well = exited_well and not draft_file.is_cut_off(read_if_there(file), read_if_there(backup))
-  if ended_well { io.remove(backup) }
-  io.remove(@editing_file(held.job.number), durable: false)
-  ended_well
-}
-
 // Removes a draft that has no text, and no swap file or backup in which an editor may have some.
 pub fn Folder.discard_if_untouched(self, held: Claim) -> Bool {
   claim before Folder.remove_draft(_, _, _, removed) {
     removed == held.job.number
-      and last Folder.draft_text(_, removed) returned text
-      and text.is_empty()
+      and last Folder.read_draft(_, removed) returned saved
+      and draft_file.reply_in(saved.file).is_empty()
   }
 
   number = held.job.number
   has_other_files = io.list_names(@draft_folder(number)).any(name => name != "reply.txt")
-  if has_other_files or not @draft_text(number).is_empty() { return false }
+  if has_other_files or not draft_file.reply_in(@read_draft(number).file).is_empty() {
+    return false
+  }
+
   locked = lock(@top)
   @remove_draft(locked, @load_and_recover(locked), number)
   true

@@ -5,12 +5,12 @@ import json
 import smtp
 import uuid
 
-part check, claims, drafts, marks, outbox
+part check, claims, drafts, editing, marks, outbox
 
 import extra/mime
 import ./conversation { Conversation, Verdict }
-import ./display
 import ./draft_file
+import ./failed_edit { SavedDraft }
 import ./folder_lock { FolderLock, lock }
 import ./inbox { Contents, Inbox }
 import ./ledger { Draft, Job, Ledger, Mark, MarkKind, Queuing }

@@ -86,8 +86,8 @@ claim before Seen.show(_, mail, contents) {
 }
 
 // What's printed for a draft is all that was just recovered of it.
-claim before display.draft(_, draft, text) {
-  last folder.Folder.recovered_text(_, draft.number) returned whole and whole == text
+claim before display.draft_section(_, draft, text) {
+  last folder.Folder.look_at_draft(_, _, draft) returned saved and text == saved.recovered_text()
 }
 
 // The ledger is saved, and a reply is queued, under the same hold of the lock as it was read under.
@@ -264,7 +264,9 @@ fn show(top: Path, id: Str, options: Showing) {
     }
   }
 
-  for draft in conversation.drafts() { io.write_stdout(folder.printed_draft(conversation, draft)) }
+  for draft in conversation.drafts() {
+    io.write_stdout(display.draft(conversation, draft, folder.look_at_draft(conversation, draft)))
+  }
 }
 
 fn run(top: Path, command: Command) {

@@ -4,8 +4,9 @@ import system
 import tasks
 import ./conversation { Conversation }
 import ./display
-import ./draft_file
+import ./draft_file { Flaw }
 import ./editor
+import ./failed_edit { EditAgain }
 import ./folder { Attempt, Claim, Folder }
 import ./message { Message }
 import ./refusal { refuse }
@@ -73,19 +74,19 @@ fn Session.converse(edit self) {
   }
 }
 
-const advice_after_failure = "The editor failed, so edit again and check that the draft is whole."
-
 // Returns whether the reply was queued. If not, the author keeps the claim and is asked again. It
 // fails if an earlier claim has won.
 fn Session.try_to_send(edit self) -> Bool {
   // What's sent is all of the draft's text, as it was just read.
   claim before Folder.try_to_queue(_, held, words) {
-    last Folder.draft_text(_, held.job.number) returned written and written == words.bytes
+    last Folder.read_draft(_, held.job.number) returned saved
+      and words.bytes == draft_file.reply_in(saved.file)
   }
 
   // It's also all that `show` would print of the draft, so nothing that a save lost is left out.
   claim before Folder.try_to_queue(_, held, words) {
-    last Folder.recovered_text(_, held.job.number) returned whole and whole == words.bytes
+    last Folder.read_draft(_, held.job.number) returned saved
+      and words.bytes == saved.recovered_text()
   }
 
   // No line of it has a mark that a reflow could have moved there, along with a private note.
@@ -93,37 +94,13 @@ fn Session.try_to_send(edit self) -> Bool {
     every line in words.lines() { not line.trim_start().contains(" #|") }
   }
 
-  saved = @folder.draft_text(@held.job.number)
-  if saved != @folder.recovered_text(@held.job.number) {
-    say("The draft was cut off as it was saved. Edit it to get the whole text back.")
-    return false
-  }
+  saved = @folder.read_draft(@held.job.number)
+  text = draft_file.text_to_send(saved.whole_reply(@editor_failed)) catch problem {
+    match problem {
+      EditAgain(reason) => say(advice_after(reason))
+      Flaw(flaw) => explain(flaw)
+    }
 
-  text = saved.into_text() else {
-    not_utf8 = "The draft isn't in UTF-8. Save it as that, and send it again."
-    say(if @editor_failed { advice_after_failure } else { not_utf8 })
-    return false
-  }
-
-  if text.ends_with("\0") {
-    say("The draft was cut off as it was saved, and ends in zeros. Edit it to finish it.")
-    return false
-  }
-
-  if @editor_failed {
-    say(advice_after_failure)
-    return false
-  }
-
-  if text.is_blank() {
-    say("The draft is empty.")
-    return false
-  }
-
-  if draft_file.reflowed_line(text) is some(line) {
-    say("This line has #| after its first word, so the draft may have private notes in it:")
-    say("    {line}")
-    say("Edit the draft, and take out all that came from the conversation below it.")
     return false
   }
 
@@ -131,6 +108,24 @@ fn Session.try_to_send(edit self) -> Bool {
   @report(attempt, "Queued the reply to {@held.job.to}.")
   if attempt.verdict is :lost(_) { fail refuse(@put_down()) }
   attempt.verdict is :clear
+}
+
+table advice_after(reason: EditAgain) -> Str {
+  :lost_text     => "The draft was cut off as it was saved. Edit it to get the whole text back."
+  :ends_in_zeros => "The draft was cut off as it was saved, and ends in zeros. Edit it to finish it."
+  :editor_failed => "The editor failed, so edit again and check that the draft is whole."
+}
+
+fn explain(flaw: Flaw) {
+  match flaw {
+    :not_utf8 => say("The draft isn't in UTF-8. Save it as that, and send it again.")
+    :empty => say("The draft is empty.")
+    :reflowed(line) => {
+      say("This line has #| after its first word, so the draft may have private notes in it:")
+      say("    {line}")
+      say("Edit the draft, and take out all that came from the conversation below it.")
+    }
+  }
 }
 
 // Tells the founder how the attempt went, and shows them what they've missed.
@@ -171,7 +166,7 @@ fn Session.show(edit self, messages: [Message]) {
 fn Session.show_other_drafts(edit self, conversation: Conversation) {
   @other_drafts = conversation.drafts()
     .filter(draft => draft.number != @held.job.number)
-    .map(draft => @folder.printed_draft(conversation, draft))
+    .map(draft => display.draft(conversation, draft, @folder.look_at_draft(conversation, draft)))
     .join("")
   io.write_stdout(@other_drafts)
 }
@@ -179,7 +174,7 @@ fn Session.show_other_drafts(edit self, conversation: Conversation) {
 fn Session.open_editor(edit self) {
   // The older text comes first, where it can't be missed, since a good edit is the end of it.
   number = @held.job.number
-  older = display.older_texts(number, @folder.older_texts(number, is_open: false))
+  older = display.older_sections(number, @folder.read_draft(number))
   file = @folder.prepare_draft(@held, older + @seen.transcript + @other_drafts)
   exited_well = editor.open(file)
   if not exited_well { say("The editor ended with an error.") }

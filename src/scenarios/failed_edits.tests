@@ -202,7 +202,7 @@ test "an edit that ended well doesn't excuse a later one that fails" with scenar
 }
 
 // Returns the older texts of draft 1 that `show` prints.
-fn older_texts(id: Str) -> List<Text> {
+fn shown_as_older(id: Str) -> List<Text> {
   sections = run_command("mail show {id}").stdout.split_text("--- Older text of draft 1\n").list()
   sections[1..].map(text => text.trim().replace("\n    ", "\n"))
 }
@@ -215,7 +215,7 @@ test "the text from before a failed edit is shown until an edit ends well, and i
     ann = begin("ann", "resume 1", "", "EDITOR_FAILS=1")
     write_file(draft_path(1), "Hi. We")
     for mends in [false, true] {
-      expect older_texts(id) == [refund_terms]
+      expect shown_as_older(id) == [refund_terms]
       if mends { mend_editor() }
       _ = choose(ann, "e")
       expect read_file(draft_path(1))
@@ -223,7 +223,7 @@ test "the text from before a failed edit is shown until an edit ends well, and i
         == true
     }
 
-    expect older_texts(id) == [] and choose(ann, "s") == queued
+    expect shown_as_older(id) == [] and choose(ann, "s") == queued
     expect outbox() == ["cy@a.test: Hi. We"]
   })
 }
@@ -280,7 +280,7 @@ test "whatever editors do, no text is lost until an edit ends well, and no faile
 
       // The edit that's under way hasn't failed yet.
       so_far = if save is :start(_) { text } else { left }
-      expect older_texts(id) == older.filter(earlier => not so_far.contains(earlier))
+      expect shown_as_older(id) == older.filter(earlier => not so_far.contains(earlier))
 
       if has_failed { older.push_unique(text) } else { older = [] }
       text = if has_failed { so_far } else { left.trim_end() }
@@ -289,7 +289,7 @@ test "whatever editors do, no text is lost until an edit ends well, and no faile
         bob.signal(:kill)
       } else {
         wait(1h)
-        expect older_texts(id) == expected
+        expect shown_as_older(id) == expected
         if has_failed { _ = choose(bob, "s") }
         _ = choose(bob, "k")
       }
@@ -297,7 +297,7 @@ test "whatever editors do, no text is lost until an edit ends well, and no faile
       expect bob.wait_for_exit(5s) is not none and outbox().is_empty()
       if not has_failed and text.is_empty() { return }
       expect run_command("mail show {id}").stdout.contains("not sent, kept\n{indent(text)}\n")
-      expect older_texts(id) == expected
+      expect shown_as_older(id) == expected
     }
   })
 }
