@@ -31,7 +31,7 @@ fn Folder.check(
 
   attempt = @judge(locked, ledger, at, seen)
   if attempt.verdict is not :clear {
-    ledger.jobs[at] = attempt.conversation.kept_by(attempt.job)
+    ledger.jobs[at] = archived.remember(attempt.conversation, attempt.job)
     save(locked, ledger)
   }
 

@@ -43,7 +43,7 @@ fn Folder.free_number(self, ledger: Ledger) -> Int {
 fn take_turn(locked: FolderLock, take ledger: Ledger, conversation: Conversation, job: Job) -> Job {
   proved require job.turn > ledger.last_turn
 
-  claimed = conversation.kept_by(job)
+  claimed = archived.remember(conversation, job)
   ledger.add_claim(claimed)
   save(locked, ledger)
   claimed

@@ -151,6 +151,10 @@ pub fn Conversation.message_to_answer(self, to: Str?) -> Message {
     else fail refuse("this conversation has no such customer, or none with a usable address")
 }
 
+pub fn Conversation.latest_from(self, customer: Str) -> Message? {
+  @messages.last_where(message => is_from_customer(message, customer))
+}
+
 fn can_answer(message: Message, to: Str?) -> Bool {
   is_from_customer(message, to) and is_usable(message.address)
 }
@@ -228,56 +232,6 @@ pub fn Conversation.links(self) -> List<Text> {
   }
 
   links.keys()
-}
-
-// Returns the names that would be left once the conversation's jobs had gone.
-pub fn Conversation.links_of_messages(self) -> List<Text> {
-  claim every name: Text {
-    result.has(name) == @messages.any(message => message.links().has(name))
-  }
-
-  Conversation { ..self, jobs: [] }.links()
-}
-
-// Returns the conversation as it would be if none of these customers' messages had been moved out.
-pub fn Conversation.including(self, known: [Message]) -> Conversation {
-  claim every message in @messages { result.messages.has(message) }
-  claim every message in result.messages {
-    @messages.has(message) or (known.has(message) and message.kind is :customer)
-  }
-
-  claim every message in known {
-    if message.kind is :customer { result.messages.any(same => same.key == message.key) }
-  }
-
-  claim every message in @waiting() { result.waiting().has(message) }
-
-  present = Set.of(@messages.map(message => message.key))
-  var messages =
-    @messages + known.filter(message => message.kind is :customer and not present.has(message.key))
-  sort_by_time(edit messages)
-  whole = Conversation { ..self, messages }
-  proof no_customer_mail_answers(self, whole)
-  whole
-}
-
-// Returns the latest message of the job's customer, even if that has been moved out.
-pub fn Conversation.question_of(self, job: Job) -> Message? {
-  @including(job.known_mail()).messages.last_where(message => is_from_customer(message, job.to))
-}
-
-// Returns the job with what it needs to keep this conversation, whatever is moved out.
-pub fn Conversation.kept_by(self, job: Job) -> Job {
-  Job { ..job, links: @links(), question: @question_of(job) }
-}
-
-// Returns the names that a reply or a close has to take over from its claim. They're needed only if
-// mail has been moved out, and saving them every time would swell the ledger.
-pub fn Conversation.links_to_keep(self) -> List<Text> {
-  claim every name in @links() { result.has(name) or @links_of_messages().has(name) }
-
-  all = @links()
-  if Set.of(@links_of_messages()).has_all(Set.of(all)) { [] } else { all }
 }
 
 // Decides whether a draft may be queued, or a close made, given what its author has been shown.

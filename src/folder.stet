@@ -8,6 +8,7 @@ import uuid
 part check, claims, drafts, editing, marks, outbox
 
 import extra/mime
+import ./archived
 import ./conversation { Conversation, Verdict }
 import ./draft_file
 import ./failed_edit { SavedDraft }

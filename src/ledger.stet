@@ -9,7 +9,7 @@ pub data Job {
   author: Text,  // who claimed it last
   to: Text,      // the customer whom it's for, which a join doesn't change
   subject: Text,
-  links: List<Text>,  // its conversation's, which hold it together even if mail is moved away
+  links: List<Text>,  // its conversation's, as archived.stet explains
   turn: Int,          // the place of its latest claim among all claims, which no clock can upset
   lost_to: Text?,     // who has answered or closed under an earlier claim since this one was made
   kind: JobKind = :draft,
@@ -91,26 +91,6 @@ pub data Ledger {
 pub Ledger is Json {
   is_saved = true
   jobs as "drafts"
-}
-
-// Returns the mail that a draft can still follow once it has been moved out. An older version saved
-// only links, and if those name a single message, they're its key, its ID and its references.
-pub fn Job.known_mail(self) -> List<Message> {
-  if @question is some(question) { return [question] }
-
-  ids = @links.filter_map(name => "{try name.strip_prefix("<")?.strip_suffix(">")}")
-  if ids.is_empty() or ids.size != @links.size - 1 { return [] }
-  [
-    Message {
-      key: @links[0],
-      kind: :customer,
-      arrived: Moment.epoch(),
-      id: ids[0],
-      references: ids[1..],
-      address: @to,
-      subject: @subject,
-    },
-  ]
 }
 
 pub fn Reply.as_message(self) -> Message {

@@ -62,7 +62,7 @@ pub fn Folder.try_to_close(edit self, held: Claim, why: Str, seen: Seen) -> Atte
   if attempt.verdict is not :clear { return attempt }
 
   (number, conversation) = (held.job.number, attempt.conversation)
-  waiting = conversation.including(seen.messages).waiting()
+  waiting = archived.put_back(conversation, seen.messages).waiting()
   mark = new_mark(:close, ledger, conversation, waiting, held.job.author, why)
   io.remove(@closing_folder(number))
   ledger.record_close(mark, number, conversation.rivals_of(number))
@@ -133,9 +133,7 @@ fn new_mark(
   claim result.action.about == about.map(question => question.key)
 
   // It doesn't lose touch with any mail that was moved out under a claim.
-  claim every link in conversation.links() {
-    result.action.links.has(link) or conversation.links_of_messages().has(link)
-  }
+  claim archived.loses_no_link(conversation, result.action.links)
 
   var references = Set<Text>()
   for question in about {
@@ -153,7 +151,7 @@ fn new_mark(
       about: about.map(question => question.key),
       follows: conversation.messages.last()?.key,
       why,
-      links: conversation.links_to_keep(),
+      links: archived.links_to_hand_on(conversation),
     },
     references: references.keys(),
     address: about.first()?.address else "",

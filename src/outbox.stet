@@ -14,6 +14,10 @@ pub fn Folder.try_to_queue(edit self, held: Claim, text: Str, seen: Seen) -> Att
     draft.number == held.job.number and words == text
   }
 
+  claim before outgoing.record(mail, saved, conversation, draft) {
+    last outgoing.compose(saved, conversation, draft) returned composed and composed == mail
+  }
+
   // It's that draft which is judged, by all that the ledger records and by what its author saw.
   claim before Folder.judge(_, _, judged, at, shown) {
     last Folder.load_and_recover returned saved
@@ -27,15 +31,16 @@ pub fn Folder.try_to_queue(edit self, held: Claim, text: Str, seen: Seen) -> Att
 
   // A reply answers only messages that its author has been shown.
   claim before Folder.publish {
-    last outgoing.compose returned mail and mail.reply.answered.all(key => seen.keys.has(key))
+    last outgoing.record returned reply and reply.answered.all(key => seen.keys.has(key))
   }
 
   // It's queued only once the saved ledger says that it's on its way, or a crash could repeat it.
   claim before Folder.publish {
     last outgoing.compose returned mail
+      and last outgoing.record(mail) returned reply
       and last save(_, saved) returned _
       and saved.queuing is some(queuing)
-      and queuing.reply == mail.reply
+      and queuing.reply == reply
       and queuing.draft == held.job.number
   }
 
@@ -53,17 +58,16 @@ pub fn Folder.try_to_queue(edit self, held: Claim, text: Str, seen: Seen) -> Att
   if first.verdict is not :clear { return first }
 
   name = unique_name()
-  mail =
-    outgoing.compose(ledger, first.conversation, first.job, text, seen.messages, name, Clock.now())
+  mail = outgoing.compose(ledger, first.conversation, first.job, text, name, Clock.now())
   io.save(@staged_file(), mail.contents)
   ledger.queuing = Queuing {
-    reply: mail.reply,
+    reply: outgoing.record(mail, ledger, first.conversation, first.job, seen.messages),
     draft: held.job.number,
     rivals: first.conversation.rivals_of(held.job.number),
   }
 
   save(locked, ledger)
-  io.save(@sent_file(mail.reply.key), mail.contents)
+  io.save(@sent_file(mail.key), mail.contents)
 
   // Those saves take a while, and a delivery script needn't wait for the lock. So look once more.
   last = @check(locked, edit ledger, held, seen)

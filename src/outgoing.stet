@@ -1,12 +1,20 @@
-// Turns a draft into the mail that goes to the customer.
+// Turns a draft into the mail that goes to the customer, and that mail into the ledger's record.
 import smtp
 import unicode
+import ./archived
 import ./conversation { Conversation }
 import ./ledger { Draft, Ledger, Reply }
-import ./message { Message, is_same_address }
+import ./message { Key, Message, is_same_address }
 import ./refusal { refuse }
 
-pub data Outgoing { reply: Reply, contents: Text }
+pub data Outgoing {
+  key: Key,
+  id: Text,
+  references: List<Text>,
+  subject: Text,
+  dated: Moment,
+  contents: Text,
+}
 
 spec fn is_latest_from(messages: [Message], at: Int, customer: Str) -> Bool {
   0 <= at < messages.size and every other in at..messages.size {
@@ -15,60 +23,24 @@ spec fn is_latest_from(messages: [Message], at: Int, customer: Str) -> Bool {
   }
 }
 
-// `shown` is the mail that its author was shown under this claim. `name` is one that no other reply
-// has, made of letters, digits and hyphens.
+// `name` is one that no other reply has, made of letters, digits and hyphens.
 pub fn compose(
   ledger: Ledger,
   conversation: Conversation,
   draft: Draft,
   text: Str,
-  shown: [Message],
   name: Str,
   now: Moment,
 ) -> Outgoing {
-  claim if succeeds { result.reply.place == ledger.next_place() }
-
-  // The reply joins the conversation, so whoever writes next is shown it.
-  claim if succeeds and not conversation.messages.is_empty() {
-    conversation.messages.any(earlier => result.reply.follows == earlier.key)
-  }
-
-  // Nor does it lose touch with any mail that was moved out under its claim.
-  claim if succeeds {
-    every link in conversation.links() {
-      result.reply.links.has(link) or conversation.links_of_messages().has(link)
-    }
-  }
-
-  // It answers only mail that's there, or that its author was shown.
-  claim if succeeds {
-    every key in result.reply.answered {
-      conversation.messages.any(left => left.key == key) or shown.any(seen => seen.key == key)
-    }
-  }
-
-  // It follows the latest message of the customer that it goes to, and not someone else's.
-  claim if succeeds {
-    every at in 0..conversation.messages.size {
-      if is_latest_from(conversation.messages, at, draft.to) {
-        result.reply.follows == conversation.messages[at].key
-      }
-    }
-  }
-
-  // Its references are to their latest, even if that has been moved out.
-  spec known = conversation.including(draft.known_mail()).messages
+  // Its references are to its customer's latest message, even if that has been archived.
+  spec known = archived.put_back(conversation, archived.remembered_mail(draft)).messages
   claim if succeeds {
     every at in 0..known.size {
-      if is_latest_from(known, at, draft.to) { result.reply.references == references_to(known[at]) }
+      if is_latest_from(known, at, draft.to) { result.references == references_to(known[at]) }
     }
   }
 
-  latest_left = conversation.messages.last_where(message => {
-    message.kind is :customer and is_same_address(message.address, draft.to)
-  })
-
-  references = references_to(conversation.question_of(draft))
+  references = references_to(archived.latest_known(conversation, draft))
   var headers = List<smtp.Header>()
   if references.last() is some(parent) {
     headers.push(smtp.Header { name: "In-Reply-To", value: "<{parent}>" })
@@ -91,21 +63,55 @@ pub fn compose(
   var written = ""
   mail.write(now, name, edit written) catch e { fail refuse("the reply can't be written: {e}") }
   contents = written.replace("\r\n", "\n")  // This is what a local sendmail expects.
-  reply = Reply {
-    key: message.key_of_file(name, contents.size),
-    author: draft.author,
-    queued: now,
-    id,
-    references,
-    to: draft.to,
-    subject: mail.subject,
-    answered: conversation.including(shown).answered_by_reply_to(draft.to),
-    follows: latest_left?.key else conversation.messages.last()?.key,
-    place: ledger.next_place(),
-    links: conversation.links_to_keep(),
+  key = message.key_of_file(name, contents.size)
+  Outgoing { key, id, references, subject: mail.subject, dated: now, contents }
+}
+
+// Returns what the ledger is to keep of a reply. `shown` is the mail that its author was shown
+// under this claim.
+pub fn record(
+  mail: Outgoing,
+  ledger: Ledger,
+  conversation: Conversation,
+  draft: Draft,
+  shown: [Message],
+) -> Reply {
+  claim result.key == mail.key and result.references == mail.references
+  claim result.place == ledger.next_place()
+
+  // The reply joins the conversation, so whoever writes next is shown it.
+  claim if not conversation.messages.is_empty() {
+    conversation.messages.any(earlier => result.follows == earlier.key)
   }
 
-  Outgoing { reply, contents }
+  // Nor does it lose touch with any mail that was archived under its claim.
+  claim archived.loses_no_link(conversation, result.links)
+
+  // It answers only mail that's there, or that its author was shown.
+  claim every key in result.answered {
+    conversation.messages.any(left => left.key == key) or shown.any(seen => seen.key == key)
+  }
+
+  // It follows the latest message of the customer that it goes to, and not someone else's.
+  claim every at in 0..conversation.messages.size {
+    if is_latest_from(conversation.messages, at, draft.to) {
+      result.follows == conversation.messages[at].key
+    }
+  }
+
+  Reply {
+    key: mail.key,
+    author: draft.author,
+    queued: mail.dated,
+    id: mail.id,
+    references: mail.references,
+    to: draft.to,
+    subject: mail.subject,
+    answered: archived.put_back(conversation, shown).answered_by_reply_to(draft.to),
+    follows: conversation.latest_from(draft.to)?.key else conversation.messages.last()?.key,
+    place: ledger.next_place(),
+    links: archived.links_to_hand_on(conversation),
+  }
 }
 
 fn mailbox(name: Str, address: Str) -> smtp.Mailbox {

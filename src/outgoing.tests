@@ -2,7 +2,9 @@ import codec
 import extra/mime
 import ./ledger { Job }
 
-fn answer(question: [u8], text: Str) -> Outgoing {
+data Answer { contents: Text, reply: Reply }
+
+fn answer(question: [u8], text: Str) -> Answer {
   asked =
     message.parse("key", Moment.epoch(), concat(["From: cy@a.test\n", question]), "help@shop.test")
   draft = Job {
@@ -17,7 +19,8 @@ fn answer(question: [u8], text: Str) -> Outgoing {
 
   conversation = Conversation { messages: [asked], jobs: [draft], open_jobs: Set() }
   ledger = Ledger { name: "Shop", address: "help@shop.test" }
-  compose(ledger, conversation, draft, text, [asked], "reply-0001", Moment.epoch())
+  mail = compose(ledger, conversation, draft, text, "reply-0001", Moment.epoch())
+  Answer { contents: mail.contents, reply: record(mail, ledger, conversation, draft, [asked]) }
 }
 
 test "a reply follows the customer's message" {
@@ -42,7 +45,7 @@ test "a reply follows the customer's message" {
 
 expect reply_subject("RE: a\r\n b") == "RE: a b" and reply_subject("") == "Re:"
 
-fn subject_of(outgoing: Outgoing) -> Text? {
+fn subject_of(outgoing: Answer) -> Text? {
   mime.Headers.parse(outgoing.contents).get_text("subject")
 }
 
