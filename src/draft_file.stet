@@ -1,9 +1,9 @@
 // The file that the editor opens: the reply, and below it the conversation, for reference.
 //
-// Each line of reference is marked, and there's no dividing line. So text that's typed at the
+// Each line of reference has a prefix, and there's no dividing line. So text that's typed at the
 // bottom isn't lost, and deleting one line can't send the whole conversation to the customer.
 
-pub const mark = "#|"
+pub const prefix = "#|"
 
 // An editor may end its lines with LF, CR LF or CR.
 pub fn with_line_feeds(file: [u8]) -> List<u8> { file.replace("\r\n", "\n").replace("\r", "\n") }
@@ -13,7 +13,7 @@ pub fn with_line_feeds(file: [u8]) -> List<u8> { file.replace("\r\n", "\n").repl
 pub fn reply_in(file: [u8]) -> List<u8> {
   var reply = List<u8>()
   for line in with_line_feeds(file).split('\n') {
-    if line.starts_with(mark) or (reply.is_empty() and line.trim().is_empty()) { continue }
+    if line.starts_with(prefix) or (reply.is_empty() and line.trim().is_empty()) { continue }
     reply.extend(line)
     reply.push('\n')
   }
@@ -32,21 +32,22 @@ pub fn text_to_send(take reply: List<u8>) -> Text {
   text
 }
 
-// Returns a line that has a mark after its first word. Reflowing the file leaves such lines, and
-// moves the words of the reference out from behind their marks.
+// Returns a line that has a prefix after its first word. Reflowing the file leaves such lines, and
+// moves the words of the reference out from behind their prefixes.
 fn reflowed_line(reply: Str) -> Str? {
-  reply.lines().first_where(line => line.trim_start().contains(" {mark}"))
+  reply.lines().first_where(line => line.trim_start().contains(" {prefix}"))
 }
 
 // Vim takes settings from a file's last five lines, where a customer could have it re-encode or
-// reflow the marks. So those lines are ours, and the last stops a vim that would look further up.
+// reflow the prefixes. So those lines are ours, and the last stops a vim that would look further
+// up.
 const footer = "\n\n\n\nvim: nomodeline"
 
 pub fn compose(reply: [u8], to: Str, reference: Str) -> List<u8> {
-  header = "Write to {to} above. Lines that begin with {mark} aren't sent.\n\n"
+  header = "Write to {to} above. Lines that begin with {prefix} aren't sent.\n\n"
   var file = concat([reply, "\n\n"])
   for line in with_line_feeds(concat([header, reference, footer])).split('\n') {
-    file.extend(concat([mark, " ", line]).trim_end())
+    file.extend(concat([prefix, " ", line]).trim_end())
     file.push('\n')
   }
 

@@ -5,7 +5,7 @@
 // off. Until one ends well, nothing is sent. If the editor left no more than it was given, that
 // text is brought back. If it left other text, that's the draft, and the backup has its older
 // texts.
-import ./draft_file { mark, reply_in, with_line_feeds }
+import ./draft_file { prefix, reply_in, with_line_feeds }
 
 // What a draft's files hold.
 pub data SavedDraft {
@@ -16,7 +16,7 @@ pub data SavedDraft {
 
 // A backup has each text that the editor has been given since an edit last ended well, oldest
 // first. This line is between them, since no reply has it.
-const separator = "\n{mark}\n"
+const separator = "\n{prefix}\n"
 
 pub fn add_to_backup(backup: [u8], text: [u8]) -> List<u8> {
   claim result.starts_with(backup) and result.ends_with(text)
@@ -47,7 +47,7 @@ fn SavedDraft.last_save(self) -> Save {
     return if is_cut_off { :cut_off(given) } else { :no_more(given) }
   }
 
-  // A cut in the reference may leave half a mark.
+  // A cut in the reference may leave half a prefix.
   if reply_in(saved.strip_suffix("\n#") else saved) == given { :no_more(given) } else { :other }
 }
 

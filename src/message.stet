@@ -150,7 +150,7 @@ fn ids_in(headers: mime.Headers, field: Str) -> List<Text> {
 fn parse_ids(value: [u8]) -> List<Text> {
   text = mime.decode_header_text(value)
   words = text.split_in(id_punctuation).filter(word => not word.is_empty())
-  has_remarks = words.any(word => not word.has('@') or word.find_in(remark_marks) is not none)
+  has_remarks = words.any(word => not word.has('@') or word.find_in(remark_punctuation) is not none)
   if has_remarks and text.has('<') {
     return mime.parse_message_ids(text).filter(id => not id.is_empty())
   }
@@ -159,9 +159,9 @@ fn parse_ids(value: [u8]) -> List<Text> {
 }
 
 const id_punctuation = ascii_set(" \t\r\n,<>")
-const remark_marks = ascii_set(`()"`)
+const remark_punctuation = ascii_set(`()"`)
 
-// Only marks that mean an automatic *reply* count. Contact forms, help desks and mailing lists put
+// Only fields that mean an automatic *reply* count. Contact forms, help desks and mailing lists put
 // "auto-generated", "bulk" or "list" on mail that people wrote, and those people are waiting.
 fn is_automatic_reply(headers: mime.Headers) -> Bool {
   keyword(headers, "auto-submitted") == "auto-replied"

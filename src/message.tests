@@ -69,7 +69,7 @@ test "an mbox envelope line doesn't hide the header" {
 
 test "automatic replies are recognized, whoever sent them" {
   sender = each("cy@a.test", "help@shop.test")
-  mark = each(
+  field = each(
     "Auto-Submitted: auto-replied",
     "auto-submitted: Auto-Replied (vacation)",
     "Auto-Submitted: auto-replied; owner-email=x",
@@ -78,24 +78,24 @@ test "automatic replies are recognized, whoever sent them" {
     "X-Autorespond: Thanks",
     "Content-Type: multipart/report; report-type=delivery-status",
   )
-  expect parsed("From: {sender}\n{mark}\n").kind == :automatic
+  expect parsed("From: {sender}\n{field}\n").kind == :automatic
 }
 
 test "mail that a person may have written is a customer's" {
-  mark = each(
+  field = each(
     "Auto-Submitted: no",
     "Auto-Submitted: auto-generated",
     "Precedence: bulk",
     "X-Autoreply: no",
   )
-  expect parsed("From: cy@a.test\n{mark}\n").kind == :customer
+  expect parsed("From: cy@a.test\n{field}\n").kind == :customer
 }
 
-type Mark = absent | yes | no
+type Switch = absent | yes | no
 
 // Returns each way to write the field, or no field at all.
-fn marked(name: Str, mark: Mark) -> Text {
-  value = match mark {
+fn switched(name: Str, switch: Switch) -> Text {
+  value = match switch {
     :absent => return ""
     :yes => each("true", "on", "1", "01", "Office closed")
     :no => each("no", "false", "off", "0")
@@ -105,8 +105,8 @@ fn marked(name: Str, mark: Mark) -> Text {
 }
 
 test "X-Autoreply and X-Autorespond make mail automatic just when one of them says yes" {
-  (reply, respond) = (each(Mark.all), each(Mark.all))
-  header = "From: cy@a.test\n{marked("X-Autoreply", reply)}{marked("X-Autorespond", respond)}"
+  (reply, respond) = (each(Switch.all), each(Switch.all))
+  header = "From: cy@a.test\n{switched("X-Autoreply", reply)}{switched("X-Autorespond", respond)}"
   expect parsed(header).kind
     == if reply is :yes or respond is :yes { :automatic } else { :customer }
 }

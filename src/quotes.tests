@@ -83,13 +83,13 @@ type Thread = List<Letter> where it.size <= 6
 
 fn written(letter: Letter) -> List<Text> {
   letter.map(((start, words)) => {
-    marks: Str = match start {
+    prefix: Str = match start {
       :bare => ""
       :quoted => ">"
       :deeper => "> > "
     }
 
-    "{marks}{words.map(word => "{word.name}").join(" ")}"
+    "{prefix}{words.map(word => "{word.name}").join(" ")}"
   })
 }
 

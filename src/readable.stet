@@ -1,8 +1,7 @@
-// Turns a message's file into text for a person.
-import html
+// Turns a message's file into text for a person, by choosing which of its parts to show.
 import unicode
 import extra/mime
-import html/appearance
+import ./html_text
 import ./message
 
 const shown_fields = ["From", "Reply-To", "To", "Cc", "Date", "Subject"]
@@ -121,7 +120,7 @@ fn html_says_more(parts: [mime.Part]) -> Bool {
 }
 
 fn html_words(source: Str) -> Set<Text> {
-  words_in("{html_text(source, has_marks: false)} {open_end(source) else ""}")
+  words_in("{html_text.wording(source)} {html_text.open_end(source) else ""}")
 }
 
 // Returns the runs of letters and digits, without their case.
@@ -160,59 +159,11 @@ fn part_lines(part: mime.Part) -> List<Text> {
   }
 
   text = part.text_lossy()
-  if is_html(part) and open_end(text) is none { return html_lines(text) }
+  if is_html(part) and html_text.open_end(text) is none { return html_text.lines(text) }
   source = text.trim_end().lines().map(line => "{line}")
   if is_html(part) {
-    html_lines(text) + ["[This HTML breaks off, so here is its source]"] + source
+    html_text.lines(text) + ["[This HTML breaks off, so here is its source]"] + source
   } else {
     source
   }
-}
-
-// Returns what follows the last whole tag, if the HTML ends inside a tag, a comment, a style or a
-// script, which would swallow any words there. A tag that's put at the end is then swallowed too.
-fn open_end(source: Str) -> Str? {
-  marked = "{source}<end-marker>"
-  var tokens = html.tokenizer(marked), after_tag = 0, ends_with_marker = false
-  while tokens.next() is some(token) {
-    ends_with_marker = token is :start(tag) and tag.name == "end-marker"
-    if token is :start(_) | :end(_) and tokens.position <= source.size {
-      after_tag = tokens.position
-    }
-  }
-
-  if ends_with_marker { none } else { source[after_tag..] }
-}
-
-fn html_lines(source: Str) -> List<Text> {
-  text = html_text(source, has_marks: true)
-  text.lines().filter(line => not line.is_blank()).map(line => line.words().list().join(" "))
-}
-
-// Returns a line for each block of text. With marks, a link is followed by its address, and each
-// picture is noted.
-fn html_text(source: Str, has_marks: Bool) -> Text {
-  var text = "", link: Text? = none, is_code = false
-  for token in html.tokenizer(source) {
-    match token {
-      :start(tag) => {
-        is_code = tag.name is "script" | "style"
-        if tag.name == "a" and has_marks { link = tag.get("href") }
-        if tag.name == "img" {
-          text.add(if has_marks { " [picture] " } else { " " })
-        }
-
-        if appearance.separates_words(tag.name) { text.add("\n") }
-      }
-      :end(name) => {
-        is_code = false
-        if name == "a" and link.take() is some(address) { text.add(" <{address}>") }
-        if appearance.separates_words(name) { text.add("\n") }
-      }
-      :text(words) => if not is_code { text.add(words.replace("\n", " ")) }
-      :comment(_) => {}
-    }
-  }
-
-  text
 }

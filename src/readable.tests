@@ -209,7 +209,7 @@ table Word | plain: Str | markup: Str {
 // What may come between two words of HTML, and has none of its own.
 table Filler | markup: Str {
   space      | " "
-  marks      | "_&amp;&nbsp;❤️&#847;"
+  symbols    | "_&amp;&nbsp;❤️&#847;"
   block      | "<br>"
   picture    | "<img src=logo.png>"
   link       | ` <a href="https://a.test/track">-</a>`

@@ -89,7 +89,7 @@ fn Session.try_to_send(edit self) -> Bool {
       and words.bytes == saved.recovered_text()
   }
 
-  // No line of it has a mark that a reflow could have moved there, along with a private note.
+  // No line of it has a #| that a reflow could have moved there, along with a private note.
   claim before Folder.try_to_queue(_, _, words) {
     every line in words.lines() { not line.trim_start().contains(" #|") }
   }

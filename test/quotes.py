@@ -35,7 +35,7 @@ def quote(quoted):
     return "\n".join(f"> {line}" for line in quoted)
 
 
-# In the second thread, each quote is wrapped afresh, with its deeper marks among its words.
+# In the second thread, each quote is wrapped afresh, with its deeper > signs among its words.
 for folder in ["nested", "wrapped"]:
     texts = ["\n".join(lines(10, WORDS))]
     folded = texts[:]

@@ -160,8 +160,8 @@ test "a quote is folded whatever its encoding, and whoever sent it" with scenari
     fields =
       "Content-Type: text/plain; charset=iso-8859-1\nContent-Transfer-Encoding: quoted-printable\n"
     quote = "=3E Un caf=\r\n=E9,\r\n> deux\r\n> th=E9s.\r"
-    (sender, mark) = each(("cy@a.test", ""), ("help@shop.test", ""), ("cy@a.test", automatic))
-    _ = deliver("again", ["refund"], sender, "{mark}{fields}\n{quote}")
+    (sender, kind) = each(("cy@a.test", ""), ("help@shop.test", ""), ("cy@a.test", automatic))
+    _ = deliver("again", ["refund"], sender, "{kind}{fields}\n{quote}")
     expect run_command("mail show {id}").stdout.contains("\n\n    [3 quoted lines]\n")
   })
 }
