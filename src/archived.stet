@@ -4,44 +4,45 @@
 // it's being answered could split its conversation, leave the reply with no references, and leave
 // the message waiting once it's moved back. Three things prevent that:
 //
-// 1. A job remembers its conversation's links, and its customer's latest message. That's saved with
-//    its claim, and again before its author is shown more (`remember`). The links hold the
-//    conversation together, and the message gives a reply its references (`latest_known`).
+// 1. A job remembers its conversation's links, and a draft its customer's latest message too.
+//    That's saved with its claim, and again before its author is shown more (`remember`). The links
+//    hold the conversation together, and the message gives a reply its references (`latest_known`).
 // 2. A reply or a close ends the wait of all that its author was shown under this claim, as if none
 //    of that had been moved (`put_back`). What was shown isn't saved, so a resumed draft doesn't
 //    answer mail that was archived earlier.
 // 3. The job then leaves the ledger, so the reply or the close takes over its links
 //    (`links_to_hand_on`).
 import ./conversation { Conversation, no_customer_mail_answers }
-import ./ledger { Job }
+import ./ledger { Draft, Job }
 import ./message { Message, sort_by_time }
 
 // Returns the job with what it needs to keep this conversation, whatever is archived.
 pub fn remember(conversation: Conversation, job: Job) -> Job {
-  Job { ..job, links: conversation.links(), question: latest_known(conversation, job) }
+  question = if job.kind is :draft { latest_known(conversation, job) } else { none }
+  Job { ..job, links: conversation.links(), question }
 }
 
-// Returns the latest message of the job's customer, even if that has been archived.
-pub fn latest_known(conversation: Conversation, job: Job) -> Message? {
-  put_back(conversation, remembered_mail(job)).latest_from(job.to)
+// Returns the latest message of the draft's customer, even if that has been archived.
+pub fn latest_known(conversation: Conversation, draft: Draft) -> Message? {
+  put_back(conversation, remembered_mail(draft)).latest_from(draft.to)
 }
 
 // An older version saved only links. If those name a single message, they're its key, its ID and
 // its references.
-pub fn remembered_mail(job: Job) -> List<Message> {
-  if job.question is some(question) { return [question] }
+pub fn remembered_mail(draft: Draft) -> List<Message> {
+  if draft.question is some(question) { return [question] }
 
-  ids = job.links.filter_map(name => "{try name.strip_prefix("<")?.strip_suffix(">")}")
-  if ids.is_empty() or ids.size != job.links.size - 1 { return [] }
+  ids = draft.links.filter_map(name => "{try name.strip_prefix("<")?.strip_suffix(">")}")
+  if ids.is_empty() or ids.size != draft.links.size - 1 { return [] }
   [
     Message {
-      key: job.links[0],
+      key: draft.links[0],
       kind: :customer,
       arrived: Moment.epoch(),
       id: ids[0],
       references: ids[1..],
-      address: job.to,
-      subject: job.subject,
+      address: draft.to,
+      subject: draft.subject,
     },
   ]
 }

@@ -66,6 +66,7 @@ pub fn SavedDraft.recovered_text(self) -> List<u8> {
 // Returns the texts from before the edits that failed, apart from those that the draft has all of.
 // They're only ever printed.
 pub fn SavedDraft.older_texts(self) -> List<List<u8>> {
+  if @backup.is_empty() { return [] }
   var texts = texts_in(@backup)
   if @is_being_edited { _ = texts.pop() }
   draft = @recovered_text()

@@ -13,7 +13,7 @@ pub data Job {
   turn: Int,          // the place of its latest claim among all claims, which no clock can upset
   lost_to: Text?,     // who has answered or closed under an earlier claim since this one was made
   kind: JobKind = :draft,
-  question: Message? = none,  // the customer's latest under its claims, which a reply will follow
+  question: Message? = none,  // for a draft, its customer's latest message under its claims
 }
 
 pub type JobKind =
