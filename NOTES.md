@@ -2,7 +2,7 @@
 Where a rule names a limit, that's a heading under "Limits" in README.md, and the rule holds apart from what's listed there.
 
 ## Rules that must always hold
-1. My reply is never queued, and my close is never made, until I've been shown every message in its conversation, including automatic ones, my cofounder's replies and every close and reopen. On a terminal, what I typed before I was held back is ignored. See the limit "Mail that you may not be shown before you send or close", which covers early typing.
+1. My reply is never queued, and my close is never made, until I've been shown every message in its conversation, including automatic ones, my cofounder's replies and every close and reopen. On a terminal, whatever was typed before new mail appeared is ignored. See the limit "Mail that you may not be shown before you send or close", which covers early typing.
 2. To be shown a message is to be shown every word of its plain and HTML text. See the limit "Text that's hidden or changed".
 3. A quote is folded only if I've been shown its words, in that order, in an earlier message. Folding changes only what's printed, and every line outside a quote is printed in its place, just as `show --full` prints it. See the limit "Quotes".
 4. While I'm answering or closing a conversation, nobody else can start to or reopen it, and nobody answers it afterward by accident. When two claimed conversations join, only the earlier claim may send or close. See the limits "Mail that you may not be shown before you send or close" and "Who is listed as waiting".
@@ -12,7 +12,7 @@ Where a rule names a limit, that's a heading under "Limits" in README.md, and th
    - An editor that was given some text has failed, whatever its exit code, if it leaves only the start of its file, either empty or stopping inside a line of that text. A save that stops just before a line break isn't inside a line, but one that has zeros for the rest of the text is cut off. An edit that's still under way hasn't failed.
    - If an editor fails or is interrupted, and leaves nothing or just the start of the text that it was given, `show` and the editor get that text back. A draft that ends in zero bytes is never queued either, though its text may be new, and then nothing is brought back.
    - The text from before each failed or interrupted edit is kept until an edit ends well, and is never sent by itself. Each is printed once, oldest first, wherever its draft is, and at the top of that draft's own editor's copy. It's left out if it's one unbroken passage of the draft.
-8. Our reasons and other drafts never reach a customer, whatever a customer writes, and closing and reopening never send anything. See the limit "Private notes in the editor".
+8. Closing and reopening never send anything, and their reasons never reach a customer. Nothing that a customer writes can get a reason or another draft sent. See the limit "Private notes in the editor".
 9. Archiving never shrinks a claim. It keeps all the mail that its author has been shown under it, and so does a kept draft, even one that lost. Its reply or close holds the whole conversation together, and the reply has the references that it would have had. A message that's moved back counts as answered or closed only if the author was shown it under that claim. For an older version's draft, see the limit "Looking after the folder".
 10. Whatever crashes, a reply is queued whole and once, or else it's a draft again, and is never queued later by itself. A close or a reopen happens whole or not at all.
 11. `deliver` exits 0 only if the message is stored, and never turns one away for good because a file failed.

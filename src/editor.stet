@@ -1,3 +1,4 @@
+// Runs the founder's editor, which is the only other program that this one starts.
 import exec
 import sockets
 

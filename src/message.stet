@@ -22,7 +22,7 @@ pub data Action {
   about: List<Key>,  // the customers' messages whose wait it ended, or began again
   follows: Key?,
   why: Text = "",
-  links: List<Text> = [],  // its conversation's, if mail had been moved out from under its claim
+  links: List<Text> = [],  // its conversation's, if mail was archived (see archived.stet)
 }
 
 pub data Message {
